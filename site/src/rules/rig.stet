@@ -1,0 +1,109 @@
+// A rig is everything at one end of the link: a radio and its antenna up a mast, and the cable that
+// runs to them from indoors.
+import json { Json }
+import ./catalog { Antenna, Cable, Mast, Radio }
+
+// Each run has this many metres over, for a drip loop at the top and a coil at the socket.
+pub const slack = 2
+
+pub const lowest_height = 200
+pub const highest_height = 1800
+
+// Centimetres from the foot of the mast to the antenna.
+pub type MastHeight = Int where lowest_height <= it <= highest_height
+
+// Metres along the ground, from the indoor socket to the foot of the mast.
+pub type GroundRun = Int where 0 <= it <= 250
+
+pub type Rig {
+  pub radio: Radio,
+  pub antenna: Antenna,
+  pub readonly mast: Mast,
+  pub readonly height: MastHeight,
+  pub readonly cable: Cable,
+  pub readonly ground_run: GroundRun,
+}
+  claim @height <= @mast.reach
+  // The ground run, the climb and the slack together never exceed the cable's limit.
+  claim @ground_run * 100 + @height + slack * 100 <= @cable.limit * 100
+
+pub Rig is Json
+
+// Why a change was turned down. `run` is how many metres of cable it would have taken.
+pub type Refusal = mast_too_short(mast: Mast) | cable_too_long(cable: Cable, run: Int)
+
+// Cable is cut by the whole metre.
+pub fn run_for(ground_run: GroundRun, height: MastHeight) -> Int {
+  ground_run + height.ceil_div(100) + slack
+}
+
+// Returns none if the mast or the cable is too short.
+pub fn Rig.build(
+  radio: Radio,
+  antenna: Antenna,
+  mast: Mast,
+  height: MastHeight,
+  cable: Cable,
+  ground_run: GroundRun,
+) -> Rig? {
+  if height > mast.reach or run_for(ground_run, height) > cable.limit { return none }
+  Rig { radio, antenna, mast, height, cable, ground_run }
+}
+
+// The metres of cable to cut for this end.
+pub fn Rig.cable_run(self) -> Int {
+  spec needed = @ground_run * 100 + @height + slack * 100
+
+  // The cable reaches the antenna, with less than a metre wasted, and is within its limit.
+  claim needed <= result * 100 < needed + 100
+  claim result <= @cable.limit
+
+  run_for(@ground_run, @height)
+}
+
+// The highest that the antenna can go before the mast or the cable runs out.
+pub fn Rig.highest(self) -> MastHeight {
+  claim every height: MastHeight {
+    (height <= result) == (height <= @mast.reach and run_for(@ground_run, height) <= @cable.limit)
+  }
+
+  min(@mast.reach, (@cable.limit - @ground_run - slack) * 100)
+}
+
+fn check_run(cable: Cable, ground_run: GroundRun, height: MastHeight) {
+  run = run_for(ground_run, height)
+  if run > cable.limit { fail Refusal.cable_too_long(cable, run) }
+}
+
+pub fn Rig.set_height(edit self, height: MastHeight) {
+  claim succeeds == (height <= (old self).highest())
+  claim self == if succeeds { Rig { ..old self, height } } else { old self }
+
+  if height > @mast.reach { fail Refusal.mast_too_short(@mast) }
+  check_run(@cable, @ground_run, height)
+  @height = height
+}
+
+pub fn Rig.set_ground_run(edit self, ground_run: GroundRun) {
+  claim succeeds == (run_for(ground_run, @height) <= @cable.limit)
+  claim self == if succeeds { Rig { ..old self, ground_run } } else { old self }
+
+  check_run(@cable, ground_run, @height)
+  @ground_run = ground_run
+}
+
+pub fn Rig.set_cable(edit self, cable: Cable) {
+  claim succeeds == (@cable_run() <= cable.limit)
+  claim self == if succeeds { Rig { ..old self, cable } } else { old self }
+
+  check_run(cable, @ground_run, @height)
+  @cable = cable
+}
+
+// On a mast that's too short for its present height, the antenna comes down to the top.
+pub fn Rig.set_mast(edit self, mast: Mast) {
+  claim self == Rig { ..old self, mast, height: min(old @height, mast.reach) }
+
+  @height = min(@height, mast.reach)
+  @mast = mast
+}
