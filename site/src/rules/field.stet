@@ -1,0 +1,86 @@
+// The ground, and all that stands on it at any time in the festival.
+import json { Json }
+import ./calendar { Day }
+import ./ground { Ground, Length, Level, Peg }
+import ./obstacle { Kind, Obstacle }
+
+// More than this couldn't be told apart in the drawing.
+pub const most_obstacles = 40
+
+pub type Field { pub readonly ground: Ground, pub readonly obstacles: List<Obstacle> }
+  where obstacles.size <= most_obstacles
+  // Every obstacle stands between the two masts.
+  claim every obstacle in @obstacles { obstacle.end() <= @ground.length }
+
+pub Field is Json
+
+pub fn Field.new(ground: Ground) -> Field { Field { ground, obstacles: [] } }
+
+// Slides an obstacle inside a field, and narrows it only if it's wider than the whole field.
+fn fitted(obstacle: Obstacle, start: Int, length: Length) -> Obstacle {
+  claim result.end() <= length
+
+  width = min(obstacle.width, length)
+  Obstacle { ..obstacle, width, start: start.clamp(0, length - width) }
+}
+
+pub fn Field.is_full(self) -> Bool { @obstacles.size >= most_obstacles }
+
+pub fn Field.add(edit self, obstacle: Obstacle) {
+  require not @is_full()
+
+  @obstacles.push(fitted(obstacle, obstacle.start, @ground.length))
+}
+
+pub fn Field.put(edit self, index: Size, obstacle: Obstacle) {
+  @obstacles[index] = fitted(obstacle, obstacle.start, @ground.length)
+}
+
+pub fn Field.remove(edit self, index: Size) { _ = @obstacles.remove(index) }
+
+pub fn Field.sketch(edit self, from: (Peg, Level), to: (Peg, Level)) { @ground.sketch(from, to) }
+
+// The sketch stretches. Each obstacle keeps its size, and stays over the same part of the sketch.
+pub fn Field.set_length(edit self, length: Length) {
+  obstacles = @obstacles.map(obstacle => {
+    middle = (obstacle.start + obstacle.width / 2) * length / @ground.length
+    fitted(obstacle, middle - obstacle.width / 2, length)
+  })
+
+  self = Field { ground: Ground { ..@ground, length }, obstacles }
+}
+
+// A new obstacle, with a name of its own, in the middle of the widest open stretch.
+pub fn Field.newcomer(self, kind: Kind, arrives: Day) -> Obstacle {
+  (from, to) = @widest_gap()
+  start = max(0, (from + to - kind.width) / 2)
+  Obstacle {
+    kind,
+    name: @unused_name(kind),
+    start,
+    width: kind.width,
+    height: kind.height,
+    arrives,
+  }
+}
+
+fn Field.widest_gap(self) -> (Int, Int) {
+  var gaps = List<(Int, Int)>(), reached = 0
+  for obstacle in @obstacles.sorted_by(it => it.start) {
+    if obstacle.start > reached { gaps.push((reached, obstacle.start)) }
+    reached = max(reached, obstacle.end())
+  }
+
+  if reached < @ground.length { gaps.push((reached, @ground.length)) }
+  gaps.max_by(gap => gap.1 - gap.0) else (0, @ground.length)
+}
+
+fn Field.unused_name(self, kind: Kind) -> Text {
+  var name: Text = kind.label, number = 1
+  while @obstacles.any(obstacle => obstacle.title() == name) {
+    number += 1
+    name = "{kind.label} {number}"
+  }
+
+  name
+}

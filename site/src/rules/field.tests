@@ -1,0 +1,46 @@
+import json
+
+test "the ground passes through every peg, and stays between each two" (ground: Ground) {
+  for peg in 0..40 {
+    (near, far) = (ground.levels[peg], ground.levels[peg + 1])
+    expect ground.level_at(ground.position_of(peg)) == near
+    for position in ground.position_of(peg)..=ground.position_of(peg + 1) {
+      expect min(near, far) <= ground.level_at(position) <= max(near, far)
+    }
+  }
+
+  expect ground.level_at(ground.length) == ground.levels[40]
+}
+
+test "a stroke sets every peg that it crosses, in either direction" {
+  var ground = Ground.flat(200, 100)
+  ground.sketch((1, 0), (4, 300))
+  ground.sketch((8, 600), (6, 200))
+  expect ground.levels[..10] == [100, 0, 100, 200, 300, 100, 200, 400, 600, 100]
+  expect ground.level_at(17) == 240
+}
+
+test "newcomers take the widest gap, and names of their own" {
+  var field = Field(Ground.flat(200, 0))
+  for _ in 0..3 { field.add(field.newcomer(:truck, 1)) }
+  expect field.obstacles.map(it => "{it.name} at {it.start}")
+    == ["Truck at 92", "Truck 2 at 38", "Truck 3 at 146"]
+}
+
+test "a shorter field keeps its obstacles inside it" {
+  var field = Field(Ground.flat(200, 0))
+  field.add(field.newcomer(:truck, 1))
+  field.add(Obstacle { ..field.newcomer(:crowd, 1), start: 80, width: 120 })
+  field.set_length(100)
+  expect field.obstacles.map(it => "{it.start}-{it.end()}") == ["42-58", "0-100"]
+  expect json.try_decode<Field>(json.encode(field)) == field
+  expect json.try_decode<Field>(json.encode(field).replace("42", "85")) is none
+}
+
+test "an obstacle is there from its arrival to its last day" {
+  truck = Field(Ground.flat(200, 0)).newcomer(:truck, 1).leaving(2)
+  expect List.filled_by(4, day => truck.is_there(day)) == [false, true, true, false]
+  expect truck.arriving(3).last_day == 3
+  expect truck.leaving(0).arrives == 0
+  expect truck.leaving(none).is_there(13)
+}

@@ -1,0 +1,58 @@
+// The lie of the land between the two masts. It's kept as the heights of evenly spaced survey pegs,
+// and runs straight from each peg to the next.
+import json { Json }
+import ./obstacle { Obstacle, Position, longest_field }
+
+pub const last_peg = 40
+pub const shortest_field = 50
+pub const highest_ground = 2000
+
+pub type Peg = Int where 0 <= it <= last_peg
+pub type Length = Int where shortest_field <= it <= longest_field
+
+// Centimetres above the drawing's zero.
+pub type Level = Int where 0 <= it <= highest_ground
+
+pub data Ground { length: Length, levels: [Level; 41] }
+pub Ground is Json
+
+pub fn Ground.flat(length: Length, level: Level) -> Ground {
+  Ground { length, levels: [level; 41] }
+}
+
+// Pegs stand on whole metres, so that a check of every metre can't step over a peak.
+pub fn Ground.position_of(self, peg: Peg) -> Position { peg * @length / last_peg }
+
+pub fn Ground.nearest_peg(self, metres: F64) -> Peg {
+  (metres * F64(last_peg) / F64(@length)).round().to_int_clamped(0, last_peg)
+}
+
+// The level between two pegs is rounded up, which errs towards less room for the signal.
+pub fn Ground.level_at(self, position: Position) -> Level {
+  if position >= @length { return @levels[last_peg] }
+
+  // This is the last peg at or before the position.
+  peg = ((position + 1) * last_peg - 1) / @length
+  (from, to) = (@position_of(peg), @position_of(peg + 1))
+  (@levels[peg] * (to - position) + @levels[peg + 1] * (position - from)).ceil_div(to - from)
+}
+
+// The level that a rigid obstacle's floor is propped up to.
+pub fn Ground.highest_under(self, obstacle: Obstacle) -> Level {
+  var highest: Level = 0
+  for position in obstacle.start..=min(obstacle.end(), @length) {
+    highest = max(highest, @level_at(position))
+  }
+
+  highest
+}
+
+// Draws a straight stroke, so that a quick hand leaves no pegs behind.
+pub fn Ground.sketch(edit self, from: (Peg, Level), to: (Peg, Level)) {
+  steps = (to.0 - from.0).abs()
+  for step in 0..steps {
+    @levels[from.0 + step * (to.0 - from.0).sign()] = from.1 + (to.1 - from.1) * step / steps
+  }
+
+  @levels[to.0] = to.1
+}
