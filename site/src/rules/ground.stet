@@ -37,8 +37,17 @@ pub fn Ground.level_at(self, position: Position) -> Level {
   (@levels[peg] * (to - position) + @levels[peg + 1] * (position - from)).ceil_div(to - from)
 }
 
-// The level that a rigid obstacle's floor is propped up to.
-pub fn Ground.highest_under(self, obstacle: Obstacle) -> Level {
+// The height of an obstacle's top, above the drawing's zero.
+pub fn Ground.top_of(self, obstacle: Obstacle, position: Position) -> Int {
+  claim result >= @level_at(position) + obstacle.height
+
+  max(@level_at(position), @floor_of(obstacle)) + obstacle.height
+}
+
+// The level that a rigid obstacle is propped up to. The others aren't propped up at all.
+pub fn Ground.floor_of(self, obstacle: Obstacle) -> Level {
+  if not obstacle.kind.is_rigid { return 0 }
+
   var highest: Level = 0
   for position in obstacle.start..=min(obstacle.end(), @length) {
     highest = max(highest, @level_at(position))

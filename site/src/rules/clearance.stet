@@ -1,0 +1,69 @@
+// How the oval passes over the ground, and over each thing that stands on it.
+import ./ground { Ground, Level }
+import ./obstacle { Obstacle, Position }
+import ./oval { Oval }
+
+// `room` is the least gap under the oval, in centimetres, and is negative where something reaches
+// into it. `position` is where that is. `depth` is the furthest that anything reaches in, from 0 at
+// the oval's edge to 100 at the line of sight.
+pub data Clearance { room: Int, position: Position, depth: Int }
+
+pub fn Clearance.is_clear(self) -> Bool { @room >= 0 }
+
+pub fn Clearance.cuts_sight(self) -> Bool { @depth >= 100 }
+
+pub fn over_ground(oval: Oval, ground: Ground) -> Clearance {
+  claim result.is_clear() == every position in 0..=oval.length {
+    ground.level_at(position) <= oval.underside_at(position)
+  }
+
+  measure(oval, ground, 0, oval.length, 0, 0)
+}
+
+pub fn over_obstacle(oval: Oval, ground: Ground, obstacle: Obstacle) -> Clearance {
+  require obstacle.end() <= oval.length
+
+  claim result.is_clear() == every position in obstacle.start..=obstacle.end() {
+    ground.top_of(obstacle, position) <= oval.underside_at(position)
+  }
+
+  measure(oval, ground, obstacle.start, obstacle.end(), ground.floor_of(obstacle), obstacle.height)
+}
+
+// Measures each metre of something that rises `height` from the ground, or from `floor` where
+// that's higher.
+fn measure(
+  oval: Oval,
+  ground: Ground,
+  from: Position,
+  to: Position,
+  floor: Level,
+  height: Int,
+) -> Clearance {
+  require from <= to <= oval.length
+
+  claim from <= result.position <= to
+  claim result.room
+    == oval.underside_at(result.position) - max(ground.level_at(result.position), floor) - height
+  claim every position in from..=to {
+    result.room <= oval.underside_at(position) - max(ground.level_at(position), floor) - height
+  }
+
+  var tightest = at_point(oval, from, max(ground.level_at(from), floor) + height), depth = 0
+  for position in from..=to {
+    here = at_point(oval, position, max(ground.level_at(position), floor) + height)
+    depth = max(depth, here.depth)
+    if here.room < tightest.room { tightest = here }
+  }
+
+  Clearance { ..tightest, depth }
+}
+
+fn at_point(oval: Oval, position: Position, top: Int) -> Clearance {
+  require position <= oval.length
+
+  radius = oval.radius_at(position)
+  room = oval.sight_at(position) - radius - top
+  depth = if room >= 0 { 0 } else if -room >= radius { 100 } else { -room * 100 / radius }
+  Clearance { room, position, depth }
+}
