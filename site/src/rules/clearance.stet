@@ -6,7 +6,7 @@ import ./oval { Oval }
 // `room` is the least gap under the oval, in centimetres, and is negative where something reaches
 // into it. `position` is where that is. `depth` is the furthest that anything reaches in, from 0 at
 // the oval's edge to 100 at the line of sight.
-pub data Clearance { room: Int, position: Position, depth: Int }
+pub data Clearance { room: Int, position: Position, depth: Int } where room < 0 or depth == 0
 
 pub fn Clearance.is_clear(self) -> Bool { @room >= 0 }
 

@@ -1,0 +1,67 @@
+// All that the technician has entered. Everything else on the page is worked out from this.
+import json { Json }
+import ./calendar { Calendar }
+import ./field { Field }
+import ./ground { Level }
+import ./obstacle { Position }
+import ./oval { Elevation, Oval }
+import ./rig { Rig }
+
+pub table Side | label: Str {
+  office       | "Office"
+  bar          | "Bar"
+}
+
+pub fn Side.other(self) -> Side {
+  if self == :office { :bar } else { :office }
+}
+
+// The direction in which this side sends.
+pub fn Side.direction(self) -> Text { "{@label} → {@other().name}" }
+
+// Degrees clockwise from north.
+pub type Bearing = Int where 0 <= it < 360
+
+// In Mbit/s.
+pub type Need = Int where 1 <= it <= 1000
+
+// `bearing` is the bar's, seen from the office. `need` is the speed that each direction must reach.
+pub data Plan {
+  name: Text,
+  field: Field,
+  calendar: Calendar,
+  bearing: Bearing,
+  need: Need,
+  office: Rig,
+  bar: Rig,
+}
+
+pub Plan is Json
+
+pub fn Plan.length(self) -> Position { @field.ground.length }
+
+pub fn Plan.rig(self, side: Side) -> edit Rig {
+  if side == :office { @office } else { @bar }
+}
+
+pub fn Plan.position_of(self, side: Side) -> Position {
+  if side == :office { 0 } else { @length() }
+}
+
+// The level of the ground at the foot of a mast.
+pub fn Plan.foot_of(self, side: Side) -> Level { @field.ground.level_at(@position_of(side)) }
+
+pub fn Plan.elevation_of(self, side: Side) -> Elevation { @foot_of(side) + @rig(side).height }
+
+pub fn Plan.shares_band(self) -> Bool { @office.radio.band == @bar.radio.band }
+
+// While the two radios are on different bands, this is the fatter of their ovals.
+pub fn Plan.oval(self) -> Oval {
+  (near, far) = (@office.radio.band, @bar.radio.band)
+  Oval {
+    length: @field.ground.length,
+    office: @elevation_of(:office),
+    bar: @elevation_of(:bar),
+    band: if near.wavelength > far.wavelength { near } else { far },
+  }
+}

@@ -1,0 +1,27 @@
+// Plans that are simple enough to work out by hand.
+import ./calendar { Calendar, Day }
+import ./field { Field }
+import ./ground { Ground }
+import ./obstacle { Kind, Obstacle }
+import ./plan { Plan }
+import ./rig { Rig }
+
+// Two Wrens on 6 m poles, 200 m apart on flat ground, from Wednesday to Sunday. Each hears
+// 8 + 15 + 15 - 94 = -56 dBm, which is a margin of 24 dB, so they run at half of 200 Mbit/s.
+pub fn flat_plan() -> Plan {
+  rig = Rig.build(:wren, :tea_tray, :pole, 600, :mudlark, 10) else panic("it fits")
+  Plan {
+    name: "Test bar",
+    field: Field(Ground.flat(200, 0)),
+    calendar: Calendar { setup_day: :wednesday, day_count: 5 },
+    bearing: 70,
+    need: 50,
+    office: rig,
+    bar: rig,
+  }
+}
+
+// It's 20 m wide, and stays to the end.
+pub fn thing(kind: Kind, start: Int, height: Int, arrives: Day) -> Obstacle {
+  Obstacle { kind, name: "", start, width: 20, height, arrives }
+}

@@ -1,0 +1,75 @@
+// How strong the signal is in one direction on one day, and what speed that gives.
+import ./calendar { Day }
+import ./catalog { Band, gain }
+import ./plan { Plan, Side }
+
+// This many dB are held back for rain, sway and imperfect aim.
+pub const reserve = 10
+
+// What's lost by the time that something in the oval has reached the line of sight.
+const grazing_loss = 20
+
+// A crowd's noise falls by 1 dB over this many metres.
+const metres_per_db = 10
+
+// The sum behind a speed, in whole dB. Losses are rounded up.
+pub data Budget { power: Int, gain: Int, distance_loss: Int, obstacle_loss: Int, noise: Int }
+
+pub fn Budget.received(self) -> Int { @power + @gain - @distance_loss - @obstacle_loss }
+
+pub fn Budget.margin(self) -> Int { @received() - @noise - reserve }
+
+// `depth` is how far anything reaches into the oval, as in a Clearance.
+pub fn budget(plan: Plan, from: Side, day: Day, depth: Int) -> Budget {
+  (sender, listener) = (plan.rig(from), plan.rig(from.other()))
+  band = sender.radio.band
+  Budget {
+    power: sender.radio.power,
+    gain: gain(sender.antenna, band) + gain(listener.antenna, band),
+    distance_loss: free_space_loss(plan.length(), band),
+    obstacle_loss: (depth * grazing_loss).ceil_div(100),
+    noise: listener.radio.noise + crowd_noise(plan, from.other(), day),
+  }
+}
+
+fn free_space_loss(metres: Int, band: Band) -> Int {
+  (20.0 * F64(metres * band.megahertz).log10() - 27.55).ceil().to_int_clamped(0, 200)
+}
+
+// The nearest crowd's phones deafen a radio. That's one reason why the two directions differ.
+pub fn crowd_noise(plan: Plan, side: Side, day: Day) -> Int {
+  var loudest = 0
+  for obstacle in plan.field.obstacles {
+    if obstacle.kind != :crowd or not obstacle.is_there(day) { continue }
+    distance = if side == :office { obstacle.start } else { plan.length() - obstacle.end() }
+    loudest = max(loudest, plan.rig(side).radio.band.crowd_noise - distance / metres_per_db)
+  }
+
+  loudest
+}
+
+// Radios step down to slower, sturdier signalling as their margin shrinks.
+pub table percent_of_top_speed(margin: Int) -> Int {
+  ..=4    => 0
+  5..=9   => 5
+  10..=14 => 15
+  15..=19 => 30
+  20..=24 => 50
+  25..=29 => 75
+  else    => 100
+}
+
+// The expected speed from one side to the other, in Mbit/s.
+pub fn speed(plan: Plan, from: Side, day: Day, depth: Int) -> Int {
+  // It never promises more than either radio or either cable can carry.
+  claim every side: Side {
+    0 <= result <= min(plan.rig(side).radio.speed, plan.rig(side).cable.speed)
+  }
+
+  claim if plan.office.radio.band != plan.bar.radio.band or depth >= 100 { result == 0 }
+
+  if not plan.shares_band() or depth >= 100 { return 0 }
+  percent = percent_of_top_speed(budget(plan, from, day, depth).margin())
+  in_air = min(plan.office.radio.speed, plan.bar.radio.speed) * percent / 100
+  min(in_air, min(plan.office.cable.speed, plan.bar.cable.speed))
+}

@@ -1,0 +1,68 @@
+import ./samples { flat_plan, thing }
+
+fn speeds(plan: Plan) -> List<(Int, Int)> { assess(plan).days.map(it => (it.to_bar, it.to_office)) }
+
+fn working_days(plan: Plan) -> List<Bool> { assess(plan).days.map(it => it.works) }
+
+test "an empty field is approved at just the speed that's needed, and no more" {
+  expect speeds(flat_plan()) == List.filled(5, (100, 100))
+  expect assess(Plan { ..flat_plan(), need: 100 }).is_approved()
+  expect not assess(Plan { ..flat_plan(), need: 101 }).is_approved()
+}
+
+test "a truck that stays for any one day spoils the approval" {
+  day = each(0..5)
+  var plan = flat_plan()
+  plan.field.add(thing(:truck, 90, 700, day).leaving(day))
+  expect working_days(plan) == List.filled_by(5, other => other != day)
+  expect speeds(plan)[day] == (0, 0) and not assess(plan).is_approved()
+}
+
+test "something that comes after the festival doesn't count" {
+  var plan = flat_plan()
+  plan.field.add(thing(:stage, 90, 900, 5))
+  expect assess(plan).is_approved()
+  plan.calendar.day_count = 6
+  expect not assess(plan).is_approved()
+}
+
+test "a pinched oval fails even when it's fast enough" {
+  var plan = flat_plan()
+  plan.field.add(thing(:truck, 90, 530, 1))
+
+  // It reaches 27 of the 97 cm to the line of sight, which costs 6 dB.
+  expect speeds(plan)[1] == (60, 60)
+  expect working_days(plan) == [true, false, false, false, false]
+}
+
+test "a crowd at one end slows only what's sent to that end" {
+  var plan = flat_plan()
+  plan.field.add(thing(:crowd, 175, 200, 4))
+  expect speeds(plan)[3..] == [(100, 100), (10, 100)]
+  expect not assess(plan).is_approved()
+  plan.field.put(0, thing(:crowd, 20, 200, 4))
+  expect speeds(plan)[4] == (100, 30)
+  expect not assess(plan).is_approved()
+}
+
+test "the louder radio sends faster, until a cable holds it back" {
+  var plan = flat_plan()
+  plan.office.radio = :kestrel
+  expect speeds(plan)[0] == (200, 150)
+  plan.bar.set_cable(:bootlace)
+  expect speeds(plan)[0] == (100, 100)
+}
+
+test "radios on different bands hear nothing" {
+  var plan = flat_plan()
+  plan.bar.radio = :rook
+  expect speeds(plan)[0] == (0, 0)
+}
+
+test "the line of sight can be cut by something other than what leaves the least room" {
+  var plan = flat_plan()
+  plan.field.add(thing(:truck, 90, 590, 0))
+  plan.field.add(thing(:truck, 0, 600, 0))
+  report = assess(plan).days[0]
+  expect report.tightest == 0 and report.clearance.cuts_sight()
+}
