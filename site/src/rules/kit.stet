@@ -1,0 +1,118 @@
+// What to load on the buggy for each end, and what it costs to hire.
+import ./catalog { Antenna, Cable, Mast, Radio }
+import ./rig { Rig }
+
+pub table Fitting | label: Str          | rule: Str                                     | price: Int {
+  section         | "Pole section"      | "One for each 2 m of guyed mast"              | 8
+  guy_rope        | "Guy rope"          | "Three for each 4 m of guyed or pump-up mast" | 2
+  stake           | "Ground stake"      | "One for each guy rope"                       | 1
+  sandbag         | "Sandbag"           | "Three for a tripod"                          | 2
+  pad             | "Outrigger pad"     | "Four for a tower"                            | 5
+  bracket         | "Tilt bracket"      | "One for each antenna"                        | 6
+  injector        | "Power injector"    | "One for each radio"                          | 8
+  plug            | "Weatherproof plug" | "Two for each cable"                          | 2
+  arrester        | "Surge arrester"    | "One for a copper cable"                      | 9
+  converter       | "Fibre converter"   | "Two for a fibre cable"                       | 30
+  strap           | "Cable strap"       | "One for each metre of climb"                 | 1
+}
+
+pub type Part = radio(Radio) | antenna(Antenna) | mast(Mast) | cable(Cable) | fitting(Fitting)
+
+pub fn Part.price(self) -> Int {
+  match self {
+    :radio(radio) => radio.price
+    :antenna(antenna) => antenna.price
+    :mast(mast) => mast.price
+    :cable(cable) => cable.price
+    :fitting(fitting) => fitting.price
+  }
+}
+
+// How many of a part one end takes. Cable is counted in metres.
+pub fn needed(rig: Rig, part: Part) -> Int {
+  match part {
+    :radio(radio) if radio == rig.radio => 1
+    :antenna(antenna) if antenna == rig.antenna => 1
+    :mast(mast) if mast == rig.mast => 1
+    :cable(cable) if cable == rig.cable => rig.cable_run()
+    :fitting(fitting) => fittings_needed(rig, fitting)
+    else => 0
+  }
+}
+
+fn fittings_needed(rig: Rig, fitting: Fitting) -> Int {
+  match fitting {
+    :section if rig.mast == :pole => rig.height.ceil_div(200)
+    :guy_rope | :stake if rig.mast is :pole | :pump_up => 3 * rig.height.ceil_div(400)
+    :sandbag if rig.mast == :tripod => 3
+    :pad if rig.mast == :tower => 4
+    :bracket | :injector => 1
+    :plug => 2
+    :arrester if rig.cable != :glowworm => 1
+    :converter if rig.cable == :glowworm => 2
+    :strap => rig.height.ceil_div(100)
+    else => 0
+  }
+}
+
+fn all_parts() -> List<Part> {
+  claim every part: Part { result.count(other => other == part) == 1 }
+
+  var parts = List<Part>()
+  for radio in Radio.all { parts.push(:radio(radio)) }
+  for antenna in Antenna.all { parts.push(:antenna(antenna)) }
+  for mast in Mast.all { parts.push(:mast(mast)) }
+  for cable in Cable.all { parts.push(:cable(cable)) }
+  for fitting in Fitting.all { parts.push(:fitting(fitting)) }
+  parts
+}
+
+pub data Line { part: Part, office: Int, bar: Int }
+
+pub fn Line.total(self) -> Int { @office + @bar }
+
+pub fn Line.price(self) -> Int { @total() * @part.price() }
+
+pub fn kit_list(office: Rig, bar: Rig) -> List<Line> {
+  // Each line has just what each end needs.
+  claim every line in result {
+    line.office == needed(office, line.part) and line.bar == needed(bar, line.part)
+  }
+
+  // A part that either end needs is on exactly one line, and no other part is on any.
+  claim every part: Part {
+    result.count(line => line.part == part)
+      == if needed(office, part) > 0 or needed(bar, part) > 0 { 1 } else { 0 }
+  }
+
+  parts = all_parts()
+  var lines = List<Line>()
+  for index, part in parts {
+    invariant every wanted: Part {
+      lines.count(line => line.part == wanted)
+        == if needed(office, wanted) > 0 or needed(bar, wanted) > 0 {
+          parts[..index].count(other => other == wanted)
+        } else {
+          0
+        }
+    }
+
+    line = Line { part, office: needed(office, part), bar: needed(bar, part) }
+    if line.office > 0 or line.bar > 0 { lines.push(line) }
+  }
+
+  lines
+}
+
+pub fn price_of(rig: Rig) -> Int { all_parts().sum(part => needed(rig, part) * part.price()) }
+
+// What must never happen to the crew: they reach an end and can't build it from its own column.
+pub proof fn an_end_can_be_built(rig: Rig) {
+  claim needed(rig, :radio(rig.radio)) == 1 and needed(rig, :fitting(:injector)) == 1
+  claim needed(rig, :antenna(rig.antenna)) == 1 and needed(rig, :mast(rig.mast)) == 1
+  claim rig.ground_run * 100 + rig.height
+    <= needed(rig, :cable(rig.cable)) * 100
+    <= rig.cable.limit * 100
+  claim if rig.mast == :pole { needed(rig, :fitting(:section)) * 200 >= rig.height }
+  claim needed(rig, :fitting(:stake)) == needed(rig, :fitting(:guy_rope))
+}

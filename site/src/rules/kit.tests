@@ -1,0 +1,28 @@
+fn rig(radio: Radio, mast: Mast, height: Int, cable: Cable, ground_run: Int) -> Rig {
+  Rig.build(radio, :tea_tray, mast, height, cable, ground_run) else panic("it fits")
+}
+
+test "two unlike ends are counted apart" {
+  (office, bar) =
+    (rig(:kestrel, :pole, 410, :mudlark, 10), rig(:wren, :tripod, 400, :glowworm, 100))
+  expect kit_list(office, bar).map(line => (line.part, line.office, line.bar)) == [
+    (:radio(:wren), 0, 1), (:radio(:kestrel), 1, 0), (:antenna(:tea_tray), 1, 1),
+    (:mast(:tripod), 0, 1), (:mast(:pole), 1, 0), (:cable(:mudlark), 17, 0),
+    (:cable(:glowworm), 0, 106), (:fitting(:section), 3, 0), (:fitting(:guy_rope), 6, 0),
+    (:fitting(:stake), 6, 0), (:fitting(:sandbag), 0, 3), (:fitting(:bracket), 1, 1),
+    (:fitting(:injector), 1, 1), (:fitting(:plug), 2, 2), (:fitting(:arrester), 1, 0),
+    (:fitting(:converter), 0, 2), (:fitting(:strap), 5, 4),
+  ]
+  expect price_of(office) == 110 + 30 + 35 + 34 + 24 + 12 + 6 + 6 + 8 + 4 + 9 + 5
+}
+
+test "a tower stands on pads, and a pump-up is guyed" {
+  lines = kit_list(rig(:wren, :tower, 1500, :mudlark, 0), rig(:wren, :pump_up, 1200, :mudlark, 0))
+  expect lines.has(Line { part: :fitting(:pad), office: 4, bar: 0 })
+  expect lines.has(Line { part: :fitting(:guy_rope), office: 0, bar: 9 })
+  expect not lines.any(line => line.part == :fitting(:section))
+}
+
+test "the lines' prices add up to the two ends'" (office: Rig, bar: Rig) {
+  expect kit_list(office, bar).sum(line => line.price()) == price_of(office) + price_of(bar)
+}
