@@ -1,0 +1,8 @@
+.mast { fill: none; stroke: #dde3ee }
+.guy { stroke-width: 0.8; opacity: 0.6 }
+.cable { fill: none; stroke: #ffc95c; stroke-width: 1.5; stroke-linejoin: round }
+.antenna { fill: #fff }
+
+text { fill: #fff; font-weight: 600; text-anchor: middle }
+.height { font-size: 15px }
+.place { font-size: 13px }

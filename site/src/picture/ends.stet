@@ -1,0 +1,79 @@
+// One end of the link in the side view: its building, its mast, its cable and its antenna.
+import ../editor
+import ../rules/catalog { Antenna, Mast }
+import ../rules/plan { Side }
+import ../words
+import ./frame { Frame }
+
+// Both ends are drawn as the office's is, with the mast's foot at 0,0, and the bar's is mirrored.
+pub view End(frame: Frame, side: Side) {
+  live rig = editor.plan.rig(side)
+  live rise = frame.rise(@rig.height).round_to(1)
+  live facing = if side == :office { 1.0 } else { -1.0 }
+  live size = frame.margin / 100.0
+  live drop = editor.plan.elevation_of(side) - editor.plan.elevation_of(side.other())
+  live slope = frame.rise(@drop).atan2(frame.span()).to_degrees()
+
+  <g
+    data-end={side.name}
+    transform="translate({frame.x(editor.plan.position_of(side))} {frame.y(editor.plan.foot_of(side))})"
+  >
+    <g transform="scale({@facing} 1)">
+      <g transform="scale({@size})">
+        if side == :office { <Cabin/> } else { <BarTent/> }
+      </g>
+      <MastShape mast={@rig.mast} rise={@rise}/>
+      <path class="cable" d="M{-26.0 * @size} -3H-5V{-@rise}"/>
+      <g transform="translate(0 {-@rise}) rotate({@slope})">
+        <path class="antenna" d={antenna_path(@rig.antenna)}/>
+      </g>
+    </g>
+    <text class="height" y={-@rise - 26.0}>{words.metres(@rig.height)}</text>
+    <text class="place" x={-46.0 * @facing * @size} y="18">{side.label}</text>
+  </g>
+}
+
+view Cabin() {
+  <path fill="#e9e4d6" d="M-66 0v-28h42V0z"/>
+  <path fill="#56627a" d="M-68 -28v-4h46v4zM-38 0v-21h10V0z"/>
+  <path fill="#ffc95c" d="M-61 -21h17v10h-17z"/>
+}
+
+view BarTent() {
+  <path fill="#ffc95c" d="M-76 0v-26h50V0z"/>
+  <path fill="#8a5636" d="M-78 0v-11h54V0zM-66 -11v-6h4v6zM-56 -11v-6h4v6zM-40 -11v-6h4v6z"/>
+  <path fill="#fff4e2" d="M-82 -24l10 -15h42l10 15z"/>
+  <path fill="#e2504c" d="M-82 -24l10 -15h8l-6 15zM-57 -24l2 -15h8l2 15zM-32 -24l-6 -15h8l10 15z"/>
+}
+
+view MastShape(mast: Mast, rise: F64) {
+  <g class="mast">
+    match mast {
+      :tripod => <path stroke-width="2.5" d="M0 0V{-rise}M-14 0L0 {-rise * 0.35}L14 0"/>
+      :pole => {
+        <path stroke-width="3" d="M0 0V{-rise}"/>
+        <path class="guy" d="M-22 0L0 {-rise * 0.8}L22 0"/>
+      }
+      :pump_up => {
+        <path stroke-width="2.5" d="M0 0V{-rise}"/>
+        <path stroke-width="4.5" d="M0 0V{-rise * 0.66}"/>
+        <path stroke-width="7" d="M0 0V{-rise * 0.33}"/>
+        <path class="guy" d="M-22 0L0 {-rise * 0.66}L22 0"/>
+      }
+      :tower => {
+        bay = rise / 16.0
+        <path
+          stroke-width="1.5"
+          d="M-5 0V{-rise}M5 0V{-rise}M-5 0{"l10 {-bay}l-10 {-bay}".repeat(8)}"
+        />
+        <path stroke-width="4" d="M-19 0l5 -8h28l5 8"/>
+      }
+    }
+  </g>
+}
+
+table antenna_path(antenna: Antenna) -> Str {
+  :coaster  => "M-2 -6h8v12h-8z"
+  :tea_tray => "M-2 -4h4v-8h5v24h-5v-8h-4z"
+  :cymbal   => "M8 -14Q-12 0 8 14V1.5h7v-3h-7z"
+}
