@@ -1,11 +1,13 @@
 // The large drawing of the field, on the day that's being looked at.
 import ../editor
 import ../rules/plan { Side }
+import ../words
 import ./ends { End }
 import ./frame { Frame, ticks }
+import ./things { Thing }
 
 pub view SideView() {
-  live frame = Frame.around(editor.plan, 1000.0, 420.0, 100.0, 40.0)
+  live frame = Frame.around(editor.plan, 1000.0, 440.0, 110.0, 56.0)
   live ground = editor.plan.field.ground
 
   <svg
@@ -16,12 +18,13 @@ pub view SideView() {
   >
     <Sky frame={@frame}/>
     for index, obstacle in editor.plan.field.obstacles key index {
-      <polygon fill="gray" points={@frame.obstacle_points(@ground, obstacle)}/>
+      <Thing frame={@frame} obstacle={obstacle}/>
     }
     <polygon class="ground" points={@frame.ground_points(@ground)}/>
     <Distances frame={@frame}/>
     <Beam frame={@frame}/>
     for side in Side.all { <End frame={@frame} side={side}/> }
+    <TightestPoint frame={@frame}/>
   </svg>
 }
 
@@ -61,7 +64,7 @@ view Distances(frame: Frame) {
 view Beam(frame: Frame) {
   live oval = editor.plan.oval()
 
-  <g class="beam">
+  <g class="beam" class.blocked={not editor.today.clearance.is_clear()}>
     <polygon class="oval" points={frame.oval_points(@oval)}/>
     <line
       class="sight"
@@ -70,5 +73,26 @@ view Beam(frame: Frame) {
       x2={frame.x(@oval.length)}
       y2={frame.y(@oval.bar)}
     />
+  </g>
+}
+
+// A gauge from the oval's underside to whatever comes nearest to it, with its reading in the
+// ground.
+view TightestPoint(frame: Frame) {
+  live clearance = editor.today.clearance
+  live underside = editor.plan.oval().underside_at(@clearance.position)
+  live x = frame.x(@clearance.position)
+  live label_y = frame.height - frame.footer + 4.0
+
+  <g class="tightest" class.blocked={not @clearance.is_clear()}>
+    <path class="leader" d="M{@x} {frame.y(@underside)}V{@label_y}"/>
+    <path
+      class="gauge"
+      d="M{@x - 6.0} {frame.y(@underside)}h12h-6V{frame.y(@underside - @clearance.room)}h-6h12"
+    />
+    <g transform="translate({@x.clamp(frame.margin + 60.0, frame.width - frame.margin - 60.0)} {@label_y})">
+      <rect x="-62" width="124" height="22" rx="11"/>
+      <text y="15.5">{words.room(@clearance)}</text>
+    </g>
   </g>
 }

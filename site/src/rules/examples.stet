@@ -27,8 +27,8 @@ fn meadow() -> Plan {
   var plan = site("Cider Barn", rolling(200, [260, 120, 200, 90, 60, 170]))
   plan.office = rig(:kestrel, :tea_tray, :pole, 600, 12)
   plan.bar = rig(:wren, :tea_tray, :pole, 550, 25)
-  plan.field.add(thing(:trees, "Orchard", 16, 38, 420, 0))
-  plan.field.add(thing(:truck, "Sound truck", 56, 76, 420, 1))
+  plan.field.add(thing(:trees, "Orchard", 10, 44, 420, 0))
+  plan.field.add(thing(:truck, "Sound truck", 52, 80, 400, 1))
   plan.field.add(thing(:stage, "Main stage", 88, 122, 780, 2))
   plan.field.add(thing(:crowd, "Crowd", 126, 190, 250, 3))
   plan
