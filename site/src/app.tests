@@ -16,3 +16,29 @@ test "the full field has every obstacle, and the tightest point is marked" {
   // oval's radius is 0.95 m.
   expect tab.texts(css(".tightest text")) == ["2.9 m too high"]
 }
+
+test "the link works on setup day, and fails once the stage is up" {
+  tab = open_tab("/")
+  expect tab.texts(css(".stamp")) == ["Not approved"]
+  expect tab.texts(css(".banner p")) == [
+    "It fails on 3 of 5 days, first on Friday. Main stage is 2.9 m too high for the oval to clear.",
+  ]
+  expect tab.texts(css(".day-name"))
+    == ["Wednesday works", "Thursday works", "Friday fails", "Saturday fails", "Sunday fails"]
+
+  // The Kestrel's signal has a margin of 36 dB at the Wren, and the Wren's has 26 dB coming back.
+  expect tab.texts(css(".speeds"))[1..3] == ["→ 200 ← 150 Mbit/s", "→ 0 ← 0 Mbit/s"]
+  expect tab.texts(css(".speed")) == ["To bar: No link", "To office: No link"]
+  expect tab.count(css(".beam.blocked")) == 1 and tab.count(css(".small-oval.blocked")) == 3
+}
+
+test "each day's picture has just what's there on that day" {
+  tab = open_tab("/")
+  expect List.filled_by(5, day => tab.count(css("[data-day='{day}'] [data-kind]")))
+    == [1, 2, 3, 4, 4]
+  tab.click(css("[data-day='0']"))
+  expect tab.texts(css(".thing:not(.absent) .name")) == ["Orchard"]
+  expect tab.texts(css(".thing .when")) == ["from Thu", "from Fri", "from Sat"]
+  expect tab.texts(css(".speed")) == ["To bar: 200 Mbit/s", "To office: 150 Mbit/s"]
+  expect tab.count(css(".beam.blocked")) == 0
+}

@@ -10,3 +10,5 @@ pub var plan = Example.meadow.plan()
 pub live verdict = assess(@plan)
 pub live day: Day = min(@chosen_day, @plan.calendar.last_day())
 pub live today = @verdict.days[@day]
+
+pub fn show_day(day_to_show: Day) { @chosen_day = day_to_show }

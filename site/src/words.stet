@@ -2,6 +2,9 @@
 import ./rules/calendar { Calendar, Day }
 import ./rules/clearance { Clearance }
 import ./rules/obstacle { Obstacle }
+import ./rules/plan { Plan, Side }
+import ./rules/signal
+import ./rules/verdict { DayReport, Verdict }
 
 // Centimetres are shown only when there are some, so that nothing is rounded into looking fine.
 pub fn metres(centimetres: Int) -> Text {
@@ -26,4 +29,52 @@ pub fn room(clearance: Clearance) -> Text {
   } else {
     "{metres(-clearance.room)} too high"
   }
+}
+
+pub fn speed(megabits: Int) -> Text {
+  if megabits == 0 { "No link" } else { "{megabits} Mbit/s" }
+}
+
+// The name of whatever leaves the least room on a day.
+pub fn tightest(plan: Plan, report: DayReport) -> Text {
+  if report.tightest is some(index) { plan.field.obstacles[index].title() } else { "The ground" }
+}
+
+// The first thing to put right on a day that fails.
+fn trouble(plan: Plan, report: DayReport) -> Text {
+  if not plan.shares_band() {
+    return "The office is on {plan.office.radio.band.label} and the bar is on {plan.bar.radio.band.label}, so they can't hear each other."
+  }
+
+  if not report.clearance.is_clear() {
+    return "{tightest(plan, report)} is {metres(-report.clearance.room)} too high for the oval to clear."
+  }
+
+  from: Side = if report.to_bar <= report.to_office { :office } else { :bar }
+  "{from.direction()} gets {report.speed_from(from)} of the {plan.need} Mbit/s needed, because {why_slow(plan, from, report.day)}."
+}
+
+fn why_slow(plan: Plan, from: Side, day: Day) -> Text {
+  for side in Side.all {
+    rig = plan.rig(side)
+    if rig.radio.speed < plan.need { return "the {side.name}'s radio is too slow" }
+    if rig.cable.speed < plan.need { return "the {side.name}'s cable is too slow" }
+  }
+
+  if signal.crowd_noise(plan, from.other(), day) == 0 { return "the signal is too weak" }
+  "it's too weak beside the crowd's phones"
+}
+
+pub fn summary(plan: Plan, verdict: Verdict) -> Text {
+  days = verdict.days
+  if days.first_where(report => not report.works) is some(first) {
+    failures = days.count(report => not report.works)
+    name = plan.calendar.name(first.day)
+    when = if failures == 1 { name } else { "{failures} of {days.size} days, first on {name}" }
+    return "It fails on {when}. {trouble(plan, first)}"
+  }
+
+  slowest = days.map(it => min(it.to_bar, it.to_office)).min() else panic("there are no days")
+  least = days.map(it => it.clearance.room).min() else panic("there are no days")
+  "It works both ways on all {days.size} days, at {slowest} Mbit/s or more, with {metres(least)} to spare under the oval."
 }

@@ -16,7 +16,7 @@ stop:nth-child(3) { stop-color: #79b0ac }
 .distance { text-anchor: middle }
 .ground { fill: #14342b; stroke: #62bd7c; stroke-width: 2.5; stroke-linejoin: round }
 
-.beam, .tightest { color: #5ff0c0; pointer-events: none }
+.beam, .speed, .tightest { color: #5ff0c0; pointer-events: none }
 .blocked { color: #ff8585 }
 .oval { fill: currentColor; fill-opacity: 0.22; stroke: currentColor; stroke-width: 1.5 }
 .sight { stroke: #fff; stroke-width: 1.5; stroke-dasharray: 2 6; stroke-linecap: round }
@@ -25,3 +25,7 @@ stop:nth-child(3) { stop-color: #79b0ac }
 .gauge { fill: none; stroke: #fff; stroke-width: 2 }
 .tightest rect { fill: currentColor }
 .tightest text { fill: #10142b; font-size: 13px; font-weight: 600; text-anchor: middle }
+
+.today { fill: #fff; font-size: 18px; font-weight: 700; text-anchor: middle }
+.speed path { fill: currentColor; fill-opacity: 0.16 }
+.speed text { fill: currentColor; font-size: 14px; font-weight: 600; text-anchor: middle }

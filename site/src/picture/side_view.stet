@@ -17,6 +17,7 @@ pub view SideView() {
     aria-label="Side view of the field on {editor.plan.calendar.name(editor.day)}"
   >
     <Sky frame={@frame}/>
+    <Readout frame={@frame}/>
     for index, obstacle in editor.plan.field.obstacles key index {
       <Thing frame={@frame} obstacle={obstacle}/>
     }
@@ -95,4 +96,23 @@ view TightestPoint(frame: Frame) {
       <text y="15.5">{words.room(@clearance)}</text>
     </g>
   </g>
+}
+
+// The day, and the speed each way. Each arrow is on the side that sends.
+view Readout(frame: Frame) {
+  live middle = frame.width / 2.0
+
+  <text class="today" x={@middle} y="29">{editor.plan.calendar.name(editor.day)}</text>
+  for side in Side.all {
+    speed = editor.today.speed_from(side)
+    facing = if side == :office { 1.0 } else { -1.0 }
+    <g
+      class="speed"
+      class.blocked={speed < editor.plan.need}
+      transform="translate({@middle - 166.0 * facing} 23)"
+    >
+      <path transform="scale({facing} 1)" d="M-90 -13H86l12 13l-12 13H-90z"/>
+      <text y="4.5">"To {side.other().name}: {words.speed(speed)}"</text>
+    </g>
+  }
 }

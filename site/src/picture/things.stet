@@ -16,9 +16,11 @@ pub view Thing(frame: Frame, obstacle: Obstacle) {
       <Scenery frame={frame} ground={@ground} obstacle={obstacle}/>
     }
     <polygon class="outline" points={frame.obstacle_points(@ground, obstacle)}/>
-    <text class="name" x={@middle} y={@top - 6.0}>{obstacle.title()}</text>
+    <text class="name" x={@middle} y={@top - if @is_there { 6.0 } else { 20.0 }}>
+      {obstacle.title()}
+    </text>
     if not @is_there {
-      <text class="when" x={@middle} y={@top + 22.0}>
+      <text class="when" x={@middle} y={@top - 6.0}>
         {words.absence(editor.plan.calendar, obstacle, editor.day)}
       </text>
     }

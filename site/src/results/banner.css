@@ -1,0 +1,33 @@
+/* Its height doesn't follow its words, or the drawing below would jump about during a drag. */
+.banner {
+  --tone: var(--bad);
+  display: flex;
+  align-items: center;
+  gap: 0.5rem 1rem;
+  min-height: 4.5rem;
+  padding: 0.25rem 1rem;
+  border-radius: var(--radius);
+  background: color-mix(in srgb, var(--tone) 11%, var(--card));
+}
+.approved { --tone: var(--good) }
+
+.stamp {
+  display: flex;
+  flex: none;
+  align-items: center;
+  gap: 0.4rem;
+  margin: 0;
+  padding: 0.3rem 0.65rem;
+  border: 2px solid;
+  border-radius: 0.4rem;
+  color: var(--tone);
+  font-size: 0.95rem;
+  font-weight: 800;
+  letter-spacing: 0.04em;
+  rotate: -2deg;
+}
+p { flex: 1 1 14rem; margin: 0; line-height: 1.35 }
+
+@media (width < 48rem) {
+  .banner { flex-wrap: wrap; order: 1; padding-block: 0.9rem }
+}
