@@ -16,6 +16,7 @@ html, body { background: light-dark(#f7f4ee, #14121c) }
 .masthead { display: flex; flex-wrap: wrap; align-items: center; gap: 0.25rem 1rem; padding-block: 0.7rem }
 .masthead h1 { display: flex; align-items: center; gap: 0.5rem; margin: 0; font-size: 1.2rem }
 .masthead h1 svg { width: 1.5rem; height: 1.5rem; color: var(--primary-text) }
+.commands { display: flex; gap: 0.25rem; margin-inline-start: auto }
 
 main { display: grid; grid-template-columns: minmax(0, 1fr); gap: 1.25rem; align-items: start }
 .overview { display: grid; grid-template-columns: minmax(0, 1fr); gap: 0.6rem }
@@ -23,8 +24,15 @@ main { display: grid; grid-template-columns: minmax(0, 1fr); gap: 1.25rem; align
 .drawing, .sheet { border: 1px solid var(--border); border-radius: var(--radius); background: var(--card) }
 .drawing { overflow: hidden; margin: 0; padding: 0 }
 
+.sidebar > [role="tablist"] { margin: 0; padding-inline: 1rem }
+.sidebar [role="tab"] { flex: auto; justify-content: center }
+.fields { display: grid; grid-template-columns: minmax(0, 1fr); gap: 0.75rem; margin: 0; padding: 0.9rem 1rem 1rem }
+.fields p { margin: 0 }
+.pair { display: grid; grid-auto-columns: minmax(0, 1fr); grid-auto-flow: column; gap: 0.6rem }
+
 @media screen and (width >= 68rem) {
   main { grid-template-columns: minmax(0, 1fr) 22rem }
+  .sidebar { position: sticky; top: 0.75rem; grid-area: 1 / 2 / 3; overflow-y: auto; max-height: calc(100dvh - 1.5rem) }
 }
 
 @media (width < 48rem) {

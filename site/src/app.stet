@@ -1,21 +1,44 @@
 // Plans a radio link from a festival's site office to one of its bars.
-import icons { Icon }
+import widgets/shortcuts { Command }
 import widgets/tabs
+import widgets/tooltips
+import ./editor
+import ./masthead { Masthead }
+import ./panels/sidebar { Sidebar }
 import ./picture/days { Days }
 import ./picture/side_view { SideView }
 import ./results/banner { Banner }
 
+type Action = undo | redo
+
+const commands: List<Command<Action>> = [
+  Command { id: :undo, label: "Undo", keys: "mod+z" },
+  Command { id: :redo, label: "Redo", keys: "mod+shift+z" },
+]
+
+fn perform(chosen: Action) {
+  match chosen {
+    :undo => editor.step_back()
+    :redo => editor.step_forward()
+  }
+}
+
 view Page() {
-  <div class="page">
-    <header class="masthead">
-      <h1><Icon name={icons.radio_tower}/>"Festival Radio Link Builder"</h1>
-    </header>
+  var listener = shortcuts.Listener()
+
+  <div
+    class="page"
+    on.keydown={if @listener.press(event, commands) is some(chosen) { perform(chosen) }}
+  >
+    <Masthead/>
     <main>
       <div class="overview">
         <Banner/>
         <tabs.Panel id="days" class="drawing"><SideView/></tabs.Panel>
         <Days/>
       </div>
+      <Sidebar/>
     </main>
+    <tooltips.Tooltips/>
   </div>
 }

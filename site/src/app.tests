@@ -1,4 +1,5 @@
 import test_tabs { css, open_tab }
+import ./pages { enter, saved_plan }
 
 with test_tabs
 
@@ -41,4 +42,31 @@ test "each day's picture has just what's there on that day" {
   expect tab.texts(css(".thing .when")) == ["from Thu", "from Fri", "from Sat"]
   expect tab.texts(css(".speed")) == ["To bar: 200 Mbit/s", "To office: 150 Mbit/s"]
   expect tab.count(css(".beam.blocked")) == 0
+}
+
+test "a change can be undone and redone, and outlasts a reload" {
+  tab = open_tab("/")
+  enter(tab, "Antenna height", "7")
+  tab.click("Undo")
+  expect tab.value("Antenna height") == "6.00" and tab.is_disabled("Undo")
+  tab.press("ctrl+shift+z")
+  tab.reload()
+  expect tab.value("Antenna height") == "7.00"
+}
+
+test "two tabs share the plan, and neither undoes the other's work" {
+  (first, second) = (open_tab("/"), open_tab("/"))
+  enter(first, "Antenna height", "7")
+  first.type("Antenna height", "7.5")
+  enter(second, "Socket to mast", "30")
+  expect first.value("Socket to mast") == "30" and first.is_disabled("Undo")
+  first.press("enter")
+  expect (saved_plan(second).office.height, saved_plan(second).office.ground_run) == (750, 30)
+}
+
+test "the page goes on working when its storage is full" {
+  tab = open_tab("/")
+  tab.set_storage_full(true)
+  enter(tab, "Antenna height", "7")
+  expect tab.texts(css("[data-end] .height")) == ["7.0 m", "5.5 m"]
 }

@@ -1,14 +1,56 @@
-// The plan that's open, and the day that's being looked at.
+// The plan that's open, which is saved in the browser, and what's being looked at in it.
+import storage
+import extra/undo { History }
 import ./rules/calendar { Day, most_days }
 import ./rules/examples { Example }
+import ./rules/plan { Plan, Side }
 import ./rules/verdict { assess }
+
+pub type Panel = end(Side)
+
+live store = storage.slot("plan", Example.meadow.plan(), on.outside_change: follow_other_tab())
+var history = History<Plan>.new(max_steps: 200)
 
 // The page opens on the last day, when the field is full.
 var chosen_day: Day = most_days - 1
 
-pub var plan = Example.meadow.plan()
+pub var panel = Panel.end(:office)
+
+pub live plan = @store.value
 pub live verdict = assess(@plan)
 pub live day: Day = min(@chosen_day, @plan.calendar.last_day())
 pub live today = @verdict.days[@day]
+pub live can_undo = @history.can_undo()
+pub live can_redo = @history.can_redo()
 
 pub fn show_day(day_to_show: Day) { @chosen_day = day_to_show }
+
+pub fn show_panel(panel_to_show: Panel) { @panel = panel_to_show }
+
+// Makes a change as one step for Undo. One that fails leaves the plan as it was.
+pub fn change<E>(make_change: fn(edit Plan) fails E) fails E {
+  var next = copy @store.value
+  make_change(edit next)
+  save(next)
+}
+
+fn save(next: Plan) {
+  if next == @store.value { return }
+  @history.record(@store.value)
+  @store.set(next)
+}
+
+pub fn step_back() {
+  var next = copy @store.value
+  if @history.undo(edit next) { restore(next) }
+}
+
+pub fn step_forward() {
+  var next = copy @store.value
+  if @history.redo(edit next) { restore(next) }
+}
+
+fn restore(next: Plan) { @store.set(next) }
+
+// Undo would otherwise erase the other tab's work.
+fn follow_other_tab() { @history.clear() }

@@ -1,0 +1,25 @@
+// Steps that the page tests share.
+import json
+import test_tabs { BrowserTab, open_blank_tab, role }
+import ./rules/plan { Plan }
+
+pub fn open_plan(plan: Plan) -> BrowserTab {
+  tab = open_blank_tab()
+  tab.store(:local, "plan", json.encode(plan))
+  tab.visit("/")
+  tab
+}
+
+pub fn saved_plan(tab: BrowserTab) -> Plan {
+  json.try_decode<Plan>(tab.stored(:local, "plan") else "") else panic("no plan is saved")
+}
+
+pub fn enter(tab: BrowserTab, field: Str, text: Str) {
+  tab.type(role(:field, field), text)
+  tab.press("enter")
+}
+
+pub fn pick(tab: BrowserTab, picker: Str, part: Str) {
+  tab.click(picker)
+  tab.click(role(:option, part))
+}

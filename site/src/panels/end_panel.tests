@@ -1,0 +1,59 @@
+import test_tabs { css, role }
+import ../pages { enter, open_plan, pick, saved_plan }
+import ../rules/samples { flat_plan }
+
+with test_tabs
+
+test "each end's kit changes that end alone" {
+  tab = open_plan(flat_plan())
+  pick(tab, "Radio", "Kestrel 5 radio")
+  expect tab.texts(css(".speed")) == ["To bar: 200 Mbit/s", "To office: 150 Mbit/s"]
+  tab.click(role(:tab, "Bar"))
+  pick(tab, "Antenna", "Coaster patch")
+  pick(tab, "Mast", "Toadstool tripod")
+  expect tab.texts(css(".speed")) == ["To bar: 200 Mbit/s", "To office: 100 Mbit/s"]
+  expect tab.texts(css("[data-end] .height")) == ["6.0 m", "4.0 m"]
+  expect saved_plan(tab).office.antenna == :tea_tray
+}
+
+test "a climb that would take the cable past its limit is refused, with the reason" {
+  tab = open_plan(flat_plan())
+  pick(tab, "Cable", "Bootlace light cable")
+  enter(tab, "Socket to mast", "32")
+  expect tab.texts(css(".cable-run p"))
+    == ["Cable run: 40 m of 40 m allowed", "32 m ground 6 m climb 2 m slack"]
+  enter(tab, "Antenna height", "6.1")
+  expect tab.texts(css(".fields .alert")) == [
+    "With the climb, that takes 41 m of cable, and Bootlace light is limited to 40 m. Mudlark armoured can go that far.",
+  ]
+  expect tab.value("Antenna height") == "6.00"
+
+  pick(tab, "Cable", "Mudlark armoured cable")
+  enter(tab, "Antenna height", "6.15")
+  expect tab.count(css(".fields .alert")) == 0 and saved_plan(tab).office.height == 615
+  pick(tab, "Cable", "Bootlace light cable")
+  expect tab.count(css(".fields .alert")) == 1 and saved_plan(tab).office.cable == :mudlark
+}
+
+test "a height that can't be had changes nothing" {
+  tab = open_plan(flat_plan())
+  enter(tab, "Antenna height", "9")
+  expect tab.is_visible("The Maypole guyed mast stops at 8.0 m. Pick a taller mast to go higher.")
+  enter(tab, "Antenna height", "-3")
+  expect tab.is_visible("Enter 2.00 to 18.00.")
+  enter(tab, "Antenna height", "")
+  enter(tab, "Socket to mast", "251")
+  expect tab.is_visible("Enter 0 to 250.")
+  expect saved_plan(tab) == flat_plan() and tab.is_disabled("Undo")
+  expect tab.value("Antenna height") == "6.00" and tab.value("Socket to mast") == "10"
+}
+
+test "radios on different bands aren't approved" {
+  tab = open_plan(flat_plan())
+  expect tab.texts(css(".banner p")) == [
+    "It works both ways on all 5 days, at 100 Mbit/s or more, with 5.03 m to spare under the oval.",
+  ]
+  pick(tab, "Radio", "Rook 2 radio")
+  expect tab.texts(css(".stamp")) == ["Not approved"]
+  expect tab.has_text(css(".banner"), "The office is on 2.4 GHz and the bar is on 5.8 GHz")
+}

@@ -1,0 +1,30 @@
+// The panels beside the drawing, one at a time.
+import widgets/tabs
+import ../editor { Panel }
+import ./end_panel { EndPanel }
+
+const panels: List<Panel> = [:end(:office), :end(:bar)]
+
+table title(panel: Panel) -> Str {
+  :end(:office) => "Office"
+  :end(:bar)    => "Bar"
+}
+
+pub view Sidebar() {
+  <aside class="sidebar sheet" aria-label="The plan">
+    <tabs.Tabs
+      id="panels"
+      aria-label="Parts of the plan"
+      items={panels}
+      selected={editor.panel}
+      on.select={editor.show_panel(value)}
+    >
+      view label(panel) { {title(panel)} }
+    </tabs.Tabs>
+    <tabs.Panel id="panels" class="fields">
+      match editor.panel {
+        :end(side) => <EndPanel key={side} side={side}/>
+      }
+    </tabs.Panel>
+  </aside>
+}
