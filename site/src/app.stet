@@ -7,19 +7,22 @@ import ./masthead { Masthead }
 import ./panels/sidebar { Sidebar }
 import ./picture/days { Days }
 import ./picture/side_view { SideView }
+import ./picture/toolbar { Toolbar }
 import ./results/banner { Banner }
 
-type Action = undo | redo
+type Action = undo | redo | remove
 
 const commands: List<Command<Action>> = [
   Command { id: :undo, label: "Undo", keys: "mod+z" },
   Command { id: :redo, label: "Redo", keys: "mod+shift+z" },
+  Command { id: :remove, label: "Remove the selected obstacle", keys: "delete" },
 ]
 
 fn perform(chosen: Action) {
   match chosen {
     :undo => editor.step_back()
     :redo => editor.step_forward()
+    :remove => editor.remove_selected()
   }
 }
 
@@ -34,7 +37,7 @@ view Page() {
     <main>
       <div class="overview">
         <Banner/>
-        <tabs.Panel id="days" class="drawing"><SideView/></tabs.Panel>
+        <tabs.Panel id="days" class="drawing"><Toolbar/><SideView/></tabs.Panel>
         <Days/>
       </div>
       <Sidebar/>

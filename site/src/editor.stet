@@ -3,10 +3,11 @@ import storage
 import extra/undo { History }
 import ./rules/calendar { Day, most_days }
 import ./rules/examples { Example }
+import ./rules/obstacle { Kind, Obstacle }
 import ./rules/plan { Plan, Side }
 import ./rules/verdict { assess }
 
-pub type Panel = end(Side)
+pub type Panel = site | obstacles | end(Side)
 
 live store = storage.slot("plan", Example.meadow.plan(), on.outside_change: follow_other_tab())
 var history = History<Plan>.new(max_steps: 200)
@@ -15,6 +16,9 @@ var history = History<Plan>.new(max_steps: 200)
 var chosen_day: Day = most_days - 1
 
 pub var panel = Panel.end(:office)
+
+// The place in the field's list of the obstacle that's being edited.
+pub var selected: Size? = none
 
 pub live plan = @store.value
 pub live verdict = assess(@plan)
@@ -25,7 +29,10 @@ pub live can_redo = @history.can_redo()
 
 pub fn show_day(day_to_show: Day) { @chosen_day = day_to_show }
 
-pub fn show_panel(panel_to_show: Panel) { @panel = panel_to_show }
+pub fn show_panel(panel_to_show: Panel) {
+  @panel = panel_to_show
+  @selected = none
+}
 
 // Makes a change as one step for Undo. One that fails leaves the plan as it was.
 pub fn change<E>(make_change: fn(edit Plan) fails E) fails E {
@@ -50,7 +57,36 @@ pub fn step_forward() {
   if @history.redo(edit next) { restore(next) }
 }
 
-fn restore(next: Plan) { @store.set(next) }
+fn restore(next: Plan) {
+  if next.field.obstacles.size != @plan.field.obstacles.size { @selected = none }
+  @store.set(next)
+}
 
 // Undo would otherwise erase the other tab's work.
-fn follow_other_tab() { @history.clear() }
+fn follow_other_tab() {
+  @history.clear()
+  @selected = none
+}
+
+pub fn select(index: Size?) {
+  @selected = index
+  @panel = :obstacles
+}
+
+// It arrives on the day that's showing, so that it appears in the drawing.
+pub fn add_obstacle(kind: Kind) {
+  if @plan.field.is_full() { return }
+  newcomer = @plan.field.newcomer(kind, @day)
+  change(next => next.field.add(newcomer))
+  select(@plan.field.obstacles.size - 1)
+}
+
+pub fn change_obstacle(index: Size, changed: fn(Obstacle) -> Obstacle) {
+  change(next => next.field.put(index, changed(next.field.obstacles[index])))
+}
+
+pub fn remove_selected() {
+  index = @selected else return
+  @selected = none
+  change(next => next.field.remove(index))
+}

@@ -1,6 +1,6 @@
 // Steps that the page tests share.
 import json
-import test_tabs { BrowserTab, open_blank_tab, role }
+import test_tabs { BrowserTab, css, open_blank_tab, role }
 import ./rules/plan { Plan }
 
 pub fn open_plan(plan: Plan) -> BrowserTab {
@@ -22,4 +22,8 @@ pub fn enter(tab: BrowserTab, field: Str, text: Str) {
 pub fn pick(tab: BrowserTab, picker: Str, part: Str) {
   tab.click(picker)
   tab.click(role(:option, part))
+}
+
+pub fn working_days(tab: BrowserTab) -> List<Text> {
+  tab.texts(css(".day:not(.failing) .day-name")).map(text => text.replace(" works", ""))
 }

@@ -78,3 +78,14 @@ pub fn summary(plan: Plan, verdict: Verdict) -> Text {
   least = days.map(it => it.clearance.room).min() else panic("there are no days")
   "It works both ways on all {days.size} days, at {slowest} Mbit/s or more, with {metres(least)} to spare under the oval."
 }
+
+// The days on which an obstacle is there.
+pub fn stay(calendar: Calendar, obstacle: Obstacle) -> Text {
+  if obstacle.arrives > calendar.last_day() { return "After the festival" }
+  first = short_day(calendar, obstacle.arrives)
+  match obstacle.last_day {
+    some(last) if last == obstacle.arrives => "{first} only"
+    some(last) => "{first} to {short_day(calendar, last)}"
+    none => if obstacle.arrives == 0 { "Every day" } else { "From {first}" }
+  }
+}

@@ -2,10 +2,14 @@
 import widgets/tabs
 import ../editor { Panel }
 import ./end_panel { EndPanel }
+import ./obstacles_panel { ObstaclesPanel }
+import ./site_panel { SitePanel }
 
-const panels: List<Panel> = [:end(:office), :end(:bar)]
+const panels: List<Panel> = [:site, :obstacles, :end(:office), :end(:bar)]
 
 table title(panel: Panel) -> Str {
+  :site         => "Site"
+  :obstacles    => "Obstacles"
   :end(:office) => "Office"
   :end(:bar)    => "Bar"
 }
@@ -23,6 +27,8 @@ pub view Sidebar() {
     </tabs.Tabs>
     <tabs.Panel id="panels" class="fields">
       match editor.panel {
+        :site => <SitePanel/>
+        :obstacles => <ObstaclesPanel/>
         :end(side) => <EndPanel key={side} side={side}/>
       }
     </tabs.Panel>

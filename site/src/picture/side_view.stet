@@ -19,7 +19,7 @@ pub view SideView() {
     <Sky frame={@frame}/>
     <Readout frame={@frame}/>
     for index, obstacle in editor.plan.field.obstacles key index {
-      <Thing frame={@frame} obstacle={obstacle}/>
+      <Thing frame={@frame} index={index} obstacle={obstacle}/>
     }
     <polygon class="ground" points={@frame.ground_points(@ground)}/>
     <Distances frame={@frame}/>

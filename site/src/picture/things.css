@@ -1,5 +1,6 @@
 .outline { fill: transparent; stroke-width: 1.2; stroke-dasharray: 4 4 }
 .absent .outline { fill: #ffffff0d; stroke: #fff7 }
+.selected .outline { stroke: #ffd66b; stroke-width: 2; stroke-dasharray: none }
 
 text { fill: #fff; font-size: 13px; text-anchor: middle; pointer-events: none }
 .absent text { fill: #fffc }

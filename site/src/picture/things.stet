@@ -5,13 +5,13 @@ import ../words
 import ./frame { Frame, peak_of }
 import ./scenery { Scenery }
 
-pub view Thing(frame: Frame, obstacle: Obstacle) {
+pub view Thing(frame: Frame, index: Size, obstacle: Obstacle) {
   live ground = editor.plan.field.ground
   live is_there = obstacle.is_there(editor.day)
   live middle = (frame.x(obstacle.start) + frame.x(obstacle.end())) / 2.0
   live top = frame.y(peak_of(@ground, obstacle))
 
-  <g class="thing" class.absent={not @is_there}>
+  <g class="thing" class.absent={not @is_there} class.selected={editor.selected == index}>
     if @is_there {
       <Scenery frame={frame} ground={@ground} obstacle={obstacle}/>
     }

@@ -9,7 +9,10 @@ pub type Position = Int where 0 <= it <= longest_field
 pub type Width = Int where 1 <= it <= longest_field
 
 // In centimetres.
-pub type ObstacleHeight = Int where 50 <= it <= 3000
+pub const shortest_obstacle = 50
+pub const tallest_obstacle = 3000
+
+pub type ObstacleHeight = Int where shortest_obstacle <= it <= tallest_obstacle
 
 // A rigid thing is propped level with the highest ground under it, and the others follow the
 // ground. `width` and `height` are what a new one starts with.

@@ -1,0 +1,119 @@
+// Lists the obstacles, and edits the one that's selected.
+import icons { Icon }
+import ../editor
+import ../rules/calendar { Day }
+import ../rules/obstacle { Obstacle, shortest_obstacle, tallest_obstacle }
+import ../words
+import ./inputs { HeightField, WholeField }
+
+pub view ObstaclesPanel() {
+  if editor.plan.field.obstacles.is_empty() {
+    <p class="empty">
+      "The field is empty. Add a crowd, a truck or a stage from the row above the drawing."
+    </p>
+  }
+  <ul tabindex="-1" aria-label="Obstacles">
+    for index, obstacle in editor.plan.field.obstacles key index {
+      <li class.open={editor.selected == index}>
+        <Heading index={index} obstacle={obstacle}/>
+        if editor.selected == index { <Details index={index} obstacle={obstacle}/> }
+      </li>
+    }
+  </ul>
+}
+
+view Heading(index: Size, obstacle: Obstacle) {
+  live is_open = editor.selected == index
+
+  <button
+    class="plain heading"
+    aria-expanded={@is_open}
+    on.click={editor.select(if @is_open { none } else { some(index) })}
+  >
+    <b>{obstacle.title()}</b>
+    <small class="muted">{words.stay(editor.plan.calendar, obstacle)}</small>
+    if editor.verdict.obstacles.get(index) is some(clearance) {
+      <span
+        class="badge"
+        class.success={clearance.is_clear()}
+        class.danger={not clearance.is_clear()}
+      >
+        {words.room(clearance)}
+      </span>
+    }
+  </button>
+}
+
+view Details(index: Size, obstacle: Obstacle) {
+  live length = editor.plan.length()
+
+  <div class="details">
+    <label>
+      "Name"
+      <input
+        maxlength="24"
+        placeholder={obstacle.kind.label}
+        value={obstacle.name}
+        on.change={editor.change_obstacle(index, it => Obstacle { ..it, name: value })}
+      />
+    </label>
+    <Stay index={index} obstacle={obstacle}/>
+    <div class="pair">
+      <WholeField
+        label="From office"
+        unit="m"
+        amount={obstacle.start}
+        low={0}
+        high={@length - obstacle.width}
+        on.enter={editor.change_obstacle(index, it => Obstacle { ..it, start: value })}
+      />
+      <WholeField
+        label="Width"
+        unit="m"
+        amount={obstacle.width}
+        low={1}
+        high={@length}
+        on.enter={editor.change_obstacle(index, it => Obstacle { ..it, width: value })}
+      />
+      <HeightField
+        label="Height"
+        amount={obstacle.height}
+        low={shortest_obstacle}
+        high={tallest_obstacle}
+        on.enter={editor.change_obstacle(index, it => Obstacle { ..it, height: value })}
+      />
+    </div>
+    <button class="small" on.click={editor.remove_selected()}>
+      <Icon name={icons.trash_2}/>"Remove"
+    </button>
+  </div>
+}
+
+view Stay(index: Size, obstacle: Obstacle) {
+  live calendar = editor.plan.calendar
+
+  // Its days stay on offer even if the festival has since been cut short.
+  live latest: Day = max(@calendar.last_day(), obstacle.last_day else obstacle.arrives)
+
+  <div class="pair">
+    <label>
+      "Arrives"
+      <select
+        value={obstacle.arrives}
+        on.change={editor.change_obstacle(index, it => it.arriving(value))}
+      >
+        for day in 0..=@latest { <option value={day}>{@calendar.name(day)}</option> }
+      </select>
+    </label>
+    <label>
+      "Last day"
+      <select
+        value={obstacle.last_day}
+        on.change={editor.change_obstacle(index, it => it.leaving(value))}
+      >
+        <option value="">"To the end"</option>
+        for day in 0..=@latest { <option value={day}>{@calendar.name(day)}</option> }
+      </select>
+    </label>
+  </div>
+}

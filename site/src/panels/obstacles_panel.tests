@@ -1,0 +1,71 @@
+import test_tabs { css, role }
+import ../pages { enter, open_plan, saved_plan, working_days }
+import ../rules/samples { flat_plan, thing }
+
+with test_tabs
+
+test "a tall truck spoils just the days that it's there" {
+  tab = open_plan(flat_plan())
+  tab.click(css("[data-day='1']"))
+  tab.click("Add Truck")
+  expect tab.texts(css(".heading")) == ["Truck From Thu 0.83 m to spare"]
+  enter(tab, "Height", "5.5")
+  expect working_days(tab) == ["Wednesday"]
+  tab.type("Last day", "Friday")
+  expect tab.texts(css(".heading")) == ["Truck Thu to Fri 0.47 m too high"]
+  expect working_days(tab) == ["Wednesday", "Saturday", "Sunday"]
+  tab.type("Arrives", "Sunday")
+  enter(tab, "Name", "Ice van")
+  expect tab.texts(css(".heading")) == ["Ice van Sun only 0.47 m too high"]
+  expect tab.texts(css(".banner p"))
+    == ["It fails on Sunday. Ice van is 0.47 m too high for the oval to clear."]
+
+  // The oval is thinner near a mast: 0.42 m at 10 m out.
+  enter(tab, "From office", "0")
+  enter(tab, "Width", "10")
+  expect tab.texts(css(".stamp")) == ["Approved"]
+}
+
+test "Delete removes the selected obstacle, once, and never while typing" {
+  tab = open_plan(flat_plan())
+  tab.click("Add Stage")
+  tab.click("Add Crowd")
+  tab.click(css(".heading", showing: "Stage"))
+  tab.press_in("Name", "delete")
+  expect tab.count(css(".heading")) == 2
+  tab.press_in("Remove", "delete")
+  tab.press("delete")
+  expect tab.texts(css(".heading b")) == ["Crowd"]
+  tab.click(css(".heading"))
+  tab.click("Remove")
+  expect tab.has_text(css(".fields"), "The field is empty.")
+}
+
+test "undoing an obstacle leaves nothing selected" {
+  tab = open_plan(flat_plan())
+  tab.click("Add Stage")
+  tab.click("Undo")
+  tab.press("delete")
+  tab.click("Redo")
+  expect tab.texts(css(".heading b")) == ["Stage"] and tab.count(css(".details")) == 0
+}
+
+test "a full field takes no more" {
+  var plan = flat_plan()
+  for _ in 0..39 { plan.field.add(thing(:marquee, 10, 200, 0)) }
+  tab = open_plan(plan)
+  tab.click("Add Trees")
+  expect tab.is_disabled("Add Trees") and saved_plan(tab).field.obstacles.size == 40
+}
+
+test "a festival that's cut short keeps what was to come later" {
+  var plan = flat_plan()
+  plan.field.add(thing(:stage, 90, 900, 4))
+  tab = open_plan(plan)
+  tab.click(role(:tab, "Site"))
+  enter(tab, "Days, with setup", "3")
+  expect tab.texts(css(".stamp")) == ["Approved"] and tab.texts(css(".today")) == ["Friday"]
+  tab.click(role(:tab, "Obstacles"))
+  tab.click(css(".heading", showing: "After the festival"))
+  expect tab.value("Arrives") == "4"
+}

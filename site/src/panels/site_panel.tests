@@ -1,0 +1,43 @@
+import test_tabs { css, role }
+import ../pages { enter, open_plan, working_days }
+import ../rules/samples { flat_plan, thing }
+
+with test_tabs
+
+test "a longer field is slower, and fails when it's slower than what's needed" {
+  tab = open_plan(flat_plan())
+  tab.click(role(:tab, "Site"))
+  tab.type(role(:field, "Setup day"), "Friday")
+
+  // Four times as far loses 12 dB more, which leaves a margin of 12.
+  enter(tab, "Mast to mast", "800")
+  expect tab.texts(css(".banner p")) == [
+    "It fails on 5 of 5 days, first on Friday. Office → bar gets 30 of the 50 Mbit/s needed, because the signal is too weak.",
+  ]
+  enter(tab, "Speed needed each way", "30")
+  expect working_days(tab) == ["Friday", "Saturday", "Sunday", "Monday", "Tuesday"]
+  enter(tab, "Speed needed each way", "201")
+  expect tab.has_text(css(".banner"), "because the office's radio is too slow.")
+}
+
+test "a link that fails in one direction isn't approved" {
+  var plan = flat_plan()
+  plan.field.add(thing(:crowd, 0, 200, 4))
+  tab = open_plan(plan)
+  expect tab.texts(css(".stamp")) == ["Not approved"]
+  expect tab.texts(css(".banner p")) == [
+    "It fails on Sunday. Bar → office gets 10 of the 50 Mbit/s needed, because it's too weak beside the crowd's phones.",
+  ]
+  expect tab.texts(css(".speed.blocked")) == ["To office: 10 Mbit/s"]
+    and tab.texts(css(".day .slow")) == ["← 10"]
+}
+
+test "a typed hump blocks the link until the ground is levelled" {
+  tab = open_plan(flat_plan())
+  tab.click(role(:tab, "Site"))
+  tab.type("Ground at", "50 m")
+  enter(tab, "Ground level", "5.5")
+  expect tab.has_text(css(".banner"), "The ground is 0.34 m too high")
+  tab.click("Level the ground")
+  expect tab.texts(css(".stamp")) == ["Approved"]
+}
