@@ -1,6 +1,7 @@
 // Plans a radio link from a festival's site office to one of its bars.
 import widgets/shortcuts { Command }
 import widgets/tabs
+import widgets/toasts
 import widgets/tooltips
 import ./editor
 import ./masthead { Masthead }
@@ -10,12 +11,13 @@ import ./picture/side_view { SideView }
 import ./picture/toolbar { Toolbar }
 import ./results/banner { Banner }
 
-type Action = undo | redo | remove
+type Action = undo | redo | remove | let_go
 
 const commands: List<Command<Action>> = [
   Command { id: :undo, label: "Undo", keys: "mod+z" },
   Command { id: :redo, label: "Redo", keys: "mod+shift+z" },
   Command { id: :remove, label: "Remove the selected obstacle", keys: "delete" },
+  Command { id: :let_go, label: "Abandon a drag, or deselect", keys: "escape" },
 ]
 
 fn perform(chosen: Action) {
@@ -23,6 +25,7 @@ fn perform(chosen: Action) {
     :undo => editor.step_back()
     :redo => editor.step_forward()
     :remove => editor.remove_selected()
+    :let_go => if editor.is_drafting { editor.drop_draft() } else { editor.deselect() }
   }
 }
 
@@ -42,6 +45,7 @@ view Page() {
       </div>
       <Sidebar/>
     </main>
+    <toasts.ToastList/>
     <tooltips.Tooltips/>
   </div>
 }

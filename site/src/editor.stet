@@ -12,6 +12,9 @@ pub type Panel = site | obstacles | end(Side)
 live store = storage.slot("plan", Example.meadow.plan(), on.outside_change: follow_other_tab())
 var history = History<Plan>.new(max_steps: 200)
 
+// The plan as it would be if the drag that's under way were to end now.
+var draft: Plan? = none
+
 // The page opens on the last day, when the field is full.
 var chosen_day: Day = most_days - 1
 
@@ -20,7 +23,8 @@ pub var panel = Panel.end(:office)
 // The place in the field's list of the obstacle that's being edited.
 pub var selected: Size? = none
 
-pub live plan = @store.value
+pub live plan = @draft else @store.value
+pub live is_drafting = @draft is not none
 pub live verdict = assess(@plan)
 pub live day: Day = min(@chosen_day, @plan.calendar.last_day())
 pub live today = @verdict.days[@day]
@@ -42,10 +46,21 @@ pub fn change<E>(make_change: fn(edit Plan) fails E) fails E {
 }
 
 fn save(next: Plan) {
+  drop_draft()
   if next == @store.value { return }
   @history.record(@store.value)
   @store.set(next)
 }
+
+pub fn begin_draft() { @draft = @store.value }
+
+pub fn change_draft(make_change: fn(edit Plan)) {
+  if edit @draft is some(next) { make_change(edit next) }
+}
+
+pub fn keep_draft() { save(copy @plan) }
+
+pub fn drop_draft() { @draft = none }
 
 pub fn step_back() {
   var next = copy @store.value
@@ -58,20 +73,24 @@ pub fn step_forward() {
 }
 
 fn restore(next: Plan) {
+  drop_draft()
   if next.field.obstacles.size != @plan.field.obstacles.size { @selected = none }
   @store.set(next)
 }
 
 // Undo would otherwise erase the other tab's work.
 fn follow_other_tab() {
+  drop_draft()
   @history.clear()
   @selected = none
 }
 
-pub fn select(index: Size?) {
+pub fn select(index: Size) {
   @selected = index
   @panel = :obstacles
 }
+
+pub fn deselect() { @selected = none }
 
 // It arrives on the day that's showing, so that it appears in the drawing.
 pub fn add_obstacle(kind: Kind) {

@@ -3,6 +3,7 @@ import ./rules/calendar { Calendar, Day }
 import ./rules/clearance { Clearance }
 import ./rules/obstacle { Obstacle }
 import ./rules/plan { Plan, Side }
+import ./rules/rig { Rig }
 import ./rules/signal
 import ./rules/verdict { DayReport, Verdict }
 
@@ -88,4 +89,10 @@ pub fn stay(calendar: Calendar, obstacle: Obstacle) -> Text {
     some(last) => "{first} to {short_day(calendar, last)}"
     none => if obstacle.arrives == 0 { "Every day" } else { "From {first}" }
   }
+}
+
+// Why an antenna won't go any higher.
+pub fn height_limit(rig: Rig) -> Text {
+  if rig.highest() == rig.mast.reach { return "That's the top of the {rig.mast.label}." }
+  "The cable is at its limit of {rig.cable.limit} m, counting the climb."
 }

@@ -28,7 +28,7 @@ view Heading(index: Size, obstacle: Obstacle) {
   <button
     class="plain heading"
     aria-expanded={@is_open}
-    on.click={editor.select(if @is_open { none } else { some(index) })}
+    on.click={if @is_open { editor.deselect() } else { editor.select(index) }}
   >
     <b>{obstacle.title()}</b>
     <small class="muted">{words.stay(editor.plan.calendar, obstacle)}</small>

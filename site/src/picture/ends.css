@@ -6,3 +6,8 @@
 text { fill: #fff; font-weight: 600; text-anchor: middle }
 .height { font-size: 15px }
 .place { font-size: 13px }
+
+.grip { fill: #ffd66b1f; stroke: #ffd66b; stroke-width: 1.5; cursor: ns-resize }
+.grip:hover { fill: #ffd66b55 }
+.grip .reach { fill: transparent; stroke: none }
+.grip path { fill: none }

@@ -4,6 +4,7 @@ import ../rules/catalog { Antenna, Mast }
 import ../rules/plan { Side }
 import ../words
 import ./frame { Frame }
+import ./gesture
 
 // Both ends are drawn as the office's is, with the mast's foot at 0,0, and the bar's is mirrored.
 pub view End(frame: Frame, side: Side) {
@@ -16,6 +17,7 @@ pub view End(frame: Frame, side: Side) {
 
   <g
     data-end={side.name}
+    on.pointerdown={gesture.offer(:antenna(side))}
     transform="translate({frame.x(editor.plan.position_of(side))} {frame.y(editor.plan.foot_of(side))})"
   >
     <g transform="scale({@facing} 1)">
@@ -28,7 +30,12 @@ pub view End(frame: Frame, side: Side) {
         <path class="antenna" d={antenna_path(@rig.antenna)}/>
       </g>
     </g>
-    <text class="height" y={-@rise - 26.0}>{words.metres(@rig.height)}</text>
+    <g class="grip" transform="translate(0 {-@rise})">
+      <circle class="reach" r="30"/>
+      <circle r="19"/>
+      <path d="M-5 -23l5 -5l5 5M-5 23l5 5l5 -5"/>
+    </g>
+    <text class="height" y={-@rise - 35.0}>{words.metres(@rig.height)}</text>
     <text class="place" x={-46.0 * @facing * @size} y="18">{side.label}</text>
   </g>
 }

@@ -36,6 +36,9 @@ pub fn Frame.y(self, level: Int) -> F64 { (@zero() - @rise(level)).round_to(1) }
 // How tall something of this height is drawn.
 pub fn Frame.rise(self, height: Int) -> F64 { @zero() * F64(height) / F64(@ceiling) }
 
+// How many times larger a metre of height is drawn than a metre of distance.
+pub fn Frame.stretch(self) -> F64 { @rise(100) * F64(@length) / @span() }
+
 pub fn Frame.metres_at(self, x: F64) -> F64 { (x - @margin) * F64(@length) / @span() }
 
 pub fn Frame.level_at(self, y: F64) -> F64 { (@zero() - y) * F64(@ceiling) / @zero() }

@@ -1,4 +1,4 @@
-#side-view { display: block; width: 100%; user-select: none }
+#side-view { display: block; width: 100%; user-select: none; touch-action: none }
 
 .sky { fill: url(#sky) }
 stop { transition: stop-color 0.6s }
@@ -29,3 +29,8 @@ stop:nth-child(3) { stop-color: #79b0ac }
 .today { fill: #fff; font-size: 18px; font-weight: 700; text-anchor: middle }
 .speed path { fill: currentColor; fill-opacity: 0.16 }
 .speed text { fill: currentColor; font-size: 14px; font-weight: 600; text-anchor: middle }
+
+.sketching { cursor: crosshair }
+.sketching :global(*) { pointer-events: none }
+.peg { fill: #ffd66b }
+.hint { margin: 0; padding: 0.35rem 0.8rem; color: var(--muted-foreground); font-size: 0.8rem }

@@ -4,15 +4,21 @@ import ../rules/plan { Side }
 import ../words
 import ./ends { End }
 import ./frame { Frame, ticks }
-import ./things { Thing }
+import ./gesture
+import ./things { Handles, Thing }
 
 pub view SideView() {
-  live frame = Frame.around(editor.plan, 1000.0, 440.0, 110.0, 56.0)
+  live frame = gesture.held_frame else Frame.around(editor.plan, 1000.0, 440.0, 110.0, 56.0)
   live ground = editor.plan.field.ground
 
   <svg
     id="side-view"
     viewBox="0 0 {@frame.width} {@frame.height}"
+    class.sketching={gesture.tool == :sketch}
+    on.pointerdown={gesture.press(@frame, event)}
+    on.pointermove={gesture.move(event)}
+    on.pointerup={gesture.release(event)}
+    on.pointercancel={gesture.cancel(event)}
     role="group"
     aria-label="Side view of the field on {editor.plan.calendar.name(editor.day)}"
   >
@@ -26,7 +32,22 @@ pub view SideView() {
     <Beam frame={@frame}/>
     for side in Side.all { <End frame={@frame} side={side}/> }
     <TightestPoint frame={@frame}/>
+    if gesture.tool == :sketch {
+      for peg, level in @ground.levels key peg {
+        <circle class="peg" cx={@frame.x(@ground.position_of(peg))} cy={@frame.y(level)} r="3"/>
+      }
+    } else if editor.selected is some(index)
+        and editor.plan.field.obstacles.get(index) is some(obstacle) {
+      <Handles frame={@frame} index={index} obstacle={obstacle}/>
+    }
   </svg>
+  <p class="hint">
+    match gesture.tool {
+      :move => "Keep the oval clear. Drag an antenna up or down, or an obstacle along the field."
+      :sketch => "Draw across the picture to shape the ground."
+    }
+    " Heights are drawn at {@frame.stretch().to_fixed(1)} times the scale of distances."
+  </p>
 }
 
 // It's morning while the field is quiet, and sunset once the crowd is in.

@@ -5,3 +5,8 @@
 text { fill: #fff; font-size: 13px; text-anchor: middle; pointer-events: none }
 .absent text { fill: #fffc }
 .when { font-size: 11px }
+
+.thing { cursor: grab }
+.thing:not(.selected):hover .outline { stroke: #ffd66b }
+[data-handle] { fill: #ffd66b; stroke: transparent; stroke-width: 12; cursor: ew-resize }
+[data-handle="top"] { cursor: ns-resize }

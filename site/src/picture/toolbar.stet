@@ -2,9 +2,22 @@
 import icons { Icon }
 import ../editor
 import ../rules/obstacle { Kind }
+import ./gesture
 
 pub view Toolbar() {
   <div class="tools">
+    <div class="segmented" role="group" aria-label="Tool">
+      <button class="small" aria-pressed={gesture.tool == :move} on.click={gesture.choose(:move)}>
+        <Icon name={icons.hand}/>"Move"
+      </button>
+      <button
+        class="small"
+        aria-pressed={gesture.tool == :sketch}
+        on.click={gesture.choose(:sketch)}
+      >
+        <Icon name={icons.pencil}/>"Sketch ground"
+      </button>
+    </div>
     <div class="adders" role="group" aria-label="Add an obstacle">
       <span class="muted">
         if editor.plan.field.is_full() { "The field is full" } else { "Add" }
@@ -14,7 +27,7 @@ pub view Toolbar() {
           class="ghost small"
           aria-label="Add {kind.label}"
           disabled={editor.plan.field.is_full()}
-          on.click={editor.add_obstacle(kind)}
+          on.click={add(kind)}
         >
           <KindIcon kind={kind}/>
           {kind.label}
@@ -22,6 +35,12 @@ pub view Toolbar() {
       }
     </div>
   </div>
+}
+
+// The next thing that anyone does with a new obstacle is to move it.
+fn add(kind: Kind) {
+  editor.add_obstacle(kind)
+  gesture.choose(:move)
 }
 
 view KindIcon(kind: Kind) {

@@ -84,6 +84,9 @@ pub fn Rig.set_height(edit self, height: MastHeight) {
   @height = height
 }
 
+// Slides the antenna as near to a height as its mast and its cable allow.
+pub fn Rig.slide_to(edit self, height: Int) { @height = height.clamp(lowest_height, @highest()) }
+
 pub fn Rig.set_ground_run(edit self, ground_run: GroundRun) {
   claim succeeds == (run_for(ground_run, @height) <= @cable.limit)
   claim self == if succeeds { Rig { ..old self, ground_run } } else { old self }

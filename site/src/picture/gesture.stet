@@ -1,0 +1,114 @@
+// The drag that's under way in the side view. It works on a draft of the plan, which is saved as
+// one step when the pointer lets go, and is dropped if anything interrupts it.
+import widgets/toasts
+import ../editor
+import ../rules/dragging { Handle, dragged, snapped }
+import ../rules/ground { Level, Peg, highest_ground }
+import ../rules/plan { Plan, Side }
+import ../words
+import ./frame { Frame }
+
+pub type Tool = move | sketch
+pub type Grip = antenna(Side) | obstacle(Size, Handle) | ground
+
+data Point { x: F64, y: F64 }
+
+// `frame` and `before` are the drawing's scale and the plan as they were at the press.
+data Drag { grip: Grip, pointer: Int, frame: Frame, before: Plan, origin: Point, latest: Point }
+
+// A click may wobble this far in the drawing without moving anything.
+const wobble = 3.0
+
+pub var tool = Tool.move
+var drag: Drag? = none
+
+// A part of the drawing says that it was pressed just before the drawing itself hears of it.
+var pressed: Grip? = none
+
+// An Undo, or a change from anywhere else, drops the draft and so ends the drag.
+live current = if editor.is_drafting { @drag } else { none }
+
+// The scale holds still during a drag, or what's held would slide away from the pointer.
+pub live held_frame = @current?.frame
+
+pub fn choose(chosen: Tool) { @tool = chosen }
+
+pub fn offer(grip: Grip) { @pressed = grip }
+
+pub fn press(frame: Frame, event: PointerEvent) {
+  offered = replace(edit @pressed, none)
+  if event.button != 0 or (@current is some(other) and other.pointer != event.id) { return }
+  grip = if @tool == :sketch { Grip.ground } else { offered else return editor.deselect() }
+  match grip {
+    :antenna(side) => editor.show_panel(:end(side))
+    :obstacle(index, _) => editor.select(index)
+    :ground => {}
+  }
+
+  editor.begin_draft()
+  origin = point_in(frame, event)
+  begun = Drag { grip, pointer: event.id, frame, before: editor.plan, origin, latest: origin }
+  if grip == :ground { follow(begun, origin) } else { @drag = begun }
+}
+
+pub fn move(event: PointerEvent) {
+  held = drag_of(event) else return
+  point = point_in(held.frame, event)
+  is_near = (point.x - held.origin.x).hypot(point.y - held.origin.y) < wobble
+  if not (is_near and held.latest == held.origin) { follow(held, point) }
+}
+
+pub fn release(event: PointerEvent) {
+  held = drag_of(event) else return
+  editor.keep_draft()
+  if held.grip is :antenna(side)
+      and held.wanted_height(side, held.latest) > editor.plan.rig(side).highest() {
+    toasts.show(words.height_limit(editor.plan.rig(side)))
+  }
+}
+
+pub fn cancel(event: PointerEvent) {
+  if drag_of(event) is not none { editor.drop_draft() }
+}
+
+fn drag_of(event: PointerEvent) -> Drag? {
+  if @current?.pointer == event.id { @current } else { none }
+}
+
+fn point_in(frame: Frame, event: PointerEvent) -> Point {
+  scale = frame.width / event.width
+  Point { x: event.x * scale, y: event.y * scale }
+}
+
+fn follow(held: Drag, point: Point) {
+  editor.change_draft(plan => held.apply(edit plan, point))
+  @drag = Drag { ..held, latest: point }
+}
+
+fn Drag.apply(self, edit plan: Plan, point: Point) {
+  match @grip {
+    :ground => plan.field.sketch(@on_ground(@latest), @on_ground(point))
+    :antenna(side) => plan.rig(side).slide_to(@wanted_height(side, point))
+    :obstacle(index, handle) => {
+      obstacle = @before.field.obstacles[index]
+      plan.field.put(index, dragged(obstacle, handle, @along(point), @up(point), plan.length()))
+    }
+  }
+}
+
+fn Drag.along(self, point: Point) -> Int {
+  (@frame.metres_at(point.x) - @frame.metres_at(@origin.x)).round().to_int_clamped()
+}
+
+fn Drag.up(self, point: Point) -> Int {
+  (@frame.level_at(point.y) - @frame.level_at(@origin.y)).round().to_int_clamped()
+}
+
+fn Drag.wanted_height(self, side: Side, point: Point) -> Int {
+  snapped(@before.rig(side).height + @up(point))
+}
+
+fn Drag.on_ground(self, point: Point) -> (Peg, Level) {
+  level = @frame.level_at(point.y).round().to_int_clamped(0, highest_ground)
+  (@before.field.ground.nearest_peg(@frame.metres_at(point.x)), level)
+}

@@ -1,0 +1,142 @@
+import test_tabs { BrowserTab, css, open_tab }
+import ../pages { enter, open_plan, saved_plan }
+import ../rules/samples { flat_plan, thing }
+
+with test_tabs
+
+// The flat plan's 200 m are drawn from x = 110 to 890, and its 12 m of height from y = 384 up to 0.
+fn x(metres: Int) -> F64 { 110.0 + 3.9 * F64(metres) }
+
+fn y(centimetres: Int) -> F64 { 384.0 - 0.32 * F64(centimetres) }
+
+fn point(tab: BrowserTab, metres: Int, centimetres: Int) {
+  tab.point_at(css("#side-view"), x(metres), y(centimetres))
+}
+
+fn hold(tab: BrowserTab, from: (Int, Int), to: (Int, Int)) {
+  point(tab, from.0, from.1)
+  tab.pointer_down()
+  point(tab, (from.0 + to.0) / 2, (from.1 + to.1) / 2)
+  point(tab, to.0, to.1)
+}
+
+fn pull(tab: BrowserTab, from: (Int, Int), to: (Int, Int)) {
+  hold(tab, from, to)
+  tab.pointer_up()
+}
+
+fn with_truck() -> Plan {
+  var plan = flat_plan()
+  plan.field.add(thing(:truck, 90, 400, 1))
+  plan
+}
+
+fn saved_truck(tab: BrowserTab) -> (Int, Int, Int) {
+  truck = saved_plan(tab).field.obstacles[0]
+  (truck.start, truck.end(), truck.height)
+}
+
+test "an antenna follows the pointer, and the whole drag is one step" {
+  tab = open_plan(flat_plan())
+  hold(tab, (200, 600), (190, 730))
+  expect tab.texts(css("[data-end] .height")) == ["6.0 m", "7.3 m"]
+  expect tab.value("Antenna height") == "7.30"
+  tab.pointer_up()
+  point(tab, 200, 300)
+  expect saved_plan(tab).bar.height == 730
+  tab.click("Undo")
+  expect saved_plan(tab) == flat_plan() and tab.is_disabled("Undo")
+}
+
+test "an antenna stops where its mast or its cable runs out" {
+  var plan = flat_plan()
+  plan.bar.set_ground_run(81)
+  tab = open_plan(plan)
+  pull(tab, (0, 600), (0, 1100))
+  expect tab.is_visible("That's the top of the Maypole guyed mast.")
+  pull(tab, (200, 600), (200, 1100))
+  expect tab.is_visible("The cable is at its limit of 90 m, counting the climb.")
+  expect tab.texts(css("[data-end] .height")) == ["8.0 m", "7.0 m"]
+}
+
+test "an obstacle is resized by its handles, and can't be dragged past a mast" {
+  tab = open_plan(with_truck())
+  pull(tab, (100, 200), (60, 250))
+  expect saved_truck(tab) == (50, 70, 400)
+  pull(tab, (50, 200), (40, 200))
+  pull(tab, (70, 200), (80, 200))
+  pull(tab, (60, 400), (60, 550))
+  expect saved_truck(tab) == (40, 80, 550)
+  pull(tab, (60, 200), (260, 200))
+  expect saved_truck(tab) == (160, 200, 550)
+}
+
+test "a click selects without moving, and a click on the sky lets go" {
+  tab = open_plan(with_truck())
+  point(tab, 100, 200)
+  tab.pointer_down()
+  tab.point_at(css("#side-view"), x(100) + 2.4, y(200))
+  tab.pointer_up()
+  expect tab.count(css(".thing.selected")) == 1 and tab.is_disabled("Undo")
+  pull(tab, (150, 900), (150, 900))
+  expect tab.count(css(".thing.selected")) == 0
+}
+
+test "a sketched slope is kept, and goes under an obstacle without moving it" {
+  tab = open_plan(with_truck())
+  tab.click("Sketch ground")
+  pull(tab, (100, 100), (120, 500))
+  expect saved_plan(tab).field.ground.levels[19..26] == [0, 100, 200, 300, 400, 500, 0]
+  expect saved_truck(tab) == (90, 110, 400)
+
+  // The truck's far end now stands on 3 m of ground.
+  expect tab.texts(css(".tightest text")) == ["1.97 m too high"]
+}
+
+test "Escape abandons a drag" {
+  tab = open_plan(with_truck())
+  hold(tab, (100, 200), (50, 200))
+  tab.press("escape")
+  point(tab, 30, 200)
+  tab.pointer_up()
+  expect saved_plan(tab) == with_truck() and tab.value("From office") == "90"
+}
+
+test "an obstacle that's deleted while it's held stays deleted" {
+  tab = open_plan(with_truck())
+  hold(tab, (100, 200), (50, 200))
+  tab.press("delete")
+  point(tab, 30, 200)
+  tab.pointer_up()
+  expect saved_plan(tab) == flat_plan()
+}
+
+test "a drag doesn't overwrite what another tab saves meanwhile" {
+  tab = open_plan(with_truck())
+  other = open_tab("/")
+  hold(tab, (100, 200), (50, 200))
+  enter(other, "Antenna height", "7")
+  point(tab, 30, 200)
+  tab.pointer_up()
+  expect saved_plan(tab).office.height == 700 and saved_truck(tab) == (90, 110, 400)
+}
+
+test "a half-typed entry goes to its own end when the other's antenna is grabbed" {
+  tab = open_plan(flat_plan())
+  tab.type("Socket to mast", "33")
+  pull(tab, (200, 600), (200, 700))
+  plan = saved_plan(tab)
+  expect (plan.office.ground_run, plan.bar.ground_run, plan.bar.height) == (33, 10, 700)
+}
+
+test "a second finger is ignored, and an interrupted touch changes nothing" {
+  (tab, drawing) = (open_plan(flat_plan()), css("#side-view"))
+  tab.finger_down(drawing, x(0), y(600))
+  tab.finger_move(drawing, x(0), y(700))
+  tab.finger_down(drawing, x(200), y(600), finger: 2)
+  tab.finger_move(drawing, x(200), y(300), finger: 2)
+  tab.finger_up(finger: 2)
+  expect tab.texts(css("[data-end] .height")) == ["7.0 m", "6.0 m"]
+  tab.cancel_touch()
+  expect tab.texts(css("[data-end] .height")) == ["6.0 m", "6.0 m"]
+}
