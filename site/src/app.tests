@@ -13,16 +13,16 @@ test "the full field has every obstacle, and the tightest point is marked" {
   expect tab.texts(css(".thing:not(.absent) .name"))
     == ["Orchard", "Sound truck", "Main stage", "Crowd"]
 
-  // The stage's roof is at 1.89 + 7.8 m. At its far end, the line of sight is at 7.74 m, and the
+  // The stage's roof is at 1.89 + 6.8 m. At its far end, the line of sight is at 7.74 m, and the
   // oval's radius is 0.95 m.
-  expect tab.texts(css(".tightest text")) == ["2.9 m too high"]
+  expect tab.texts(css(".tightest text")) == ["1.9 m too high"]
 }
 
 test "the link works on setup day, and fails once the stage is up" {
   tab = open_tab("/")
   expect tab.texts(css(".stamp")) == ["Not approved"]
   expect tab.texts(css(".banner p")) == [
-    "It fails on 3 of 5 days, first on Friday. Main stage is 2.9 m too high for the oval to clear.",
+    "It fails on 3 of 5 days, first on Friday. Main stage is 1.9 m too high for the oval to clear.",
   ]
   expect tab.texts(css(".day-name"))
     == ["Wednesday works", "Thursday works", "Friday fails", "Saturday fails", "Sunday fails"]

@@ -31,7 +31,7 @@ pub view WholeField(label: Str, unit: Str, amount: Int, low: Int, high: Int, on.
         value={amount}
         on.change={enter(value)}
       />
-      {unit}
+      <span class="muted">{unit}</span>
     </span>
     if @is_refused {
       <small class="danger" role="alert">"Enter {low} to {high}."</small>

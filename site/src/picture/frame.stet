@@ -74,7 +74,7 @@ pub fn Frame.obstacle_points(self, ground: Ground, obstacle: Obstacle) -> Text {
   (top + foot).join(" ")
 }
 
-pub fn peak_of(ground: Ground, obstacle: Obstacle) -> Int {
+fn peak_of(ground: Ground, obstacle: Obstacle) -> Int {
   (corners(ground, obstacle).map(at => ground.level_at(at)).max() else 0) + obstacle.height
 }
 

@@ -65,7 +65,7 @@ view Sky(frame: Frame) {
     <circle
       class="star"
       cx={star * star * 73 % 997}
-      cy={star * 59 % 127 + 6}
+      cy={star * 59 % 127 + 44}
       r={0.6 + F64(star % 3) * 0.3}
     />
   }

@@ -3,7 +3,7 @@ import ../editor
 import ../rules/dragging { Handle }
 import ../rules/obstacle { Obstacle }
 import ../words
-import ./frame { Frame, peak_of }
+import ./frame { Frame }
 import ./gesture
 import ./scenery { Scenery }
 
@@ -11,7 +11,7 @@ pub view Thing(frame: Frame, index: Size, obstacle: Obstacle) {
   live ground = editor.plan.field.ground
   live is_there = obstacle.is_there(editor.day)
   live middle = (frame.x(obstacle.start) + frame.x(obstacle.end())) / 2.0
-  live top = frame.y(peak_of(@ground, obstacle))
+  live top = frame.y(@ground.top_of(obstacle, obstacle.middle()))
 
   <g
     class="thing"
@@ -40,7 +40,7 @@ pub view Handles(frame: Frame, index: Size, obstacle: Obstacle) {
     position = match handle {
       :near_edge => obstacle.start
       :far_edge => obstacle.end()
-      else => obstacle.start + obstacle.width / 2
+      else => obstacle.middle()
     }
     drop = if handle == :top { 0 } else { obstacle.height / 2 }
     level = editor.plan.field.ground.top_of(obstacle, position) - drop

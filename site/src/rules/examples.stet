@@ -29,7 +29,7 @@ fn meadow() -> Plan {
   plan.bar = rig(:wren, :tea_tray, :pole, 550, 25)
   plan.field.add(thing(:trees, "Orchard", 10, 44, 420, 0))
   plan.field.add(thing(:truck, "Sound truck", 52, 80, 400, 1))
-  plan.field.add(thing(:stage, "Main stage", 88, 122, 780, 2))
+  plan.field.add(thing(:stage, "Main stage", 88, 122, 680, 2))
   plan.field.add(thing(:crowd, "Crowd", 126, 190, 250, 3))
   plan
 }

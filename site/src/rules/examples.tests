@@ -13,3 +13,10 @@ test "each example goes wrong as its label says" {
   friday = verdict.assess(Example.valley.plan()).days[2]
   expect friday.clearance.is_clear() and friday.to_bar < 25 <= friday.to_office
 }
+
+test "the first example can be mended just by raising both antennas" {
+  var plan = Example.meadow.plan()
+  plan.office.set_height(800)
+  plan.bar.set_height(800)
+  expect verdict.assess(plan).is_approved()
+}

@@ -43,7 +43,7 @@ pub fn Field.sketch(edit self, from: (Peg, Level), to: (Peg, Level)) { @ground.s
 // The sketch stretches. Each obstacle keeps its size, and stays over the same part of the sketch.
 pub fn Field.set_length(edit self, length: Length) {
   obstacles = @obstacles.map(obstacle => {
-    middle = (obstacle.start + obstacle.width / 2) * length / @ground.length
+    middle = obstacle.middle() * length / @ground.length
     fitted(obstacle, middle - obstacle.width / 2, length)
   })
 

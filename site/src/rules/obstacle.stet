@@ -42,6 +42,8 @@ pub Obstacle is Json
 
 pub fn Obstacle.end(self) -> Int { @start + @width }
 
+pub fn Obstacle.middle(self) -> Int { @start + @width / 2 }
+
 pub fn Obstacle.title(self) -> Text {
   if @name.is_blank() { @kind.label } else { @name.trim() }
 }
