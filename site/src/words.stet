@@ -96,3 +96,5 @@ pub fn height_limit(rig: Rig) -> Text {
   if rig.highest() == rig.mast.reach { return "That's the top of the {rig.mast.label}." }
   "The cable is at its limit of {rig.cable.limit} m, counting the climb."
 }
+
+pub fn pounds(price: Int) -> Text { "£{price.with_commas()}" }

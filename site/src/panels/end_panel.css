@@ -8,3 +8,6 @@
 
 .legend { display: flex; gap: 0.9rem; color: var(--muted-foreground); font-size: 0.8rem }
 .legend span::before { content: "● "; color: var(--stretch) }
+
+.advice { color: var(--muted-foreground) }
+.advice b { color: var(--foreground) }

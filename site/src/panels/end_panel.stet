@@ -1,10 +1,12 @@
 // Picks the kit for one end.
 import ../editor
 import ../parts
+import ../rules/advice
 import ../rules/catalog { Antenna, Cable, Mast, Radio }
 import ../rules/kit { Part }
 import ../rules/plan { Side }
 import ../rules/rig { Refusal, Rig, highest_height, lowest_height, slack }
+import ../words
 import ./inputs { HeightField, PartPicker, WholeField }
 
 pub view EndPanel(side: Side) {
@@ -73,6 +75,7 @@ pub view EndPanel(side: Side) {
   if @refusal is some(refusal) {
     <p class="alert warning" role="alert">{parts.explain(refusal)}</p>
   }
+  <HeightAdvice side={side} on.accept={change(it => it.set_height(value))}/>
   <CableGauge rig={@rig}/>
 }
 
@@ -103,4 +106,24 @@ view CableGauge(rig: Rig) {
       <span>"{slack} m slack"</span>
     </p>
   </div>
+}
+
+view HeightAdvice(side: Side, on.accept: Int) {
+  live rig = editor.plan.rig(side)
+
+  <p class="advice">
+    match advice.lowest_clear(editor.plan, side) {
+      some(lowest) => {
+        "With the {side.other().name} as it is, the oval is clear every day from "
+        <b>{words.metres(lowest)}</b>
+        " up. "
+        if lowest > @rig.mast.reach {
+          "That takes a taller mast."
+        } else if lowest != @rig.height {
+          <button class="link" on.click={on.accept(lowest)}>"Use that height"</button>
+        }
+      }
+      none => "No height at this end clears the oval, with the {side.other().name} as it is."
+    }
+  </p>
 }

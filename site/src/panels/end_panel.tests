@@ -1,6 +1,6 @@
 import test_tabs { css, role }
 import ../pages { enter, open_plan, pick, saved_plan }
-import ../rules/samples { flat_plan }
+import ../rules/samples { flat_plan, thing }
 
 with test_tabs
 
@@ -56,4 +56,20 @@ test "radios on different bands aren't approved" {
   pick(tab, "Radio", "Rook 2 radio")
   expect tab.texts(css(".stamp")) == ["Not approved"]
   expect tab.has_text(css(".banner"), "The office is on 2.4 GHz and the bar is on 5.8 GHz")
+}
+
+test "the advised height is just enough" {
+  var plan = flat_plan()
+  plan.field.add(thing(:stage, 80, 560, 4))
+  tab = open_plan(plan)
+
+  // Halfway along, the line has to be at 5.6 + 0.97 m, so the office needs 7.14 m.
+  expect tab.texts(css(".advice b")) == ["7.2 m"]
+  tab.click("Use that height")
+  expect tab.texts(css(".stamp")) == ["Approved"]
+  enter(tab, "Antenna height", "7.1")
+  expect tab.texts(css(".stamp")) == ["Not approved"]
+  enter(tab, "Antenna height", "2")
+  tab.click(role(:tab, "Bar"))
+  expect tab.has_text(css(".advice"), "from 13.4 m up. That takes a taller mast.")
 }

@@ -1,6 +1,8 @@
 // Says whether the link is approved, and if it isn't, why.
 import icons { Icon }
+import widgets/toasts
 import ../editor
+import ../rules/advice
 import ../words
 
 pub view Banner() {
@@ -15,5 +17,23 @@ pub view Banner() {
       }
     </h2>
     <p role="status">{words.summary(editor.plan, editor.verdict)}</p>
+    <button class.primary={not @is_approved} on.click={fit_cheapest()}>
+      <Icon name={icons.wand_sparkles}/>"Find the cheapest kit"
+    </button>
   </section>
+}
+
+fn fit_cheapest() {
+  found = advice.cheapest(editor.plan) else return toasts.show(
+    "No kit in the catalog works here. Move what's in the way, or ask for less speed.",
+    duration: 10s,
+  )
+
+  // Heights that were tuned by hand can beat the search's half metres.
+  if editor.verdict.is_approved() and editor.plan.price() <= found.price() {
+    return toasts.show("Nothing cheaper was found, so your kit stays as it is.")
+  }
+
+  editor.change(plan => plan = copy found)
+  toasts.show("Both ends are refitted, for {words.pounds(found.price())} in all.", kind: :success)
 }

@@ -3,6 +3,7 @@ import json { Json }
 import ./calendar { Calendar }
 import ./field { Field }
 import ./ground { Level }
+import ./kit
 import ./obstacle { Position }
 import ./oval { Elevation, Oval }
 import ./rig { Rig }
@@ -52,6 +53,8 @@ pub fn Plan.position_of(self, side: Side) -> Position {
 pub fn Plan.foot_of(self, side: Side) -> Level { @field.ground.level_at(@position_of(side)) }
 
 pub fn Plan.elevation_of(self, side: Side) -> Elevation { @foot_of(side) + @rig(side).height }
+
+pub fn Plan.price(self) -> Int { kit.price_of(@office) + kit.price_of(@bar) }
 
 pub fn Plan.shares_band(self) -> Bool { @office.radio.band == @bar.radio.band }
 

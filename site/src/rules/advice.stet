@@ -1,0 +1,97 @@
+// Searches for mast heights and kit. A search only proposes, and the verdict has the last word.
+import ./catalog { Antenna, Band, Cable, Mast, Radio }
+import ./clearance
+import ./kit
+import ./oval { Oval }
+import ./plan { Plan, Side }
+import ./rig { MastHeight, Rig, highest_height, lowest_height }
+import ./verdict { assess, works_on }
+
+// The lowest that one antenna can be, to 10 cm, for the oval to be clear on every day while the
+// other stays where it is. It's none if no mast is tall enough.
+pub fn lowest_clear(plan: Plan, side: Side) -> MastHeight? {
+  lowest_for(plan, plan.oval(), side, 10)
+}
+
+// The same site with the cheapest kit that's approved, among heights in whole half metres.
+pub fn cheapest(plan: Plan) -> Plan? {
+  claim if result is some(found) {
+    found == Plan { ..plan, office: found.office, bar: found.bar }
+      and every day in 0..plan.calendar.day_count { works_on(found, day) }
+  }
+
+  proposals = Band.all.flat_map(band => proposals_on(plan, band))
+  for (office, bar) in proposals.sorted_by(price_of_pair) {
+    candidate = Plan { ..plan, office, bar }
+    if assess(candidate).is_approved() { return candidate }
+  }
+
+  none
+}
+
+fn price_of_pair(rigs: (Rig, Rig)) -> Int { kit.price_of(rigs.0) + kit.price_of(rigs.1) }
+
+// Once the oval is clear, height makes no difference to speed. So a band's cheapest masts can be
+// found first, and then tried with each choice of radios and antennas.
+fn proposals_on(plan: Plan, band: Band) -> List<(Rig, Rig)> {
+  (office, bar) = cheapest_masts(plan, band) else return []
+  equipped(office, band).flat_map(near => equipped(bar, band).map(far => (near, far)))
+}
+
+fn equipped(rig: Rig, band: Band) -> List<Rig> {
+  Radio.all.filter(radio => radio.band == band).flat_map(radio => Antenna.all.map(antenna => {
+    var next = rig
+    (next.radio, next.antenna) = (radio, antenna)
+    next
+  }))
+}
+
+fn cheapest_masts(plan: Plan, band: Band) -> (Rig, Rig)? {
+  pairs = heights(50).filter_map(height => {
+    oval = Oval { ..plan.oval(), band, office: plan.foot_of(:office) + height }
+    bar_height = try lowest_for(plan, oval, :bar, 50)
+    some((try cheapest_rig(plan, :office, height), try cheapest_rig(plan, :bar, bar_height)))
+  })
+
+  pairs.min_by(price_of_pair)
+}
+
+// The cheapest mast that reaches a height, with the cheapest cable that's long and fast enough.
+fn cheapest_rig(plan: Plan, side: Side, height: MastHeight) -> Rig? {
+  now = plan.rig(side)
+  cables = Cable.all.filter(cable => cable.speed >= plan.need)
+  rigs = Mast.all.flat_map(mast => cables.filter_map(cable => {
+    Rig.build(now.radio, now.antenna, mast, height, cable, now.ground_run)
+  }))
+
+  rigs.min_by(kit.price_of)
+}
+
+fn heights(step: Int) -> List<MastHeight> {
+  List.filled_by((highest_height - lowest_height) / step + 1, index => lowest_height + index * step)
+}
+
+// Raising an antenna never lowers the oval, so the heights can be searched by halves.
+fn lowest_for(plan: Plan, oval: Oval, side: Side, step: Int) -> MastHeight? {
+  choices = heights(step)
+  choices.get(choices.partition_point(height => {
+    elevation = plan.foot_of(side) + height
+    moved = if side == :office {
+      Oval { ..oval, office: elevation }
+    } else {
+      Oval { ..oval, bar: elevation }
+    }
+
+    not is_always_clear(plan, moved)
+  }))
+}
+
+fn is_always_clear(plan: Plan, oval: Oval) -> Bool {
+  ground = plan.field.ground
+  for obstacle in plan.field.obstacles {
+    if obstacle.arrives > plan.calendar.last_day() { continue }
+    if not clearance.over_obstacle(oval, ground, obstacle).is_clear() { return false }
+  }
+
+  clearance.over_ground(oval, ground).is_clear()
+}
