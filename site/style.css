@@ -30,6 +30,12 @@ main { display: grid; grid-template-columns: minmax(0, 1fr); gap: 1.25rem; align
 .fields p { margin: 0 }
 .pair { display: grid; grid-auto-columns: minmax(0, 1fr); grid-auto-flow: column; gap: 0.6rem }
 
+.results, .report { display: grid; grid-template-columns: minmax(0, 1fr); gap: 1rem }
+.results p { margin: 0 }
+.report { gap: 0.7rem; padding: 1rem 1.1rem }
+.report > header { display: flex; flex-wrap: wrap; align-items: baseline; justify-content: space-between; gap: 0 1rem }
+.report h2 { margin: 0; font-size: 1.05rem }
+
 @media screen and (width >= 68rem) {
   main { grid-template-columns: minmax(0, 1fr) 22rem }
   .sidebar { position: sticky; top: 0.75rem; grid-area: 1 / 2 / 3; overflow-y: auto; max-height: calc(100dvh - 1.5rem) }

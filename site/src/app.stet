@@ -10,6 +10,9 @@ import ./picture/days { Days }
 import ./picture/side_view { SideView }
 import ./picture/toolbar { Toolbar }
 import ./results/banner { Banner }
+import ./results/kit_list { KitList }
+import ./results/rigging { Rigging }
+import ./results/speeds { Speeds }
 
 type Action = undo | redo | remove | let_go
 
@@ -44,6 +47,14 @@ view Page() {
         <Days/>
       </div>
       <Sidebar/>
+      <div class="results">
+        <Rigging/>
+        <Speeds/>
+        <KitList/>
+        <p class="muted">
+          "The kit and its prices are invented, and the speeds are estimates from a simple model."
+        </p>
+      </div>
     </main>
     <toasts.ToastList/>
     <tooltips.Tooltips/>

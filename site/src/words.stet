@@ -98,3 +98,14 @@ pub fn height_limit(rig: Rig) -> Text {
 }
 
 pub fn pounds(price: Int) -> Text { "£{price.with_commas()}" }
+
+pub fn tilt(degrees: F64) -> Text {
+  if degrees.abs() < 0.05 { return "Level" }
+  "{degrees.abs().to_fixed(1)}° {if degrees > 0.0 { "up" } else { "down" }}"
+}
+
+expect tilt(-0.04) == "Level" and tilt(-0.06) == "0.1° down"
+
+pub fn speed_range(slowest: Int, fastest: Int) -> Text {
+  if slowest == fastest { speed(slowest) } else { "{slowest} to {fastest} Mbit/s" }
+}

@@ -25,3 +25,14 @@ pub fn flat_plan() -> Plan {
 pub fn thing(kind: Kind, start: Int, height: Int, arrives: Day) -> Obstacle {
   Obstacle { kind, name: "", start, width: 20, height, arrives }
 }
+
+// Its two ends differ in every way, so that a figure from the wrong one shows. The bar's ground is
+// 5 m higher, and it has a crowd 20 m from its mast from Saturday.
+pub fn lopsided_plan() -> Plan {
+  var plan = Plan { ..flat_plan(), bearing: 200, need: 100 }
+  plan.office = Rig.build(:kestrel, :tea_tray, :pole, 610, :mudlark, 10) else panic("it fits")
+  plan.bar = Rig.build(:wren, :coaster, :tripod, 400, :glowworm, 100) else panic("it fits")
+  plan.field.sketch((40, 500), (40, 500))
+  plan.field.add(thing(:crowd, 160, 400, 3))
+  plan
+}

@@ -1,0 +1,54 @@
+// A card for each end's crew, with the figures that they need at the mast.
+import ../editor
+import ../rules/aim
+import ../rules/plan { Bearing, Side }
+import ../words
+
+pub view Rigging() {
+  <div class="ends">
+    for side in Side.all { <EndCard side={side}/> }
+  </div>
+}
+
+view EndCard(side: Side) {
+  live rig = editor.plan.rig(side)
+  live bearing = aim.bearing(editor.plan, side)
+  live speeds = editor.verdict.days.map(report => report.speed_from(side)).sorted()
+
+  <section class="sheet report" data-rigging={side.name}>
+    <header><h2>"Rigging the {side.name} end"</h2></header>
+    <div class="figures">
+      <dl>
+        <dt>"Mast height"</dt>
+        <dd>{words.metres(@rig.height)}</dd>
+        <dt>"Bearing"</dt>
+        <dd>"{@bearing.zero_pad(3)}° {aim.compass_point(@bearing)}"</dd>
+        <dt>"Tilt"</dt>
+        <dd>{words.tilt(aim.tilt(editor.plan, side))}</dd>
+        <dt>"Cable to cut"</dt>
+        <dd>"{@rig.cable_run()} m"</dd>
+        <dt>"Sends at"</dt>
+        <dd>{words.speed_range(@speeds[0], @speeds[@speeds.size - 1])}</dd>
+      </dl>
+      <Compass bearing={@bearing}/>
+    </div>
+  </section>
+}
+
+view Compass(bearing: Bearing) {
+  <svg viewBox="-50 -50 100 100" aria-hidden="true">
+    <circle r="49" fill="#1c2150"/>
+    for degrees in 0..360 by 15 {
+      <path
+        stroke="#ffffff80"
+        transform="rotate({degrees})"
+        d="M0 -47v{if degrees % 45 == 0 { 6 } else { 3 }}"
+      />
+    }
+    <text y="-29">"N"</text>
+    <text x="33" y="4">"E"</text>
+    <text y="37">"S"</text>
+    <text x="-33" y="4">"W"</text>
+    <path class="needle" fill="#ffd66b" transform="rotate({bearing})" d="M0 -27L9 14L0 8L-9 14z"/>
+  </svg>
+}

@@ -1,0 +1,93 @@
+// Each day's result, and the sum behind the speeds on the day that's showing.
+import fields
+import extra/data_table { column }
+import ../editor
+import ../rules/plan { Side }
+import ../rules/signal
+import ../words
+
+data DayRow { day: Text, to_bar: Int, to_office: Int, tightest: Text, works: Bool }
+DayRow is fields.Fields
+
+pub view Speeds() {
+  live rows = editor.verdict.days.map(report => DayRow {
+    day: editor.plan.calendar.name(report.day),
+    to_bar: report.to_bar,
+    to_office: report.to_office,
+    tightest: "{words.tightest(editor.plan, report)}, {words.room(report.clearance)}",
+    works: report.works,
+  })
+
+  live columns = [
+    column("day", "Day", sortable: false),
+    column("tightest", "Nearest the oval", sortable: false, cell_class: "wrap"),
+    column("to_bar", Side.office.direction(), sortable: false),
+    column("to_office", Side.bar.direction(), sortable: false),
+    column("works", "Result", sortable: false, cell_class: "card-top"),
+  ]
+
+  live table = data_table.table(@rows, row => row.day, @columns)
+
+  <section id="speeds" class="sheet report">
+    <header>
+      <h2>"Day by day"</h2>
+      <p class="muted">"Each day needs a clear oval, and {editor.plan.need} Mbit/s each way."</p>
+    </header>
+    <data_table.Table table={@table} label="Day by day">
+      view cell(row, field) {
+        match field {
+          "to_bar" => <Speed megabits={row.to_bar}/>
+          "to_office" => <Speed megabits={row.to_office}/>
+          "works" if row.works => <span class="badge success">"Works"</span>
+          "works" => <span class="badge danger">"Fails"</span>
+          else => "{@table.cell_text(row, field)}"
+        }
+      }
+    </data_table.Table>
+    <details>
+      <summary>"How {editor.plan.calendar.name(editor.day)}'s speeds are worked out"</summary>
+      <Workings/>
+    </details>
+  </section>
+}
+
+view Speed(megabits: Int) {
+  <span class.danger={megabits < editor.plan.need}>{words.speed(megabits)}</span>
+}
+
+view Workings() {
+  <div class="workings">
+    if not editor.plan.shares_band() {
+      <p>"The radios are on different bands, so nothing gets through."</p>
+    } else if editor.today.clearance.cuts_sight() {
+      <p>"The antennas can't see each other, so nothing gets through."</p>
+    } else {
+      for side in Side.all { <Sum from={side}/> }
+    }
+  </div>
+}
+
+view Sum(from: Side) {
+  live budget = signal.budget(editor.plan, from, editor.day, editor.today.clearance.depth)
+  live phones = signal.crowd_noise(editor.plan, from.other(), editor.day)
+
+  <div data-sum={from.name}>
+    <h3>{from.direction()}</h3>
+    <ul>
+      <li>"The {from.name}'s radio sends"<span>"{@budget.power} dBm"</span></li>
+      <li>"The two antennas add"<span>"{@budget.gain} dB"</span></li>
+      <li>"The distance takes"<span>"{@budget.distance_loss} dB"</span></li>
+      <li>"What's in the oval takes"<span>"{@budget.obstacle_loss} dB"</span></li>
+      <li class="subtotal">
+        "The {from.other().name} hears"<span>"{@budget.received()} dBm"</span>
+      </li>
+      <li>"Noise, with {@phones} dB from phones"<span>"{@budget.noise} dBm"</span></li>
+      <li>"Held back for rain and sway"<span>"{signal.reserve} dB"</span></li>
+      <li class="subtotal">"Margin"<span>"{@budget.margin()} dB"</span></li>
+    </ul>
+    <p class="muted">
+      "That's good for {signal.percent_of_top_speed(@budget.margin())}% of the slower radio's speed. "
+      "Through these cables, it comes to {editor.today.speed_from(from)} Mbit/s."
+    </p>
+  </div>
+}
