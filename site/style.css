@@ -16,6 +16,8 @@ html, body { background: light-dark(#f7f4ee, #14121c) }
 .masthead { display: flex; flex-wrap: wrap; align-items: center; gap: 0.25rem 1rem; padding-block: 0.7rem }
 .masthead h1 { display: flex; align-items: center; gap: 0.5rem; margin: 0; font-size: 1.2rem }
 .masthead h1 svg { width: 1.5rem; height: 1.5rem; color: var(--primary-text) }
+.masthead p { margin: 0; overflow-wrap: anywhere }
+.notice { margin-block: 0 0.6rem }
 .commands { display: flex; gap: 0.25rem; margin-inline-start: auto }
 
 main { display: grid; grid-template-columns: minmax(0, 1fr); gap: 1.25rem; align-items: start }
@@ -43,4 +45,12 @@ main { display: grid; grid-template-columns: minmax(0, 1fr); gap: 1.25rem; align
 
 @media (width < 48rem) {
   .page { padding-inline: 0.6rem }
+}
+
+/* The crew sheet has the drawing and the results, without the controls. */
+@media print {
+  html, body { background: none }
+  .page { padding: 0; print-color-adjust: exact }
+  .commands, .sidebar, .tools, .banner button, details:not([open]) { display: none !important }
+  .report { break-inside: avoid }
 }

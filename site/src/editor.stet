@@ -28,10 +28,16 @@ pub live is_drafting = @draft is not none
 pub live verdict = assess(@plan)
 pub live day: Day = min(@chosen_day, @plan.calendar.last_day())
 pub live today = @verdict.days[@day]
+pub live is_save_unreadable = @store.is_unreadable
 pub live can_undo = @history.can_undo()
 pub live can_redo = @history.can_redo()
 
 pub fn show_day(day_to_show: Day) { @chosen_day = day_to_show }
+
+// Turns to the first day that fails, or else to the first day after setup.
+pub fn show_trouble() {
+  show_day(@verdict.days.first_where(report => not report.works)?.day else 1)
+}
 
 pub fn show_panel(panel_to_show: Panel) {
   @panel = panel_to_show

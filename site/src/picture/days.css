@@ -53,3 +53,7 @@
 [data-kind="marquee"] { fill: #f3e9d6 }
 [data-kind="trees"] { fill: #41a067 }
 [data-kind="wheel"] { fill: #74b8f0 }
+
+@media print {
+  .days { grid-auto-flow: row; grid-template-columns: repeat(auto-fit, minmax(7.2rem, 1fr)) }
+}

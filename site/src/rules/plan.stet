@@ -39,6 +39,10 @@ pub data Plan {
 
 pub Plan is Json
 
+pub fn Plan.title(self) -> Text {
+  "Office to {if @name.is_blank() { "the bar" } else { @name.trim() }}"
+}
+
 pub fn Plan.length(self) -> Position { @field.ground.length }
 
 pub fn Plan.rig(self, side: Side) -> edit Rig {
