@@ -1,4 +1,4 @@
-import test_tabs { css, open_tab }
+import test_tabs { css, open_tab, role }
 import ./pages { enter, saved_plan }
 
 with test_tabs
@@ -10,7 +10,7 @@ test "the first visit draws an example" {
 
 test "the full field has every obstacle, and the tightest point is marked" {
   tab = open_tab("/")
-  expect tab.texts(css(".thing:not(.absent) .name"))
+  expect tab.texts(css(".caption:not(.absent) .name"))
     == ["Orchard", "Sound truck", "Main stage", "Crowd"]
 
   // The stage's roof is at 1.89 + 6.8 m. At its far end, the line of sight is at 7.74 m, and the
@@ -38,8 +38,8 @@ test "each day's picture has just what's there on that day" {
   expect List.filled_by(5, day => tab.count(css("[data-day='{day}'] [data-kind]")))
     == [1, 2, 3, 4, 4]
   tab.click(css("[data-day='0']"))
-  expect tab.texts(css(".thing:not(.absent) .name")) == ["Orchard"]
-  expect tab.texts(css(".thing .when")) == ["from Thu", "from Fri", "from Sat"]
+  expect tab.texts(css(".caption:not(.absent) .name")) == ["Orchard"]
+  expect tab.texts(css(".caption .when")) == ["from Thu", "from Fri", "from Sat"]
   expect tab.texts(css(".speed")) == ["To bar: 200 Mbit/s", "To office: 150 Mbit/s"]
   expect tab.count(css(".beam.blocked")) == 0
 }
@@ -69,4 +69,15 @@ test "the page goes on working when its storage is full" {
   tab.set_storage_full(true)
   enter(tab, "Antenna height", "7")
   expect tab.texts(css("[data-end] .height")) == ["7.0 m", "5.5 m"]
+}
+
+test "every panel fits a phone" {
+  tab = open_tab("/")
+  tab.resize(360, 740)
+  for panel in ["Site", "Obstacles", "Office"] {
+    tab.click(role(:tab, panel))
+    expect not tab.overflows_horizontally(css("html"))
+  }
+
+  expect tab.attribute(css("#side-view"), "viewBox") == "0 0 520 420"
 }

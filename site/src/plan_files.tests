@@ -35,7 +35,7 @@ test "an example opens on the day that fails, and Undo brings the old plan back"
   tab.click("One truck, for one day")
   expect tab.texts(css(".today")) == ["Saturday"] and tab.is_visible("Office to Hilltop Arms")
   tab.click(css("[data-day='4']"))
-  expect tab.texts(css(".thing.absent text")) == ["Ice delivery", "gone"]
+  expect tab.texts(css(".caption.absent text")) == ["Ice delivery", "gone"]
   tab.click("Undo")
   expect saved_plan(tab) == flat_plan()
 }

@@ -64,7 +64,7 @@ pub view HeightField(label: Str, amount: Int, low: Int, high: Int, on.enter: Int
         value={Metres.units(amount)}
         on.change={enter(value)}
       />
-      "m"
+      <span class="muted">"m"</span>
     </span>
     if @is_refused {
       <small class="danger" role="alert">

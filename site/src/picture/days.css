@@ -1,9 +1,8 @@
 .days {
   display: grid;
-  grid-auto-columns: minmax(7.2rem, 1fr);
-  grid-auto-flow: column;
+  grid-template-columns: repeat(auto-fit, minmax(6.8rem, 1fr));
   gap: 0.5rem;
-  overflow-x: auto;
+  overflow: visible;
   margin: 0;
   padding: 0;
   border: 0;
@@ -27,9 +26,28 @@
 }
 
 .day { position: relative; display: grid }
-.setup { position: absolute; top: 0.1rem; left: 0.55rem; color: #fff; font-size: 0.7rem }
-.day-name { display: flex; justify-content: space-between; padding: 0.35rem 0.55rem 0; font-weight: 600 }
-.mark { display: flex; align-items: center; color: var(--good) }
+.setup {
+  position: absolute;
+  top: 2.4rem;
+  right: 0;
+  padding: 0 0.45rem;
+  border-top-left-radius: 0.4rem;
+  background: #ffd66b;
+  color: #1c2150;
+  font-size: 0.7rem;
+  line-height: 1.2rem;
+}
+.day-name { padding: 0.35rem 0 0 0.55rem; font-weight: 600; text-align: start }
+.mark {
+  position: absolute;
+  top: 0;
+  right: 0;
+  display: flex;
+  padding: 0.15rem 0.2rem;
+  border-bottom-left-radius: 0.5rem;
+  background: var(--card);
+  color: var(--good);
+}
 .failing .mark, .slow { color: var(--bad) }
 
 /* On a narrow card, the unit wraps out of sight. */
@@ -53,7 +71,3 @@
 [data-kind="marquee"] { fill: #f3e9d6 }
 [data-kind="trees"] { fill: #41a067 }
 [data-kind="wheel"] { fill: #74b8f0 }
-
-@media print {
-  .days { grid-auto-flow: row; grid-template-columns: repeat(auto-fit, minmax(7.2rem, 1fr)) }
-}

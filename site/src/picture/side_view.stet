@@ -5,10 +5,26 @@ import ../words
 import ./ends { End }
 import ./frame { Frame, ticks }
 import ./gesture
-import ./things { Handles, Thing }
+import ./things { Caption, Handles, Thing }
+
+var window_width = Window.size().0
+
+task follow_window {
+  loop {
+    await Window.wait_for(["resize"])
+    @window_width = Window.size().0
+  }
+}
+
+// A phone gets a narrower drawing, so that its words are still large enough to read.
+live fitted_frame = if @window_width < 640 {
+  Frame.around(editor.plan, 520.0, 420.0, 64.0, 56.0)
+} else {
+  Frame.around(editor.plan, 1000.0, 440.0, 110.0, 56.0)
+}
 
 pub view SideView() {
-  live frame = gesture.held_frame else Frame.around(editor.plan, 1000.0, 440.0, 110.0, 56.0)
+  live frame = gesture.held_frame else @fitted_frame
   live ground = editor.plan.field.ground
 
   <svg
@@ -32,6 +48,9 @@ pub view SideView() {
     <Beam frame={@frame}/>
     for side in Side.all { <End frame={@frame} side={side}/> }
     <TightestPoint frame={@frame}/>
+    for index, obstacle in editor.plan.field.obstacles key index {
+      <Caption frame={@frame} obstacle={obstacle}/>
+    }
     if gesture.tool == :sketch {
       for peg, level in @ground.levels key peg {
         <circle class="peg" cx={@frame.x(@ground.position_of(peg))} cy={@frame.y(level)} r="3"/>
@@ -42,10 +61,12 @@ pub view SideView() {
     }
   </svg>
   <p class="hint">
-    match gesture.tool {
-      :move => "Keep the oval clear. Drag an antenna up or down, or an obstacle along the field."
-      :sketch => "Draw across the picture to shape the ground."
-    }
+    <span class="instructions">
+      match gesture.tool {
+        :move => "Keep the oval clear. Drag an antenna up or down, or an obstacle along the field."
+        :sketch => "Draw across the picture to shape the ground."
+      }
+    </span>
     " Heights are drawn at {@frame.stretch().to_fixed(1)} times the scale of distances."
   </p>
 }

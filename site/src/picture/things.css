@@ -1,8 +1,17 @@
-.outline { fill: transparent; stroke-width: 1.2; stroke-dasharray: 4 4 }
+.outline { fill: transparent; stroke: #ffffff29; stroke-width: 1.2; stroke-dasharray: 4 4 }
 .absent .outline { fill: #ffffff0d; stroke: #fff7 }
 .selected .outline { stroke: #ffd66b; stroke-width: 2; stroke-dasharray: none }
 
-text { fill: #fff; font-size: 13px; text-anchor: middle; pointer-events: none }
+text {
+  fill: #fff;
+  font-size: 13px;
+  text-anchor: middle;
+  pointer-events: none;
+  stroke: #1c2150d0;
+  stroke-width: 4;
+  stroke-linejoin: round;
+  paint-order: stroke;
+}
 .absent text { fill: #fffc }
 .when { font-size: 11px }
 

@@ -10,8 +10,6 @@ import ./scenery { Scenery }
 pub view Thing(frame: Frame, index: Size, obstacle: Obstacle) {
   live ground = editor.plan.field.ground
   live is_there = obstacle.is_there(editor.day)
-  live middle = (frame.x(obstacle.start) + frame.x(obstacle.end())) / 2.0
-  live top = frame.y(@ground.top_of(obstacle, obstacle.middle()))
 
   <g
     class="thing"
@@ -23,13 +21,24 @@ pub view Thing(frame: Frame, index: Size, obstacle: Obstacle) {
       <Scenery frame={frame} ground={@ground} obstacle={obstacle}/>
     }
     <polygon class="outline" points={frame.obstacle_points(@ground, obstacle)}/>
-    <text class="name" x={@middle} y={@top - if @is_there { 10.0 } else { 24.0 }}>
+  </g>
+}
+
+// Captions are drawn after all the obstacles, so that none is hidden.
+pub view Caption(frame: Frame, obstacle: Obstacle) {
+  live is_there = obstacle.is_there(editor.day)
+  live top = editor.plan.field.ground.top_of(obstacle, obstacle.middle())
+
+  <g
+    class="caption"
+    class.absent={not @is_there}
+    transform="translate({frame.x(obstacle.middle())} {frame.y(@top)})"
+  >
+    <text class="name" y={if @is_there { -10 } else { -24 }}>
       {obstacle.title()}
     </text>
     if not @is_there {
-      <text class="when" x={@middle} y={@top - 10.0}>
-        {words.absence(editor.plan.calendar, obstacle, editor.day)}
-      </text>
+      <text class="when" y="-10">{words.absence(editor.plan.calendar, obstacle, editor.day)}</text>
     }
   </g>
 }

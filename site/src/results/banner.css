@@ -1,4 +1,4 @@
-/* Its height doesn't follow its words, or the drawing below would jump about during a drag. */
+/* It has room for its longest words, or the drawing below would jump about during a drag. */
 .banner {
   --tone: var(--bad);
   display: flex;
@@ -28,6 +28,6 @@
 }
 p { flex: 1 1 14rem; margin: 0; line-height: 1.35 }
 
-@media (width < 48rem) {
-  .banner { flex-wrap: wrap; order: 1; padding-block: 0.9rem }
+@media (width < 78rem) {
+  .banner { flex-wrap: wrap; padding-block: 0.8rem }
 }

@@ -24,11 +24,11 @@ fn row_for(line: Line) -> KitRow {
 pub view KitList() {
   live rows = kit_list(editor.plan.office, editor.plan.bar).map(row_for)
   live columns = [
-    column("part", "Part", cell_class: "wrap"),
-    column("office", "Office"),
-    column("bar", "Bar"),
-    column("total", "Both"),
-    column("price", "Hire"),
+    column("part", "Part", sortable: false, cell_class: "wrap"),
+    column("office", "Office", sortable: false),
+    column("bar", "Bar", sortable: false),
+    column("total", "Both", sortable: false),
+    column("price", "Hire", sortable: false),
   ]
 
   live table = data_table.table(@rows, row => row.part, @columns)

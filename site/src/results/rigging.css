@@ -1,7 +1,18 @@
-.ends { display: grid; grid-template-columns: repeat(auto-fit, minmax(min(20rem, 100%), 1fr)); gap: 1rem }
+.ends {
+  display: grid;
+  grid-template-columns: repeat(auto-fit, minmax(min(20rem, 100%), 1fr));
+  gap: 1rem;
+}
 .figures { display: flex; align-items: center; justify-content: space-between; gap: 0.5rem }
 
-dl { display: grid; flex: none; grid-template-columns: auto auto; align-items: baseline; gap: 0.3rem 1rem; margin: 0 }
+dl {
+  display: grid;
+  flex: none;
+  grid-template-columns: auto auto;
+  align-items: baseline;
+  gap: 0.3rem 1rem;
+  margin: 0;
+}
 dt { color: var(--muted-foreground); font-weight: 400 }
 dd { margin: 0; font-size: 1.05rem; font-weight: 600; font-variant-numeric: tabular-nums }
 
