@@ -1,5 +1,9 @@
 import test_tabs { css, open_tab, role }
-import ./pages { enter, saved_plan }
+import ./pages { enter, open_plan, saved_plan }
+import ./rules/obstacle { Kind, Obstacle }
+import ./rules/plan { Plan }
+import ./rules/samples { flat_plan, thing }
+import ./rules/verdict { assess }
 
 with test_tabs
 
@@ -80,4 +84,35 @@ test "every panel fits a phone" {
   }
 
   expect tab.attribute(css("#side-view"), "viewBox") == "0 0 520 420"
+}
+
+test "any plan can be shown, and is stamped as the rules judge it" (plan: Plan) {
+  set_time_limit(5m)
+  tab = open_plan(plan)
+  for panel in ["Site", "Obstacles", "Bar"] { tab.click(role(:tab, panel)) }
+  expect (tab.texts(css(".stamp")) == ["Approved"]) == assess(plan).is_approved()
+  expect tab.count(css("#speeds tbody tr")) == plan.calendar.day_count
+  expect tab.count(css(".thing")) == plan.field.obstacles.size
+}
+
+test "the largest plan can be shown and refitted" {
+  set_time_limit(2m)
+  var plan = flat_plan()
+  plan.field.set_length(1000)
+  plan.calendar.day_count = 14
+  for index in 0..40 {
+    plan.field.add(Obstacle {
+      ..thing(Kind.all[index % 6], index, 300 + index * 10, index % 14),
+      width: 900,
+    })
+  }
+
+  tab = open_plan(plan)
+  tab.click("Find the cheapest kit")
+  expect tab.texts(css(".stamp")) == ["Approved"]
+}
+
+test "random use never breaks the page" {
+  set_time_limit(2m)
+  open_tab("/").run_random_steps(60)
 }
