@@ -20,6 +20,7 @@ const commands: List<Command<Action>> = [
   Command { id: :undo, label: "Undo", keys: "mod+z" },
   Command { id: :redo, label: "Redo", keys: "mod+shift+z" },
   Command { id: :remove, label: "Remove the selected obstacle", keys: "delete" },
+  Command { id: :remove, label: "Remove the selected obstacle", keys: "backspace" },
   Command { id: :let_go, label: "Abandon a drag, or deselect", keys: "escape" },
 ]
 

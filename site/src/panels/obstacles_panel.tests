@@ -38,6 +38,8 @@ test "Delete removes the selected obstacle, once, and never while typing" {
   expect tab.texts(css(".heading b")) == ["Crowd"]
   tab.click(css(".heading"))
   tab.click("Remove")
+  tab.click("Add Trees")
+  tab.press("backspace")
   expect tab.has_text(css(".fields"), "The field is empty.")
 }
 
