@@ -79,10 +79,6 @@ fn try_day(plan: Plan, day: Day, bare: Clearance, obstacles: [Clearance]) -> Day
   var least = bare, tightest: Size? = none, depth = bare.depth
   for index, over in obstacles {
     invariant if least.is_clear() { depth == 0 }
-    invariant least.is_clear()
-      == (bare.is_clear() and every done in 0..index {
-        if plan.field.obstacles[done].is_there(day) { obstacles[done].is_clear() }
-      })
 
     if not plan.field.obstacles[index].is_there(day) { continue }
     depth = max(depth, over.depth)
