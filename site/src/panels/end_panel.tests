@@ -31,6 +31,7 @@ test "a climb that would take the cable past its limit is refused, with the reas
   pick(tab, "Cable", "Mudlark armoured cable")
   enter(tab, "Antenna height", "6.15")
   expect tab.count(css(".fields .alert")) == 0 and saved_plan(tab).office.height == 615
+  expect tab.texts(css(".legend")) == ["32 m ground 7 m climb 2 m slack"]
   pick(tab, "Cable", "Bootlace light cable")
   expect tab.count(css(".fields .alert")) == 1 and saved_plan(tab).office.cable == :mudlark
 }

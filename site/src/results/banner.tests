@@ -1,5 +1,6 @@
 import test_tabs { css, open_tab }
 import ../pages { open_plan, saved_plan }
+import ../rules/plan { Plan }
 import ../rules/samples { flat_plan, thing }
 
 with test_tabs
@@ -21,4 +22,25 @@ test "the page says when no kit can work" {
   tab.click("Find the cheapest kit")
   expect tab.has_text(css(".toast"), "No kit in the catalog works here.")
     and saved_plan(tab) == plan
+}
+
+test "an approval quotes the worst direction on the worst day" {
+  var plan = Plan { ..flat_plan(), need: 20 }
+  plan.field.add(thing(:crowd, 20, 200, 2).leaving(2))
+  expect open_plan(plan).texts(css(".banner p")) == [
+    "It works both ways on all 5 days, at 30 Mbit/s or more, with 3.22 m to spare under the oval.",
+  ]
+}
+
+test "a slow cable is blamed, and the oval isn't" {
+  var plan = Plan { ..flat_plan(), need: 120 }
+  plan.office.radio = :kestrel
+  plan.bar.set_cable(:bootlace)
+  tab = open_plan(plan)
+  expect tab.has_text(
+    css(".banner"),
+    "gets 100 of the 120 Mbit/s needed, because the bar's cable is too slow.",
+  )
+  expect tab.count(css(".day.failing")) == 5
+    and tab.count(css(".small-oval.blocked, .beam.blocked")) == 0
 }

@@ -56,7 +56,7 @@ test "the louder radio sends faster, until a cable holds it back" {
 test "radios on different bands hear nothing" {
   var plan = flat_plan()
   plan.bar.radio = :rook
-  expect speeds(plan)[0] == (0, 0)
+  expect speeds(plan)[0] == (0, 0) and plan.oval().band == :low
 }
 
 test "the line of sight can be cut by something other than what leaves the least room" {
@@ -65,4 +65,11 @@ test "the line of sight can be cut by something other than what leaves the least
   plan.field.add(thing(:truck, 0, 600, 0))
   report = assess(plan).days[0]
   expect report.tightest == 0 and report.clearance.cuts_sight()
+}
+
+test "each end hears the crowd that's nearest to it" {
+  var plan = flat_plan()
+  plan.field.add(thing(:crowd, 175, 200, 0))
+  plan.field.add(thing(:crowd, 20, 200, 0))
+  expect speeds(plan)[0] == (10, 30)
 }
