@@ -21,14 +21,37 @@ pub fn Ground.flat(length: Length, level: Level) -> Ground {
 }
 
 // Pegs stand on whole metres, so that a check of every metre can't step over a peak.
-pub fn Ground.position_of(self, peg: Peg) -> Position { peg * @length / last_peg }
+pub fn Ground.position_of(self, peg: Peg) -> Position {
+  // It's less than a metre short of its even share of the field.
+  claim result * last_peg <= peg * @length < (result + 1) * last_peg
+
+  peg * @length / last_peg
+}
 
 pub fn Ground.nearest_peg(self, metres: F64) -> Peg {
   (metres * F64(last_peg) / F64(@length)).round().to_int_clamped(0, last_peg)
 }
 
+// Whether a level is on the straight line from a peg to the next, or less than a centimetre above.
+spec fn Ground.is_on_slope(self, peg: Peg, position: Int, level: Int) -> Bool {
+  require peg < last_peg
+
+  run = @position_of(peg + 1) - @position_of(peg)
+  rise = @levels[peg + 1] - @levels[peg]
+  climbed = level - @levels[peg]
+  (climbed - 1) * run < rise * (position - @position_of(peg)) <= climbed * run
+}
+
 // The level between two pegs is rounded up, which errs towards less room for the signal.
 pub fn Ground.level_at(self, position: Position) -> Level {
+  claim every peg in 0..=last_peg {
+    if position == @position_of(peg) { result == @levels[peg] }
+  }
+
+  claim every peg in 0..last_peg {
+    if @position_of(peg) <= position < @position_of(peg + 1) { @is_on_slope(peg, position, result) }
+  }
+
   if position >= @length { return @levels[last_peg] }
 
   // This is the last peg at or before the position.
@@ -37,15 +60,34 @@ pub fn Ground.level_at(self, position: Position) -> Level {
   (@levels[peg] * (to - position) + @levels[peg + 1] * (position - from)).ceil_div(to - from)
 }
 
+spec fn Ground.is_highest_under(self, obstacle: Obstacle, level: Int) -> Bool {
+  (every under in obstacle.start..=obstacle.end() { @level_at(under) <= level })
+    and any under in obstacle.start..=obstacle.end() { @level_at(under) == level }
+}
+
 // The height of an obstacle's top, above the drawing's zero.
 pub fn Ground.top_of(self, obstacle: Obstacle, position: Position) -> Int {
   claim result >= @level_at(position) + obstacle.height
+
+  // Crowds and trees follow the ground, and the rest stand level with the highest ground under
+  // them.
+  claim if obstacle.kind is :crowd | :trees {
+    result == @level_at(position) + obstacle.height
+  } else if obstacle.start <= position <= obstacle.end() <= @length {
+    @is_highest_under(obstacle, result - obstacle.height)
+  }
 
   max(@level_at(position), @floor_of(obstacle)) + obstacle.height
 }
 
 // The level that a rigid obstacle is propped up to. The others aren't propped up at all.
 pub fn Ground.floor_of(self, obstacle: Obstacle) -> Level {
+  claim if not obstacle.kind.is_rigid {
+    result == 0
+  } else if obstacle.end() <= @length {
+    @is_highest_under(obstacle, result)
+  }
+
   if not obstacle.kind.is_rigid { return 0 }
 
   var highest: Level = 0

@@ -40,7 +40,12 @@ pub data Obstacle {
 pub Kind is Json
 pub Obstacle is Json
 
-pub fn Obstacle.end(self) -> Int { @start + @width }
+pub fn Obstacle.end(self) -> Int {
+  // The claims on clearance look as far as this, so it has to take in the whole width.
+  claim result - @start == @width
+
+  @start + @width
+}
 
 pub fn Obstacle.middle(self) -> Int { @start + @width / 2 }
 
