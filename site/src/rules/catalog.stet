@@ -9,6 +9,11 @@ pub table Band | label: Str | megahertz: Int | wavelength: Int | crowd_noise: In
   high         | "24 GHz"   | 24_000         | 13              | 0
 }
 
+// Each wavelength is the speed of light over the frequency, rounded up, which fattens the oval.
+claim every band: Band {
+  (band.wavelength - 1) * band.megahertz < 299_793 <= band.wavelength * band.megahertz
+}
+
 // `noise` is the hiss that a radio hears in an empty field.
 pub table Radio | label: Str  | band: Band | power: Int | noise: Int | speed: Int | price: Int {
   sparrow       | "Sparrow 2" | :low       | 14         | -92        | 60         | 25

@@ -28,6 +28,11 @@ pub fn Oval.radius_at(self, position: Position) -> Int {
   claim result >= 0
   claim result * result * 10 * @length >= 6 * 6 * @band.wavelength * position * (@length - position)
 
+  // Nor is it a whole centimetre more, which would fail a link that works.
+  claim result == 0
+    or (result - 1) * (result - 1) * 10 * @length
+      < 6 * 6 * @band.wavelength * position * (@length - position)
+
   root_rounded_up((36 * @band.wavelength * position * (@length - position)).ceil_div(10 * @length))
 }
 
@@ -35,6 +40,7 @@ fn root_rounded_up(square: Int) -> Int {
   require square >= 0
 
   claim result >= 0 and result * result >= square
+  claim result == 0 or (result - 1) * (result - 1) < square
 
   root = square.isqrt()
   if root * root < square { root + 1 } else { root }
@@ -42,6 +48,8 @@ fn root_rounded_up(square: Int) -> Int {
 
 pub fn Oval.underside_at(self, position: Position) -> Int {
   require position <= @length
+
+  claim result + @radius_at(position) == @sight_at(position)
 
   @sight_at(position) - @radius_at(position)
 }

@@ -2,7 +2,7 @@
 import json { Json }
 import ./calendar { Calendar }
 import ./field { Field }
-import ./ground { Level }
+import ./ground { Level, last_peg }
 import ./kit
 import ./obstacle { Position }
 import ./oval { Elevation, Oval }
@@ -14,6 +14,8 @@ pub table Side | label: Str {
 }
 
 pub fn Side.other(self) -> Side {
+  claim result != self
+
   if self == :office { :bar } else { :office }
 }
 
@@ -56,7 +58,15 @@ pub fn Plan.position_of(self, side: Side) -> Position {
 // The level of the ground at the foot of a mast.
 pub fn Plan.foot_of(self, side: Side) -> Level { @field.ground.level_at(@position_of(side)) }
 
-pub fn Plan.elevation_of(self, side: Side) -> Elevation { @foot_of(side) + @rig(side).height }
+pub fn Plan.elevation_of(self, side: Side) -> Elevation {
+  // The office's mast stands on the first peg, and the bar's on the last.
+  claim result == match side {
+    :office => @field.ground.levels[0] + @office.height
+    :bar => @field.ground.levels[last_peg] + @bar.height
+  }
+
+  @foot_of(side) + @rig(side).height
+}
 
 pub fn Plan.price(self) -> Int { kit.price_of(@office) + kit.price_of(@bar) }
 
@@ -64,6 +74,10 @@ pub fn Plan.shares_band(self) -> Bool { @office.radio.band == @bar.radio.band }
 
 // While the two radios are on different bands, this is the fatter of their ovals.
 pub fn Plan.oval(self) -> Oval {
+  claim result.length == @field.ground.length
+  claim result.office == @elevation_of(:office) and result.bar == @elevation_of(:bar)
+  claim result.band.wavelength == max(@office.radio.band.wavelength, @bar.radio.band.wavelength)
+
   (near, far) = (@office.radio.band, @bar.radio.band)
   Oval {
     length: @field.ground.length,
