@@ -12,7 +12,46 @@ pub fn Clearance.is_clear(self) -> Bool { @room >= 0 }
 
 pub fn Clearance.cuts_sight(self) -> Bool { @depth >= 100 }
 
+// How far the oval's underside is above something whose top is at `top`.
+pub spec fn room_at(oval: Oval, position: Position, top: Int) -> Int {
+  oval.underside_at(position) - top
+}
+
+// How far that top reaches from the underside towards the line of sight, in whole percent.
+pub spec fn depth_at(oval: Oval, position: Position, top: Int) -> Int {
+  (underside, sight) = (oval.underside_at(position), oval.sight_at(position))
+  if top <= underside { return 0 }
+  if top >= sight { return 100 }
+  (top - underside) * 100 / (sight - underside)
+}
+
+// Whether it has the least room over the bare ground, a place with that room, and the greatest
+// depth.
+pub spec fn Clearance.is_of_ground(self, oval: Oval, ground: Ground) -> Bool {
+  @position <= oval.length
+    and @room == room_at(oval, @position, ground.level_at(@position))
+    and (any at in 0..=oval.length { @depth == depth_at(oval, at, ground.level_at(at)) })
+    and every at in 0..=oval.length {
+      @room <= room_at(oval, at, ground.level_at(at))
+        and @depth >= depth_at(oval, at, ground.level_at(at))
+    }
+}
+
+// The same, over the whole width of an obstacle.
+pub spec fn Clearance.is_of(self, oval: Oval, ground: Ground, obstacle: Obstacle) -> Bool {
+  obstacle.start <= @position <= obstacle.end()
+    and @room == room_at(oval, @position, ground.top_of(obstacle, @position))
+    and (any at in obstacle.start..=obstacle.end() {
+      @depth == depth_at(oval, at, ground.top_of(obstacle, at))
+    })
+    and every at in obstacle.start..=obstacle.end() {
+      @room <= room_at(oval, at, ground.top_of(obstacle, at))
+        and @depth >= depth_at(oval, at, ground.top_of(obstacle, at))
+    }
+}
+
 pub fn over_ground(oval: Oval, ground: Ground) -> Clearance {
+  claim result.is_of_ground(oval, ground)
   claim result.is_clear() == every position in 0..=oval.length {
     ground.level_at(position) <= oval.underside_at(position)
   }
@@ -23,6 +62,7 @@ pub fn over_ground(oval: Oval, ground: Ground) -> Clearance {
 pub fn over_obstacle(oval: Oval, ground: Ground, obstacle: Obstacle) -> Clearance {
   require obstacle.end() <= oval.length
 
+  claim result.is_of(oval, ground, obstacle)
   claim result.is_clear() == every position in obstacle.start..=obstacle.end() {
     ground.top_of(obstacle, position) <= oval.underside_at(position)
   }
@@ -49,8 +89,20 @@ fn measure(
     result.room <= oval.underside_at(position) - max(ground.level_at(position), floor) - height
   }
 
+  claim every position in from..=to {
+    result.depth >= depth_at(oval, position, max(ground.level_at(position), floor) + height)
+  }
+
+  claim any position in from..=to {
+    result.depth == depth_at(oval, position, max(ground.level_at(position), floor) + height)
+  }
+
   var tightest = at_point(oval, from, max(ground.level_at(from), floor) + height), depth = 0
   for position in from..=to {
+    invariant depth == 0 or any at in from..position {
+      depth == depth_at(oval, at, max(ground.level_at(at), floor) + height)
+    }
+
     here = at_point(oval, position, max(ground.level_at(position), floor) + height)
     depth = max(depth, here.depth)
     if here.room < tightest.room { tightest = here }
@@ -61,6 +113,8 @@ fn measure(
 
 fn at_point(oval: Oval, position: Position, top: Int) -> Clearance {
   require position <= oval.length
+
+  claim result.depth == depth_at(oval, position, top) and 0 <= result.depth <= 100
 
   radius = oval.radius_at(position)
   room = oval.sight_at(position) - radius - top
