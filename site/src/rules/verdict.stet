@@ -1,7 +1,7 @@
 // Tries a plan on each day of the festival, and decides whether it's approved.
 import ./calendar { Day }
 import ./clearance { Clearance }
-import ./obstacle { Obstacle }
+import ./obstacle { Obstacle, Position }
 import ./plan { Plan, Side }
 import ./signal
 
@@ -17,6 +17,12 @@ pub data DayReport {
 }
 
 pub fn DayReport.speed_from(self, side: Side) -> Int {
+  // What the office sends is what goes to the bar.
+  claim result == match side {
+    :office => @to_bar
+    :bar => @to_office
+  }
+
   if side == :office { @to_bar } else { @to_office }
 }
 
@@ -50,6 +56,61 @@ pub spec fn works_on(plan: Plan, day: Day) -> Bool {
     and signal.speed(plan, :bar, day, 0) >= plan.need
 }
 
+spec fn ground_clearance(plan: Plan) -> Clearance {
+  clearance.over_ground(plan.oval(), plan.field.ground)
+}
+
+spec fn obstacle_clearance(plan: Plan, index: Size) -> Clearance {
+  clearance.over_obstacle(plan.oval(), plan.field.ground, plan.field.obstacles[index])
+}
+
+spec fn is_there(plan: Plan, index: Size, day: Day) -> Bool {
+  index < plan.field.obstacles.size and plan.field.obstacles[index].is_there(day)
+}
+
+// The day's room and its place are those of the thing that it names. That thing is there on the
+// day, and nothing else that's there leaves less.
+spec fn shows_least_room(plan: Plan, report: DayReport) -> Bool {
+  shown = report.clearance
+  named = match report.tightest {
+    some(index) if is_there(plan, index, report.day) => obstacle_clearance(plan, index)
+    some(_) => return false
+    none => ground_clearance(plan)
+  }
+
+  shown.room == named.room
+    and shown.position == named.position
+    and shown.room <= ground_clearance(plan).room
+    and every index in 0..plan.field.obstacles.size {
+      if is_there(plan, index, report.day) { shown.room <= obstacle_clearance(plan, index).room }
+    }
+}
+
+// The day's depth is the greatest of anything that's there, which may not be the thing that it
+// names.
+spec fn shows_greatest_depth(plan: Plan, report: DayReport) -> Bool {
+  depth = report.clearance.depth
+  is_reached = depth == ground_clearance(plan).depth or any index in 0..plan.field.obstacles.size {
+    is_there(plan, index, report.day) and depth == obstacle_clearance(plan, index).depth
+  }
+
+  is_reached
+    and depth >= ground_clearance(plan).depth
+    and every index in 0..plan.field.obstacles.size {
+      if is_there(plan, index, report.day) { depth >= obstacle_clearance(plan, index).depth }
+    }
+}
+
+// Each speed is that of its own direction, and the day works exactly when its own figures say so.
+spec fn shows_its_reasons(plan: Plan, report: DayReport) -> Bool {
+  report.to_bar == signal.speed(plan, :office, report.day, report.clearance.depth)
+    and report.to_office == signal.speed(plan, :bar, report.day, report.clearance.depth)
+    and report.works
+      == (report.clearance.room >= 0
+        and report.to_bar >= plan.need
+        and report.to_office >= plan.need)
+}
+
 pub fn assess(plan: Plan) -> Verdict {
   claim result.days.size == plan.calendar.day_count
   claim every day, report in result.days {
@@ -57,6 +118,12 @@ pub fn assess(plan: Plan) -> Verdict {
   }
 
   claim result.is_approved() == every day in 0..plan.calendar.day_count { works_on(plan, day) }
+
+  claim every report in result.days { shows_least_room(plan, report) }
+  claim every report in result.days { shows_greatest_depth(plan, report) }
+  claim every report in result.days { shows_its_reasons(plan, report) }
+  claim result.obstacles.size == plan.field.obstacles.size
+  claim every index, over in result.obstacles { over == obstacle_clearance(plan, index) }
 
   (ground, oval) = (plan.field.ground, plan.oval())
   bare = clearance.over_ground(oval, ground)
@@ -68,17 +135,34 @@ pub fn assess(plan: Plan) -> Verdict {
 }
 
 fn try_day(plan: Plan, day: Day, bare: Clearance, obstacles: [Clearance]) -> DayReport {
-  proved require bare.is_clear() == clears_ground(plan)
+  proved require bare == ground_clearance(plan) and bare.is_clear() == clears_ground(plan)
   proved require obstacles.size == plan.field.obstacles.size
   proved require every index, over in obstacles {
-    over.is_clear() == clears(plan, plan.field.obstacles[index])
+    over == obstacle_clearance(plan, index)
+      and over.is_clear() == clears(plan, plan.field.obstacles[index])
   }
 
   claim result.day == day and result.works == works_on(plan, day)
+  claim shows_least_room(plan, result)
+  claim shows_greatest_depth(plan, result)
+  claim shows_its_reasons(plan, result)
 
   var least = bare, tightest: Size? = none, depth = bare.depth
   for index, over in obstacles {
     invariant if least.is_clear() { depth == 0 }
+    invariant match tightest {
+      some(named) => is_there(plan, named, day) and least == obstacles[named]
+      none => least == bare
+    }
+
+    invariant depth == bare.depth
+      or any seen in 0..index { is_there(plan, seen, day) and depth == obstacles[seen].depth }
+    invariant least.room <= bare.room and depth >= bare.depth
+    invariant every seen in 0..index {
+      if is_there(plan, seen, day) {
+        least.room <= obstacles[seen].room and depth >= obstacles[seen].depth
+      }
+    }
 
     if not plan.field.obstacles[index].is_there(day) { continue }
     depth = max(depth, over.depth)
@@ -110,4 +194,21 @@ pub proof fn approval_is_safe(plan: Plan) {
         and clears(plan, obstacle)
     }
   }
+}
+
+// Nor may a day promise any speed through something that stands across the line of sight.
+pub proof fn nothing_gets_through(plan: Plan, day: Day, index: Size, position: Position) {
+  require day < plan.calendar.day_count and is_there(plan, index, day)
+
+  spec obstacle = plan.field.obstacles[index]
+
+  require obstacle.start <= position <= obstacle.end()
+  require plan.field.ground.level_at(position) + obstacle.height > plan.oval().sight_at(position)
+
+  claim assess(plan).days[day].to_bar == 0 and assess(plan).days[day].to_office == 0
+
+  prove clearance.depth_at(plan.oval(), position, plan.field.ground.top_of(obstacle, position))
+    == 100
+  prove obstacle_clearance(plan, index).depth >= 100
+  prove assess(plan).days[day].clearance.depth >= 100
 }
