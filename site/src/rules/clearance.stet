@@ -3,10 +3,12 @@ import ./ground { Ground, Level }
 import ./obstacle { Obstacle, Position }
 import ./oval { Oval }
 
+// How far something reaches in, from 0 at the oval's edge to 100 at the line of sight.
+pub type Depth = Int where 0 <= it <= 100
+
 // `room` is the least gap under the oval, in centimetres, and is negative where something reaches
-// into it. `position` is where that is. `depth` is the furthest that anything reaches in, from 0 at
-// the oval's edge to 100 at the line of sight.
-pub data Clearance { room: Int, position: Position, depth: Int } where room < 0 or depth == 0
+// into it. `position` is where that is. `depth` is the furthest that anything reaches in.
+pub data Clearance { room: Int, position: Position, depth: Depth } where room < 0 or depth == 0
 
 pub fn Clearance.is_clear(self) -> Bool { @room >= 0 }
 
@@ -99,6 +101,12 @@ fn measure(
 
   var tightest = at_point(oval, from, max(ground.level_at(from), floor) + height), depth = 0
   for position in from..=to {
+    // The prover can find this one by itself, but slowly.
+    invariant every at in from..position {
+      top = max(ground.level_at(at), floor) + height
+      tightest.room <= room_at(oval, at, top) and depth >= depth_at(oval, at, top)
+    }
+
     invariant depth == 0 or any at in from..position {
       depth == depth_at(oval, at, max(ground.level_at(at), floor) + height)
     }
@@ -114,7 +122,8 @@ fn measure(
 fn at_point(oval: Oval, position: Position, top: Int) -> Clearance {
   require position <= oval.length
 
-  claim result.depth == depth_at(oval, position, top) and 0 <= result.depth <= 100
+  claim result.position == position and result.room == room_at(oval, position, top)
+  claim result.depth == depth_at(oval, position, top)
 
   radius = oval.radius_at(position)
   room = oval.sight_at(position) - radius - top

@@ -1,6 +1,7 @@
 // How strong the signal is in one direction on one day, and what speed that gives.
 import ./calendar { Day }
 import ./catalog { Band, gain }
+import ./clearance { Depth }
 import ./obstacle { Obstacle }
 import ./plan { Plan, Side }
 
@@ -22,7 +23,7 @@ pub fn Budget.margin(self) -> Int { @received() - @noise - reserve }
 
 // The margin in each direction, with the ends named outright and README.md's figures written out,
 // so that a slip in the code's helpers or constants can't change it too.
-spec fn margin_from(plan: Plan, from: Side, day: Day, depth: Int) -> Int {
+spec fn margin_from(plan: Plan, from: Side, day: Day, depth: Depth) -> Int {
   band = plan.office.radio.band
   path = gain(plan.office.antenna, band)
     + gain(plan.bar.antenna, band)
@@ -37,7 +38,9 @@ spec fn margin_from(plan: Plan, from: Side, day: Day, depth: Int) -> Int {
 }
 
 // `depth` is how far anything reaches into the oval, as in a Clearance.
-pub fn budget(plan: Plan, from: Side, day: Day, depth: Int) -> Budget {
+pub fn budget(plan: Plan, from: Side, day: Day, depth: Depth) -> Budget {
+  claim never panics
+  claim terminates
   claim if plan.shares_band() { result.margin() == margin_from(plan, from, day, depth) }
 
   (sender, listener) = (plan.rig(from), plan.rig(from.other()))
@@ -93,7 +96,10 @@ pub table percent_of_top_speed(margin: Int) -> Int {
 }
 
 // The expected speed from one side to the other, in Mbit/s.
-pub fn speed(plan: Plan, from: Side, day: Day, depth: Int) -> Int {
+pub fn speed(plan: Plan, from: Side, day: Day, depth: Depth) -> Int {
+  claim never panics
+  claim terminates
+
   // It never promises more than either radio or either cable can carry.
   claim every side: Side {
     0 <= result <= min(plan.rig(side).radio.speed, plan.rig(side).cable.speed)
@@ -117,8 +123,8 @@ pub fn speed(plan: Plan, from: Side, day: Day, depth: Int) -> Int {
 }
 
 // What must never happen, said without the sum: more in the oval is shown as making a link faster.
-pub proof fn blocking_never_helps(plan: Plan, from: Side, day: Day, less: Int, more: Int) {
-  require 0 <= less <= more <= 100
+pub proof fn blocking_never_helps(plan: Plan, from: Side, day: Day, less: Depth, more: Depth) {
+  require less <= more
 
   claim speed(plan, from, day, more) <= speed(plan, from, day, less)
 }

@@ -112,6 +112,10 @@ spec fn shows_its_reasons(plan: Plan, report: DayReport) -> Bool {
 }
 
 pub fn assess(plan: Plan) -> Verdict {
+  // Every plan gets a verdict.
+  claim never panics
+  claim terminates
+
   claim result.days.size == plan.calendar.day_count
   claim every day, report in result.days {
     report.day == day and report.works == works_on(plan, day)
