@@ -13,12 +13,19 @@ pub fn lowest_clear(plan: Plan, side: Side) -> MastHeight? {
   lowest_for(plan, plan.oval(), side, 10)
 }
 
+// How far each socket is from its mast is a fact of the site. With less, the cable wouldn't reach.
+spec fn keeps_sockets(plan: Plan, rigs: (Rig, Rig)) -> Bool {
+  rigs.0.ground_run == plan.office.ground_run and rigs.1.ground_run == plan.bar.ground_run
+}
+
 // The same site with the cheapest kit that's approved, among heights in whole half metres.
 pub fn cheapest(plan: Plan) -> Plan? {
   claim if result is some(found) {
     found == Plan { ..plan, office: found.office, bar: found.bar }
       and every day in 0..plan.calendar.day_count { works_on(found, day) }
   }
+
+  claim if result is some(found) { keeps_sockets(plan, (found.office, found.bar)) }
 
   proposals = Band.all.flat_map(band => proposals_on(plan, band))
   for (office, bar) in proposals.sorted_by(price_of_pair) {
@@ -34,11 +41,15 @@ fn price_of_pair(rigs: (Rig, Rig)) -> Int { kit.price_of(rigs.0) + kit.price_of(
 // Once the oval is clear, height makes no difference to speed. So a band's cheapest masts can be
 // found first, and then tried with each choice of radios and antennas.
 fn proposals_on(plan: Plan, band: Band) -> List<(Rig, Rig)> {
+  claim every rigs in result { keeps_sockets(plan, rigs) }
+
   (office, bar) = cheapest_masts(plan, band) else return []
   equipped(office, band).flat_map(near => equipped(bar, band).map(far => (near, far)))
 }
 
 fn equipped(rig: Rig, band: Band) -> List<Rig> {
+  claim every other in result { other.ground_run == rig.ground_run }
+
   Radio.all.filter(radio => radio.band == band).flat_map(radio => Antenna.all.map(antenna => {
     var next = rig
     (next.radio, next.antenna) = (radio, antenna)
@@ -47,6 +58,8 @@ fn equipped(rig: Rig, band: Band) -> List<Rig> {
 }
 
 fn cheapest_masts(plan: Plan, band: Band) -> (Rig, Rig)? {
+  claim if result is some(rigs) { keeps_sockets(plan, rigs) }
+
   pairs = heights(50).filter_map(height => {
     oval = Oval { ..plan.oval(), band, office: plan.foot_of(:office) + height }
     bar_height = try lowest_for(plan, oval, :bar, 50)
@@ -58,6 +71,8 @@ fn cheapest_masts(plan: Plan, band: Band) -> (Rig, Rig)? {
 
 // The cheapest mast that reaches a height, with the cheapest cable that's long and fast enough.
 fn cheapest_rig(plan: Plan, side: Side, height: MastHeight) -> Rig? {
+  claim if result is some(found) { found.ground_run == plan.rig(side).ground_run }
+
   now = plan.rig(side)
   cables = Cable.all.filter(cable => cable.speed >= plan.need)
   rigs = Mast.all.flat_map(mast => cables.filter_map(cable => {

@@ -46,6 +46,13 @@ pub fn Rig.build(
   cable: Cable,
   ground_run: GroundRun,
 ) -> Rig? {
+  spec fits = height <= mast.reach and ground_run * 100 + height + slack * 100 <= cable.limit * 100
+  claim (result is not none) == fits
+  claim if result is some(rig) {
+    (rig.radio, rig.antenna, rig.mast, rig.height, rig.cable, rig.ground_run)
+      == (radio, antenna, mast, height, cable, ground_run)
+  }
+
   if height > mast.reach or run_for(ground_run, height) > cable.limit { return none }
   Rig { radio, antenna, mast, height, cable, ground_run }
 }
@@ -85,7 +92,14 @@ pub fn Rig.set_height(edit self, height: MastHeight) {
 }
 
 // Slides the antenna as near to a height as its mast and its cable allow.
-pub fn Rig.slide_to(edit self, height: Int) { @height = height.clamp(lowest_height, @highest()) }
+pub fn Rig.slide_to(edit self, height: Int) {
+  claim self == Rig { ..old self, height: @height }
+  claim every other in lowest_height..=@highest() {
+    (@height - height).abs() <= (other - height).abs()
+  }
+
+  @height = height.clamp(lowest_height, @highest())
+}
 
 pub fn Rig.set_ground_run(edit self, ground_run: GroundRun) {
   claim succeeds == (run_for(ground_run, @height) <= @cable.limit)
