@@ -5,7 +5,7 @@ import ./kit
 import ./oval { Oval }
 import ./plan { Plan, Side }
 import ./rig { MastHeight, Rig, highest_height, lowest_height }
-import ./verdict { assess, works_on }
+import ./verdict { assess, is_clear_on, works_on }
 
 // The lowest that one antenna can be, to 10 cm, for the oval to be clear on every day while the
 // other stays where it is. It's none if no mast is tall enough.
@@ -102,6 +102,16 @@ fn lowest_for(plan: Plan, oval: Oval, side: Side, step: Int) -> MastHeight? {
 }
 
 fn is_always_clear(plan: Plan, oval: Oval) -> Bool {
+  require oval.length == plan.length()
+
+  claim result
+    == (clearance.over_ground(oval, plan.field.ground).is_clear()
+      and every obstacle in plan.field.obstacles {
+        if obstacle.arrives < plan.calendar.day_count {
+          clearance.over_obstacle(oval, plan.field.ground, obstacle).is_clear()
+        }
+      })
+
   ground = plan.field.ground
   for obstacle in plan.field.obstacles {
     if obstacle.arrives > plan.calendar.last_day() { continue }
@@ -109,4 +119,42 @@ fn is_always_clear(plan: Plan, oval: Oval) -> Bool {
   }
 
   clearance.over_ground(oval, ground).is_clear()
+}
+
+// The advice looks at each obstacle once, and agrees with the verdict, which looks at each day.
+proof fn agrees_with_verdict(plan: Plan) {
+  claim is_always_clear(plan, plan.oval())
+    == every day in 0..plan.calendar.day_count { is_clear_on(plan, day) }
+
+  prove every obstacle in plan.field.obstacles {
+    if is_clear_on(plan, obstacle.arrives) {
+      clearance.over_obstacle(plan.oval(), plan.field.ground, obstacle).is_clear()
+    }
+  }
+
+  prove if is_clear_on(plan, 0) {
+    clearance.over_ground(plan.oval(), plan.field.ground).is_clear()
+  }
+}
+
+// Whatever mast and cable take an antenna to its advised height, the oval is then clear on every
+// day. At 10 cm lower, it isn't.
+pub proof fn advice_is_just_enough(plan: Plan, side: Side, rig: Rig) {
+  require rig.radio == plan.rig(side).radio
+
+  spec raised = if side == :office {
+    Plan { ..plan, office: rig }
+  } else {
+    Plan { ..plan, bar: rig }
+  }
+
+  spec is_clear = every day in 0..plan.calendar.day_count { is_clear_on(raised, day) }
+  claim if lowest_clear(plan, side) is some(advised) and rig.height == advised { is_clear }
+  claim if lowest_clear(plan, side) is some(advised) and rig.height == advised - 10 { not is_clear }
+
+  agrees_with_verdict(raised)
+  if lowest_clear(plan, side) is some(advised) and rig.height == advised - 10 {
+    prove heights(10)[(rig.height - lowest_height) / 10] == rig.height
+    prove not is_always_clear(plan, raised.oval())
+  }
 }
