@@ -1,4 +1,7 @@
+import random
+import ./rig { GroundRun }
 import ./samples { flat_plan, thing }
+import ./signal
 
 type Start = Int where 0 <= it <= 180
 type Tallness = Int where 50 <= it <= 1900
@@ -81,4 +84,102 @@ test "nothing clears a wheel that's taller than the towers" {
   var plan = flat_plan()
   plan.field.add(thing(:wheel, 90, 1800, 4))
   expect cheapest(plan) is none
+}
+
+// A slow model of the search, which has the verdict judge every pair of heights, and every pair of
+// radio, antenna and cable. Those can be tried apart, since a clear oval's speed is proved not to
+// depend on its height.
+fn least_price(plan: Plan) -> Int? {
+  var prices = List<Int>()
+  for band in Band.all {
+    clear = clear_heights(plan, band)
+    at_bar = outfits(band, plan.bar.ground_run)
+    for near in outfits(band, plan.office.ground_run) {
+      for far in at_bar {
+        trial = Plan { ..plan, office: near.sample, bar: far.sample }
+        if Side.all.any(side => is_ever_slow(trial, side)) { continue }
+        totals = clear.filter_map(
+          ((office, bar)) => some((try near.prices[office]) + (try far.prices[bar]))
+        )
+        if totals.min() is some(least) { prices.push(least) }
+      }
+    }
+  }
+
+  prices.min()
+}
+
+// The model's heights are numbered, from 2 m up to 18 m in half metres.
+const height_count = 33
+
+fn height_numbered(number: Int) -> MastHeight { 200 + 50 * number }
+
+fn on_tower(radio: Radio, number: Int) -> Rig {
+  Rig.build(radio, :coaster, :tower, height_numbered(number), :mudlark, 0) else panic("it fits")
+}
+
+fn clear_heights(plan: Plan, band: Band) -> List<(Int, Int)> {
+  radio = Radio.all.first_where(it => it.band == band) else return []
+  var clear = List<(Int, Int)>()
+  for office in 0..height_count {
+    for bar in 0..height_count {
+      trial = Plan { ..plan, office: on_tower(radio, office), bar: on_tower(radio, bar) }
+      if assess(trial).days.all(report => report.clearance.is_clear()) { clear.push((office, bar)) }
+    }
+  }
+
+  clear
+}
+
+fn is_ever_slow(plan: Plan, from: Side) -> Bool {
+  List
+    .filled_by(plan.calendar.day_count, day => signal.speed(plan, from, day, 0))
+    .any(speed => speed < plan.need)
+}
+
+// A radio, an antenna and a cable, with the least that a rig of them costs at each height.
+data Outfit { sample: Rig, prices: List<Int?> }
+
+fn outfits(band: Band, ground_run: GroundRun) -> List<Outfit> {
+  var found = List<Outfit>()
+  for radio in Radio.all.filter(it => it.band == band) {
+    for antenna in Antenna.all {
+      for cable in Cable.all {
+        sample = Rig.build(radio, antenna, :tripod, 200, cable, 0) else panic("it fits")
+        prices = List.filled_by(height_count, number => {
+          rigs = Mast.all.filter_map(
+            mast => Rig.build(radio, antenna, mast, height_numbered(number), cable, ground_run)
+          )
+          rigs.map(kit.price_of).min()
+        })
+
+        found.push(Outfit { sample, prices })
+      }
+    }
+  }
+
+  found
+}
+
+// Its sockets are often so far off that the climb decides which cable will reach.
+fn awkward_site(seed: u8) -> Plan {
+  var rng = random.new(seed), plan = flat_plan()
+  plan.need = [1, 25, 100, 101, 300, 900][rng.below(6)]
+  for side in Side.all {
+    plan.rig(side).slide_to(200)
+    plan.rig(side).set_cable(:glowworm)
+    plan.rig(side).set_ground_run([18, 36, 86, 246][rng.below(4)] - rng.below(15))
+  }
+
+  plan.field.sketch((0, rng.below(500)), (40, rng.below(500)))
+  plan.field.add(thing(:stage, rng.below(180), 50 + rng.below(1800), rng.below(6)))
+  plan.field.add(thing(:crowd, rng.below(180), 250, 4))
+  plan.field.set_length(50 + rng.below(150))
+  plan
+}
+
+test "the search finds the price that trying everything would, or nothing when that finds nothing" {
+  set_time_limit(2m)
+  plan = awkward_site(u8(each(0..24)))
+  expect cheapest(plan)?.price() == least_price(plan)
 }
