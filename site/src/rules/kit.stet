@@ -28,8 +28,41 @@ pub fn Part.price(self) -> Int {
   }
 }
 
+spec fn one_if(is_so: Bool) -> Int {
+  if is_so { 1 } else { 0 }
+}
+
+// What a person would count out from the words that are printed beside a fitting, without knowing
+// which fitting it is. Part of a length counts as a whole one. A rule that's reworded has to be
+// given its meaning here.
+spec fn count_by_rule(rig: Rig, rule: Str) -> Int? {
+  (is_guyed, is_fibre) = (rig.mast is :pole | :pump_up, rig.cable == :glowworm)
+  guy_ropes = 3 * one_if(is_guyed) * rig.height.ceil_div(400)
+  match rule {
+    "One for each 2 m of guyed mast" => one_if(rig.mast == :pole) * rig.height.ceil_div(200)
+    "Three for each 4 m of guyed or pump-up mast" | "One for each guy rope" => guy_ropes
+    "Three for a tripod" => 3 * one_if(rig.mast == :tripod)
+    "Four for a tower" => 4 * one_if(rig.mast == :tower)
+    "One for each antenna" | "One for each radio" => 1
+    "Two for each cable" => 2
+    "One for a copper cable" => one_if(not is_fibre)
+    "Two for a fibre cable" => 2 * one_if(is_fibre)
+    "One for each metre of climb" => rig.height.ceil_div(100)
+    else => none
+  }
+}
+
 // How many of a part one end takes. Cable is counted in metres.
 pub fn needed(rig: Rig, part: Part) -> Int {
+  // An end gets just what it picked, and the fittings that their printed rules give it.
+  claim match part {
+    :radio(radio) => result == one_if(radio == rig.radio)
+    :antenna(antenna) => result == one_if(antenna == rig.antenna)
+    :mast(mast) => result == one_if(mast == rig.mast)
+    :cable(cable) => result == one_if(cable == rig.cable) * rig.cable_run()
+    :fitting(fitting) => some(result) == count_by_rule(rig, fitting.rule)
+  }
+
   match part {
     :radio(radio) if radio == rig.radio => 1
     :antenna(antenna) if antenna == rig.antenna => 1
@@ -115,4 +148,16 @@ pub proof fn an_end_can_be_built(rig: Rig) {
     <= rig.cable.limit * 100
   claim if rig.mast == :pole { needed(rig, :fitting(:section)) * 200 >= rig.height }
   claim needed(rig, :fitting(:stake)) == needed(rig, :fitting(:guy_rope))
+}
+
+// Nor may a mast go up with too little to hold it, or a copper cable bring lightning indoors.
+pub proof fn an_end_is_safe(rig: Rig) {
+  claim match rig.mast {
+    :tripod => needed(rig, :fitting(:sandbag)) >= 3
+    :pole | :pump_up =>
+      needed(rig, :fitting(:guy_rope)) >= 3 and needed(rig, :fitting(:guy_rope)) % 3 == 0
+    :tower => needed(rig, :fitting(:pad)) >= 4
+  }
+
+  claim rig.cable == :glowworm or needed(rig, :fitting(:arrester)) >= 1
 }
