@@ -29,6 +29,57 @@ test "a file that's damaged, or whose cable is too long, is turned away" {
   expect tab.has_text(css(".toast"), "nothing has changed") and saved_plan(tab) == lopsided_plan()
 }
 
+// A plan's text with one figure changed by hand: first right to a limit, and then just past it.
+fn at_and_past_a_limit() -> (Text, Text) {
+  var plan = lopsided_plan()
+  plan.field.put(0, plan.field.obstacles[0].leaving(4))
+  (before, figure, at_limit, past_limit) = each(
+    // An antenna above its mast, at each end, or lower than any can go.
+    (`"pole","height":`, 610, 800, 801),
+    (`"tripod","height":`, 400, 400, 401),
+    (`"tripod","height":`, 400, 200, 199),
+    // A cable past its limit, at each end.
+    (`"mudlark","ground_run":`, 10, 81, 82),
+    (`"glowworm","ground_run":`, 100, 244, 245),
+    // An obstacle past the far mast, in three ways, or behind the near one.
+    (`"start":`, 160, 180, 181),
+    (`"width":`, 20, 40, 41),
+    (`"length":`, 200, 180, 179),
+    (`"start":`, 160, 0, -1),
+    // A last day before the arrival, which would keep the obstacle out of every day's check.
+    (`"last_day":`, 4, 3, 2),
+    (`"arrives":`, 3, 4, 5),
+    // No speed needed, which would approve radios that can't hear each other.
+    (`"need":`, 100, 1, 0),
+    (`"day_count":`, 5, 14, 15),
+  )
+
+  (good, original) = (json.encode(plan), "{before}{figure}")
+  (good.replace(original, "{before}{at_limit}"), good.replace(original, "{before}{past_limit}"))
+}
+
+test "a file that's just past a limit is turned away, and one that's right at it opens" {
+  (allowed, broken) = at_and_past_a_limit()
+  tab = open_plan(flat_plan())
+  tab.add_file("broken.json", "application/json", broken.bytes)
+  tab.type(css("input[type=file]"), "broken.json")
+  expect tab.has_text(css(".toast"), "nothing has changed") and saved_plan(tab) == flat_plan()
+  tab.add_file("allowed.json", "application/json", allowed.bytes)
+  tab.type(css("input[type=file]"), "allowed.json")
+  expect json.encode(saved_plan(tab)) == allowed
+}
+
+test "the plan that's kept in the browser is held to the same limits" {
+  (allowed, broken) = at_and_past_a_limit()
+  tab = open_blank_tab()
+  tab.store(:local, "plan", broken)
+  tab.visit("/")
+  expect tab.has_text(css(".notice"), "couldn't be read") and tab.is_visible("Office to Cider Barn")
+  tab.store(:local, "plan", allowed)
+  tab.reload()
+  expect tab.count(css(".notice")) == 0 and tab.is_visible("Office to Test bar")
+}
+
 test "an example opens on the day that fails, and Undo brings the old plan back" {
   tab = open_plan(flat_plan())
   tab.click("Start from")
