@@ -16,6 +16,17 @@ pub Field is Json
 
 pub fn Field.new(ground: Ground) -> Field { Field { ground, obstacles: [] } }
 
+// An edit that lost an obstacle, or shrank it, or changed its days, could get a blocked link
+// approved. So the field keeps what it's given, and only moves or narrows what wouldn't fit.
+spec fn is_kept(kept: Obstacle, given: Obstacle, length: Int) -> Bool {
+  kept == Obstacle { ..given, start: kept.start, width: kept.width }
+    and kept.width == min(given.width, length)
+}
+
+spec fn is_placed(placed: Obstacle, given: Obstacle, length: Int) -> Bool {
+  is_kept(placed, given, length) and placed.end() == min(given.end(), length)
+}
+
 // Slides an obstacle inside a field, and narrows it only if it's wider than the whole field.
 fn fitted(obstacle: Obstacle, start: Int, length: Length) -> Obstacle {
   claim result.end() <= length
@@ -29,19 +40,40 @@ pub fn Field.is_full(self) -> Bool { @obstacles.size >= most_obstacles }
 pub fn Field.add(edit self, obstacle: Obstacle) {
   require not @is_full()
 
+  claim @ground == old @ground and @obstacles.size == old @obstacles.size + 1
+  claim @obstacles[..@obstacles.size - 1] == old @obstacles
+  claim is_placed(@obstacles[@obstacles.size - 1], obstacle, @ground.length)
+
   @obstacles.push(fitted(obstacle, obstacle.start, @ground.length))
 }
 
 pub fn Field.put(edit self, index: Size, obstacle: Obstacle) {
+  claim @ground == old @ground and @obstacles.size == old @obstacles.size
+  claim every at, now in @obstacles {
+    if at == index { is_placed(now, obstacle, @ground.length) } else { now == (old @obstacles)[at] }
+  }
+
   @obstacles[index] = fitted(obstacle, obstacle.start, @ground.length)
 }
 
-pub fn Field.remove(edit self, index: Size) { _ = @obstacles.remove(index) }
+pub fn Field.remove(edit self, index: Size) {
+  claim @ground == old @ground
+  claim @obstacles == (old @obstacles)[..index] + (old @obstacles)[index + 1..]
 
-pub fn Field.sketch(edit self, from: (Peg, Level), to: (Peg, Level)) { @ground.sketch(from, to) }
+  _ = @obstacles.remove(index)
+}
+
+pub fn Field.sketch(edit self, from: (Peg, Level), to: (Peg, Level)) {
+  claim @obstacles == old @obstacles and @ground.length == old @ground.length
+
+  @ground.sketch(from, to)
+}
 
 // The sketch stretches. Each obstacle keeps its size, and stays over the same part of the sketch.
 pub fn Field.set_length(edit self, length: Length) {
+  claim @ground == Ground { ..old @ground, length } and @obstacles.size == old @obstacles.size
+  claim every index, now in @obstacles { is_kept(now, (old @obstacles)[index], length) }
+
   obstacles = @obstacles.map(obstacle => {
     middle = obstacle.middle() * length / @ground.length
     fitted(obstacle, middle - obstacle.width / 2, length)

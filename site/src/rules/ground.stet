@@ -100,6 +100,11 @@ pub fn Ground.floor_of(self, obstacle: Obstacle) -> Level {
 
 // Draws a straight stroke, so that a quick hand leaves no pegs behind.
 pub fn Ground.sketch(edit self, from: (Peg, Level), to: (Peg, Level)) {
+  claim @length == old @length and @levels[to.0] == to.1
+  claim every peg in 0..=last_peg {
+    if peg < min(from.0, to.0) or peg > max(from.0, to.0) { @levels[peg] == (old @levels)[peg] }
+  }
+
   steps = (to.0 - from.0).abs()
   for step in 0..steps {
     @levels[from.0 + step * (to.0 - from.0).sign()] = from.1 + (to.1 - from.1) * step / steps
