@@ -2,6 +2,9 @@
 import ./plan { Bearing, Plan, Side }
 
 pub fn bearing(plan: Plan, side: Side) -> Bearing {
+  // The office looks along the bearing that was entered, and the bar looks straight back.
+  claim (result - plan.bearing).abs() == if side == :office { 0 } else { 180 }
+
   if side == :office { plan.bearing } else { (plan.bearing + 180) % 360 }
 }
 
