@@ -48,6 +48,14 @@ test "an antenna follows the pointer, and the whole drag is one step" {
   expect saved_plan(tab) == flat_plan() and tab.is_disabled("Undo")
 }
 
+test "the verdict follows a drag before it's let go" {
+  tab = open_plan(with_truck())
+  hold(tab, (200, 600), (200, 250))
+  expect tab.texts(css(".stamp")) == ["Not approved"]
+  tab.press("escape")
+  expect tab.texts(css(".stamp")) == ["Approved"]
+}
+
 test "an antenna stops where its mast or its cable runs out" {
   var plan = flat_plan()
   plan.bar.set_ground_run(81)

@@ -44,3 +44,27 @@ test "a slow cable is blamed, and the oval isn't" {
   expect tab.count(css(".day.failing")) == 5
     and tab.count(css(".small-oval.blocked, .beam.blocked")) == 0
 }
+
+test "one bad day withholds approval, whichever day is showing" {
+  bad_day = each(0..5)
+
+  // The truck blocks the oval, and each crowd drowns one direction.
+  trouble = each(
+    thing(:truck, 90, 700, bad_day),
+    thing(:crowd, 0, 200, bad_day),
+    thing(:crowd, 180, 200, bad_day),
+  )
+  var plan = flat_plan()
+  plan.field.add(trouble.leaving(bad_day))
+  tab = open_plan(plan)
+  for day in 0..5 {
+    tab.click(css("[data-day='{day}']"))
+    expect tab.texts(css(".stamp")) == ["Not approved"] and tab.count(css(".banner.approved")) == 0
+    expect tab.count(css("#kit .alert")) == 1
+  }
+
+  tab.click(css("[data-day='{(bad_day + 1) % 5}']"))
+  tab.click("Find the cheapest kit")
+  expect tab.texts(css(".stamp")) == ["Approved"] and tab.count(css(".banner.approved")) == 1
+  expect tab.count(css("#kit .alert")) == 0
+}
