@@ -16,6 +16,15 @@ test "each end's kit changes that end alone" {
   expect saved_plan(tab).office.antenna == :tea_tray
 }
 
+test "each part that's picked shows its own limits" {
+  expect open_plan(flat_plan()).texts(css(".picker small")) == [
+    "5.8 GHz · 8 dBm · up to 200 Mbit/s",
+    "Gains 15 dB at 5.8 GHz",
+    "Reaches 8.0 m",
+    "Runs of up to 90 m · 1000 Mbit/s",
+  ]
+}
+
 test "a climb that would take the cable past its limit is refused, with the reason" {
   tab = open_plan(flat_plan())
   pick(tab, "Cable", "Bootlace light cable")

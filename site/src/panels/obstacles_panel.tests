@@ -26,6 +26,29 @@ test "a tall truck spoils just the days that it's there" {
   expect tab.texts(css(".stamp")) == ["Approved"]
 }
 
+test "each row measures and edits its own obstacle" {
+  var plan = flat_plan()
+  plan.field.add(thing(:truck, 90, 400, 0))
+  plan.field.add(thing(:stage, 10, 300, 0))
+  plan.field.add(thing(:trees, 90, 200, 0))
+  tab = open_plan(plan)
+  tab.click(role(:tab, "Obstacles"))
+  tab.click(css(".heading", showing: "Stage"))
+  enter(tab, "From office", "70")
+  enter(tab, "Width", "30")
+  enter(tab, "Height", "5.5")
+  tab.type("Last day", "Saturday")
+  tab.type("Arrives", "Thursday")
+
+  // Each now covers the middle of the field, where the oval's underside is at 5.03 m.
+  expect tab.texts(css(".heading")) == [
+    "Truck Every day 1.03 m to spare",
+    "Stage Thu to Sat 0.47 m too high",
+    "Trees Every day 3.03 m to spare",
+  ]
+  expect working_days(tab) == ["Wednesday", "Sunday"]
+}
+
 test "Delete removes the selected obstacle, once, and never while typing" {
   tab = open_plan(flat_plan())
   tab.click("Add Stage")

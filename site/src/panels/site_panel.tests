@@ -41,3 +41,11 @@ test "a typed hump blocks the link until the ground is levelled" {
   tab.click("Level the ground")
   expect tab.texts(css(".stamp")) == ["Approved"]
 }
+
+test "a typed bearing aims both ends" {
+  tab = open_plan(flat_plan())
+  tab.click(role(:tab, "Site"))
+  enter(tab, "Bearing to the bar", "315")
+  expect tab.texts(css("[data-rigging=office] dd"))[1] == "315° NW"
+  expect tab.texts(css("[data-rigging=bar] dd"))[1] == "135° SE"
+}

@@ -1,6 +1,7 @@
 import test_tabs { BrowserTab, css }
 import ../pages { open_plan }
-import ../rules/samples { lopsided_plan }
+import ../rules/obstacle { Kind }
+import ../rules/samples { flat_plan, lopsided_plan, thing }
 
 with test_tabs
 
@@ -26,4 +27,25 @@ test "everything is drawn where the plan puts it" {
   // The gauge runs from the oval at 7.64 m down to the crowd at 4 m.
   expect drawn(tab, ".gauge", "d") == "M728 139.5h12h-6V256h-6h12"
   expect tab.has_text(css(".hint"), "at 8.2 times the scale")
+}
+
+test "on a slope, a truck is drawn level and a crowd is drawn following it" {
+  var plan = flat_plan()
+  plan.field.sketch((20, 0), (24, 200))
+  (kind, top) = each(
+    (Kind.truck, "500,224 519.5,224 539,224 558.5,224 578,224"),
+    (Kind.crowd, "500,288 519.5,272 539,256 558.5,240 578,224"),
+  )
+  plan.field.add(thing(kind, 100, 300, 0))
+  expect drawn(open_plan(plan), ".outline", "points")
+    == "{top} 578,320 558.5,336 539,352 519.5,368 500,384"
+}
+
+test "each speed's arrow is on the side that sends, and points at the other" {
+  tab = open_plan(lopsided_plan())
+  (left, right) = (".speed[transform='translate(334 23)']", ".speed[transform='translate(666 23)']")
+  expect tab.texts(css(left)) == ["To bar: 60 Mbit/s"]
+  expect drawn(tab, "{left} path", "transform") == "scale(1 1)"
+  expect tab.texts(css(right)) == ["To office: 100 Mbit/s"]
+  expect drawn(tab, "{right} path", "transform") == "scale(-1 1)"
 }

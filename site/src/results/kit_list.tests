@@ -4,6 +4,7 @@ import ../rules/samples { lopsided_plan }
 
 test "the kit list counts and prices each end's parts" with test_tabs {
   tab = open_plan(lopsided_plan())
+  expect tab.texts(css("#kit thead th")) == ["Part", "Office", "Bar", "Both", "Hire"]
   expect tab.texts(css("#kit tbody tr")) == [
     "Wren 5 radio – 1 1 £45",
     "Kestrel 5 radio 1 – 1 £110",
