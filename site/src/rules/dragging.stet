@@ -8,6 +8,19 @@ pub fn snapped(centimetres: Int) -> Int { (centimetres + 5).floor_div(10) * 10 }
 
 // `along` is in metres and `up` in centimetres, both from where the drag began.
 pub fn dragged(obstacle: Obstacle, handle: Handle, along: Int, up: Int, length: Int) -> Obstacle {
+  require obstacle.end() <= length
+
+  // Each handle changes its own part alone, and stops at the masts.
+  claim result.end() <= length
+  claim result == match handle {
+    :body => Obstacle { ..obstacle, start: result.start }
+    :top => Obstacle { ..obstacle, height: result.height }
+    :far_edge => Obstacle { ..obstacle, width: result.width }
+    :near_edge => Obstacle { ..obstacle, start: result.start, width: result.width }
+  }
+
+  claim if handle == :near_edge { result.end() == obstacle.end() }
+
   match handle {
     :body => Obstacle {
       ..obstacle,

@@ -61,10 +61,17 @@ pub fn Obstacle.is_there(self, day: Day) -> Bool {
 
 // Arriving after its last day moves that day along too.
 pub fn Obstacle.arriving(self, day: Day) -> Obstacle {
+  claim result == Obstacle { ..self, arrives: day, last_day: result.last_day }
+  claim result.last_day
+    == if @last_day is some(last) and last < day { some(day) } else { @last_day }
+
   Obstacle { ..self, arrives: day, last_day: @last_day.map(last => max(last, day)) }
 }
 
 // Leaving before it arrives brings its arrival forward too.
 pub fn Obstacle.leaving(self, last_day: Day?) -> Obstacle {
+  claim result == Obstacle { ..self, arrives: result.arrives, last_day }
+  claim result.arrives == if last_day is some(last) and last < @arrives { last } else { @arrives }
+
   Obstacle { ..self, arrives: min(@arrives, last_day else @arrives), last_day }
 }
