@@ -1,8 +1,10 @@
-import test_tabs { css, open_tab, role }
+import test_tabs { BrowserTab, css, open_tab, role }
 import ./pages { enter, open_plan, saved_plan }
+import ./rules/advice
+import ./rules/kit
 import ./rules/obstacle { Kind, Obstacle }
 import ./rules/plan { Plan }
-import ./rules/samples { flat_plan, thing }
+import ./rules/samples { awkward_site, flat_plan, thing }
 import ./rules/verdict { assess }
 
 with test_tabs
@@ -93,6 +95,39 @@ test "any plan can be shown, and is stamped as the rules judge it" (plan: Plan) 
   expect (tab.texts(css(".stamp")) == ["Approved"]) == assess(plan).is_approved()
   expect tab.count(css("#speeds tbody tr")) == plan.calendar.day_count
   expect tab.count(css(".thing")) == plan.field.obstacles.size
+}
+
+// A generated plan is seldom approved, so these are tried both before and after a refit.
+test "the page shows the rules' own figures, for each day and each end" {
+  set_time_limit(2m)
+  plan = awkward_site(u8(each(0..16)))
+  tab = open_plan(plan)
+  expect_figures(tab, plan)
+  tab.click("Find the cheapest kit")
+  expect saved_plan(tab) == (advice.cheapest(plan) else plan)
+  expect_figures(tab, saved_plan(tab))
+}
+
+fn expect_figures(tab: BrowserTab, plan: Plan) {
+  days = assess(plan).days
+  expect tab.texts(css(".stamp"))
+    == [if days.all(day => day.works) { "Approved" } else { "Not approved" }]
+  expect tab.texts(css("#speeds .badge")).map(text => text == "Works") == days.map(day => day.works)
+  expect numbers(tab, "#speeds", 3) == days.map(day => day.to_bar)
+  expect numbers(tab, "#speeds", 4) == days.map(day => day.to_office)
+
+  lines = kit.kit_list(plan.office, plan.bar)
+  expect numbers(tab, "#kit", 2) == lines.map(line => line.office)
+  expect numbers(tab, "#kit", 3) == lines.map(line => line.bar)
+  expect numbers(tab, "#kit", 4) == lines.map(line => line.office + line.bar)
+}
+
+// The numbers down one column of a table, without their units.
+fn numbers(tab: BrowserTab, section: Str, column: Int) -> List<Int> {
+  tab.texts(css("{section} tbody tr > :nth-child({column})")).map(text => {
+    if text is "No link" | "–" { return 0 }
+    text.cut(' ').0.to_int() else panic("{text} isn't a number")
+  })
 }
 
 test "the largest plan can be shown and refitted" {

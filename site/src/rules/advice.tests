@@ -1,6 +1,5 @@
-import random
 import ./rig { GroundRun }
-import ./samples { flat_plan, thing }
+import ./samples { awkward_site, flat_plan, thing }
 import ./signal
 
 type Start = Int where 0 <= it <= 180
@@ -159,23 +158,6 @@ fn outfits(band: Band, ground_run: GroundRun) -> List<Outfit> {
   }
 
   found
-}
-
-// Its sockets are often so far off that the climb decides which cable will reach.
-fn awkward_site(seed: u8) -> Plan {
-  var rng = random.new(seed), plan = flat_plan()
-  plan.need = [1, 25, 100, 101, 300, 900][rng.below(6)]
-  for side in Side.all {
-    plan.rig(side).slide_to(200)
-    plan.rig(side).set_cable(:glowworm)
-    plan.rig(side).set_ground_run([18, 36, 86, 246][rng.below(4)] - rng.below(15))
-  }
-
-  plan.field.sketch((0, rng.below(500)), (40, rng.below(500)))
-  plan.field.add(thing(:stage, rng.below(180), 50 + rng.below(1800), rng.below(6)))
-  plan.field.add(thing(:crowd, rng.below(180), 250, 4))
-  plan.field.set_length(50 + rng.below(150))
-  plan
 }
 
 test "the search finds the price that trying everything would, or nothing when that finds nothing" {

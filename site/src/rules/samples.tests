@@ -1,9 +1,10 @@
-// Plans that are simple enough to work out by hand.
+// Plans for the tests. All but the last are simple enough to work out by hand.
+import random
 import ./calendar { Calendar, Day }
 import ./field { Field }
 import ./ground { Ground }
 import ./obstacle { Kind, Obstacle }
-import ./plan { Plan }
+import ./plan { Plan, Side }
 import ./rig { Rig }
 
 // Two Wrens on 6 m poles, 200 m apart on flat ground, from Wednesday to Sunday. Each hears
@@ -34,5 +35,22 @@ pub fn lopsided_plan() -> Plan {
   plan.bar = Rig.build(:wren, :coaster, :tripod, 400, :glowworm, 100) else panic("it fits")
   plan.field.sketch((40, 500), (40, 500))
   plan.field.add(thing(:crowd, 160, 400, 3))
+  plan
+}
+
+// Its sockets are often so far off that the climb decides which cable will reach.
+pub fn awkward_site(seed: u8) -> Plan {
+  var rng = random.new(seed), plan = flat_plan()
+  plan.need = [1, 25, 100, 101, 300, 900][rng.below(6)]
+  for side in Side.all {
+    plan.rig(side).slide_to(200)
+    plan.rig(side).set_cable(:glowworm)
+    plan.rig(side).set_ground_run([18, 36, 86, 246][rng.below(4)] - rng.below(15))
+  }
+
+  plan.field.sketch((0, rng.below(500)), (40, rng.below(500)))
+  plan.field.add(thing(:stage, rng.below(180), 50 + rng.below(1800), rng.below(6)))
+  plan.field.add(thing(:crowd, rng.below(180), 250, 4))
+  plan.field.set_length(50 + rng.below(150))
   plan
 }
