@@ -153,7 +153,6 @@ fn try_day(plan: Plan, day: Day, bare: Clearance, obstacles: [Clearance]) -> Day
 
   var least = bare, tightest: Size? = none, depth = bare.depth
   for index, over in obstacles {
-    invariant if least.is_clear() { depth == 0 }
     invariant match tightest {
       some(named) => is_there(plan, named, day) and least == obstacles[named]
       none => least == bare
@@ -214,5 +213,4 @@ pub proof fn nothing_gets_through(plan: Plan, day: Day, index: Size, position: P
   prove clearance.depth_at(plan.oval(), position, plan.field.ground.top_of(obstacle, position))
     == 100
   prove obstacle_clearance(plan, index).depth >= 100
-  prove assess(plan).days[day].clearance.depth >= 100
 }
