@@ -15,6 +15,14 @@ test "the cheapest kit mends the example, and asking twice changes nothing more"
   expect tab.texts(css(".stamp")) == ["Not approved"]
 }
 
+test "a kit that works only on the day that's showing is replaced, even by a dearer one" {
+  var plan = flat_plan()
+  plan.field.add(thing(:wheel, 90, 1300, 2).leaving(2))
+  tab = open_plan(plan)
+  tab.click("Find the cheapest kit")
+  expect tab.texts(css(".stamp")) == ["Approved"] and saved_plan(tab).price() > plan.price()
+}
+
 test "the page says when no kit can work" {
   var plan = flat_plan()
   plan.field.add(thing(:wheel, 90, 2500, 2))
