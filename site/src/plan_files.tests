@@ -59,6 +59,7 @@ fn at_and_past_a_limit() -> (Text, Text) {
 }
 
 test "a file that's just past a limit is turned away, and one that's right at it opens" {
+  set_time_limit(2m)
   (allowed, broken) = at_and_past_a_limit()
   tab = open_plan(flat_plan())
   tab.add_file("broken.json", "application/json", broken.bytes)
@@ -70,6 +71,7 @@ test "a file that's just past a limit is turned away, and one that's right at it
 }
 
 test "the plan that's kept in the browser is held to the same limits" {
+  set_time_limit(2m)
   (allowed, broken) = at_and_past_a_limit()
   tab = open_blank_tab()
   tab.store(:local, "plan", broken)

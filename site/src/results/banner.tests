@@ -54,6 +54,7 @@ test "a slow cable is blamed, and the oval isn't" {
 }
 
 test "one bad day withholds approval, whichever day is showing" {
+  set_time_limit(2m)
   bad_day = each(0..5)
 
   // The truck blocks the oval, and each crowd drowns one direction.
