@@ -1,5 +1,7 @@
 import test_tabs { css, role }
-import ../pages { enter, open_plan, working_days }
+import ../pages { enter, open_plan, saved_plan, working_days }
+import ../rules/examples { Example }
+import ../rules/plan { Plan }
 import ../rules/samples { flat_plan, thing }
 
 with test_tabs
@@ -48,4 +50,26 @@ test "a typed bearing aims both ends" {
   enter(tab, "Bearing to the bar", "315")
   expect tab.texts(css("[data-rigging=office] dd"))[1] == "315° NW"
   expect tab.texts(css("[data-rigging=bar] dd"))[1] == "135° SE"
+}
+
+test "a length that's stepped down and back up leaves the crowd beside the bar" {
+  set_time_limit(2m)
+  var plan = Plan { ..flat_plan(), need: 30 }
+  plan.field.add(thing(:crowd, 180, 200, 4))
+  tab = open_plan(plan)
+  tab.click(role(:tab, "Site"))
+  tab.focus(role(:field, "Mast to mast"))
+  for _ in 0..20 { tab.press("down") }
+  expect tab.value("Mast to mast") == "180"
+  for _ in 0..20 { tab.press("up") }
+  expect tab.texts(css(".stamp")) == ["Not approved"]
+  expect saved_plan(tab) == plan
+}
+
+test "a length that's mistyped and put right leaves the obstacles as they were" {
+  tab = open_plan(Example.valley.plan())
+  tab.click(role(:tab, "Site"))
+  enter(tab, "Mast to mast", "60")
+  enter(tab, "Mast to mast", "360")
+  expect saved_plan(tab).field.obstacles == Example.valley.plan().field.obstacles
 }
