@@ -1,3 +1,4 @@
+import random
 import test_tabs { css, role }
 import ../pages { enter, open_plan, saved_plan, working_days }
 import ../rules/examples { Example }
@@ -72,4 +73,26 @@ test "a length that's mistyped and put right leaves the obstacles as they were" 
   enter(tab, "Mast to mast", "60")
   enter(tab, "Mast to mast", "360")
   expect saved_plan(tab).field.obstacles == Example.valley.plan().field.obstacles
+}
+
+test "the field depends on its length, and not on the lengths that were tried on the way" {
+  set_time_limit(2m)
+  var rng = random.new(u8(each(0..4)))
+  tab = open_plan(each(Example.meadow, Example.valley).plan())
+  tab.click(role(:tab, "Site"))
+  var laid_out = saved_plan(tab).field
+  for _ in 0..2 {
+    for _ in 0..3 {
+      length = 50 + rng.below([50, 950][rng.below(2)])
+      enter(tab, "Mast to mast", "{length}")
+      var expected = copy laid_out
+      expected.set_length(length)
+      expect saved_plan(tab).field == expected
+    }
+
+    // Once the field is edited, that's the one to stretch.
+    tab.click("Add Truck")
+    tab.click(role(:tab, "Site"))
+    laid_out = saved_plan(tab).field
+  }
 }

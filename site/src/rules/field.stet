@@ -69,10 +69,20 @@ pub fn Field.sketch(edit self, from: (Peg, Level), to: (Peg, Level)) {
   @ground.sketch(from, to)
 }
 
+// An obstacle's middle is within half a metre of its old share of the way along, unless a mast
+// stopped it getting there. The distances are doubled, so that a middle is a whole number.
+spec fn keeps_its_place(now: Obstacle, length: Int, before: Obstacle, length_before: Int) -> Bool {
+  ahead = (now.start + now.end()) * length_before - (before.start + before.end()) * length
+  (ahead <= length_before or now.start == 0) and (ahead >= -length_before or now.end() == length)
+}
+
 // The sketch stretches. Each obstacle keeps its size, and stays over the same part of the sketch.
 pub fn Field.set_length(edit self, length: Length) {
   claim @ground == Ground { ..old @ground, length } and @obstacles.size == old @obstacles.size
   claim every index, now in @obstacles { is_kept(now, (old @obstacles)[index], length) }
+  claim every index, now in @obstacles {
+    keeps_its_place(now, length, (old @obstacles)[index], old @ground.length)
+  }
 
   obstacles = @obstacles.map(obstacle => {
     middle = obstacle.middle() * length / @ground.length
