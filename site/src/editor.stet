@@ -3,6 +3,8 @@ import storage
 import extra/undo { History }
 import ./rules/calendar { Day, most_days }
 import ./rules/examples { Example }
+import ./rules/field { Field }
+import ./rules/ground { Length }
 import ./rules/obstacle { Kind, Obstacle }
 import ./rules/plan { Plan, Side }
 import ./rules/verdict { assess }
@@ -14,6 +16,9 @@ var history = History<Plan>.new(max_steps: 200)
 
 // The plan as it would be if the drag that's under way were to end now.
 var draft: Plan? = none
+
+// The field as it was before the latest run of changes to its length.
+var unstretched: Field? = none
 
 // The page opens on the last day, when the field is full.
 var chosen_day: Day = most_days - 1
@@ -89,6 +94,15 @@ fn follow_other_tab() {
   drop_draft()
   @history.clear()
   @selected = none
+}
+
+// Stretching rounds each obstacle's place, and narrows one that doesn't fit. So that this doesn't add
+// up, each length is worked out from the same field, until something else in it changes.
+pub fn set_length(length: Length) {
+  now = @store.value.field
+  if @unstretched?.stretched(now.ground.length) != now { @unstretched = copy now }
+  field = (@unstretched else now).stretched(length)
+  change(next => next.field = copy field)
 }
 
 pub fn select(index: Size) {

@@ -27,7 +27,7 @@ pub view SitePanel() {
       amount={@plan.length()}
       low={shortest_field}
       high={longest_field}
-      on.enter={editor.change(it => it.field.set_length(value))}
+      on.enter={editor.set_length(value)}
     />
     <WholeField
       label="Bearing to the bar"

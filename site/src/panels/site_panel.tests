@@ -85,9 +85,7 @@ test "the field depends on its length, and not on the lengths that were tried on
     for _ in 0..3 {
       length = 50 + rng.below([50, 950][rng.below(2)])
       enter(tab, "Mast to mast", "{length}")
-      var expected = copy laid_out
-      expected.set_length(length)
-      expect saved_plan(tab).field == expected
+      expect saved_plan(tab).field == laid_out.stretched(length)
     }
 
     // Once the field is edited, that's the one to stretch.

@@ -84,12 +84,22 @@ pub fn Field.set_length(edit self, length: Length) {
     keeps_its_place(now, length, (old @obstacles)[index], old @ground.length)
   }
 
-  obstacles = @obstacles.map(obstacle => {
-    middle = obstacle.middle() * length / @ground.length
-    fitted(obstacle, middle - obstacle.width / 2, length)
-  })
-
+  obstacles = @obstacles.map(obstacle => carried(obstacle, @ground.length, length))
   self = Field { ground: Ground { ..@ground, length }, obstacles }
+}
+
+// Moves an obstacle to the whole metre that's nearest to its place in a field of another length.
+fn carried(obstacle: Obstacle, from: Length, to: Length) -> Obstacle {
+  claim is_kept(result, obstacle, to) and keeps_its_place(result, to, obstacle, from)
+
+  scaled_start = (obstacle.start + obstacle.end()) * to - obstacle.width * from
+  fitted(obstacle, (scaled_start + from).floor_div(2 * from), to)
+}
+
+pub fn Field.stretched(self, length: Length) -> Field {
+  var field = self
+  field.set_length(length)
+  field
 }
 
 // A new obstacle, with a name of its own, in the middle of the widest open stretch.
