@@ -148,3 +148,28 @@ test "a second finger is ignored, and an interrupted touch changes nothing" {
   tab.cancel_touch()
   expect tab.texts(css("[data-end] .height")) == ["6.0 m", "6.0 m"]
 }
+
+test "a ridge that's drawn slowly is as high as it was drawn" {
+  set_time_limit(2m)
+  tab = open_plan(flat_plan())
+  tab.click("Sketch ground")
+  point(tab, 90, 0)
+  tab.pointer_down()
+  for metres in 91..=110 { point(tab, metres, 550 - 55 * (metres - 100).abs()) }
+  tab.pointer_up()
+
+  // Halfway along, the oval's underside is at 5.03 m.
+  expect tab.texts(css(".stamp")) == ["Not approved"]
+  expect saved_plan(tab).field.ground.levels[17..24] == [0, 0, 275, 550, 275, 0, 0]
+}
+
+test "a click on a peg in a short field moves that peg" {
+  var plan = flat_plan()
+  plan.field.set_length(50)
+  tab = open_plan(plan)
+  tab.click("Sketch ground")
+
+  // The fourth peg stands at 3 m, which is drawn where 12 m would be in a field four times as long.
+  pull(tab, (12, 300), (12, 300))
+  expect saved_plan(tab).field.ground.levels[..5] == [0, 0, 0, 300, 0]
+}
