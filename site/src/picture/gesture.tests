@@ -1,3 +1,4 @@
+import random
 import test_tabs { BrowserTab, css, open_tab }
 import ../pages { enter, open_plan, saved_plan }
 import ../rules/samples { flat_plan, thing }
@@ -172,4 +173,35 @@ test "a click on a peg in a short field moves that peg" {
   // The fourth peg stands at 3 m, which is drawn where 12 m would be in a field four times as long.
   pull(tab, (12, 300), (12, 300))
   expect saved_plan(tab).field.ground.levels[..5] == [0, 0, 0, 300, 0]
+}
+
+test "every peg that a stroke passes ends up on the stroke, at any pace and either way" {
+  set_time_limit(2m)
+  var plan = flat_plan()
+  plan.field.set_length(each(50, 333, 1000))
+  var rng = random.new(u8(each(0..2)))
+  tab = open_plan(plan)
+  tab.click("Sketch ground")
+
+  // These are two-hundredths of the field. The hand wanders along a slope that climbs 4 cm in each.
+  var stops: List<Int> = [100]
+  for _ in 0..12 {
+    reach = [3, 30][rng.below(2)]
+    stops.push((stops[stops.size - 1] + rng.below(2 * reach + 1) - reach).clamp(0, 200))
+  }
+
+  point(tab, 100, 400)
+  tab.pointer_down()
+  for stop in stops[1..] { point(tab, stop, 4 * stop) }
+  tab.pointer_up()
+
+  ground = saved_plan(tab).field.ground
+  (first, last) = (F64(stops.min() else 0), F64(stops.max() else 0))
+  for peg, level in ground.levels {
+    along = F64(ground.position_of(peg) * 200) / F64(ground.length)
+    if first <= along <= last { expect (F64(level) - 4.0 * along).abs() <= 1.0 }
+
+    // No two pegs are more than 8 apart, and only the nearest to each end of a stroke may move.
+    if along < first - 4.0 or along > last + 4.0 { expect level == 0 }
+  }
 }

@@ -44,3 +44,14 @@ test "an obstacle is there from its arrival to its last day" {
   expect truck.leaving(0).arrives == 0
   expect truck.leaving(none).is_there(13)
 }
+
+test "the nearest peg is found by where the pegs really stand, at every length" {
+  for length in 50..=1000 {
+    ground = Ground.flat(length, 0)
+    for peg in 0..40 {
+      halfway = F64(ground.position_of(peg) + ground.position_of(peg + 1)) / 2.0
+      expect ground.nearest_peg(halfway - 0.01) == peg
+      expect ground.nearest_peg(halfway + 0.01) == peg + 1
+    }
+  }
+}
