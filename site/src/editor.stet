@@ -96,8 +96,8 @@ fn follow_other_tab() {
   @selected = none
 }
 
-// Stretching rounds each obstacle's place, and narrows one that doesn't fit. So that this doesn't add
-// up, each length is worked out from the same field, until something else in it changes.
+// Stretching rounds each obstacle's place, and narrows one that doesn't fit. So that this doesn't
+// add up, each length is worked out from the same field, until something else in it changes.
 pub fn set_length(length: Length) {
   now = @store.value.field
   if @unstretched?.stretched(now.ground.length) != now { @unstretched = copy now }

@@ -3,7 +3,7 @@
 import widgets/toasts
 import ../editor
 import ../rules/dragging { Handle, dragged, snapped }
-import ../rules/ground { Level, Peg, highest_ground }
+import ../rules/ground { Spot, highest_ground }
 import ../rules/plan { Plan, Side }
 import ../words
 import ./frame { Frame }
@@ -13,8 +13,13 @@ pub type Grip = antenna(Side) | obstacle(Size, Handle) | ground
 
 data Point { x: F64, y: F64 }
 
-// `frame` and `before` are the drawing's scale and the plan as they were at the press.
-data Drag { grip: Grip, pointer: Int, frame: Frame, before: Plan, origin: Point, latest: Point }
+// `frame` and `before` are the drawing's scale and the plan as they were at the press, and `path`
+// is where the pointer has been, from the press on.
+data Drag { grip: Grip, pointer: Int, frame: Frame, before: Plan, path: List<Point> }
+
+fn Drag.origin(self) -> Point { @path[0] }
+
+fn Drag.latest(self) -> Point { @path[@path.size - 1] }
 
 // A click may wobble this far in the drawing without moving anything.
 const wobble = 3.0
@@ -46,23 +51,22 @@ pub fn press(frame: Frame, event: PointerEvent) {
   }
 
   editor.begin_draft()
-  origin = point_in(frame, event)
-  begun = Drag { grip, pointer: event.id, frame, before: editor.plan, origin, latest: origin }
-  if grip == :ground { follow(begun, origin) } else { @drag = begun }
+  path: List<Point> = [point_in(frame, event)]
+  begun = Drag { grip, pointer: event.id, frame, before: editor.plan, path }
+  if grip == :ground { follow(begun) } else { @drag = begun }
 }
 
 pub fn move(event: PointerEvent) {
   held = drag_of(event) else return
   point = point_in(held.frame, event)
-  is_near = (point.x - held.origin.x).hypot(point.y - held.origin.y) < wobble
-  if not (is_near and held.latest == held.origin) { follow(held, point) }
+  is_near = (point.x - held.origin().x).hypot(point.y - held.origin().y) < wobble
+  if not (is_near and held.path.size == 1) { follow(Drag { ..held, path: held.path + [point] }) }
 }
 
 pub fn release(event: PointerEvent) {
   held = drag_of(event) else return
   editor.keep_draft()
-  if held.grip is :antenna(side)
-      and held.wanted_height(side, held.latest) > editor.plan.rig(side).highest() {
+  if held.grip is :antenna(side) and held.wanted_height(side) > editor.plan.rig(side).highest() {
     toasts.show(words.height_limit(editor.plan.rig(side)))
   }
 }
@@ -80,35 +84,36 @@ fn point_in(frame: Frame, event: PointerEvent) -> Point {
   Point { x: event.x * scale, y: event.y * scale }
 }
 
-fn follow(held: Drag, point: Point) {
-  editor.change_draft(plan => held.apply(edit plan, point))
-  @drag = Drag { ..held, latest: point }
+fn follow(held: Drag) {
+  editor.change_draft(plan => plan = held.outcome())
+  @drag = copy held
 }
 
-fn Drag.apply(self, edit plan: Plan, point: Point) {
+fn Drag.outcome(self) -> Plan {
+  var plan = copy @before
   match @grip {
-    :ground => plan.field.sketch(@on_ground(@latest), @on_ground(point))
-    :antenna(side) => plan.rig(side).slide_to(@wanted_height(side, point))
+    :ground => plan.field.follow(@path.map(point => @spot_at(point)))
+    :antenna(side) => plan.rig(side).slide_to(@wanted_height(side))
     :obstacle(index, handle) => {
       obstacle = @before.field.obstacles[index]
-      plan.field.put(index, dragged(obstacle, handle, @along(point), @up(point), plan.length()))
+      plan.field.put(index, dragged(obstacle, handle, @along(), @up(), plan.length()))
     }
   }
+
+  plan
 }
 
-fn Drag.along(self, point: Point) -> Int {
-  (@frame.metres_at(point.x) - @frame.metres_at(@origin.x)).round().to_int_clamped()
+fn Drag.along(self) -> Int {
+  (@frame.metres_at(@latest().x) - @frame.metres_at(@origin().x)).round().to_int_clamped()
 }
 
-fn Drag.up(self, point: Point) -> Int {
-  (@frame.level_at(point.y) - @frame.level_at(@origin.y)).round().to_int_clamped()
+fn Drag.up(self) -> Int {
+  (@frame.level_at(@latest().y) - @frame.level_at(@origin().y)).round().to_int_clamped()
 }
 
-fn Drag.wanted_height(self, side: Side, point: Point) -> Int {
-  snapped(@before.rig(side).height + @up(point))
-}
+fn Drag.wanted_height(self, side: Side) -> Int { snapped(@before.rig(side).height + @up()) }
 
-fn Drag.on_ground(self, point: Point) -> (Peg, Level) {
+fn Drag.spot_at(self, point: Point) -> Spot {
   level = @frame.level_at(point.y).round().to_int_clamped(0, highest_ground)
-  (@before.field.ground.nearest_peg(@frame.metres_at(point.x)), level)
+  Spot { metres: @frame.metres_at(point.x), level }
 }

@@ -1,7 +1,7 @@
 // The ground, and all that stands on it at any time in the festival.
 import json { Json }
 import ./calendar { Day }
-import ./ground { Ground, Length, Level, Peg }
+import ./ground { Ground, Length, Level, Peg, Spot }
 import ./obstacle { Kind, Obstacle }
 
 // More than this couldn't be told apart in the drawing.
@@ -67,6 +67,14 @@ pub fn Field.sketch(edit self, from: (Peg, Level), to: (Peg, Level)) {
   claim @obstacles == old @obstacles and @ground.length == old @ground.length
 
   @ground.sketch(from, to)
+}
+
+pub fn Field.follow(edit self, stroke: [Spot]) {
+  require not stroke.is_empty()
+
+  claim @obstacles == old @obstacles and @ground.length == old @ground.length
+
+  @ground.follow(stroke)
 }
 
 // An obstacle's middle is within half a metre of its old share of the way along, unless a mast

@@ -55,3 +55,21 @@ test "the nearest peg is found by where the pegs really stand, at every length" 
     }
   }
 }
+
+fn after_stroke(spots: [(F64, Level)]) -> List<Level> {
+  var ground = Ground.flat(200, 100)
+  ground.follow(spots.map(((metres, level)) => Spot { metres, level }))
+  ground.levels[..5].map(level => level)
+}
+
+test "a stroke that stays by one peg pulls it, even from side to side or behind the mast" {
+  expect after_stroke([(9.0, 100), (11.0, 200), (10.5, 400)]) == [100, 100, 400, 100, 100]
+  expect after_stroke([(-20.0, 100), (-20.0, 300)]) == [300, 100, 100, 100, 100]
+}
+
+test "a stroke's edges take their nearest pegs, and a second pass draws over the first" {
+  expect after_stroke([(5.0, 200), (14.9, 200), (9.0, 200)]) == [100, 200, 200, 200, 100]
+  expect after_stroke([(6.0, 200), (14.0, 600)]) == [100, 200, 400, 600, 100]
+  expect after_stroke([(5.0, 200), (15.0, 200), (15.0, 500), (10.0, 300)])
+    == [100, 200, 300, 500, 100]
+}

@@ -29,7 +29,12 @@ pub fn Ground.position_of(self, peg: Peg) -> Position {
 }
 
 pub fn Ground.nearest_peg(self, metres: F64) -> Peg {
-  (metres * F64(last_peg) / F64(@length)).round().to_int_clamped(0, last_peg)
+  var nearest: Peg = 0
+  for peg in 1..=last_peg {
+    if metres > F64(@position_of(peg - 1) + @position_of(peg)) / 2.0 { nearest = peg }
+  }
+
+  nearest
 }
 
 // Whether a level is on the straight line from a peg to the next, or less than a centimetre above.
@@ -98,7 +103,7 @@ pub fn Ground.floor_of(self, obstacle: Obstacle) -> Level {
   highest
 }
 
-// Draws a straight stroke, so that a quick hand leaves no pegs behind.
+// Sets a straight slope from one peg to another.
 pub fn Ground.sketch(edit self, from: (Peg, Level), to: (Peg, Level)) {
   claim @length == old @length and @levels[to.0] == to.1
   claim every peg in 0..=last_peg {
@@ -111,4 +116,41 @@ pub fn Ground.sketch(edit self, from: (Peg, Level), to: (Peg, Level)) {
   }
 
   @levels[to.0] = to.1
+}
+
+// A place that the pointer passed through. It may be beyond either mast.
+pub data Spot { metres: F64, level: Level }
+
+// Each peg takes the level at which a stroke last passed it. A peg that the stroke nearly reaches
+// takes the level at the stroke's edge, and a stroke that stays by one peg pulls it up or down.
+pub fn Ground.follow(edit self, stroke: [Spot]) {
+  require not stroke.is_empty()
+
+  claim @length == old @length
+
+  var near = stroke[0], far = stroke[0]
+  for spot in stroke {
+    if spot.metres <= near.metres { near = spot }
+    if spot.metres >= far.metres { far = spot }
+  }
+
+  (near_peg, far_peg) = (@nearest_peg(near.metres), @nearest_peg(far.metres))
+  if near_peg == far_peg {
+    @levels[near_peg] = stroke[stroke.size - 1].level
+    return
+  }
+
+  @levels[near_peg] = near.level
+  @levels[far_peg] = far.level
+  for index in 1..stroke.size {
+    (from, to) = (stroke[index - 1], stroke[index])
+    if from.metres == to.metres { continue }
+    for peg in 0..=last_peg {
+      share = (F64(@position_of(peg)) - from.metres) / (to.metres - from.metres)
+      if 0.0 <= share <= 1.0 {
+        level = F64(from.level) + F64(to.level - from.level) * share
+        @levels[peg] = level.round().to_int_clamped(0, highest_ground)
+      }
+    }
+  }
 }
