@@ -1,5 +1,5 @@
 import random
-import test_tabs { BrowserTab, css, open_tab }
+import test_tabs { BrowserTab, css, open_tab, role }
 import ../pages { enter, open_plan, saved_plan }
 import ../rules/samples { flat_plan, thing }
 
@@ -204,4 +204,14 @@ test "every peg that a stroke passes ends up on the stroke, at any pace and eith
     // No two pegs are more than 8 apart, and only the nearest to each end of a stroke may move.
     if along < first - 4.0 or along > last + 4.0 { expect level == 0 }
   }
+}
+
+test "a typed height counts when a finger then touches the sky" {
+  tab = open_plan(with_truck())
+  tab.tap(role(:tab, "Obstacles"))
+  tab.tap(css(".heading"))
+  tab.type(role(:field, "Height"), "7")
+  tab.finger_down(css("#side-view"), x(150), y(900))
+  tab.finger_up()
+  expect tab.texts(css(".stamp")) == ["Not approved"] and saved_truck(tab) == (90, 110, 700)
 }
