@@ -1,3 +1,4 @@
+import json
 import random
 import test_tabs { BrowserTab, css, open_tab, role }
 import ../pages { enter, open_plan, saved_plan }
@@ -214,4 +215,29 @@ test "a typed height counts when a finger then touches the sky" {
   tab.finger_down(css("#side-view"), x(150), y(900))
   tab.finger_up()
   expect tab.texts(css(".stamp")) == ["Not approved"] and saved_truck(tab) == (90, 110, 700)
+}
+
+test "in any panel, a touch anywhere in the drawing keeps an entry just as Enter would" {
+  set_time_limit(2m)
+  (panel, field) =
+    each(("Site", "Speed needed each way"), ("Obstacles", "Width"), ("Bar", "Socket to mast"))
+
+  // These are the sky, the office's antenna and the crowd.
+  (from, to) = each(((150, 900), (150, 900)), ((0, 600), (0, 700)), ((30, 100), (50, 100)))
+  var plan = with_truck()
+  plan.field.add(thing(:crowd, 20, 200, 0))
+  tab = open_plan(plan)
+  outcomes = [true, false].map(presses_enter => {
+    tab.store(:local, "plan", json.encode(plan))
+    tab.tap(role(:tab, panel))
+    if panel == "Obstacles" { tab.tap(css(".heading", showing: "Truck")) }
+    tab.type(role(:field, field), "33")
+    if presses_enter { tab.press("enter") }
+    tab.finger_down(css("#side-view"), x(from.0), y(from.1))
+    tab.finger_move(css("#side-view"), x(to.0), y(to.1))
+    tab.finger_up()
+    saved_plan(tab)
+  })
+
+  expect outcomes[1] == outcomes[0] and outcomes[0] != plan
 }
