@@ -1,5 +1,6 @@
 // The drag that's under way in the side view. It works on a draft of the plan, which is saved as
 // one step when the pointer lets go, and is dropped if anything interrupts it.
+import browser
 import widgets/toasts
 import ../editor
 import ../rules/dragging { Handle, dragged, snapped }
@@ -39,6 +40,12 @@ pub live held_frame = @current?.frame
 pub fn choose(chosen: Tool) { @tool = chosen }
 
 pub fn offer(grip: Grip) { @pressed = grip }
+
+// A press may take away the field that's being typed in. A mouse's press sends its entry first, but
+// a finger's doesn't, so the field is left as the finger arrives, which is just before it presses.
+pub fn approach(event: PointerEvent) {
+  if (event.touch or event.pen) and document.active_element is some(focused) { focused.blur() }
+}
 
 pub fn press(frame: Frame, event: PointerEvent) {
   offered = replace(edit @pressed, none)

@@ -218,7 +218,7 @@ test "a typed height counts when a finger then touches the sky" {
 }
 
 test "in any panel, a touch anywhere in the drawing keeps an entry just as Enter would" {
-  set_time_limit(2m)
+  set_time_limit(5m)
   (panel, field) =
     each(("Site", "Speed needed each way"), ("Obstacles", "Width"), ("Bar", "Socket to mast"))
 

@@ -31,6 +31,7 @@ pub view SideView() {
     id="side-view"
     viewBox="0 0 {@frame.width} {@frame.height}"
     class.sketching={gesture.tool == :sketch}
+    on.pointerenter={gesture.approach(event)}
     on.pointerdown={gesture.press(@frame, event)}
     on.pointermove={gesture.move(event)}
     on.pointerup={gesture.release(event)}
