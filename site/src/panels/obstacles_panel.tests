@@ -94,3 +94,17 @@ test "a festival that's cut short keeps what was to come later" {
   tab.click(css(".heading", showing: "After the festival"))
   expect tab.value("Arrives") == "4"
 }
+
+test "stepping to a last day with the arrow keys leaves the arrival alone" {
+  var plan = flat_plan()
+  plan.field.add(thing(:stage, 90, 300, 2))
+  tab = open_plan(plan)
+  tab.click(role(:tab, "Obstacles"))
+  tab.click(css(".heading", showing: "From Fri"))
+  tab.focus(role(:field, "Last day"))
+  for _ in 0..5 {
+    if tab.value("Last day") != "3" { tab.press("down") }
+  }
+
+  expect tab.texts(css(".heading small")) == ["Fri to Sat"]
+}
