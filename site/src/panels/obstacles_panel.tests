@@ -108,3 +108,23 @@ test "stepping to a last day with the arrow keys leaves the arrival alone" {
 
   expect tab.texts(css(".heading small")) == ["Fri to Sat"]
 }
+
+test "no last day that's on offer changes the arrival, and each from the arrival on is offered" {
+  set_time_limit(2m)
+  var plan = flat_plan()
+  stage = thing(:stage, 90, 300, each(0..5))
+  plan.field.add(stage)
+  tab = open_plan(plan)
+  tab.click(role(:tab, "Obstacles"))
+  tab.click(css(".heading"))
+  tab.focus(role(:field, "Last day"))
+  var reached = Set<Int>()
+  for key in List.filled(5, "down") + List.filled(5, "up") {
+    tab.press(key)
+    now = saved_plan(tab).field.obstacles[0]
+    expect now.arrives == stage.arrives
+    if now.last_day is some(day) { reached.add(day) }
+  }
+
+  expect reached.size == 5 - stage.arrives and saved_plan(tab) == plan
+}
