@@ -112,7 +112,8 @@ view Stay(index: Size, obstacle: Obstacle) {
         on.change={editor.change_obstacle(index, it => it.leaving(value))}
       >
         <option value="">"To the end"</option>
-        for day in 0..=@latest { <option value={day}>{@calendar.name(day)}</option> }
+        // An arrow key picks each day that it passes, so an earlier one would move the arrival.
+        for day in obstacle.arrives..=@latest { <option value={day}>{@calendar.name(day)}</option> }
       </select>
     </label>
   </div>
