@@ -77,3 +77,12 @@ test "one bad day withholds approval, whichever day is showing" {
   expect tab.texts(css(".stamp")) == ["Approved"] and tab.count(css(".banner.approved")) == 1
   expect tab.count(css("#kit .alert")) == 0
 }
+
+test "the crowd isn't blamed for a link that's too slow without it" {
+  // With no crowd at all, it would still get just 100 Mbit/s.
+  var plan = Plan { ..flat_plan(), need: 150 }
+  plan.field.add(thing(:crowd, 30, 200, 0))
+  expect open_plan(plan).texts(css(".banner p")) == [
+    "It fails on 5 of 5 days, first on Wednesday. Bar → office gets 30 of the 150 Mbit/s needed, because the signal is too weak.",
+  ]
+}
