@@ -1,6 +1,7 @@
 // How the page puts its figures and findings into words.
 import ./rules/calendar { Calendar, Day }
 import ./rules/clearance { Clearance }
+import ./rules/field { Field }
 import ./rules/obstacle { Obstacle }
 import ./rules/plan { Plan, Side }
 import ./rules/rig { Rig }
@@ -62,7 +63,8 @@ fn why_slow(plan: Plan, from: Side, day: Day) -> Text {
     if rig.cable.speed < plan.need { return "the {side.name}'s cable is too slow" }
   }
 
-  if signal.crowd_noise(plan, from.other(), day) == 0 { return "the signal is too weak" }
+  emptied = Plan { ..plan, field: Field(plan.field.ground) }
+  if signal.speed(emptied, from, day, 0) < plan.need { return "the signal is too weak" }
   "it's too weak beside the crowd's phones"
 }
 
