@@ -1,6 +1,6 @@
 import test_tabs { css, role }
 import ../pages { enter, open_plan, pick, saved_plan }
-import ../rules/samples { flat_plan, thing }
+import ../rules/samples { flat_plan, staged_plan, thing }
 
 with test_tabs
 
@@ -82,4 +82,18 @@ test "the advised height is just enough" {
   enter(tab, "Antenna height", "2")
   tab.click(role(:tab, "Bar"))
   expect tab.has_text(css(".advice"), "from 13.4 m up. That takes a taller mast.")
+}
+
+test "a height that the cable can't reach isn't offered until a longer one is picked" {
+  var plan = staged_plan(520)
+  plan.office.set_cable(:bootlace)
+  plan.office.set_ground_run(32)
+  tab = open_plan(plan)
+  expect tab.texts(css(".advice b")) == ["6.4 m"]
+  expect not tab.is_visible("Use that height")
+  expect tab.has_text(css(".advice"), "That takes a longer cable.")
+
+  pick(tab, "Cable", "Mudlark armoured cable")
+  tab.click("Use that height")
+  expect saved_plan(tab).office.height == 640 and tab.texts(css(".stamp")) == ["Approved"]
 }

@@ -3,7 +3,7 @@ import random
 import ./calendar { Calendar, Day }
 import ./field { Field }
 import ./ground { Ground }
-import ./obstacle { Kind, Obstacle }
+import ./obstacle { Kind, Obstacle, ObstacleHeight }
 import ./plan { Plan, Side }
 import ./rig { Rig }
 
@@ -25,6 +25,14 @@ pub fn flat_plan() -> Plan {
 // It's 20 m wide, and stays to the end.
 pub fn thing(kind: Kind, start: Int, height: Int, arrives: Day) -> Obstacle {
   Obstacle { kind, name: "", start, width: 20, height, arrives }
+}
+
+// The flat plan, needing 25 Mbit/s, with a stage across its middle from Friday. The oval's
+// underside is 5.03 m up there.
+pub fn staged_plan(height: ObstacleHeight) -> Plan {
+  var plan = Plan { ..flat_plan(), need: 25 }
+  plan.field.add(Obstacle { ..thing(:stage, 90, height, 2), name: "Main stage" })
+  plan
 }
 
 // Its two ends differ in every way, so that a figure from the wrong one shows. The bar's ground is
