@@ -1,8 +1,11 @@
 import test_tabs { css, role }
 import ../pages { enter, open_plan, pick, saved_plan }
+import ../rules/catalog { Mast }
 import ../rules/samples { flat_plan, staged_plan, thing }
 
 with test_tabs
+
+type Metres = Decimal(2)
 
 test "each end's kit changes that end alone" {
   tab = open_plan(flat_plan())
@@ -96,4 +99,27 @@ test "a height that the cable can't reach isn't offered until a longer one is pi
   pick(tab, "Cable", "Mudlark armoured cable")
   tab.click("Use that height")
   expect saved_plan(tab).office.height == 640 and tab.texts(css(".stamp")) == ["Approved"]
+}
+
+test "an advised height is offered just when it can be had, and otherwise what's short is named" {
+  set_time_limit(2m)
+  (side, mast) = (each(Side.office, Side.bar), each(Mast.tripod, Mast.pole, Mast.tower))
+  (stage, climb_left) = (each(350, 400, 520, 780), each(4, 7, 18))
+  var plan = staged_plan(stage)
+  plan.rig(side).set_mast(mast)
+  plan.rig(side).set_height(200)
+  plan.rig(side).set_ground_run(90 - 2 - climb_left)
+  tab = open_plan(plan)
+  tab.click(role(:tab, side.label))
+
+  advised = tab.texts(css(".advice b")).last() else panic("no height is advised")
+  height = (Metres.read(advised.cut(' ').0) else panic("{advised} isn't a height")).units
+  (is_mast_short, is_cable_short) = (height > mast.reach, height > climb_left * 100)
+  expect tab.has_text(css(".advice"), "a taller mast") == is_mast_short
+  expect tab.has_text(css(".advice"), "a longer cable") == is_cable_short
+  expect tab.is_visible("Use that height") == not (is_mast_short or is_cable_short)
+  if tab.is_visible("Use that height") {
+    tab.click("Use that height")
+    expect saved_plan(tab).rig(side).height == height and tab.count(css(".fields .alert")) == 0
+  }
 }
