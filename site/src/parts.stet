@@ -1,7 +1,7 @@
 // What the page calls each part, and what it says about it.
 import ./rules/catalog { Band, Cable, gain }
 import ./rules/kit { Part }
-import ./rules/rig { Refusal }
+import ./rules/rig { Refusal, Shortfall }
 import ./words
 
 pub fn name(part: Part) -> Text {
@@ -42,4 +42,10 @@ pub fn explain(refusal: Refusal) -> Text {
       "With the climb, that takes {run} m of cable, and {cable.label} is limited to {cable.limit} m. {advice}"
     }
   }
+}
+
+pub table remedy(shortfall: Shortfall) -> Str {
+  :mast  => "That takes a taller mast."
+  :cable => "That takes a longer cable."
+  :both  => "That takes a taller mast and a longer cable."
 }

@@ -117,8 +117,8 @@ view HeightAdvice(side: Side, on.accept: Int) {
         "With the {side.other().name} as it is, the oval is clear every day from "
         <b>{words.metres(lowest)}</b>
         " up. "
-        if lowest > @rig.mast.reach {
-          "That takes a taller mast."
+        if @rig.shortfall(lowest) is some(shortfall) {
+          {parts.remedy(shortfall)}
         } else if lowest != @rig.height {
           <button class="link" on.click={on.accept(lowest)}>"Use that height"</button>
         }

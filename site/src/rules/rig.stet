@@ -77,6 +77,24 @@ pub fn Rig.highest(self) -> MastHeight {
   min(@mast.reach, (@cable.limit - @ground_run - slack) * 100)
 }
 
+// What would have to be changed for an antenna to go higher.
+pub type Shortfall = mast | cable | both
+
+pub fn Rig.shortfall(self, height: MastHeight) -> Shortfall? {
+  // Nothing is short just when `set_height` would accept it.
+  claim (result is none) == (height <= @highest())
+  claim (result is some(:mast | :both)) == (height > @mast.reach)
+  claim (result is some(:cable | :both))
+    == (@ground_run * 100 + height + slack * 100 > @cable.limit * 100)
+
+  match (height > @mast.reach, run_for(@ground_run, height) > @cable.limit) {
+    (true, true) => :both
+    (true, false) => :mast
+    (false, true) => :cable
+    (false, false) => none
+  }
+}
+
 fn check_run(cable: Cable, ground_run: GroundRun, height: MastHeight) {
   run = run_for(ground_run, height)
   if run > cable.limit { fail Refusal.cable_too_long(cable, run) }
