@@ -1,5 +1,6 @@
 import test_tabs { BrowserTab, css }
 import ../pages { open_plan }
+import ../rules/examples { Example }
 import ../rules/obstacle { Kind }
 import ../rules/samples { flat_plan, lopsided_plan, thing }
 
@@ -48,4 +49,10 @@ test "each speed's arrow is on the side that sends, and points at the other" {
   expect drawn(tab, "{left} path", "transform") == "scale(1 1)"
   expect tab.texts(css(right)) == ["To office: 100 Mbit/s"]
   expect drawn(tab, "{right} path", "transform") == "scale(-1 1)"
+}
+
+test "the mark at the tightest point isn't drawn through the Valley stage's caption" {
+  tab = open_plan(Example.valley.plan())
+  caption = tab.bounding_box(css(".caption .name", text: "Valley stage"))
+  expect not caption.overlaps(tab.bounding_box(css(".gauge")))
 }
