@@ -1,7 +1,8 @@
-import test_tabs { BrowserTab, css }
+import random
+import test_tabs { BoundingBox, BrowserTab, css }
 import ../pages { open_plan }
 import ../rules/examples { Example }
-import ../rules/obstacle { Kind }
+import ../rules/obstacle { Kind, Obstacle }
 import ../rules/samples { flat_plan, lopsided_plan, thing }
 
 with test_tabs
@@ -55,4 +56,48 @@ test "the mark at the tightest point isn't drawn through the Valley stage's capt
   tab = open_plan(Example.valley.plan())
   caption = tab.bounding_box(css(".caption .name", text: "Valley stage"))
   expect not caption.overlaps(tab.bounding_box(css(".gauge")))
+}
+
+// Each caption is whole, off the mark and its dotted line, and still over or beside its obstacle.
+fn expect_readable_captions(tab: BrowserTab) {
+  (drawing, gauge) = (tab.bounding_box(css("#side-view")), tab.bounding_box(css(".gauge")))
+  reading = tab.bounding_box(css(".tightest rect"))
+  mark = BoundingBox { ..gauge, height: reading.y - gauge.y }
+  outlines = tab.bounding_boxes(css(".outline"))
+  for index, caption in tab.bounding_boxes(css(".caption")) {
+    expect not caption.overlaps(mark)
+    expect drawing.x <= caption.x and caption.x + caption.width <= drawing.x + drawing.width
+    middle = outlines[index].x + outlines[index].width / 2.0
+    expect (caption.x + caption.width / 2.0 - middle).abs() <= caption.width + 20.0
+  }
+}
+
+test "no example has a caption under the mark, on any day, on a desk or a phone" {
+  set_time_limit(2m)
+  tab = open_plan(each(Example.meadow, Example.valley, Example.ridge).plan())
+  tab.resize(each(1280, 360), 800)
+  for day in 0..5 {
+    tab.click(css("[data-day='{day}']"))
+    expect_readable_captions(tab)
+  }
+}
+
+test "a caption keeps off the mark, whatever its name and wherever its obstacle stands" {
+  set_time_limit(2m)
+  var rng = random.new(u8(each(0..12))), plan = flat_plan()
+  names = ["A", "Main stage", "WWW MEGA WOMB", "Second-hand record stall", "メインステージ"]
+  near = [15, 85, 150][rng.below(3)]
+  for _ in 0..4 {
+    obstacle = thing(:truck, near + rng.below(15), 100 + rng.below(450), rng.below(6))
+    plan.field.add(Obstacle { ..obstacle, name: names[rng.below(5)], width: 4 + rng.below(20) })
+  }
+
+  tab = open_plan(plan)
+  for width in [1280, 360] {
+    tab.resize(width, 800)
+    for day in [0, 4] {
+      tab.click(css("[data-day='{day}']"))
+      expect_readable_captions(tab)
+    }
+  }
 }
