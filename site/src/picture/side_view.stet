@@ -5,6 +5,7 @@ import ../words
 import ./ends { End }
 import ./frame { Frame, ticks }
 import ./gesture
+import ./mark { Mark }
 import ./things { Caption, Handles, Thing }
 
 var window_width = Window.size().0
@@ -26,6 +27,7 @@ live fitted_frame = if @window_width < 640 {
 pub view SideView() {
   live frame = gesture.held_frame else @fitted_frame
   live ground = editor.plan.field.ground
+  live mark = Mark(@frame, editor.plan.oval(), editor.today.clearance)
 
   <svg
     id="side-view"
@@ -50,7 +52,7 @@ pub view SideView() {
     for side in Side.all { <End frame={@frame} side={side}/> }
     <TightestPoint frame={@frame}/>
     for index, obstacle in editor.plan.field.obstacles key index {
-      <Caption frame={@frame} obstacle={obstacle}/>
+      <Caption frame={@frame} mark={@mark} obstacle={obstacle}/>
     }
     if gesture.tool == :sketch {
       for peg, level in @ground.levels key peg {

@@ -5,7 +5,6 @@
 text {
   fill: #fff;
   font-size: 13px;
-  text-anchor: middle;
   pointer-events: none;
   stroke: #1c2150d0;
   stroke-width: 4;

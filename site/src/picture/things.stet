@@ -5,6 +5,7 @@ import ../rules/obstacle { Obstacle }
 import ../words
 import ./frame { Frame }
 import ./gesture
+import ./mark { Mark }
 import ./scenery { Scenery }
 
 pub view Thing(frame: Frame, index: Size, obstacle: Obstacle) {
@@ -25,21 +26,22 @@ pub view Thing(frame: Frame, index: Size, obstacle: Obstacle) {
 }
 
 // Captions are drawn after all the obstacles, so that none is hidden.
-pub view Caption(frame: Frame, obstacle: Obstacle) {
+pub view Caption(frame: Frame, mark: Mark, obstacle: Obstacle) {
   live is_there = obstacle.is_there(editor.day)
-  live top = editor.plan.field.ground.top_of(obstacle, obstacle.middle())
+  live when = if @is_there { "" } else { words.absence(editor.plan.calendar, obstacle, editor.day) }
+  live y = frame.y(editor.plan.field.ground.top_of(obstacle, obstacle.middle()))
+  live place = mark.place(frame, frame.x(obstacle.middle()), @y - 4.0, [obstacle.title(), @when])
 
   <g
     class="caption"
     class.absent={not @is_there}
-    transform="translate({frame.x(obstacle.middle())} {frame.y(@top)})"
+    text-anchor={@place.1.name}
+    transform="translate({@place.0} {@y})"
   >
     <text class="name" y={if @is_there { -10 } else { -24 }}>
       {obstacle.title()}
     </text>
-    if not @is_there {
-      <text class="when" y="-10">{words.absence(editor.plan.calendar, obstacle, editor.day)}</text>
-    }
+    if not @is_there { <text class="when" y="-10">{@when}</text> }
   </g>
 }
 
