@@ -6,6 +6,7 @@
   --radius: 10px;
   --font-size: 0.9rem;
   --good: light-dark(#0a7048, #5fe0ae);
+  --caution: light-dark(#874b00, #ffcb6b);
   --bad: light-dark(#b92536, #ff9494);
 }
 

@@ -78,8 +78,12 @@ pub fn summary(plan: Plan, verdict: Verdict) -> Text {
   }
 
   slowest = days.map(it => min(it.to_bar, it.to_office)).min() else panic("there are no days")
-  least = days.map(it => it.clearance.room).min() else panic("there are no days")
+  least = verdict.tightest_day().clearance.room
   "It works both ways on all {days.size} days, at {slowest} Mbit/s or more, with {metres(least)} to spare under the oval."
+}
+
+pub fn tight_warning(plan: Plan, report: DayReport) -> Text {
+  "Tight: {tightest(plan, report)} leaves only {metres(report.clearance.room)} on {plan.calendar.name(report.day)}."
 }
 
 // The days on which an obstacle is there.

@@ -4,7 +4,7 @@
   display: flex;
   align-items: center;
   gap: 0.5rem 1rem;
-  min-height: 4.5rem;
+  min-height: 5.5rem;
   padding: 0.25rem 1rem;
   border-radius: var(--radius);
   background: color-mix(in srgb, var(--tone) 11%, var(--card));
@@ -26,7 +26,11 @@
   letter-spacing: 0.04em;
   rotate: -2deg;
 }
-p { flex: 1 1 14rem; margin: 0; line-height: 1.35 }
+.findings { flex: 1 1 14rem }
+p { margin: 0; line-height: 1.35; overflow-wrap: anywhere }
+
+.caution { display: flex; gap: 0.35rem; color: var(--caution); font-weight: 600 }
+.caution > :global(svg) { flex: none; margin-block-start: 0.1rem }
 
 @media (width < 78rem) {
   .banner { flex-wrap: wrap; padding-block: 0.8rem }

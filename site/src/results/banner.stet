@@ -1,4 +1,4 @@
-// Says whether the link is approved, and if it isn't, why.
+// Says whether the link is approved, why not if it isn't, and what to beware of.
 import icons { Icon }
 import widgets/toasts
 import ../editor
@@ -16,7 +16,15 @@ pub view Banner() {
         <Icon name={icons.octagon_x}/> "Not approved"
       }
     </h2>
-    <p role="status">{words.summary(editor.plan, editor.verdict)}</p>
+    <div class="findings" role="status">
+      <p>{words.summary(editor.plan, editor.verdict)}</p>
+      if editor.verdict.is_tight() {
+        <p class="caution tight">
+          <Icon name={icons.triangle_alert}/>
+          {words.tight_warning(editor.plan, editor.verdict.tightest_day())}
+        </p>
+      }
+    </div>
     <button class.primary={not @is_approved} on.click={fit_cheapest()}>
       <Icon name={icons.wand_sparkles}/>"Find the cheapest kit"
     </button>

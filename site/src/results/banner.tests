@@ -1,7 +1,8 @@
 import test_tabs { css, open_tab }
-import ../pages { open_plan, saved_plan }
+import ../pages { enter, open_plan, saved_plan }
+import ../rules/obstacle { Obstacle }
 import ../rules/plan { Plan }
-import ../rules/samples { flat_plan, thing }
+import ../rules/samples { flat_plan, staged_plan, thing }
 
 with test_tabs
 
@@ -85,4 +86,56 @@ test "the crowd isn't blamed for a link that's too slow without it" {
   expect open_plan(plan).texts(css(".banner p")) == [
     "It fails on 5 of 5 days, first on Wednesday. Bar → office gets 30 of the 150 Mbit/s needed, because the signal is too weak.",
   ]
+}
+
+test "an approved link is called tight from 0.49 m to spare down to none" {
+  (height, stamp, summary, warnings) = each(
+    (453, "Approved", "with 0.5 m to spare", List<Text>()),
+    (454, "Approved", "with 0.49 m to spare", ["Tight: Main stage leaves only 0.49 m on Friday."]),
+    (503, "Approved", "with 0.0 m to spare", ["Tight: Main stage leaves only 0.0 m on Friday."]),
+    (504, "Not approved", "Main stage is 0.01 m too high", []),
+  )
+  tab = open_plan(staged_plan(height))
+  expect tab.texts(css(".stamp")) == [stamp] and tab.has_text(css(".banner"), summary)
+  expect tab.texts(css(".tight")) == warnings
+}
+
+test "the warning names the least room and its first day, whichever day is showing" {
+  var plan = staged_plan(460)
+  plan.field.add(thing(:truck, 90, 480, 3).leaving(3))
+  plan.field.add(thing(:marquee, 90, 480, 4))
+  tab = open_plan(plan)
+  for day in 0..5 {
+    tab.click(css("[data-day='{day}']"))
+    expect tab.texts(css(".tight")) == ["Tight: Truck leaves only 0.23 m on Saturday."]
+  }
+}
+
+test "the ground alone can make a link tight" {
+  var plan = flat_plan()
+  plan.field.sketch((20, 470), (20, 470))
+  expect open_plan(plan).texts(css(".tight"))
+    == ["Tight: The ground leaves only 0.33 m on Wednesday."]
+}
+
+test "the warning is on the crew sheet" {
+  tab = open_plan(staged_plan(454))
+  tab.set_printing(true)
+  expect tab.is_visible("Tight: Main stage leaves only 0.49 m on Friday.")
+  expect not tab.is_visible("Find the cheapest kit")
+}
+
+// Otherwise it would jump under the pointer, as a drag takes the link from clear to blocked.
+test "the drawing stays where it is as the warning comes and goes" {
+  set_time_limit(2m)
+  var plan = flat_plan()
+  plan.field.add(Obstacle { ..thing(:stage, 90, 450, 0), name: "WORLD MUSIC MAIN MARQUEE" })
+  tab = open_plan(plan)
+  tab.resize(each(360, 1100, 1248), 1400)
+  drawing = tab.bounding_box(css("#side-view"))
+  for (height, warnings) in [("5.5", 1), ("4", 0)] {
+    enter(tab, "Antenna height", height)
+    expect tab.count(css(".tight")) == warnings
+    expect tab.bounding_box(css("#side-view")).y - tab.bounding_box(css(".masthead")).y == drawing.y
+  }
 }

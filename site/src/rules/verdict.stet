@@ -5,6 +5,9 @@ import ./obstacle { Obstacle, Position }
 import ./plan { Plan, Side }
 import ./signal
 
+// Nobody knows a truck's height to the centimetre, so a link should have this many to spare.
+pub const headroom = 50
+
 // `clearance` is that of the whole field on the day. `tightest` is the place in the field's list of
 // the obstacle that leaves the least room, or none if that's the ground.
 pub data DayReport {
@@ -31,6 +34,24 @@ pub data Verdict { days: List<DayReport>, obstacles: List<Clearance> }
 
 pub fn Verdict.is_approved(self) -> Bool { @days.all(report => report.works) }
 
+// A tight link is still approved, but gets a warning.
+pub fn Verdict.is_tight(self) -> Bool {
+  @is_approved() and @days.any(report => report.clearance.room < headroom)
+}
+
+// The first of the days with the least room.
+pub fn Verdict.tightest_day(self) -> DayReport {
+  require not @days.is_empty()
+
+  claim every report in @days { result.clearance.room <= report.clearance.room }
+  claim any day, report in @days {
+    report == result
+      and every earlier in 0..day { @days[earlier].clearance.room > result.clearance.room }
+  }
+
+  @days.min_by(report => report.clearance.room) else panic("there are no days")
+}
+
 spec fn clears_ground(plan: Plan) -> Bool {
   every position in 0..=plan.length() {
     plan.field.ground.level_at(position) <= plan.oval().underside_at(position)
@@ -47,6 +68,14 @@ spec fn clears(plan: Plan, obstacle: Obstacle) -> Bool {
 pub spec fn is_clear_on(plan: Plan, day: Day) -> Bool {
   clears_ground(plan) and every obstacle in plan.field.obstacles {
     if obstacle.is_there(day) { clears(plan, obstacle) }
+  }
+}
+
+// The oval is at least `room` above the ground and all that's there on the day, at every metre.
+pub spec fn leaves_on(plan: Plan, day: Day, room: Int) -> Bool {
+  (ground, oval) = (plan.field.ground, plan.oval())
+  clearance.leaves_over_ground(oval, ground, room) and every obstacle in plan.field.obstacles {
+    if obstacle.is_there(day) { clearance.leaves_over(oval, ground, obstacle, room) }
   }
 }
 
@@ -176,6 +205,34 @@ fn try_day(plan: Plan, day: Day, bare: Clearance, obstacles: [Clearance]) -> Day
   to_office = signal.speed(plan, :bar, day, depth)
   works = least.is_clear() and min(to_bar, to_office) >= plan.need
   DayReport { day, clearance: Clearance { ..least, depth }, tightest, to_bar, to_office, works }
+}
+
+// The half metre is written out, so that a slip in `headroom` can't change it too.
+pub proof fn tight_means_under_half_a_metre(plan: Plan) {
+  claim assess(plan).is_tight()
+    == (assess(plan).is_approved()
+      and any day in 0..plan.calendar.day_count { not leaves_on(plan, day, 50) })
+
+  prove every day, report in assess(plan).days {
+    (report.clearance.room >= 50) == leaves_on(plan, day, 50)
+  } by {
+    shown_room_is_left(plan, report, 50)
+  }
+}
+
+proof fn shown_room_is_left(plan: Plan, report: DayReport, room: Int) {
+  require shows_least_room(plan, report)
+
+  claim (report.clearance.room >= room) == leaves_on(plan, report.day, room)
+
+  spec (ground, oval) = (plan.field.ground, plan.oval())
+  clearance.ground_room_is_left(oval, ground, room)
+  prove every index, obstacle in plan.field.obstacles {
+    (obstacle_clearance(plan, index).room >= room)
+      == clearance.leaves_over(oval, ground, obstacle, room)
+  } by {
+    clearance.obstacle_room_is_left(oval, ground, obstacle, room)
+  }
 }
 
 // What must never happen to the bar, said without the rule: its approved link turns out to have

@@ -1,4 +1,4 @@
-import ./samples { flat_plan, thing }
+import ./samples { flat_plan, staged_plan, thing }
 
 fn speeds(plan: Plan) -> List<(Int, Int)> { assess(plan).days.map(it => (it.to_bar, it.to_office)) }
 
@@ -72,4 +72,17 @@ test "each end hears the crowd that's nearest to it" {
   plan.field.add(thing(:crowd, 175, 200, 0))
   plan.field.add(thing(:crowd, 20, 200, 0))
   expect speeds(plan)[0] == (10, 30)
+}
+
+test "a truck that stays for any one day makes the link tight, with under 0.5 m over it" {
+  (day, height) = (each(0..5), each(453, 454))
+  var plan = flat_plan()
+  plan.field.add(thing(:truck, 90, height, day).leaving(day))
+  expect assess(plan).is_approved() and assess(plan).is_tight() == (height == 454)
+  expect assess(plan).tightest_day().day == day
+}
+
+test "a link that's too slow isn't called tight, however little room it has" {
+  expect assess(staged_plan(500)).is_tight()
+  expect not assess(Plan { ..staged_plan(500), need: 101 }).is_tight()
 }
