@@ -6,6 +6,7 @@ import ../rules/catalog { Antenna, Cable, Mast, Radio }
 import ../rules/kit { Part }
 import ../rules/plan { Side }
 import ../rules/rig { Refusal, Rig, highest_height, lowest_height, slack }
+import ../rules/verdict { headroom }
 import ../words
 import ./inputs { HeightField, PartPicker, WholeField }
 
@@ -108,19 +109,29 @@ view CableGauge(rig: Rig) {
   </div>
 }
 
+// The button is for the height that's named last.
 view HeightAdvice(side: Side, on.accept: Int) {
   live rig = editor.plan.rig(side)
+  live spare = "{words.metres(headroom)} to spare"
 
   <p class="advice">
     match advice.lowest_clear(editor.plan, side) {
-      some(lowest) => {
-        "With the {side.other().name} as it is, the oval is clear every day from "
-        <b>{words.metres(lowest)}</b>
+      some(clear) => {
+        roomy = advice.lowest_with_headroom(editor.plan, side)
+        "With the {side.other().name} as it is, "
+        if roomy is none { "no height at this end leaves {@spare}, but " }
+        "the oval is clear every day from "
+        <b>{words.metres(clear)}</b>
+        if roomy is some(height) {
+          " up, and has {@spare} from "
+          <b>{words.metres(height)}</b>
+        }
         " up. "
-        if @rig.shortfall(lowest) is some(shortfall) {
+        offered = roomy else clear
+        if @rig.shortfall(offered) is some(shortfall) {
           {parts.remedy(shortfall)}
-        } else if lowest != @rig.height {
-          <button class="link" on.click={on.accept(lowest)}>"Use that height"</button>
+        } else if offered != @rig.height {
+          <button class="link" on.click={on.accept(offered)}>"Use that height"</button>
         }
       }
       none => "No height at this end clears the oval, with the {side.other().name} as it is."

@@ -76,15 +76,25 @@ test "the advised height is just enough" {
   plan.field.add(thing(:stage, 80, 560, 4))
   tab = open_plan(plan)
 
-  // Halfway along, the line has to be at 5.6 + 0.97 m, so the office needs 7.14 m.
-  expect tab.texts(css(".advice b")) == ["7.2 m"]
+  // Halfway along, the line has to be at 5.6 + 0.97 m, so the office needs 7.14 m. For half a metre
+  // more there, it needs 8.14 m.
+  expect tab.texts(css(".advice b")) == ["7.2 m", "8.2 m"]
+  pick(tab, "Mast", "Beanstalk pump-up")
   tab.click("Use that height")
+  expect tab.texts(css(".stamp")) == ["Approved"] and tab.count(css(".tight")) == 0
+  expect not tab.is_visible("Use that height")
+  enter(tab, "Antenna height", "8.1")
+  expect tab.count(css(".tight")) == 1
+  enter(tab, "Antenna height", "7.2")
   expect tab.texts(css(".stamp")) == ["Approved"]
   enter(tab, "Antenna height", "7.1")
   expect tab.texts(css(".stamp")) == ["Not approved"]
   enter(tab, "Antenna height", "2")
   tab.click(role(:tab, "Bar"))
-  expect tab.has_text(css(".advice"), "from 13.4 m up. That takes a taller mast.")
+  expect tab.has_text(
+    css(".advice"),
+    "from 13.4 m up, and has 0.5 m to spare from 14.7 m up. That takes a taller mast.",
+  )
 }
 
 test "a height that the cable can't reach isn't offered until a longer one is picked" {
@@ -92,13 +102,32 @@ test "a height that the cable can't reach isn't offered until a longer one is pi
   plan.office.set_cable(:bootlace)
   plan.office.set_ground_run(32)
   tab = open_plan(plan)
-  expect tab.texts(css(".advice b")) == ["6.4 m"]
+  expect tab.texts(css(".advice")) == [
+    "With the bar as it is, the oval is clear every day from 6.4 m up, and has 0.5 m to spare from 7.5 m up. That takes a longer cable.",
+  ]
   expect not tab.is_visible("Use that height")
-  expect tab.has_text(css(".advice"), "That takes a longer cable.")
 
   pick(tab, "Cable", "Mudlark armoured cable")
   tab.click("Use that height")
-  expect saved_plan(tab).office.height == 640 and tab.texts(css(".stamp")) == ["Approved"]
+  expect saved_plan(tab).office.height == 750 and tab.texts(css(".stamp")) == ["Approved"]
+  expect tab.texts(css("[data-rigging=office] dd"))[3] == "42 m"
+  expect tab.has_text(css(".banner"), "with 0.5 m to spare") and tab.count(css(".tight")) == 0
+}
+
+test "where no height leaves the headroom, the one that clears is offered" {
+  var plan = staged_plan(1030)
+  plan.office.set_mast(:tower)
+  tab = open_plan(plan)
+  expect tab.texts(css(".advice")) == [
+    "With the bar as it is, no height at this end leaves 0.5 m to spare, but the oval is clear every day from 17.8 m up. Use that height",
+  ]
+  tab.click("Use that height")
+  expect saved_plan(tab).office.height == 1780 and tab.count(css(".tight")) == 1
+}
+
+test "where no height clears, none is offered" {
+  expect open_plan(staged_plan(1100)).texts(css(".advice"))
+    == ["No height at this end clears the oval, with the bar as it is."]
 }
 
 test "an advised height is offered just when it can be had, and otherwise what's short is named" {

@@ -5,12 +5,17 @@ import ./kit
 import ./oval { Oval }
 import ./plan { Plan, Side }
 import ./rig { MastHeight, Rig, highest_height, lowest_height }
-import ./verdict { assess, is_clear_on, works_on }
+import ./verdict { assess, headroom, is_clear_on, leaves_on, works_on }
 
 // The lowest that one antenna can be, to 10 cm, for the oval to be clear on every day while the
 // other stays where it is. It's none if no mast is tall enough.
 pub fn lowest_clear(plan: Plan, side: Side) -> MastHeight? {
-  lowest_for(plan, plan.oval(), side, 10)
+  lowest_for(plan, plan.oval(), side, 10, 0)
+}
+
+// The same, for the oval to have its headroom on every day.
+pub fn lowest_with_headroom(plan: Plan, side: Side) -> MastHeight? {
+  lowest_for(plan, plan.oval(), side, 10, headroom)
 }
 
 // How far each socket is from its mast is a fact of the site. With less, the cable wouldn't reach.
@@ -62,7 +67,7 @@ fn cheapest_masts(plan: Plan, band: Band) -> (Rig, Rig)? {
 
   pairs = heights(50).filter_map(height => {
     oval = Oval { ..plan.oval(), band, office: plan.foot_of(:office) + height }
-    bar_height = try lowest_for(plan, oval, :bar, 50)
+    bar_height = try lowest_for(plan, oval, :bar, 50, 0)
     some((try cheapest_rig(plan, :office, height), try cheapest_rig(plan, :bar, bar_height)))
   })
 
@@ -87,7 +92,7 @@ fn heights(step: Int) -> List<MastHeight> {
 }
 
 // Raising an antenna never lowers the oval, so the heights can be searched by halves.
-fn lowest_for(plan: Plan, oval: Oval, side: Side, step: Int) -> MastHeight? {
+fn lowest_for(plan: Plan, oval: Oval, side: Side, step: Int, room: Int) -> MastHeight? {
   choices = heights(step)
   choices.get(choices.partition_point(height => {
     elevation = plan.foot_of(side) + height
@@ -97,48 +102,54 @@ fn lowest_for(plan: Plan, oval: Oval, side: Side, step: Int) -> MastHeight? {
       Oval { ..oval, bar: elevation }
     }
 
-    not is_always_clear(plan, moved)
+    not always_leaves(plan, moved, room)
   }))
 }
 
-fn is_always_clear(plan: Plan, oval: Oval) -> Bool {
+// Whether there's this much room under the oval on every day.
+fn always_leaves(plan: Plan, oval: Oval, room: Int) -> Bool {
   require oval.length == plan.length()
 
   claim result
-    == (clearance.over_ground(oval, plan.field.ground).is_clear()
+    == (clearance.leaves_over_ground(oval, plan.field.ground, room)
       and every obstacle in plan.field.obstacles {
         if obstacle.arrives < plan.calendar.day_count {
-          clearance.over_obstacle(oval, plan.field.ground, obstacle).is_clear()
+          clearance.leaves_over(oval, plan.field.ground, obstacle, room)
         }
       })
 
   ground = plan.field.ground
   for obstacle in plan.field.obstacles {
     if obstacle.arrives > plan.calendar.last_day() { continue }
-    if not clearance.over_obstacle(oval, ground, obstacle).is_clear() { return false }
+    proof clearance.obstacle_room_is_left(oval, ground, obstacle, room)
+    if clearance.over_obstacle(oval, ground, obstacle).room < room { return false }
   }
 
-  clearance.over_ground(oval, ground).is_clear()
+  proof clearance.ground_room_is_left(oval, ground, room)
+  clearance.over_ground(oval, ground).room >= room
+}
+
+spec fn leaves_every_day(plan: Plan, room: Int) -> Bool {
+  every day in 0..plan.calendar.day_count { leaves_on(plan, day, room) }
 }
 
 // The advice looks at each obstacle once, and agrees with the verdict, which looks at each day.
-proof fn agrees_with_verdict(plan: Plan) {
-  claim is_always_clear(plan, plan.oval())
-    == every day in 0..plan.calendar.day_count { is_clear_on(plan, day) }
+proof fn agrees_with_verdict(plan: Plan, room: Int) {
+  claim always_leaves(plan, plan.oval(), room) == leaves_every_day(plan, room)
 
   prove every obstacle in plan.field.obstacles {
-    if is_clear_on(plan, obstacle.arrives) {
-      clearance.over_obstacle(plan.oval(), plan.field.ground, obstacle).is_clear()
+    if leaves_on(plan, obstacle.arrives, room) {
+      clearance.leaves_over(plan.oval(), plan.field.ground, obstacle, room)
     }
   }
 
-  prove if is_clear_on(plan, 0) {
-    clearance.over_ground(plan.oval(), plan.field.ground).is_clear()
+  prove if leaves_on(plan, 0, room) {
+    clearance.leaves_over_ground(plan.oval(), plan.field.ground, room)
   }
 }
 
-// Whatever mast and cable take an antenna to its advised height, the oval is then clear on every
-// day. At 10 cm lower, it isn't.
+// Whatever mast and cable take an antenna to an advised height, the oval is then clear, or has half
+// a metre to spare, on every day. At 10 cm lower, it doesn't.
 pub proof fn advice_is_just_enough(plan: Plan, side: Side, rig: Rig) {
   require rig.radio == plan.rig(side).radio
 
@@ -152,9 +163,24 @@ pub proof fn advice_is_just_enough(plan: Plan, side: Side, rig: Rig) {
   claim if lowest_clear(plan, side) is some(advised) and rig.height == advised { is_clear }
   claim if lowest_clear(plan, side) is some(advised) and rig.height == advised - 10 { not is_clear }
 
-  agrees_with_verdict(raised)
+  claim if lowest_with_headroom(plan, side) is some(advised) and rig.height == advised {
+    leaves_every_day(raised, 50)
+  }
+
+  claim if lowest_with_headroom(plan, side) is some(advised) and rig.height == advised - 10 {
+    not leaves_every_day(raised, 50)
+  }
+
+  agrees_with_verdict(raised, 0)
+  agrees_with_verdict(raised, 50)
+  verdict.clear_means_leaving_zero(raised)
   if lowest_clear(plan, side) is some(advised) and rig.height == advised - 10 {
     prove heights(10)[(rig.height - lowest_height) / 10] == rig.height
-    prove not is_always_clear(plan, raised.oval())
+    prove not always_leaves(plan, raised.oval(), 0)
+  }
+
+  if lowest_with_headroom(plan, side) is some(advised) and rig.height == advised - 10 {
+    prove heights(10)[(rig.height - lowest_height) / 10] == rig.height
+    prove not always_leaves(plan, raised.oval(), 50)
   }
 }

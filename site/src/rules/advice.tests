@@ -29,6 +29,23 @@ test "the lowest clear height is the first that trying them all would find" (
   expect lowest_clear(plan, side) == expected
 }
 
+test "the height for the headroom is the first that trying them all would find" (
+  start: Start,
+  height: Tallness,
+  day: Arrival,
+  side: Side,
+) {
+  var plan = flat_plan()
+  plan.field.sketch((0, 150), (40, 0))
+  plan.field.add(thing(:truck, start, height, day).leaving(day))
+  expected = heights(10).first_where(tried => least_room(towered(plan, side, tried)) >= 50)
+  expect lowest_with_headroom(plan, side) == expected
+}
+
+fn least_room(plan: Plan) -> Int {
+  assess(plan).days.map(report => report.clearance.room).min() else panic("there are no days")
+}
+
 test "no change to one end of the cheapest kit is approved for less" {
   set_time_limit(2m)
   var plan = Plan { ..flat_plan(), need: each(10, 150, 500) }

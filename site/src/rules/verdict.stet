@@ -220,6 +220,16 @@ pub proof fn tight_means_under_half_a_metre(plan: Plan) {
   }
 }
 
+pub proof fn clear_means_leaving_zero(plan: Plan) {
+  claim every day in 0..plan.calendar.day_count {
+    is_clear_on(plan, day) == leaves_on(plan, day, 0)
+  }
+
+  prove every obstacle in plan.field.obstacles {
+    clears(plan, obstacle) == clearance.leaves_over(plan.oval(), plan.field.ground, obstacle, 0)
+  }
+}
+
 proof fn shown_room_is_left(plan: Plan, report: DayReport, room: Int) {
   require shows_least_room(plan, report)
 
