@@ -6,7 +6,7 @@ import ./rules/obstacle { Obstacle }
 import ./rules/plan { Plan, Side }
 import ./rules/rig { Rig }
 import ./rules/signal
-import ./rules/verdict { DayReport, Verdict }
+import ./rules/verdict { DayReport, Verdict, assess, headroom }
 
 // Centimetres are shown only when there are some, so that nothing is rounded into looking fine.
 pub fn metres(centimetres: Int) -> Text {
@@ -84,6 +84,25 @@ pub fn summary(plan: Plan, verdict: Verdict) -> Text {
 
 pub fn tight_warning(plan: Plan, report: DayReport) -> Text {
   "Tight: {tightest(plan, report)} leaves only {metres(report.clearance.room)} on {plan.calendar.name(report.day)}."
+}
+
+// Why the search left an approved kit alone.
+pub fn kit_kept(verdict: Verdict) -> Text {
+  reason = if verdict.is_tight() {
+    "No kit leaves {metres(headroom)} to spare, and nothing cheaper was found"
+  } else {
+    "Nothing cheaper was found with {metres(headroom)} to spare"
+  }
+
+  "{reason}, so your kit stays as it is."
+}
+
+pub fn kit_refitted(own: Plan, found: Plan) -> Text {
+  news = "Both ends are refitted, for {pounds(found.price())} in all."
+  if assess(found).is_tight() { return "{news} No kit leaves {metres(headroom)} to spare here." }
+  extra = found.price() - own.price()
+  if extra <= 0 or not assess(own).is_approved() { return news }
+  "{news} The extra {pounds(extra)} is for the headroom, to leave {metres(headroom)} to spare."
 }
 
 // The days on which an obstacle is there.

@@ -37,11 +37,15 @@ fn fit_cheapest() {
     duration: 10s,
   )
 
-  // Heights that were tuned by hand can beat the search's half metres.
-  if editor.verdict.is_approved() and editor.plan.price() <= found.price() {
-    return toasts.show("Nothing cheaper was found, so your kit stays as it is.")
+  if not advice.is_better(found, editor.plan) {
+    return toasts.show(words.kit_kept(editor.verdict), duration: 10s)
   }
 
+  news = words.kit_refitted(editor.plan, found)
   editor.change(plan => plan = copy found)
-  toasts.show("Both ends are refitted, for {words.pounds(found.price())} in all.", kind: :success)
+  toasts.show(
+    news,
+    kind: if editor.verdict.is_tight() { :warning } else { :success },
+    duration: 10s,
+  )
 }

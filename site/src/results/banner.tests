@@ -1,8 +1,11 @@
-import test_tabs { css, open_tab }
-import ../pages { enter, open_plan, saved_plan }
+import test_tabs { BrowserTab, css, open_tab }
+import ../pages { enter, open_plan, pick, saved_plan }
+import ../rules/examples { Example }
 import ../rules/obstacle { Obstacle }
 import ../rules/plan { Plan }
+import ../rules/rig { Rig }
 import ../rules/samples { flat_plan, staged_plan, thing }
+import ../rules/verdict { assess }
 
 with test_tabs
 
@@ -11,7 +14,9 @@ test "the cheapest kit mends the example, and asking twice changes nothing more"
   tab.click("Find the cheapest kit")
   expect tab.texts(css(".stamp")) == ["Approved"]
   tab.click("Find the cheapest kit")
-  expect tab.is_visible("Nothing cheaper was found, so your kit stays as it is.")
+  expect tab.is_visible(
+    "Nothing cheaper was found with 0.5 m to spare, so your kit stays as it is."
+  )
   tab.click("Undo")
   expect tab.texts(css(".stamp")) == ["Not approved"]
 }
@@ -22,6 +27,7 @@ test "a kit that works only on the day that's showing is replaced, even by a dea
   tab = open_plan(plan)
   tab.click("Find the cheapest kit")
   expect tab.texts(css(".stamp")) == ["Approved"] and saved_plan(tab).price() > plan.price()
+  expect tab.has_text(css(".toast"), "refitted") and not tab.has_text(css(".toast"), "headroom")
 }
 
 test "the page says when no kit can work" {
@@ -138,4 +144,64 @@ test "the drawing stays where it is as the warning comes and goes" {
     expect tab.count(css(".tight")) == warnings
     expect tab.bounding_box(css("#side-view")).y - tab.bounding_box(css(".masthead")).y == drawing.y
   }
+}
+
+// Presses the button, and returns what the page says about it.
+fn search(tab: BrowserTab) -> Text {
+  tab.click("Find the cheapest kit")
+  toast = tab.texts(css(".toast")).last() else panic("nothing was said")
+  tab.click("Dismiss")
+  toast.replace(" ×", "")
+}
+
+test "the search leaves the headroom over a truck that's there for one day" {
+  tab = open_plan(Example.ridge.plan())
+  expect search(tab) == "Both ends are refitted, for £495 in all."
+  fitted = saved_plan(tab)
+  expect assess(fitted).days.all(report => report.works and report.clearance.room >= 50)
+  expect search(tab) == "Nothing cheaper was found with 0.5 m to spare, so your kit stays as it is."
+  expect saved_plan(tab) == fitted
+}
+
+test "a tight kit gives way to a dearer one, which is said to be for the headroom" {
+  var plan = staged_plan(450)
+  plan.office = Rig.build(:wren, :coaster, :tripod, 350, :bootlace, 10) else panic("it fits")
+  plan.bar = Rig.build(:wren, :coaster, :pole, 800, :bootlace, 10) else panic("it fits")
+  tab = open_plan(plan)
+  warning = "Tight: Main stage leaves only 0.05 m on Friday."
+  expect tab.texts(css("#kit header b")) == ["£323"] and tab.texts(css(".tight")) == [warning]
+  expect search(tab)
+    == "Both ends are refitted, for £358 in all. The extra £35 is for the headroom, to leave 0.5 m to spare."
+  expect tab.texts(css("#kit header b")) == ["£358"] and tab.count(css(".tight")) == 0
+  tab.click("Undo")
+  expect saved_plan(tab) == plan and tab.texts(css(".tight")) == [warning]
+}
+
+test "a refit that's cheaper than an approved kit has no extra to explain" {
+  tab = open_plan(staged_plan(each(450, 454)))
+  said = search(tab)
+  expect said == "Both ends are refitted, for £{saved_plan(tab).price()} in all."
+  expect saved_plan(tab).price() < flat_plan().price() and tab.count(css(".tight")) == 0
+}
+
+test "where every kit is tight, the cheapest is fitted, and the page says so each time" {
+  tab = open_plan(staged_plan(1750))
+  expect search(tab)
+    == "Both ends are refitted, for £1,710 in all. No kit leaves 0.5 m to spare here."
+  expect tab.texts(css(".stamp")) == ["Approved"] and tab.count(css(".tight")) == 1
+  fitted = saved_plan(tab)
+  expect search(tab)
+    == "No kit leaves 0.5 m to spare, and nothing cheaper was found, so your kit stays as it is."
+
+  // Between two tight kits, the cheaper wins.
+  pick(tab, "Cable", "Glowworm fibre cable")
+  expect search(tab)
+    == "Both ends are refitted, for £1,710 in all. No kit leaves 0.5 m to spare here."
+  expect saved_plan(tab) == fitted
+}
+
+test "with 10 cm more of stage, no kit works at all" {
+  tab = open_plan(staged_plan(1760))
+  expect search(tab).starts_with("No kit in the catalog works here.")
+  expect saved_plan(tab) == staged_plan(1760)
 }

@@ -23,16 +23,26 @@ spec fn keeps_sockets(plan: Plan, rigs: (Rig, Rig)) -> Bool {
   rigs.0.ground_run == plan.office.ground_run and rigs.1.ground_run == plan.bar.ground_run
 }
 
-// The same site with the cheapest kit that's approved, among heights in whole half metres.
+// The same site with other kit, which works on every day.
+spec fn is_refit_of(plan: Plan, found: Plan) -> Bool {
+  found == Plan { ..plan, office: found.office, bar: found.bar }
+    and keeps_sockets(plan, (found.office, found.bar))
+    and every day in 0..plan.calendar.day_count { works_on(found, day) }
+}
+
+// The same site with the cheapest approved kit that isn't tight, among heights in whole half
+// metres. If they're all tight, it has the cheapest of those.
 pub fn cheapest(plan: Plan) -> Plan? {
-  claim if result is some(found) {
-    found == Plan { ..plan, office: found.office, bar: found.bar }
-      and every day in 0..plan.calendar.day_count { works_on(found, day) }
-  }
+  claim if result is some(found) { is_refit_of(plan, found) }
 
-  claim if result is some(found) { keeps_sockets(plan, (found.office, found.bar)) }
+  if cheapest_leaving(plan, headroom) is some(found) { return found }
+  cheapest_leaving(plan, 0)
+}
 
-  proposals = Band.all.flat_map(band => proposals_on(plan, band))
+fn cheapest_leaving(plan: Plan, room: Int) -> Plan? {
+  claim if result is some(found) { is_refit_of(plan, found) }
+
+  proposals = Band.all.flat_map(band => proposals_on(plan, band, room))
   for (office, bar) in proposals.sorted_by(price_of_pair) {
     candidate = Plan { ..plan, office, bar }
     if assess(candidate).is_approved() { return candidate }
@@ -41,14 +51,28 @@ pub fn cheapest(plan: Plan) -> Plan? {
   none
 }
 
+// Whether a kit that the search found should replace the technician's own.
+pub fn is_better(found: Plan, own: Plan) -> Bool {
+  // Not tight beats tight, and after that cheaper beats dearer.
+  claim match (assess(own).is_approved(), assess(own).is_tight(), assess(found).is_tight()) {
+    (false, _, _) | (true, true, false) => result
+    (true, false, true) => not result
+    else => result == (found.price() < own.price())
+  }
+
+  mine = assess(own)
+  not mine.is_approved()
+    or (assess(found).is_tight(), found.price()) < (mine.is_tight(), own.price())
+}
+
 fn price_of_pair(rigs: (Rig, Rig)) -> Int { kit.price_of(rigs.0) + kit.price_of(rigs.1) }
 
 // Once the oval is clear, height makes no difference to speed. So a band's cheapest masts can be
 // found first, and then tried with each choice of radios and antennas.
-fn proposals_on(plan: Plan, band: Band) -> List<(Rig, Rig)> {
+fn proposals_on(plan: Plan, band: Band, room: Int) -> List<(Rig, Rig)> {
   claim every rigs in result { keeps_sockets(plan, rigs) }
 
-  (office, bar) = cheapest_masts(plan, band) else return []
+  (office, bar) = cheapest_masts(plan, band, room) else return []
   equipped(office, band).flat_map(near => equipped(bar, band).map(far => (near, far)))
 }
 
@@ -62,12 +86,12 @@ fn equipped(rig: Rig, band: Band) -> List<Rig> {
   }))
 }
 
-fn cheapest_masts(plan: Plan, band: Band) -> (Rig, Rig)? {
+fn cheapest_masts(plan: Plan, band: Band, room: Int) -> (Rig, Rig)? {
   claim if result is some(rigs) { keeps_sockets(plan, rigs) }
 
   pairs = heights(50).filter_map(height => {
     oval = Oval { ..plan.oval(), band, office: plan.foot_of(:office) + height }
-    bar_height = try lowest_for(plan, oval, :bar, 50, 0)
+    bar_height = try lowest_for(plan, oval, :bar, 50, room)
     some((try cheapest_rig(plan, :office, height), try cheapest_rig(plan, :bar, bar_height)))
   })
 

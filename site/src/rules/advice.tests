@@ -46,19 +46,21 @@ fn least_room(plan: Plan) -> Int {
   assess(plan).days.map(report => report.clearance.room).min() else panic("there are no days")
 }
 
-test "no change to one end of the cheapest kit is approved for less" {
+fn is_roomy(plan: Plan) -> Bool { assess(plan).is_approved() and least_room(plan) >= 50 }
+
+test "no change to one end of the cheapest kit is approved with its headroom for less" {
   set_time_limit(2m)
   var plan = Plan { ..flat_plan(), need: each(10, 150, 500) }
   plan.bar.set_ground_run(33)
   plan.field.add(thing(:stage, 60, 750, 2))
   plan.field.add(thing(:crowd, 170, 250, 3))
   best = cheapest(plan) else panic("there's a kit that works")
-  expect assess(best).is_approved() and (best.office.ground_run, best.bar.ground_run) == (10, 33)
+  expect is_roomy(best) and (best.office.ground_run, best.bar.ground_run) == (10, 33)
   for side in Side.all {
     for rig in every_rig(best.rig(side)) {
       var rival = copy best
       rival.rig(side) = rig
-      expect kit.price_of(rig) >= kit.price_of(best.rig(side)) or not assess(rival).is_approved()
+      expect kit.price_of(rig) >= kit.price_of(best.rig(side)) or not is_roomy(rival)
     }
   }
 }
@@ -78,7 +80,7 @@ fn every_rig(like: Rig) -> List<Rig> {
   rigs
 }
 
-test "any kit that's approved costs at least what the search finds" (
+test "no kit that's approved is better than what the search finds" (
   office: Rig,
   bar: Rig,
   start: Start,
@@ -92,7 +94,10 @@ test "any kit that's approved costs at least what the search finds" (
   plan.field.add(thing(:crowd, start, 250, 1))
   if assess(plan).is_approved() {
     best = cheapest(plan) else panic("the search missed a kit that works")
-    expect price_of_pair((best.office, best.bar)) <= price_of_pair((plan.office, plan.bar))
+    expect is_roomy(best) or not is_roomy(plan)
+    if is_roomy(best) == is_roomy(plan) {
+      expect price_of_pair((best.office, best.bar)) <= price_of_pair((plan.office, plan.bar))
+    }
   }
 }
 
@@ -105,10 +110,10 @@ test "nothing clears a wheel that's taller than the towers" {
 // A slow model of the search, which has the verdict judge every pair of heights, and every pair of
 // radio, antenna and cable. Those can be tried apart, since a clear oval's speed is proved not to
 // depend on its height.
-fn least_price(plan: Plan) -> Int? {
+fn least_price(plan: Plan, room: Int) -> Int? {
   var prices = List<Int>()
   for band in Band.all {
-    clear = clear_heights(plan, band)
+    clear = clear_heights(plan, band, room)
     at_bar = outfits(band, plan.bar.ground_run)
     for near in outfits(band, plan.office.ground_run) {
       for far in at_bar {
@@ -134,13 +139,13 @@ fn on_tower(radio: Radio, number: Int) -> Rig {
   Rig.build(radio, :coaster, :tower, height_numbered(number), :mudlark, 0) else panic("it fits")
 }
 
-fn clear_heights(plan: Plan, band: Band) -> List<(Int, Int)> {
+fn clear_heights(plan: Plan, band: Band, room: Int) -> List<(Int, Int)> {
   radio = Radio.all.first_where(it => it.band == band) else return []
   var clear = List<(Int, Int)>()
   for office in 0..height_count {
     for bar in 0..height_count {
       trial = Plan { ..plan, office: on_tower(radio, office), bar: on_tower(radio, bar) }
-      if assess(trial).days.all(report => report.clearance.is_clear()) { clear.push((office, bar)) }
+      if least_room(trial) >= room { clear.push((office, bar)) }
     }
   }
 
@@ -180,5 +185,19 @@ fn outfits(band: Band, ground_run: GroundRun) -> List<Outfit> {
 test "the search finds the price that trying everything would, or nothing when that finds nothing" {
   set_time_limit(2m)
   plan = awkward_site(u8(each(0..24)))
-  expect cheapest(plan)?.price() == least_price(plan)
+  expect_cheapest(plan)
+}
+
+test "the search leaves the headroom over something that's there for any one day, if a kit can" {
+  set_time_limit(2m)
+  (day, height) = (each(0..5), each(470, 1720, 1750))
+  var plan = Plan { ..flat_plan(), need: 25 }
+  plan.field.add(thing(:truck, 90, height, day).leaving(day))
+  expect_cheapest(plan)
+}
+
+fn expect_cheapest(plan: Plan) {
+  (found, roomy_price) = (cheapest(plan), least_price(plan, 50))
+  expect found?.price() == if roomy_price is none { least_price(plan, 0) } else { roomy_price }
+  expect (found is some(best) and is_roomy(best)) == (roomy_price is not none)
 }
