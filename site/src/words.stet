@@ -86,6 +86,20 @@ pub fn tight_warning(plan: Plan, report: DayReport) -> Text {
   "Tight: {tightest(plan, report)} leaves only {metres(report.clearance.room)} on {plan.calendar.name(report.day)}."
 }
 
+// Names the obstacles that come too late to count, if there are any.
+pub fn left_out(plan: Plan) -> Text? {
+  names = plan.latecomers().map(obstacle => obstacle.title())
+  listed = match names {
+    [] => return none
+    [only] => return "{only} comes after the last day, and wasn't counted."
+    [first, second] => "{first} and {second}"
+    [first, second, third] => "{first}, {second} and {third}"
+    [first, second, third, ..] => "{first}, {second}, {third} and {names.size - 3} more"
+  }
+
+  "{listed} come after the last day, and weren't counted."
+}
+
 // Why the search left an approved kit alone.
 pub fn kit_kept(verdict: Verdict) -> Text {
   reason = if verdict.is_tight() {
@@ -99,7 +113,10 @@ pub fn kit_kept(verdict: Verdict) -> Text {
 
 pub fn kit_refitted(own: Plan, found: Plan) -> Text {
   news = "Both ends are refitted, for {pounds(found.price())} in all."
-  if assess(found).is_tight() { return "{news} No kit leaves {metres(headroom)} to spare here." }
+  if assess(found).is_tight() {
+    return "{news} No kit leaves {metres(headroom)} to spare here."
+  }
+
   extra = found.price() - own.price()
   if extra <= 0 or not assess(own).is_approved() { return news }
   "{news} The extra {pounds(extra)} is for the headroom, to leave {metres(headroom)} to spare."

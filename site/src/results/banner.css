@@ -1,10 +1,9 @@
-/* It has room for its longest words, or the drawing below would jump about during a drag. */
 .banner {
   --tone: var(--bad);
   display: flex;
+  flex-wrap: wrap;
   align-items: center;
-  gap: 0.5rem 1rem;
-  min-height: 5.5rem;
+  gap: 0 1rem;
   padding: 0.25rem 1rem;
   border-radius: var(--radius);
   background: color-mix(in srgb, var(--tone) 11%, var(--card));
@@ -26,12 +25,16 @@
   letter-spacing: 0.04em;
   rotate: -2deg;
 }
-.findings { flex: 1 1 14rem }
+
+/* It has room for its longest words, or the drawing below would jump about during a drag. */
+.findings { display: grid; flex: 1 1 14rem; align-content: center; min-height: 5rem }
 p { margin: 0; line-height: 1.35; overflow-wrap: anywhere }
 
 .caution { display: flex; gap: 0.35rem; color: var(--caution); font-weight: 600 }
 .caution > :global(svg) { flex: none; margin-block-start: 0.1rem }
+.left-out { flex-basis: 100%; padding-block-end: 0.4rem }
 
 @media (width < 78rem) {
-  .banner { flex-wrap: wrap; padding-block: 0.8rem }
+  .banner { row-gap: 0.5rem; padding-block: 0.8rem }
+  .findings { min-height: 0 }
 }

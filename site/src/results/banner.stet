@@ -28,6 +28,9 @@ pub view Banner() {
     <button class.primary={not @is_approved} on.click={fit_cheapest()}>
       <Icon name={icons.wand_sparkles}/>"Find the cheapest kit"
     </button>
+    if words.left_out(editor.plan) is some(notice) {
+      <p class="caution left-out" role="status"><Icon name={icons.calendar_x}/>{notice}</p>
+    }
   </section>
 }
 

@@ -1,4 +1,4 @@
-import test_tabs { BrowserTab, css, open_tab }
+import test_tabs { BrowserTab, css, open_tab, role }
 import ../pages { enter, open_plan, pick, saved_plan }
 import ../rules/examples { Example }
 import ../rules/obstacle { Obstacle }
@@ -124,10 +124,13 @@ test "the ground alone can make a link tight" {
     == ["Tight: The ground leaves only 0.33 m on Wednesday."]
 }
 
-test "the warning is on the crew sheet" {
-  tab = open_plan(staged_plan(454))
+test "the warning, and what was left out, are on the crew sheet" {
+  var plan = staged_plan(454)
+  plan.field.add(thing(:truck, 20, 900, 5))
+  tab = open_plan(plan)
   tab.set_printing(true)
   expect tab.is_visible("Tight: Main stage leaves only 0.49 m on Friday.")
+  expect tab.is_visible("Truck comes after the last day, and wasn't counted.")
   expect not tab.is_visible("Find the cheapest kit")
 }
 
@@ -136,6 +139,7 @@ test "the drawing stays where it is as the warning comes and goes" {
   set_time_limit(2m)
   var plan = flat_plan()
   plan.field.add(Obstacle { ..thing(:stage, 90, 450, 0), name: "WORLD MUSIC MAIN MARQUEE" })
+  plan.field.add(thing(:truck, 20, 400, each(0, 5)))
   tab = open_plan(plan)
   tab.resize(each(360, 1100, 1248), 1400)
   drawing = tab.bounding_box(css("#side-view"))
@@ -204,4 +208,34 @@ test "with 10 cm more of stage, no kit works at all" {
   tab = open_plan(staged_plan(1760))
   expect search(tab).starts_with("No kit in the catalog works here.")
   expect saved_plan(tab) == staged_plan(1760)
+}
+
+test "an approval names the truck that arrives on the very next day" {
+  tab = open_plan(Example.ridge.plan())
+  tab.click(role(:tab, "Site"))
+  enter(tab, "Days, with setup", "3")
+  expect tab.texts(css(".stamp")) == ["Approved"] and tab.count(css(".tight")) == 0
+  expect tab.has_text(css(".banner"), "with 0.75 m to spare")
+  expect tab.texts(css(".left-out"))
+    == ["Ice delivery comes after the last day, and wasn't counted."]
+  enter(tab, "Days, with setup", "4")
+  expect tab.texts(css(".stamp")) == ["Not approved"] and tab.count(css(".left-out")) == 0
+}
+
+test "past three, the banner counts the rest of what was left out, whatever the verdict" {
+  var plan = staged_plan(700)
+  for name in ["A", "B", "C", "D"] {
+    plan.field.add(Obstacle { ..thing(:truck, 20, 400, 3), name })
+  }
+
+  tab = open_plan(plan)
+  tab.click(role(:tab, "Site"))
+  enter(tab, "Days, with setup", "2")
+  expect tab.texts(css(".stamp")) == ["Approved"]
+  expect tab.texts(css(".left-out"))
+    == ["Main stage, A, B and 2 more come after the last day, and weren't counted."]
+  enter(tab, "Days, with setup", "3")
+  expect tab.texts(css(".stamp")) == ["Not approved"]
+  expect tab.texts(css(".left-out"))
+    == ["A, B, C and 1 more come after the last day, and weren't counted."]
 }

@@ -1,3 +1,4 @@
+import ./obstacle { Kind }
 import ./rig { GroundRun }
 import ./samples { awkward_site, flat_plan, thing }
 import ./signal
@@ -200,4 +201,18 @@ fn expect_cheapest(plan: Plan) {
   (found, roomy_price) = (cheapest(plan), least_price(plan, 50))
   expect found?.price() == if roomy_price is none { least_price(plan, 0) } else { roomy_price }
   expect (found is some(best) and is_roomy(best)) == (roomy_price is not none)
+}
+
+test "what arrives on the day after the last changes no verdict, search or advice" {
+  set_time_limit(2m)
+  plan = awkward_site(u8(each(0..8)))
+  var fuller = copy plan
+  fuller.field.add(thing(each(Kind.crowd, Kind.wheel), 0, 3000, 5))
+  expect assess(fuller).days == assess(plan).days
+  expect cheapest(fuller).map(it => (it.office, it.bar))
+    == cheapest(plan).map(it => (it.office, it.bar))
+  for side in Side.all {
+    expect lowest_clear(fuller, side) == lowest_clear(plan, side)
+    expect lowest_with_headroom(fuller, side) == lowest_with_headroom(plan, side)
+  }
 }

@@ -4,7 +4,7 @@ import ./calendar { Calendar }
 import ./field { Field }
 import ./ground { Level, last_peg }
 import ./kit
-import ./obstacle { Position }
+import ./obstacle { Obstacle, Position }
 import ./oval { Elevation, Oval }
 import ./rig { Rig }
 
@@ -66,6 +66,29 @@ pub fn Plan.elevation_of(self, side: Side) -> Elevation {
   }
 
   @foot_of(side) + @rig(side).height
+}
+
+spec fn Plan.never_has(self, obstacle: Obstacle) -> Bool {
+  every day in 0..@calendar.day_count { not obstacle.is_there(day) }
+}
+
+// The obstacles that arrive after the last day, in the field's order.
+pub fn Plan.latecomers(self) -> List<Obstacle> {
+  // They're just those that no day's verdict looks at.
+  claim result == @field.obstacles.filter(obstacle => @never_has(obstacle))
+
+  prove every obstacle in @field.obstacles {
+    @never_has(obstacle) == (obstacle.arrives > @calendar.last_day())
+  } by {
+    prove obstacle.is_there(obstacle.arrives)
+  }
+
+  proof filter_same(
+    @field.obstacles,
+    obstacle => obstacle.arrives > @calendar.last_day(),
+    obstacle => @never_has(obstacle),
+  )
+  @field.obstacles.filter(obstacle => obstacle.arrives > @calendar.last_day())
 }
 
 pub fn Plan.price(self) -> Int { kit.price_of(@office) + kit.price_of(@bar) }
