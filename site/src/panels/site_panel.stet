@@ -42,6 +42,7 @@ pub view SitePanel() {
     <label>
       "Setup day"
       <select
+        aria-describedby="setup-day-note"
         value={@plan.calendar.setup_day}
         on.change={editor.change(it => it.calendar.setup_day = value)}
       >
@@ -57,6 +58,9 @@ pub view SitePanel() {
       on.enter={editor.change(it => it.calendar.day_count = value)}
     />
   </div>
+  <small id="setup-day-note" class="muted">
+    "Days are counted from setup day, so changing it moves every arrival, but never the verdict."
+  </small>
   <GroundFields/>
 }
 

@@ -23,6 +23,18 @@ test "a longer field is slower, and fails when it's slower than what's needed" {
   expect tab.has_text(css(".banner"), "because the office's radio is too slow.")
 }
 
+test "a new setup day moves the arrivals and not the verdict, as the line beside it says" {
+  tab = open_plan(Example.ridge.plan())
+  tab.click(role(:tab, "Site"))
+  expect tab.is_visible(
+    "Days are counted from setup day, so changing it moves every arrival, but never the verdict."
+  )
+  expect tab.has_text(css(".banner"), "It fails on Saturday. Ice delivery")
+  tab.type(role(:field, "Setup day"), "Monday")
+  expect tab.has_text(css(".banner"), "It fails on Thursday. Ice delivery")
+  expect working_days(tab) == ["Monday", "Tuesday", "Wednesday", "Friday"]
+}
+
 test "a link that fails in one direction isn't approved" {
   var plan = flat_plan()
   plan.field.add(thing(:crowd, 0, 200, 4))
