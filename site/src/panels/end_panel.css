@@ -16,4 +16,4 @@
 .legend span::before { content: "● "; color: var(--stretch) }
 
 .advice { color: var(--muted-foreground) }
-.advice b { color: var(--foreground) }
+.advice b { color: var(--foreground); white-space: nowrap }
