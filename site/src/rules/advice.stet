@@ -5,6 +5,7 @@ import ./kit
 import ./oval { Oval }
 import ./plan { Plan, Side }
 import ./rig { MastHeight, Rig, highest_height, lowest_height }
+import ./signal
 import ./verdict { assess, headroom, is_clear_on, leaves_on, works_on }
 
 // The lowest that one antenna can be, to 10 cm, for the oval to be clear on every day while the
@@ -40,11 +41,19 @@ pub fn cheapest(plan: Plan) -> Plan? {
 }
 
 fn cheapest_leaving(plan: Plan, room: Int) -> Plan? {
-  claim if result is some(found) { is_refit_of(plan, found) }
+  claim if result is some(found) { is_refit_of(plan, found) and leaves_every_day(found, room) }
+  claim if result is none {
+    every band: Band {
+      proposals_on(plan, band, room) returns _ and every rigs in proposals_on(plan, band, room) {
+        not assess(Plan { ..plan, office: rigs.0, bar: rigs.1 }).is_approved()
+      }
+    }
+  }
 
   proposals = Band.all.flat_map(band => proposals_on(plan, band, room))
   for (office, bar) in proposals.sorted_by(price_of_pair) {
     candidate = Plan { ..plan, office, bar }
+    proof agrees_with_verdict(candidate, room)
     if assess(candidate).is_approved() { return candidate }
   }
 
@@ -67,27 +76,48 @@ pub fn is_better(found: Plan, own: Plan) -> Bool {
 
 fn price_of_pair(rigs: (Rig, Rig)) -> Int { kit.price_of(rigs.0) + kit.price_of(rigs.1) }
 
+// Their cables are long and fast enough, and their heights leave the room on that band.
+spec fn suits(plan: Plan, rigs: (Rig, Rig), band: Band, room: Int) -> Bool {
+  (office, bar) = (plan.foot_of(:office) + rigs.0.height, plan.foot_of(:bar) + rigs.1.height)
+  keeps_sockets(plan, rigs)
+    and min(rigs.0.cable.speed, rigs.1.cable.speed) >= plan.need
+    and always_leaves(plan, Oval { length: plan.length(), office, bar, band }, room)
+}
+
 // Once the oval is clear, height makes no difference to speed. So a band's cheapest masts can be
 // found first, and then tried with each choice of radios and antennas.
 fn proposals_on(plan: Plan, band: Band, room: Int) -> List<(Rig, Rig)> {
-  claim every rigs in result { keeps_sockets(plan, rigs) }
+  claim every rigs in result { suits(plan, rigs, band, room) }
+  claim every rigs in result { rigs.0.radio.band == band and rigs.1.radio.band == band }
 
   (office, bar) = cheapest_masts(plan, band, room) else return []
   equipped(office, band).flat_map(near => equipped(bar, band).map(far => (near, far)))
 }
 
 fn equipped(rig: Rig, band: Band) -> List<Rig> {
-  claim every other in result { other.ground_run == rig.ground_run }
+  claim every other in result {
+    other == carrying(rig, other.radio, other.antenna) and other.radio.band == band
+  }
 
-  Radio.all.filter(radio => radio.band == band).flat_map(radio => Antenna.all.map(antenna => {
-    var next = rig
-    (next.radio, next.antenna) = (radio, antenna)
-    next
-  }))
+  claim every radio: Radio {
+    every antenna: Antenna {
+      if radio.band == band { result.has(carrying(rig, radio, antenna)) }
+    }
+  }
+
+  Radio.all
+    .filter(radio => radio.band == band)
+    .flat_map(radio => Antenna.all.map(antenna => carrying(rig, radio, antenna)))
+}
+
+fn carrying(rig: Rig, radio: Radio, antenna: Antenna) -> Rig {
+  var next = rig
+  (next.radio, next.antenna) = (radio, antenna)
+  next
 }
 
 fn cheapest_masts(plan: Plan, band: Band, room: Int) -> (Rig, Rig)? {
-  claim if result is some(rigs) { keeps_sockets(plan, rigs) }
+  claim if result is some(rigs) { suits(plan, rigs, band, room) }
 
   pairs = heights(50).filter_map(height => {
     oval = Oval { ..plan.oval(), band, office: plan.foot_of(:office) + height }
@@ -100,7 +130,11 @@ fn cheapest_masts(plan: Plan, band: Band, room: Int) -> (Rig, Rig)? {
 
 // The cheapest mast that reaches a height, with the cheapest cable that's long and fast enough.
 fn cheapest_rig(plan: Plan, side: Side, height: MastHeight) -> Rig? {
-  claim if result is some(found) { found.ground_run == plan.rig(side).ground_run }
+  claim if result is some(found) {
+    found.ground_run == plan.rig(side).ground_run
+      and found.height == height
+      and found.cable.speed >= plan.need
+  }
 
   now = plan.rig(side)
   cables = Cable.all.filter(cable => cable.speed >= plan.need)
@@ -112,11 +146,19 @@ fn cheapest_rig(plan: Plan, side: Side, height: MastHeight) -> Rig? {
 }
 
 fn heights(step: Int) -> List<MastHeight> {
+  require step > 0
+
+  claim never panics
+
   List.filled_by((highest_height - lowest_height) / step + 1, index => lowest_height + index * step)
 }
 
 // Raising an antenna never lowers the oval, so the heights can be searched by halves.
 fn lowest_for(plan: Plan, oval: Oval, side: Side, step: Int, room: Int) -> MastHeight? {
+  require step > 0 and oval.length == plan.length()
+
+  claim never panics
+
   choices = heights(step)
   choices.get(choices.partition_point(height => {
     elevation = plan.foot_of(side) + height
@@ -207,4 +249,119 @@ pub proof fn advice_is_just_enough(plan: Plan, side: Side, rig: Rig) {
     prove heights(10)[(rig.height - lowest_height) / 10] == rig.height
     prove not always_leaves(plan, raised.oval(), 50)
   }
+}
+
+// What must never happen to the technician: the search gives up, or settles for a tight kit, when
+// some other kit would have done. That kit can have any parts and any heights.
+pub proof fn search_misses_nothing(plan: Plan, rival: Plan) {
+  require is_refit_of(plan, rival)
+
+  claim cheapest(plan) is not none
+  claim if leaves_every_day(rival, 50) {
+    cheapest(plan) is some(found) and leaves_every_day(found, 50) and not assess(found).is_tight()
+  }
+
+  verdict.clear_means_leaving_zero(rival)
+  search_matches(plan, rival, 0)
+  if leaves_every_day(rival, 50) {
+    search_matches(plan, rival, 50)
+    if cheapest(plan) is some(found) { verdict.tight_means_under_half_a_metre(found) }
+  }
+}
+
+proof fn search_matches(plan: Plan, rival: Plan, room: Int) {
+  require room >= 0 and is_refit_of(plan, rival) and leaves_every_day(rival, room)
+
+  claim cheapest_leaving(plan, room) is not none
+
+  spec band = rival.office.radio.band
+  prove works_on(rival, 0)
+  prove rival.shares_band()
+  agrees_with_verdict(rival, room)
+  masts_are_found(plan, rival, room)
+  prove cheapest_masts(plan, band, room) is not none
+  if cheapest_masts(plan, band, room) is some((office, bar)) {
+    spec near = carrying(office, rival.office.radio, rival.office.antenna)
+    spec far = carrying(bar, rival.bar.radio, rival.bar.antenna)
+    spec candidate = Plan { ..plan, office: near, bar: far }
+    prove equipped(office, band).has(near) and equipped(bar, band).has(far)
+    prove proposals_on(plan, band, room).has((near, far))
+    works_as_well(rival, candidate, room)
+    prove cheapest_leaving(plan, room) is not none
+  }
+}
+
+// With the same radios and antennas, other masts and cables work too, if they leave room and are
+// fast enough.
+proof fn works_as_well(rival: Plan, candidate: Plan, room: Int) {
+  require is_refit_of(candidate, rival) and rival.shares_band()
+  require every side: Side {
+    candidate.rig(side).radio == rival.rig(side).radio
+      and candidate.rig(side).antenna == rival.rig(side).antenna
+  }
+
+  require room >= 0
+    and suits(candidate, (candidate.office, candidate.bar), rival.office.radio.band, room)
+
+  claim assess(candidate).is_approved()
+
+  agrees_with_verdict(candidate, 0)
+  verdict.clear_means_leaving_zero(candidate)
+  prove always_leaves(candidate, candidate.oval(), 0)
+  prove every day in 0..candidate.calendar.day_count { works_on(candidate, day) } by {
+    prove works_on(rival, day) and is_clear_on(candidate, day)
+    prove signal.crowd_noise(candidate, :office, day) == signal.crowd_noise(rival, :office, day)
+    prove signal.crowd_noise(candidate, :bar, day) == signal.crowd_noise(rival, :bar, day)
+  }
+}
+
+proof fn masts_are_found(plan: Plan, rival: Plan, room: Int) {
+  require is_refit_of(plan, rival) and rival.shares_band()
+  require always_leaves(plan, rival.oval(), room)
+  require rival.office.cable.speed >= plan.need and rival.bar.cable.speed >= plan.need
+
+  claim cheapest_masts(plan, rival.office.radio.band, room) is not none
+
+  spec height = rival.office.height.round_up(50)
+  spec bar_height = rival.bar.height.round_up(50)
+  spec oval = Oval { ..rival.oval(), office: plan.foot_of(:office) + height }
+  prove heights(50)[(height - lowest_height) / 50] == height
+  lowest_is_found(plan, oval, bar_height, rival.oval(), room)
+  rig_is_found(plan, :office, rival.office, height)
+  if lowest_for(plan, oval, :bar, 50, room) is some(lowest) {
+    rig_is_found(plan, :bar, rival.bar, lowest)
+  }
+}
+
+proof fn rig_is_found(plan: Plan, side: Side, like: Rig, height: MastHeight) {
+  require like.ground_run == plan.rig(side).ground_run and like.cable.speed >= plan.need
+  require height <= like.highest()
+
+  claim cheapest_rig(plan, side, height) is not none
+}
+
+proof fn lowest_is_found(plan: Plan, oval: Oval, height: MastHeight, known: Oval, room: Int) {
+  require oval.length == plan.length() and height % 50 == 0
+  require known.length == oval.length and known.band == oval.band
+  require known.office <= oval.office and known.bar <= plan.foot_of(:bar) + height
+  require always_leaves(plan, known, room)
+
+  claim lowest_for(plan, oval, :bar, 50, room) is some(lowest) and lowest <= height
+
+  prove heights(50)[(height - lowest_height) / 50] == height
+  prove every higher in height..=highest_height {
+    always_leaves(plan, Oval { ..oval, bar: plan.foot_of(:bar) + higher }, room)
+  } by {
+    raising_keeps_room(plan, known, Oval { ..oval, bar: plan.foot_of(:bar) + higher }, room)
+  }
+}
+
+proof fn raising_keeps_room(plan: Plan, low: Oval, high: Oval, room: Int) {
+  require low.length == plan.length() and high.length == low.length and high.band == low.band
+  require low.office <= high.office and low.bar <= high.bar
+  require always_leaves(plan, low, room)
+
+  claim always_leaves(plan, high, room)
+
+  prove every at in 0..=low.length { low.underside_at(at) <= high.underside_at(at) }
 }
