@@ -40,8 +40,11 @@ pub fn cheapest(plan: Plan) -> Plan? {
   cheapest_leaving(plan, 0)
 }
 
+// The cheapest approved kit that has `room` to spare on every day.
 fn cheapest_leaving(plan: Plan, room: Int) -> Plan? {
   claim if result is some(found) { is_refit_of(plan, found) and leaves_every_day(found, room) }
+
+  // It gives up only once every proposal has been turned down.
   claim if result is none {
     every band: Band {
       proposals_on(plan, band, room) returns _ and every rigs in proposals_on(plan, band, room) {
@@ -187,11 +190,9 @@ fn always_leaves(plan: Plan, oval: Oval, room: Int) -> Bool {
   ground = plan.field.ground
   for obstacle in plan.field.obstacles {
     if obstacle.arrives > plan.calendar.last_day() { continue }
-    proof clearance.obstacle_room_is_left(oval, ground, obstacle, room)
     if clearance.over_obstacle(oval, ground, obstacle).room < room { return false }
   }
 
-  proof clearance.ground_room_is_left(oval, ground, room)
   clearance.over_ground(oval, ground).room >= room
 }
 
@@ -207,10 +208,6 @@ proof fn agrees_with_verdict(plan: Plan, room: Int) {
     if leaves_on(plan, obstacle.arrives, room) {
       clearance.leaves_over(plan.oval(), plan.field.ground, obstacle, room)
     }
-  }
-
-  prove if leaves_on(plan, 0, room) {
-    clearance.leaves_over_ground(plan.oval(), plan.field.ground, room)
   }
 }
 
@@ -247,7 +244,6 @@ pub proof fn advice_is_just_enough(plan: Plan, side: Side, rig: Rig) {
 
   if lowest_with_headroom(plan, side) is some(advised) and rig.height == advised - 10 {
     prove heights(10)[(rig.height - lowest_height) / 10] == rig.height
-    prove not always_leaves(plan, raised.oval(), 50)
   }
 }
 
@@ -264,22 +260,21 @@ pub proof fn search_misses_nothing(plan: Plan, rival: Plan) {
   verdict.clear_means_leaving_zero(rival)
   search_matches(plan, rival, 0)
   if leaves_every_day(rival, 50) {
+    // Then the first search, for a kit with headroom, finds one.
     search_matches(plan, rival, 50)
     if cheapest(plan) is some(found) { verdict.tight_means_under_half_a_metre(found) }
   }
 }
 
+// One of the proposals has the rival's radios and antennas, on masts that leave as much room.
 proof fn search_matches(plan: Plan, rival: Plan, room: Int) {
   require room >= 0 and is_refit_of(plan, rival) and leaves_every_day(rival, room)
 
   claim cheapest_leaving(plan, room) is not none
 
   spec band = rival.office.radio.band
-  prove works_on(rival, 0)
-  prove rival.shares_band()
   agrees_with_verdict(rival, room)
   masts_are_found(plan, rival, room)
-  prove cheapest_masts(plan, band, room) is not none
   if cheapest_masts(plan, band, room) is some((office, bar)) {
     spec near = carrying(office, rival.office.radio, rival.office.antenna)
     spec far = carrying(bar, rival.bar.radio, rival.bar.antenna)
@@ -287,7 +282,6 @@ proof fn search_matches(plan: Plan, rival: Plan, room: Int) {
     prove equipped(office, band).has(near) and equipped(bar, band).has(far)
     prove proposals_on(plan, band, room).has((near, far))
     works_as_well(rival, candidate, room)
-    prove cheapest_leaving(plan, room) is not none
   }
 }
 
@@ -315,6 +309,7 @@ proof fn works_as_well(rival: Plan, candidate: Plan, room: Int) {
   }
 }
 
+// A mast and a cable that reach a height also reach the next half metre.
 proof fn masts_are_found(plan: Plan, rival: Plan, room: Int) {
   require is_refit_of(plan, rival) and rival.shares_band()
   require always_leaves(plan, rival.oval(), room)

@@ -72,25 +72,16 @@ pub fn over_obstacle(oval: Oval, ground: Ground, obstacle: Obstacle) -> Clearanc
   measure(oval, ground, obstacle.start, obstacle.end(), ground.floor_of(obstacle), obstacle.height)
 }
 
+// Whether the oval is at least `room` above the bare ground, at every metre.
 pub spec fn leaves_over_ground(oval: Oval, ground: Ground, room: Int) -> Bool {
   every at in 0..=oval.length { room_at(oval, at, ground.level_at(at)) >= room }
 }
 
+// The same, over the whole width of an obstacle.
 pub spec fn leaves_over(oval: Oval, ground: Ground, obstacle: Obstacle, room: Int) -> Bool {
   every at in obstacle.start..=obstacle.end() {
     room_at(oval, at, ground.top_of(obstacle, at)) >= room
   }
-}
-
-pub proof fn ground_room_is_left(oval: Oval, ground: Ground, room: Int) {
-  claim (over_ground(oval, ground).room >= room) == leaves_over_ground(oval, ground, room)
-}
-
-pub proof fn obstacle_room_is_left(oval: Oval, ground: Ground, obstacle: Obstacle, room: Int) {
-  require obstacle.end() <= oval.length
-
-  claim (over_obstacle(oval, ground, obstacle).room >= room)
-    == leaves_over(oval, ground, obstacle, room)
 }
 
 // Measures each metre of something that rises `height` from the ground, or from `floor` where

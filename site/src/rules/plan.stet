@@ -83,11 +83,6 @@ pub fn Plan.latecomers(self) -> List<Obstacle> {
     prove obstacle.is_there(obstacle.arrives)
   }
 
-  proof filter_same(
-    @field.obstacles,
-    obstacle => obstacle.arrives > @calendar.last_day(),
-    obstacle => @never_has(obstacle),
-  )
   @field.obstacles.filter(obstacle => obstacle.arrives > @calendar.last_day())
 }
 

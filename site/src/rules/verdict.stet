@@ -224,10 +224,6 @@ pub proof fn clear_means_leaving_zero(plan: Plan) {
   claim every day in 0..plan.calendar.day_count {
     is_clear_on(plan, day) == leaves_on(plan, day, 0)
   }
-
-  prove every obstacle in plan.field.obstacles {
-    clears(plan, obstacle) == clearance.leaves_over(plan.oval(), plan.field.ground, obstacle, 0)
-  }
 }
 
 proof fn shown_room_is_left(plan: Plan, report: DayReport, room: Int) {
@@ -236,12 +232,9 @@ proof fn shown_room_is_left(plan: Plan, report: DayReport, room: Int) {
   claim (report.clearance.room >= room) == leaves_on(plan, report.day, room)
 
   spec (ground, oval) = (plan.field.ground, plan.oval())
-  clearance.ground_room_is_left(oval, ground, room)
   prove every index, obstacle in plan.field.obstacles {
     (obstacle_clearance(plan, index).room >= room)
       == clearance.leaves_over(oval, ground, obstacle, room)
-  } by {
-    clearance.obstacle_room_is_left(oval, ground, obstacle, room)
   }
 }
 
