@@ -58,7 +58,7 @@ pub fn Frame.oval_points(self, oval: Oval) -> Text {
   // The points crowd towards the ends, where it curves the most.
   positions = List.filled_by(61, step => {
     share = (1.0 - F64(step * 3).to_radians().cos()) / 2.0
-    (share * F64(oval.length)).round().to_int_clamped(0, oval.length)
+    oval.start + (share * F64(oval.length)).round().to_int_clamped(0, oval.length)
   })
 
   under = positions.map(at => @point(at, oval.underside_at(at)))

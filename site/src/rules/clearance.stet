@@ -30,23 +30,28 @@ pub spec fn depth_at(oval: Oval, position: Position, top: Int) -> Int {
 // Whether it has the least room over the bare ground, a place with that room, and the greatest
 // depth.
 pub spec fn Clearance.is_of_ground(self, oval: Oval, ground: Ground) -> Bool {
-  @position <= oval.length
+  oval.start <= @position <= oval.end()
     and @room == room_at(oval, @position, ground.level_at(@position))
-    and (any at in 0..=oval.length { @depth == depth_at(oval, at, ground.level_at(at)) })
-    and every at in 0..=oval.length {
+    and (any at in oval.start..=oval.end() { @depth == depth_at(oval, at, ground.level_at(at)) })
+    and every at in oval.start..=oval.end() {
       @room <= room_at(oval, at, ground.level_at(at))
         and @depth >= depth_at(oval, at, ground.level_at(at))
     }
 }
 
-// The same, over the whole width of an obstacle.
+// The first and last metres of an obstacle that are under the oval.
+pub spec fn first_under(oval: Oval, obstacle: Obstacle) -> Int { max(obstacle.start, oval.start) }
+
+pub spec fn last_under(oval: Oval, obstacle: Obstacle) -> Int { min(obstacle.end(), oval.end()) }
+
+// The same as `is_of_ground`, over all of an obstacle that's under the oval.
 pub spec fn Clearance.is_of(self, oval: Oval, ground: Ground, obstacle: Obstacle) -> Bool {
-  obstacle.start <= @position <= obstacle.end()
+  first_under(oval, obstacle) <= @position <= last_under(oval, obstacle)
     and @room == room_at(oval, @position, ground.top_of(obstacle, @position))
-    and (any at in obstacle.start..=obstacle.end() {
+    and (any at in first_under(oval, obstacle)..=last_under(oval, obstacle) {
       @depth == depth_at(oval, at, ground.top_of(obstacle, at))
     })
-    and every at in obstacle.start..=obstacle.end() {
+    and every at in first_under(oval, obstacle)..=last_under(oval, obstacle) {
       @room <= room_at(oval, at, ground.top_of(obstacle, at))
         and @depth >= depth_at(oval, at, ground.top_of(obstacle, at))
     }
@@ -54,32 +59,34 @@ pub spec fn Clearance.is_of(self, oval: Oval, ground: Ground, obstacle: Obstacle
 
 pub fn over_ground(oval: Oval, ground: Ground) -> Clearance {
   claim result.is_of_ground(oval, ground)
-  claim result.is_clear() == every position in 0..=oval.length {
+  claim result.is_clear() == every position in oval.start..=oval.end() {
     ground.level_at(position) <= oval.underside_at(position)
   }
 
-  measure(oval, ground, 0, oval.length, 0, 0)
+  measure(oval, ground, oval.start, oval.end(), 0, 0)
 }
 
 pub fn over_obstacle(oval: Oval, ground: Ground, obstacle: Obstacle) -> Clearance {
-  require obstacle.end() <= oval.length
+  require oval.crosses(obstacle)
 
   claim result.is_of(oval, ground, obstacle)
-  claim result.is_clear() == every position in obstacle.start..=obstacle.end() {
-    ground.top_of(obstacle, position) <= oval.underside_at(position)
-  }
+  claim result.is_clear()
+    == every position in first_under(oval, obstacle)..=last_under(oval, obstacle) {
+      ground.top_of(obstacle, position) <= oval.underside_at(position)
+    }
 
-  measure(oval, ground, obstacle.start, obstacle.end(), ground.floor_of(obstacle), obstacle.height)
+  (from, to) = (max(obstacle.start, oval.start), min(obstacle.end(), oval.end()))
+  measure(oval, ground, from, to, ground.floor_of(obstacle), obstacle.height)
 }
 
 // Whether the oval is at least `room` above the bare ground, at every metre.
 pub spec fn leaves_over_ground(oval: Oval, ground: Ground, room: Int) -> Bool {
-  every at in 0..=oval.length { room_at(oval, at, ground.level_at(at)) >= room }
+  every at in oval.start..=oval.end() { room_at(oval, at, ground.level_at(at)) >= room }
 }
 
-// The same, over the whole width of an obstacle.
+// The same, over all of an obstacle that's under the oval.
 pub spec fn leaves_over(oval: Oval, ground: Ground, obstacle: Obstacle, room: Int) -> Bool {
-  every at in obstacle.start..=obstacle.end() {
+  every at in first_under(oval, obstacle)..=last_under(oval, obstacle) {
     room_at(oval, at, ground.top_of(obstacle, at)) >= room
   }
 }
@@ -94,7 +101,7 @@ fn measure(
   floor: Level,
   height: Int,
 ) -> Clearance {
-  require from <= to <= oval.length
+  require oval.start <= from <= to <= oval.end()
 
   claim from <= result.position <= to
   claim result.room
@@ -132,7 +139,7 @@ fn measure(
 }
 
 fn at_point(oval: Oval, position: Position, top: Int) -> Clearance {
-  require position <= oval.length
+  require oval.start <= position <= oval.end()
 
   claim result.position == position and result.room == room_at(oval, position, top)
   claim result.depth == depth_at(oval, position, top)

@@ -15,6 +15,18 @@ test "a truck can be under the line of sight and still be in the oval" {
   expect over_obstacle(level_oval, ground, truck(600)).cuts_sight()
 }
 
+test "an oval that starts along the field measures just what's under it" {
+  var ground = Ground.flat(400, 0)
+  ground.levels[5] = 2000
+  oval = Oval { ..level_oval, start: 110 }
+  expect over_ground(oval, ground).room == 503
+
+  // Ten metres of the truck are under it, and there the radius has grown to 0.43 m.
+  expect over_obstacle(oval, ground, truck(400)) == Clearance { room: 157, position: 120, depth: 0 }
+  expect Oval { ..oval, start: 120 }.crosses(truck(400))
+  expect not Oval { ..oval, start: 121 }.crosses(truck(400))
+}
+
 test "a single high peg is found" {
   var ground = Ground.flat(200, 0)
   ground.levels[20] = 520
@@ -31,8 +43,8 @@ test "a truck stands level on a slope, and a crowd follows it" {
 test "the oval is the textbook's, or a shade larger" (oval: Oval) {
   length = F64(oval.length)
   wavelength = 299.792458 / F64(oval.band.megahertz)
-  for position in 0..=oval.length {
-    along = F64(position)
+  for position in oval.start..=oval.end() {
+    along = F64(position - oval.start)
     radius = 60.0 * (wavelength * along * (length - along) / length).sqrt()
     sight = F64(oval.office) + F64(oval.bar - oval.office) * along / length
     expect sight - radius * 1.025 - 2.0 <= F64(oval.underside_at(position)) <= sight - radius + 1e-9
