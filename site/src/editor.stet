@@ -3,10 +3,9 @@ import storage
 import extra/undo { History }
 import ./rules/calendar { Day, most_days }
 import ./rules/examples { Example }
-import ./rules/field { Field }
 import ./rules/ground { Length }
 import ./rules/obstacle { Kind, Obstacle }
-import ./rules/plan { Plan, Side }
+import ./rules/plan { Layout, Plan, Side }
 import ./rules/verdict { assess }
 
 pub type Panel = site | obstacles | end(Side)
@@ -17,8 +16,8 @@ var history = History<Plan>.new(max_steps: 200)
 // The plan as it would be if the drag that's under way were to end now.
 var draft: Plan? = none
 
-// The field as it was before the latest run of changes to its length.
-var unstretched: Field? = none
+// Where everything stood before the latest run of changes to the field's length.
+var unstretched: Layout? = none
 
 // The page opens on the last day, when the field is full.
 var chosen_day: Day = most_days - 1
@@ -96,13 +95,14 @@ fn follow_other_tab() {
   @selected = none
 }
 
-// Stretching rounds each obstacle's place, and narrows one that doesn't fit. So that this doesn't
-// add up, each length is worked out from the same field, until something else in it changes.
+// Stretching rounds the place of each obstacle and of the relay, and narrows an obstacle that
+// doesn't fit. So that this doesn't add up, each length is worked out from the same layout, until
+// something else in it changes.
 pub fn set_length(length: Length) {
-  now = @store.value.field
-  if @unstretched?.stretched(now.ground.length) != now { @unstretched = copy now }
-  field = (@unstretched else now).stretched(length)
-  change(next => next.field = copy field)
+  now = @store.value.layout()
+  if @unstretched?.stretched(now.field.ground.length) != now { @unstretched = copy now }
+  layout = (@unstretched else now).stretched(length)
+  change(next => next.set_layout(layout))
 }
 
 pub fn select(index: Size) {

@@ -1,6 +1,6 @@
 import test_tabs { css, open_blank_tab, open_tab }
 import ./pages { open_plan, saved_plan }
-import ./rules/samples { flat_plan, lopsided_plan }
+import ./rules/samples { flat_plan, lopsided_plan, relayed_hill }
 
 with test_tabs
 
@@ -80,6 +80,49 @@ test "the plan that's kept in the browser is held to the same limits" {
   tab.store(:local, "plan", allowed)
   tab.reload()
   expect tab.count(css(".notice")) == 0 and tab.is_visible("Office to Test bar")
+}
+
+test "a relay that's just past a limit is turned away, from a file and from the browser's store" {
+  set_time_limit(2m)
+  var plan = relayed_hill()
+  plan.office = lopsided_plan().bar
+  plan.bar = lopsided_plan().bar
+  (before, figure, at_limit, past_limit) = each(
+    (`"position":`, 200, 380, 381),
+    (`"position":`, 200, 20, 19),
+    (`"length":`, 400, 220, 219),
+    (`"pole","height":`, 600, 800, 801),
+    (`"mudlark","ground_run":`, 10, 82, 83),
+  )
+
+  (good, original) = (json.encode(plan), "{before}{figure}")
+  allowed = good.replace(original, "{before}{at_limit}")
+  broken = good.replace(original, "{before}{past_limit}")
+  tab = open_plan(flat_plan())
+  tab.add_file("broken.json", "application/json", broken.bytes)
+  tab.type(css("input[type=file]"), "broken.json")
+  expect tab.has_text(css(".toast"), "nothing has changed") and saved_plan(tab) == flat_plan()
+  tab.add_file("allowed.json", "application/json", allowed.bytes)
+  tab.type(css("input[type=file]"), "allowed.json")
+  expect json.encode(saved_plan(tab)) == allowed
+  tab.store(:local, "plan", broken)
+  tab.reload()
+  expect tab.has_text(css(".notice"), "couldn't be read")
+}
+
+test "a file from before there were relays opens with none" {
+  rig = `{"radio":"wren","antenna":"tea_tray","mast":"pole","height":600,"cable":"mudlark","ground_run":10}`
+  file = concat([
+    `{"name":"Test bar","field":{"ground":{"length":200,"levels":[0`,
+    ",0".repeat(40),
+    `]},"obstacles":[]},"calendar":{"setup_day":"wednesday","day_count":5},"bearing":70,"need":50,`,
+    "\"office\":{rig},\"bar\":{rig}\}",
+  ])
+
+  tab = open_plan(relayed_hill())
+  tab.add_file("old.json", "application/json", file)
+  tab.type(css("input[type=file]"), "old.json")
+  expect saved_plan(tab) == flat_plan() and saved_plan(tab).relay is none
 }
 
 test "an example opens on the day that fails, and Undo brings the old plan back" {

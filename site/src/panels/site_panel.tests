@@ -3,7 +3,7 @@ import test_tabs { css, role }
 import ../pages { enter, open_plan, saved_plan, working_days }
 import ../rules/examples { Example }
 import ../rules/plan { Plan }
-import ../rules/samples { flat_plan, thing }
+import ../rules/samples { flat_plan, relayed_hill, thing }
 
 with test_tabs
 
@@ -105,4 +105,20 @@ test "the field depends on its length, and not on the lengths that were tried on
     tab.click(role(:tab, "Site"))
     laid_out = saved_plan(tab).field
   }
+}
+
+test "a new length moves the relay with the sketch, and the old one puts it back" {
+  var plan = relayed_hill()
+  plan.move_relay(30)
+  tab = open_plan(plan)
+  tab.click(role(:tab, "Site"))
+  for (length, position) in [(800, 60), (200, 20), (400, 30)] {
+    enter(tab, "Mast to mast", "{length}")
+    expect saved_plan(tab).relay?.position == position
+  }
+
+  tab.reload()
+  tab.click(role(:tab, "Site"))
+  enter(tab, "Speed needed each way", "26")
+  expect saved_plan(tab) == Plan { ..plan, need: 26 }
 }

@@ -99,24 +99,18 @@ fn proposals_on(plan: Plan, band: Band, room: Int) -> List<(Rig, Rig)> {
 
 fn equipped(rig: Rig, band: Band) -> List<Rig> {
   claim every other in result {
-    other == carrying(rig, other.radio, other.antenna) and other.radio.band == band
+    other == rig.carrying(other.radio, other.antenna) and other.radio.band == band
   }
 
   claim every radio: Radio {
     every antenna: Antenna {
-      if radio.band == band { result.has(carrying(rig, radio, antenna)) }
+      if radio.band == band { result.has(rig.carrying(radio, antenna)) }
     }
   }
 
   Radio.all
     .filter(radio => radio.band == band)
-    .flat_map(radio => Antenna.all.map(antenna => carrying(rig, radio, antenna)))
-}
-
-fn carrying(rig: Rig, radio: Radio, antenna: Antenna) -> Rig {
-  var next = rig
-  (next.radio, next.antenna) = (radio, antenna)
-  next
+    .flat_map(radio => Antenna.all.map(antenna => rig.carrying(radio, antenna)))
 }
 
 fn cheapest_masts(plan: Plan, band: Band, room: Int) -> (Rig, Rig)? {
@@ -276,8 +270,8 @@ proof fn search_matches(plan: Plan, rival: Plan, room: Int) {
   agrees_with_verdict(rival, room)
   masts_are_found(plan, rival, room)
   if cheapest_masts(plan, band, room) is some((office, bar)) {
-    spec near = carrying(office, rival.office.radio, rival.office.antenna)
-    spec far = carrying(bar, rival.bar.radio, rival.bar.antenna)
+    spec near = office.carrying(rival.office.radio, rival.office.antenna)
+    spec far = bar.carrying(rival.bar.radio, rival.bar.antenna)
     spec candidate = Plan { ..plan, office: near, bar: far }
     prove equipped(office, band).has(near) and equipped(bar, band).has(far)
     prove proposals_on(plan, band, room).has((near, far))

@@ -47,6 +47,9 @@ pub fn Obstacle.end(self) -> Int {
   @start + @width
 }
 
+// Both edges count.
+pub fn Obstacle.covers(self, position: Position) -> Bool { @start <= position <= @end() }
+
 pub fn Obstacle.middle(self) -> Int { @start + @width / 2 }
 
 pub fn Obstacle.title(self) -> Text {

@@ -2,10 +2,11 @@
 import json { Json }
 import ./calendar { Calendar }
 import ./field { Field }
-import ./ground { Level, last_peg }
+import ./ground { Length, Level, last_peg }
 import ./kit
 import ./obstacle { Obstacle, Position }
-import ./oval { Elevation, Oval }
+import ./oval { Elevation, Oval, shortest_span }
+import ./relay { Relay, best_position, carried, nearest_allowed }
 import ./rig { Rig }
 
 pub table Side | label: Str {
@@ -37,7 +38,10 @@ pub data Plan {
   need: Need,
   office: Rig,
   bar: Rig,
+  relay: Relay? = none,
 }
+  where relay is not some(placed)
+    or shortest_span <= placed.position <= field.ground.length - shortest_span
 
 pub Plan is Json
 
@@ -66,6 +70,50 @@ pub fn Plan.elevation_of(self, side: Side) -> Elevation {
   }
 
   @foot_of(side) + @rig(side).height
+}
+
+pub fn Plan.add_relay(edit self) {
+  claim self == Plan { ..old self, relay: @relay }
+  claim @relay is some(relay)
+    and relay.position == best_position(@field, @calendar)
+    and every end: Side {
+      some(relay.facing(end))
+        == Rig.build(@rig(end).radio, @rig(end).antenna, :pole, 600, :mudlark, 10)
+    }
+
+  @relay = Relay {
+    position: best_position(@field, @calendar),
+    rig: Rig.build(@office.radio, @office.antenna, :pole, 600, :mudlark, 10) else panic("it fits"),
+    bar_radio: @bar.radio,
+    bar_antenna: @bar.antenna,
+  }
+}
+
+// It stops 20 m short of either end.
+pub fn Plan.move_relay(edit self, wanted: Int) {
+  position = nearest_allowed(wanted, @length())
+  @relay = @relay.map(relay => Relay { ..relay, position })
+}
+
+// Where everything stands, which is all that a new length changes.
+pub data Layout { field: Field, relay: Position? }
+
+pub fn Plan.layout(self) -> Layout { Layout { field: @field, relay: @relay?.position } }
+
+pub fn Layout.stretched(self, length: Length) -> Layout {
+  Layout {
+    field: @field.stretched(length),
+    relay: @relay.map(position => carried(position, @field.ground.length, length)),
+  }
+}
+
+pub fn Plan.set_layout(edit self, layout: Layout) {
+  require (layout.relay is none) == (@relay is none)
+
+  claim @layout() == layout
+
+  relay = layout.relay.map(position => Relay { ..@relay else panic("it has one"), position })
+  self = Plan { ..self, field: layout.field, relay }
 }
 
 spec fn Plan.never_has(self, obstacle: Obstacle) -> Bool {

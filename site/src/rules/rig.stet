@@ -57,6 +57,9 @@ pub fn Rig.build(
   Rig { radio, antenna, mast, height, cable, ground_run }
 }
 
+// The same mast and cable, with another radio and antenna.
+pub fn Rig.carrying(self, radio: Radio, antenna: Antenna) -> Rig { Rig { ..self, radio, antenna } }
+
 // The metres of cable to cut for this end.
 pub fn Rig.cable_run(self) -> Int {
   spec needed = @ground_run * 100 + @height + slack * 100

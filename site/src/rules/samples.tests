@@ -46,6 +46,21 @@ pub fn lopsided_plan() -> Plan {
   plan
 }
 
+// The flat plan's kit, needing 25 Mbit/s, on 400 m of ground that climbs evenly to 18 m halfway.
+pub fn hill() -> Plan {
+  var plan = Plan { ..flat_plan(), field: Field(Ground.flat(400, 0)), need: 25 }
+  plan.field.sketch((0, 0), (20, 1800))
+  plan.field.sketch((20, 1800), (40, 0))
+  plan
+}
+
+// The relay stands on the top, so each hop is 200 m long, like the flat plan's link.
+pub fn relayed_hill() -> Plan {
+  var plan = hill()
+  plan.add_relay()
+  plan
+}
+
 // Its sockets are often so far off that the climb decides which cable will reach.
 pub fn awkward_site(seed: u8) -> Plan {
   var rng = random.new(seed), plan = flat_plan()
