@@ -44,7 +44,7 @@ pub fn tightest(plan: Plan, report: DayReport) -> Text {
 
 // The first thing to put right on a day that fails.
 fn trouble(plan: Plan, report: DayReport) -> Text {
-  if not plan.shares_band() {
+  if not plan.hop(:office).shares_band() {
     return "The office is on {plan.office.radio.band.label} and the bar is on {plan.bar.radio.band.label}, so they can't hear each other."
   }
 
@@ -64,7 +64,7 @@ fn why_slow(plan: Plan, from: Side, day: Day) -> Text {
   }
 
   emptied = Plan { ..plan, field: Field(plan.field.ground) }
-  if signal.speed(emptied, from, day, 0) < plan.need { return "the signal is too weak" }
+  if signal.speed(emptied.field, emptied.hop(:office), from, day, 0) < plan.need { return "the signal is too weak" }
   "it's too weak beside the crowd's phones"
 }
 

@@ -44,7 +44,7 @@ view DayCard(report: DayReport) {
 view Thumbnail(report: DayReport) {
   live frame = Frame.around(editor.plan, 180.0, 58.0, 12.0, 4.0)
   live ground = editor.plan.field.ground
-  live oval = editor.plan.oval()
+  live oval = editor.plan.oval(:office)
 
   <svg class="thumbnail" viewBox="0 0 180 58" preserveAspectRatio="none" aria-hidden="true">
     for index, obstacle in editor.plan.field.obstacles key index {

@@ -27,7 +27,7 @@ live fitted_frame = if @window_width < 640 {
 pub view SideView() {
   live frame = gesture.held_frame else @fitted_frame
   live ground = editor.plan.field.ground
-  live mark = Mark(@frame, editor.plan.oval(), editor.today.clearance)
+  live mark = Mark(@frame, editor.plan.oval(:office), editor.today.clearance)
 
   <svg
     id="side-view"
@@ -108,7 +108,7 @@ view Distances(frame: Frame) {
 }
 
 view Beam(frame: Frame) {
-  live oval = editor.plan.oval()
+  live oval = editor.plan.oval(:office)
 
   <g class="beam" class.blocked={not editor.today.clearance.is_clear()}>
     <polygon class="oval" points={frame.oval_points(@oval)}/>
@@ -126,7 +126,7 @@ view Beam(frame: Frame) {
 // ground.
 view TightestPoint(frame: Frame) {
   live clearance = editor.today.clearance
-  live underside = editor.plan.oval().underside_at(@clearance.position)
+  live underside = editor.plan.oval(:office).underside_at(@clearance.position)
   live x = frame.x(@clearance.position)
   live label_y = frame.height - frame.footer + 4.0
 

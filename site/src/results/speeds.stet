@@ -57,7 +57,7 @@ view Speed(megabits: Int) {
 
 view Workings() {
   <div class="workings">
-    if not editor.plan.shares_band() {
+    if not editor.plan.hop(:office).shares_band() {
       <p>"The radios are on different bands, so nothing gets through."</p>
     } else if editor.today.clearance.cuts_sight() {
       <p>"The antennas can't see each other, so nothing gets through."</p>
@@ -68,8 +68,14 @@ view Workings() {
 }
 
 view Sum(from: Side) {
-  live budget = signal.budget(editor.plan, from, editor.day, editor.today.clearance.depth)
-  live phones = signal.crowd_noise(editor.plan, from.other(), editor.day)
+  live budget = signal.budget(
+    editor.plan.field,
+    editor.plan.hop(:office),
+    from,
+    editor.day,
+    editor.today.clearance.depth,
+  )
+  live phones = @budget.noise - editor.plan.rig(from.other()).radio.noise
 
   <div data-sum={from.name}>
     <h3>{from.direction()}</h3>

@@ -11,12 +11,12 @@ import ./verdict { assess, headroom, is_clear_on, leaves_on, works_on }
 // The lowest that one antenna can be, to 10 cm, for the oval to be clear on every day while the
 // other stays where it is. It's none if no mast is tall enough.
 pub fn lowest_clear(plan: Plan, side: Side) -> MastHeight? {
-  lowest_for(plan, plan.oval(), side, 10, 0)
+  lowest_for(plan, plan.oval(:office), side, 10, 0)
 }
 
 // The same, for the oval to have its headroom on every day.
 pub fn lowest_with_headroom(plan: Plan, side: Side) -> MastHeight? {
-  lowest_for(plan, plan.oval(), side, 10, headroom)
+  lowest_for(plan, plan.oval(:office), side, 10, headroom)
 }
 
 // How far each socket is from its mast is a fact of the site. With less, the cable wouldn't reach.
@@ -117,7 +117,7 @@ fn cheapest_masts(plan: Plan, band: Band, room: Int) -> (Rig, Rig)? {
   claim if result is some(rigs) { suits(plan, rigs, band, room) }
 
   pairs = heights(50).filter_map(height => {
-    oval = Oval { ..plan.oval(), band, office: plan.foot_of(:office) + height }
+    oval = Oval { ..plan.oval(:office), band, office: plan.foot_of(:office) + height }
     bar_height = try lowest_for(plan, oval, :bar, 50, room)
     some((try cheapest_rig(plan, :office, height), try cheapest_rig(plan, :bar, bar_height)))
   })
@@ -196,11 +196,11 @@ spec fn leaves_every_day(plan: Plan, room: Int) -> Bool {
 
 // The advice looks at each obstacle once, and agrees with the verdict, which looks at each day.
 proof fn agrees_with_verdict(plan: Plan, room: Int) {
-  claim always_leaves(plan, plan.oval(), room) == leaves_every_day(plan, room)
+  claim always_leaves(plan, plan.oval(:office), room) == leaves_every_day(plan, room)
 
   prove every obstacle in plan.field.obstacles {
     if leaves_on(plan, obstacle.arrives, room) {
-      clearance.leaves_over(plan.oval(), plan.field.ground, obstacle, room)
+      clearance.leaves_over(plan.oval(:office), plan.field.ground, obstacle, room)
     }
   }
 }
@@ -233,7 +233,7 @@ pub proof fn advice_is_just_enough(plan: Plan, side: Side, rig: Rig) {
   verdict.clear_means_leaving_zero(raised)
   if lowest_clear(plan, side) is some(advised) and rig.height == advised - 10 {
     prove heights(10)[(rig.height - lowest_height) / 10] == rig.height
-    prove not always_leaves(plan, raised.oval(), 0)
+    prove not always_leaves(plan, raised.oval(:office), 0)
   }
 
   if lowest_with_headroom(plan, side) is some(advised) and rig.height == advised - 10 {
@@ -282,7 +282,7 @@ proof fn search_matches(plan: Plan, rival: Plan, room: Int) {
 // With the same radios and antennas, other masts and cables work too, if they leave room and are
 // fast enough.
 proof fn works_as_well(rival: Plan, candidate: Plan, room: Int) {
-  require is_refit_of(candidate, rival) and rival.shares_band()
+  require is_refit_of(candidate, rival) and rival.hop(:office).shares_band()
   require every side: Side {
     candidate.rig(side).radio == rival.rig(side).radio
       and candidate.rig(side).antenna == rival.rig(side).antenna
@@ -295,27 +295,25 @@ proof fn works_as_well(rival: Plan, candidate: Plan, room: Int) {
 
   agrees_with_verdict(candidate, 0)
   verdict.clear_means_leaving_zero(candidate)
-  prove always_leaves(candidate, candidate.oval(), 0)
+  prove always_leaves(candidate, candidate.oval(:office), 0)
   prove every day in 0..candidate.calendar.day_count { works_on(candidate, day) } by {
     prove works_on(rival, day) and is_clear_on(candidate, day)
-    prove signal.crowd_noise(candidate, :office, day) == signal.crowd_noise(rival, :office, day)
-    prove signal.crowd_noise(candidate, :bar, day) == signal.crowd_noise(rival, :bar, day)
   }
 }
 
 // A mast and a cable that reach a height also reach the next half metre.
 proof fn masts_are_found(plan: Plan, rival: Plan, room: Int) {
-  require is_refit_of(plan, rival) and rival.shares_band()
-  require always_leaves(plan, rival.oval(), room)
+  require is_refit_of(plan, rival) and rival.hop(:office).shares_band()
+  require always_leaves(plan, rival.oval(:office), room)
   require rival.office.cable.speed >= plan.need and rival.bar.cable.speed >= plan.need
 
   claim cheapest_masts(plan, rival.office.radio.band, room) is not none
 
   spec height = rival.office.height.round_up(50)
   spec bar_height = rival.bar.height.round_up(50)
-  spec oval = Oval { ..rival.oval(), office: plan.foot_of(:office) + height }
+  spec oval = Oval { ..rival.oval(:office), office: plan.foot_of(:office) + height }
   prove heights(50)[(height - lowest_height) / 50] == height
-  lowest_is_found(plan, oval, bar_height, rival.oval(), room)
+  lowest_is_found(plan, oval, bar_height, rival.oval(:office), room)
   rig_is_found(plan, :office, rival.office, height)
   if lowest_for(plan, oval, :bar, 50, room) is some(lowest) {
     rig_is_found(plan, :bar, rival.bar, lowest)

@@ -87,7 +87,7 @@ test "no kit that's approved is better than what the search finds" (
   start: Start,
 ) {
   var plan = Plan { ..flat_plan(), office, bar, need: 20 }
-  if not plan.shares_band() { plan.bar.radio = office.radio }
+  if not plan.hop(:office).shares_band() { plan.bar.radio = office.radio }
   for side in Side.all {
     plan.rig(side).slide_to(plan.rig(side).highest().round_down(50))
   }
@@ -155,7 +155,7 @@ fn clear_heights(plan: Plan, band: Band, room: Int) -> List<(Int, Int)> {
 
 fn is_ever_slow(plan: Plan, from: Side) -> Bool {
   List
-    .filled_by(plan.calendar.day_count, day => signal.speed(plan, from, day, 0))
+    .filled_by(plan.calendar.day_count, day => signal.speed(plan.field, plan.hop(:office), from, day, 0))
     .any(speed => speed < plan.need)
 }
 

@@ -3,6 +3,7 @@ import json { Json }
 import ./calendar { Calendar }
 import ./field { Field }
 import ./ground { Length, Level, last_peg }
+import ./hop { Hop }
 import ./kit
 import ./obstacle { Obstacle, Position }
 import ./oval { Elevation, Oval, shortest_span }
@@ -136,19 +137,38 @@ pub fn Plan.latecomers(self) -> List<Obstacle> {
 
 pub fn Plan.price(self) -> Int { kit.price_of(@office) + kit.price_of(@bar) }
 
-pub fn Plan.shares_band(self) -> Bool { @office.radio.band == @bar.radio.band }
-
-// While the two radios are on different bands, this is the fatter of their ovals.
-pub fn Plan.oval(self) -> Oval {
-  claim result.length == @field.ground.length
-  claim result.office == @elevation_of(:office) and result.bar == @elevation_of(:bar)
-  claim result.band.wavelength == max(@office.radio.band.wavelength, @bar.radio.band.wavelength)
-
-  (near, far) = (@office.radio.band, @bar.radio.band)
-  Oval {
-    length: @field.ground.length,
-    office: @elevation_of(:office),
-    bar: @elevation_of(:bar),
-    band: if near.wavelength > far.wavelength { near } else { far },
+// The hop that one end is on. Without a relay, both ends are on the same one.
+pub fn Plan.hop(self, end: Side) -> Hop {
+  claim (result.start, result.length, result.office, result.bar) == match (@relay, end) {
+    (none, _) => (0, @field.ground.length, @office, @bar)
+    (some(relay), :office) => (0, relay.position, @office, relay.facing(:office))
+    (some(relay), :bar) =>
+      (relay.position, @field.ground.length - relay.position, relay.facing(:bar), @bar)
   }
+
+  // The hops take turns just when all four radios are on one band.
+  claim result.takes_turns
+    == (@relay is some(relay)
+      and @office.radio.band == relay.rig.radio.band == relay.bar_radio.band == @bar.radio.band)
+
+  relay = @relay
+    else return Hop { start: 0, length: @length(), office: @office, bar: @bar, takes_turns: false }
+  radios = [relay.rig.radio, relay.bar_radio, @bar.radio]
+  takes_turns = radios.all(radio => radio.band == @office.radio.band)
+  (at, facing) = (relay.position, relay.facing(end))
+  match end {
+    :office => Hop { start: 0, length: at, office: @office, bar: facing, takes_turns }
+    :bar => Hop { start: at, length: @length() - at, office: facing, bar: @bar, takes_turns }
+  }
+}
+
+// The oval of the hop that one end is on.
+pub fn Plan.oval(self, end: Side) -> Oval {
+  claim result.end() <= @field.ground.length
+  claim match end {
+    :office => result.start == 0 and result.office == @elevation_of(:office)
+    :bar => result.end() == @field.ground.length and result.bar == @elevation_of(:bar)
+  }
+
+  @hop(end).oval(@field.ground)
 }

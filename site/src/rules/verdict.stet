@@ -54,13 +54,13 @@ pub fn Verdict.tightest_day(self) -> DayReport {
 
 spec fn clears_ground(plan: Plan) -> Bool {
   every position in 0..=plan.length() {
-    plan.field.ground.level_at(position) <= plan.oval().underside_at(position)
+    plan.field.ground.level_at(position) <= plan.oval(:office).underside_at(position)
   }
 }
 
 spec fn clears(plan: Plan, obstacle: Obstacle) -> Bool {
   every position in obstacle.start..=obstacle.end() {
-    plan.field.ground.top_of(obstacle, position) <= plan.oval().underside_at(position)
+    plan.field.ground.top_of(obstacle, position) <= plan.oval(:office).underside_at(position)
   }
 }
 
@@ -73,7 +73,7 @@ pub spec fn is_clear_on(plan: Plan, day: Day) -> Bool {
 
 // The oval is at least `room` above the ground and all that's there on the day, at every metre.
 pub spec fn leaves_on(plan: Plan, day: Day, room: Int) -> Bool {
-  (ground, oval) = (plan.field.ground, plan.oval())
+  (ground, oval) = (plan.field.ground, plan.oval(:office))
   clearance.leaves_over_ground(oval, ground, room) and every obstacle in plan.field.obstacles {
     if obstacle.is_there(day) { clearance.leaves_over(oval, ground, obstacle, room) }
   }
@@ -81,16 +81,16 @@ pub spec fn leaves_on(plan: Plan, day: Day, room: Int) -> Bool {
 
 pub spec fn works_on(plan: Plan, day: Day) -> Bool {
   is_clear_on(plan, day)
-    and signal.speed(plan, :office, day, 0) >= plan.need
-    and signal.speed(plan, :bar, day, 0) >= plan.need
+    and signal.speed(plan.field, plan.hop(:office), :office, day, 0) >= plan.need
+    and signal.speed(plan.field, plan.hop(:office), :bar, day, 0) >= plan.need
 }
 
 spec fn ground_clearance(plan: Plan) -> Clearance {
-  clearance.over_ground(plan.oval(), plan.field.ground)
+  clearance.over_ground(plan.oval(:office), plan.field.ground)
 }
 
 spec fn obstacle_clearance(plan: Plan, index: Size) -> Clearance {
-  clearance.over_obstacle(plan.oval(), plan.field.ground, plan.field.obstacles[index])
+  clearance.over_obstacle(plan.oval(:office), plan.field.ground, plan.field.obstacles[index])
 }
 
 spec fn is_there(plan: Plan, index: Size, day: Day) -> Bool {
@@ -132,8 +132,10 @@ spec fn shows_greatest_depth(plan: Plan, report: DayReport) -> Bool {
 
 // Each speed is that of its own direction, and the day works exactly when its own figures say so.
 spec fn shows_its_reasons(plan: Plan, report: DayReport) -> Bool {
-  report.to_bar == signal.speed(plan, :office, report.day, report.clearance.depth)
-    and report.to_office == signal.speed(plan, :bar, report.day, report.clearance.depth)
+  report.to_bar
+      == signal.speed(plan.field, plan.hop(:office), :office, report.day, report.clearance.depth)
+    and report.to_office
+      == signal.speed(plan.field, plan.hop(:office), :bar, report.day, report.clearance.depth)
     and report.works
       == (report.clearance.room >= 0
         and report.to_bar >= plan.need
@@ -158,7 +160,7 @@ pub fn assess(plan: Plan) -> Verdict {
   claim result.obstacles.size == plan.field.obstacles.size
   claim every index, over in result.obstacles { over == obstacle_clearance(plan, index) }
 
-  (ground, oval) = (plan.field.ground, plan.oval())
+  (ground, oval) = (plan.field.ground, plan.oval(:office))
   bare = clearance.over_ground(oval, ground)
   obstacles = plan.field.obstacles.map(obstacle => clearance.over_obstacle(oval, ground, obstacle))
   var days = List<DayReport>()
@@ -201,8 +203,8 @@ fn try_day(plan: Plan, day: Day, bare: Clearance, obstacles: [Clearance]) -> Day
     if over.room < least.room { (least, tightest) = (over, index) }
   }
 
-  to_bar = signal.speed(plan, :office, day, depth)
-  to_office = signal.speed(plan, :bar, day, depth)
+  to_bar = signal.speed(plan.field, plan.hop(:office), :office, day, depth)
+  to_office = signal.speed(plan.field, plan.hop(:office), :bar, day, depth)
   works = least.is_clear() and min(to_bar, to_office) >= plan.need
   DayReport { day, clearance: Clearance { ..least, depth }, tightest, to_bar, to_office, works }
 }
@@ -231,7 +233,7 @@ proof fn shown_room_is_left(plan: Plan, report: DayReport, room: Int) {
 
   claim (report.clearance.room >= room) == leaves_on(plan, report.day, room)
 
-  spec (ground, oval) = (plan.field.ground, plan.oval())
+  spec (ground, oval) = (plan.field.ground, plan.oval(:office))
   prove every index, obstacle in plan.field.obstacles {
     (obstacle_clearance(plan, index).room >= room)
       == clearance.leaves_over(oval, ground, obstacle, room)
@@ -245,7 +247,8 @@ pub proof fn approval_is_safe(plan: Plan) {
   claim every obstacle in plan.field.obstacles {
     if assess(plan).is_approved() and obstacle.arrives < plan.calendar.day_count {
       every position in obstacle.start..=obstacle.end() {
-        plan.field.ground.level_at(position) + obstacle.height <= plan.oval().sight_at(position)
+        plan.field.ground.level_at(position) + obstacle.height
+          <= plan.oval(:office).sight_at(position)
       }
     }
   }
@@ -266,11 +269,15 @@ pub proof fn nothing_gets_through(plan: Plan, day: Day, index: Size, position: P
   spec obstacle = plan.field.obstacles[index]
 
   require obstacle.start <= position <= obstacle.end()
-  require plan.field.ground.level_at(position) + obstacle.height > plan.oval().sight_at(position)
+  require plan.field.ground.level_at(position) + obstacle.height
+    > plan.oval(:office).sight_at(position)
 
   claim assess(plan).days[day].to_bar == 0 and assess(plan).days[day].to_office == 0
 
-  prove clearance.depth_at(plan.oval(), position, plan.field.ground.top_of(obstacle, position))
-    == 100
+  prove clearance.depth_at(
+    plan.oval(:office),
+    position,
+    plan.field.ground.top_of(obstacle, position),
+  ) == 100
   prove obstacle_clearance(plan, index).depth >= 100
 }

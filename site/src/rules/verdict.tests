@@ -56,7 +56,7 @@ test "the louder radio sends faster, until a cable holds it back" {
 test "radios on different bands hear nothing" {
   var plan = flat_plan()
   plan.bar.radio = :rook
-  expect speeds(plan)[0] == (0, 0) and plan.oval().band == :low
+  expect speeds(plan)[0] == (0, 0) and plan.oval(:office).band == :low
 }
 
 test "the line of sight can be cut by something other than what leaves the least room" {
