@@ -191,7 +191,7 @@ fn always_leaves(plan: Plan, oval: Oval, room: Int) -> Bool {
 }
 
 spec fn leaves_every_day(plan: Plan, room: Int) -> Bool {
-  every day in 0..plan.calendar.day_count { leaves_on(plan, day, room) }
+  every day in 0..plan.calendar.day_count { verdict.link_leaves_on(plan, day, room) }
 }
 
 // The advice looks at each obstacle once, and agrees with the verdict, which looks at each day.
@@ -199,7 +199,7 @@ proof fn agrees_with_verdict(plan: Plan, room: Int) {
   claim always_leaves(plan, plan.oval(:office), room) == leaves_every_day(plan, room)
 
   prove every obstacle in plan.field.obstacles {
-    if leaves_on(plan, obstacle.arrives, room) {
+    if leaves_on(plan.field, plan.oval(:office), obstacle.arrives, room) {
       clearance.leaves_over(plan.oval(:office), plan.field.ground, obstacle, room)
     }
   }
@@ -216,7 +216,7 @@ pub proof fn advice_is_just_enough(plan: Plan, side: Side, rig: Rig) {
     Plan { ..plan, bar: rig }
   }
 
-  spec is_clear = every day in 0..plan.calendar.day_count { is_clear_on(raised, day) }
+  spec is_clear = every day in 0..plan.calendar.day_count { is_clear_on(raised.field, raised.oval(side), day) }
   claim if lowest_clear(plan, side) is some(advised) and rig.height == advised { is_clear }
   claim if lowest_clear(plan, side) is some(advised) and rig.height == advised - 10 { not is_clear }
 
@@ -230,7 +230,7 @@ pub proof fn advice_is_just_enough(plan: Plan, side: Side, rig: Rig) {
 
   agrees_with_verdict(raised, 0)
   agrees_with_verdict(raised, 50)
-  verdict.clear_means_leaving_zero(raised)
+  verdict.clear_means_leaving_zero(raised.field, raised.oval(:office))
   if lowest_clear(plan, side) is some(advised) and rig.height == advised - 10 {
     prove heights(10)[(rig.height - lowest_height) / 10] == rig.height
     prove not always_leaves(plan, raised.oval(:office), 0)
@@ -251,7 +251,7 @@ pub proof fn search_misses_nothing(plan: Plan, rival: Plan) {
     cheapest(plan) is some(found) and leaves_every_day(found, 50) and not assess(found).is_tight()
   }
 
-  verdict.clear_means_leaving_zero(rival)
+  verdict.clear_means_leaving_zero(rival.field, rival.oval(:office))
   search_matches(plan, rival, 0)
   if leaves_every_day(rival, 50) {
     // Then the first search, for a kit with headroom, finds one.
@@ -294,10 +294,10 @@ proof fn works_as_well(rival: Plan, candidate: Plan, room: Int) {
   claim assess(candidate).is_approved()
 
   agrees_with_verdict(candidate, 0)
-  verdict.clear_means_leaving_zero(candidate)
+  verdict.clear_means_leaving_zero(candidate.field, candidate.oval(:office))
   prove always_leaves(candidate, candidate.oval(:office), 0)
   prove every day in 0..candidate.calendar.day_count { works_on(candidate, day) } by {
-    prove works_on(rival, day) and is_clear_on(candidate, day)
+    prove works_on(rival, day) and is_clear_on(candidate.field, candidate.oval(:office), day)
   }
 }
 

@@ -1,4 +1,4 @@
-import ./samples { flat_plan, staged_plan, thing }
+import ./samples { flat_plan, hill, relayed_hill, staged_plan, thing }
 
 fn speeds(plan: Plan) -> List<(Int, Int)> { assess(plan).days.map(it => (it.to_bar, it.to_office)) }
 
@@ -85,4 +85,49 @@ test "a truck that stays for any one day makes the link tight, with under 0.5 m 
 test "a link that's too slow isn't called tight, however little room it has" {
   expect assess(staged_plan(500)).is_tight()
   expect not assess(Plan { ..staged_plan(500), need: 101 }).is_tight()
+}
+
+test "a relay gets a link over a hill" {
+  expect speeds(hill()) == List.filled(5, (0, 0))
+  expect speeds(relayed_hill()) == List.filled(5, (50, 50))
+  expect assess(relayed_hill()).tightest_day().clearance.room == 503
+  expect assess(Plan { ..relayed_hill(), need: 50 }).is_approved()
+  expect not assess(Plan { ..relayed_hill(), need: 51 }).is_approved()
+}
+
+test "even a low obstacle takes the link away on any day that it covers the relay" {
+  (day, start) = (each(0..5), each(179, 180, 190, 200, 201))
+  var plan = relayed_hill()
+  plan.field.add(thing(:trees, start, 50, day).leaving(day))
+  is_covered = 180 <= start <= 200
+  expect working_days(plan) == List.filled_by(5, other => other != day or not is_covered)
+  expect speeds(plan)[day] == if is_covered { (0, 0) } else { (50, 50) }
+  expect assess(plan).days[day].covered_by == if is_covered { some(0) } else { none }
+}
+
+test "each direction gets its own slower hop's speed" {
+  var plan = relayed_hill()
+  plan.field.add(thing(:crowd, 0, 200, 0))
+  plan.field.add(thing(:crowd, 290, 200, 0))
+
+  // The office hears 16 dB from phones, and the relay and the bar each hear 7.
+  report = assess(plan).days[0]
+  expect (report.office_hop.to_bar, report.office_hop.to_office) == (30, 5)
+  expect (report.bar_hop.to_bar, report.bar_hop.to_office) == (30, 30)
+  expect speeds(plan)[0] == (30, 5)
+}
+
+test "a day's room is that of whichever hop has less, and only that hop is slowed" {
+  (start, end) = each((90, Side.office), (290, Side.bar))
+  var plan = relayed_hill()
+  plan.field.add(thing(:trees, start, 454, 1))
+  plan.field.add(thing(:trees, start, 530, 3))
+  verdict = assess(plan)
+  expect verdict.days.map(it => it.clearance.room) == [503, 49, 49, -27, -27]
+  expect verdict.obstacles.map(it => it.room) == [49, -27]
+  blocked = verdict.days[3]
+  expect blocked.tighter_end() == end and blocked.tightest == 1
+  expect (blocked.hop(end).to_bar, blocked.hop(end.other()).to_bar) == (30, 50)
+  plan.field.remove(1)
+  expect assess(plan).is_tight()
 }
