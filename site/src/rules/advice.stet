@@ -4,19 +4,34 @@ import ./clearance
 import ./kit
 import ./oval { Oval }
 import ./plan { Plan, Side }
+import ./relay { Relay }
 import ./rig { MastHeight, Rig, highest_height, lowest_height }
 import ./signal
 import ./verdict { assess, headroom, is_clear_on, leaves_on, works_on }
 
-// The lowest that one antenna can be, to 10 cm, for the oval to be clear on every day while the
-// other stays where it is. It's none if no mast is tall enough.
+// The lowest that an end's antenna can be, to 10 cm, for its own hop's oval to be clear on every
+// day while the others stay where they are. It's none if no mast is tall enough.
 pub fn lowest_clear(plan: Plan, side: Side) -> MastHeight? {
-  lowest_for(plan, plan.oval(:office), side, 10, 0)
+  lowest_for(plan, plan.oval(side), side, 10, 0)
 }
 
 // The same, for the oval to have its headroom on every day.
 pub fn lowest_with_headroom(plan: Plan, side: Side) -> MastHeight? {
-  lowest_for(plan, plan.oval(:office), side, 10, headroom)
+  lowest_for(plan, plan.oval(side), side, 10, headroom)
+}
+
+// The lowest that the relay's antennas can be, to 10 cm, for both ovals to have `room` to spare on
+// every day while the ends stay as they are.
+pub fn lowest_at_relay(plan: Plan, room: Int) -> MastHeight? {
+  require plan.relay is not none
+
+  (near, far) = (plan.oval(:office), plan.oval(:bar))
+  choices = heights(10)
+  choices.get(choices.partition_point(height => {
+    elevation = plan.field.ground.level_at(far.start) + height
+    not (always_leaves(plan, Oval { ..near, bar: elevation }, room)
+      and always_leaves(plan, Oval { ..far, office: elevation }, room))
+  }))
 }
 
 // How far each socket is from its mast is a fact of the site. With less, the cable wouldn't reach.
@@ -56,7 +71,7 @@ fn cheapest_leaving(plan: Plan, room: Int) -> Plan? {
   proposals = Band.all.flat_map(band => proposals_on(plan, band, room))
   for (office, bar) in proposals.sorted_by(price_of_pair) {
     candidate = Plan { ..plan, office, bar }
-    proof agrees_with_verdict(candidate, room)
+    proof agrees_with_verdict(candidate, :office, room)
     if assess(candidate).is_approved() { return candidate }
   }
 
@@ -152,7 +167,7 @@ fn heights(step: Int) -> List<MastHeight> {
 
 // Raising an antenna never lowers the oval, so the heights can be searched by halves.
 fn lowest_for(plan: Plan, oval: Oval, side: Side, step: Int, room: Int) -> MastHeight? {
-  require step > 0 and oval.length == plan.length()
+  require step > 0
 
   claim never panics
 
@@ -171,8 +186,6 @@ fn lowest_for(plan: Plan, oval: Oval, side: Side, step: Int, room: Int) -> MastH
 
 // Whether there's this much room under the oval on every day.
 fn always_leaves(plan: Plan, oval: Oval, room: Int) -> Bool {
-  require oval.length == plan.length()
-
   claim result
     == (clearance.leaves_over_ground(oval, plan.field.ground, room)
       and every obstacle in plan.field.obstacles {
@@ -183,11 +196,15 @@ fn always_leaves(plan: Plan, oval: Oval, room: Int) -> Bool {
 
   ground = plan.field.ground
   for obstacle in plan.field.obstacles {
-    if obstacle.arrives > plan.calendar.last_day() { continue }
+    if obstacle.arrives > plan.calendar.last_day() or not oval.crosses(obstacle) { continue }
     if clearance.over_obstacle(oval, ground, obstacle).room < room { return false }
   }
 
   clearance.over_ground(oval, ground).room >= room
+}
+
+spec fn hop_leaves_every_day(plan: Plan, end: Side, room: Int) -> Bool {
+  every day in 0..plan.calendar.day_count { leaves_on(plan.field, plan.oval(end), day, room) }
 }
 
 spec fn leaves_every_day(plan: Plan, room: Int) -> Bool {
@@ -195,18 +212,18 @@ spec fn leaves_every_day(plan: Plan, room: Int) -> Bool {
 }
 
 // The advice looks at each obstacle once, and agrees with the verdict, which looks at each day.
-proof fn agrees_with_verdict(plan: Plan, room: Int) {
-  claim always_leaves(plan, plan.oval(:office), room) == leaves_every_day(plan, room)
+proof fn agrees_with_verdict(plan: Plan, end: Side, room: Int) {
+  claim always_leaves(plan, plan.oval(end), room) == hop_leaves_every_day(plan, end, room)
 
   prove every obstacle in plan.field.obstacles {
-    if leaves_on(plan.field, plan.oval(:office), obstacle.arrives, room) {
-      clearance.leaves_over(plan.oval(:office), plan.field.ground, obstacle, room)
+    if leaves_on(plan.field, plan.oval(end), obstacle.arrives, room) {
+      clearance.leaves_over(plan.oval(end), plan.field.ground, obstacle, room)
     }
   }
 }
 
-// Whatever mast and cable take an antenna to an advised height, the oval is then clear, or has half
-// a metre to spare, on every day. At 10 cm lower, it doesn't.
+// Whatever mast and cable take an end's antenna to an advised height, its oval is then clear, or
+// has half a metre to spare, on every day. At 10 cm lower, it doesn't.
 pub proof fn advice_is_just_enough(plan: Plan, side: Side, rig: Rig) {
   require rig.radio == plan.rig(side).radio
 
@@ -216,27 +233,50 @@ pub proof fn advice_is_just_enough(plan: Plan, side: Side, rig: Rig) {
     Plan { ..plan, bar: rig }
   }
 
-  spec is_clear = every day in 0..plan.calendar.day_count { is_clear_on(raised.field, raised.oval(side), day) }
+  spec is_clear = every day in 0..plan.calendar.day_count {
+    is_clear_on(raised.field, raised.oval(side), day)
+  }
+
   claim if lowest_clear(plan, side) is some(advised) and rig.height == advised { is_clear }
   claim if lowest_clear(plan, side) is some(advised) and rig.height == advised - 10 { not is_clear }
 
   claim if lowest_with_headroom(plan, side) is some(advised) and rig.height == advised {
-    leaves_every_day(raised, 50)
+    hop_leaves_every_day(raised, side, 50)
   }
 
   claim if lowest_with_headroom(plan, side) is some(advised) and rig.height == advised - 10 {
-    not leaves_every_day(raised, 50)
+    not hop_leaves_every_day(raised, side, 50)
   }
 
-  agrees_with_verdict(raised, 0)
-  agrees_with_verdict(raised, 50)
-  verdict.clear_means_leaving_zero(raised.field, raised.oval(:office))
+  agrees_with_verdict(raised, side, 0)
+  agrees_with_verdict(raised, side, 50)
+  verdict.clear_means_leaving_zero(raised.field, raised.oval(side))
   if lowest_clear(plan, side) is some(advised) and rig.height == advised - 10 {
     prove heights(10)[(rig.height - lowest_height) / 10] == rig.height
-    prove not always_leaves(plan, raised.oval(:office), 0)
+    prove not always_leaves(plan, raised.oval(side), 0)
   }
 
   if lowest_with_headroom(plan, side) is some(advised) and rig.height == advised - 10 {
+    prove heights(10)[(rig.height - lowest_height) / 10] == rig.height
+  }
+}
+
+// The same goes for the relay, with both ovals.
+pub proof fn relay_advice_is_just_enough(plan: Plan, relay: Relay, rig: Rig, room: Int) {
+  require plan.relay == relay and rig.radio == relay.rig.radio
+
+  spec raised = Plan { ..plan, relay: Relay { ..relay, rig } }
+  claim if lowest_at_relay(plan, room) is some(advised) and rig.height == advised {
+    leaves_every_day(raised, room)
+  }
+
+  claim if lowest_at_relay(plan, room) is some(advised) and rig.height == advised - 10 {
+    not leaves_every_day(raised, room)
+  }
+
+  agrees_with_verdict(raised, :office, room)
+  agrees_with_verdict(raised, :bar, room)
+  if lowest_at_relay(plan, room) is some(advised) and rig.height == advised - 10 {
     prove heights(10)[(rig.height - lowest_height) / 10] == rig.height
   }
 }
@@ -267,7 +307,7 @@ proof fn search_matches(plan: Plan, rival: Plan, room: Int) {
   claim cheapest_leaving(plan, room) is not none
 
   spec band = rival.office.radio.band
-  agrees_with_verdict(rival, room)
+  agrees_with_verdict(rival, :office, room)
   masts_are_found(plan, rival, room)
   if cheapest_masts(plan, band, room) is some((office, bar)) {
     spec near = office.carrying(rival.office.radio, rival.office.antenna)
@@ -293,7 +333,7 @@ proof fn works_as_well(rival: Plan, candidate: Plan, room: Int) {
 
   claim assess(candidate).is_approved()
 
-  agrees_with_verdict(candidate, 0)
+  agrees_with_verdict(candidate, :office, 0)
   verdict.clear_means_leaving_zero(candidate.field, candidate.oval(:office))
   prove always_leaves(candidate, candidate.oval(:office), 0)
   prove every day in 0..candidate.calendar.day_count { works_on(candidate, day) } by {

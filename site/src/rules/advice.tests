@@ -1,6 +1,7 @@
+import random
 import ./obstacle { Kind }
 import ./rig { GroundRun }
-import ./samples { awkward_site, flat_plan, thing }
+import ./samples { awkward_site, flat_plan, hill_with, relayed_hill, thing }
 import ./signal
 
 type Start = Int where 0 <= it <= 180
@@ -41,6 +42,42 @@ test "the height for the headroom is the first that trying them all would find" 
   plan.field.add(thing(:truck, start, height, day).leaving(day))
   expected = heights(10).first_where(tried => least_room(towered(plan, side, tried)) >= 50)
   expect lowest_with_headroom(plan, side) == expected
+}
+
+test "with a relay, an end's advice is for its own hop, and the relay's is for both" {
+  plan = hill_with(:marquee, 250, 270, 300, (1, none))
+  expect (lowest_at_relay(plan, 0), lowest_at_relay(plan, 50)) == (some(560), some(640))
+  expect (lowest_clear(plan, :bar), lowest_with_headroom(plan, :bar)) == (some(530), some(670))
+  expect (lowest_clear(plan, :office), lowest_with_headroom(plan, :office))
+    == (some(200), some(200))
+}
+
+test "with a relay, each advised height is the first that trying them all would find" {
+  set_time_limit(2m)
+  var rng = random.new(u8(each(0..24))), plan = relayed_hill()
+  plan.move_relay(170 + rng.below(60))
+  for start in [rng.below(190), 190 + rng.below(190)] {
+    day = rng.below(6)
+    plan.field.add(thing(:trees, start, 50 + rng.below(1200), day).leaving(day))
+  }
+
+  room = each(0, 50)
+  for side in Side.all {
+    advised = if room == 0 { lowest_clear(plan, side) } else { lowest_with_headroom(plan, side) }
+    expect advised == heights(10).first_where(tried => {
+      assess(towered(plan, side, tried)).days.all(report => report.hop(side).clearance.room >= room)
+    })
+  }
+
+  expect lowest_at_relay(plan, room) == heights(10).first_where(tried => {
+    var raised = copy plan
+    if edit raised.relay is some(relay) {
+      relay.rig.set_mast(:tower)
+      relay.rig.set_height(tried)
+    }
+
+    least_room(raised) >= room
+  })
 }
 
 fn least_room(plan: Plan) -> Int {
@@ -155,7 +192,10 @@ fn clear_heights(plan: Plan, band: Band, room: Int) -> List<(Int, Int)> {
 
 fn is_ever_slow(plan: Plan, from: Side) -> Bool {
   List
-    .filled_by(plan.calendar.day_count, day => signal.speed(plan.field, plan.hop(:office), from, day, 0))
+    .filled_by(
+      plan.calendar.day_count,
+      day => signal.speed(plan.field, plan.hop(:office), from, day, 0),
+    )
     .any(speed => speed < plan.need)
 }
 

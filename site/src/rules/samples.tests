@@ -61,6 +61,13 @@ pub fn relayed_hill() -> Plan {
   plan
 }
 
+// The hill with its relay, and one more thing from `from` to `to`.
+pub fn hill_with(kind: Kind, from: Int, to: Int, height: Int, days: (Day, Day?)) -> Plan {
+  var plan = relayed_hill()
+  plan.field.add(Obstacle { ..thing(kind, from, height, days.0), width: to - from }.leaving(days.1))
+  plan
+}
+
 // Its sockets are often so far off that the climb decides which cable will reach.
 pub fn awkward_site(seed: u8) -> Plan {
   var rng = random.new(seed), plan = flat_plan()
