@@ -44,7 +44,6 @@ view DayCard(report: DayReport) {
 view Thumbnail(report: DayReport) {
   live frame = Frame.around(editor.plan, 180.0, 58.0, 12.0, 4.0)
   live ground = editor.plan.field.ground
-  live oval = editor.plan.oval(:office)
 
   <svg class="thumbnail" viewBox="0 0 180 58" preserveAspectRatio="none" aria-hidden="true">
     for index, obstacle in editor.plan.field.obstacles key index {
@@ -52,15 +51,20 @@ view Thumbnail(report: DayReport) {
         <polygon data-kind={obstacle.kind.name} points={@frame.obstacle_points(@ground, obstacle)}/>
       }
     }
-    <path
-      stroke="#dde3ee"
-      d="M{@frame.x(0)} 58V{@frame.y(@oval.office)}M{@frame.x(@oval.length)} 58V{@frame.y(@oval.bar)}"
-    />
+    for end in editor.plan.hop_ends() {
+      oval = editor.plan.oval(end)
+      <path
+        stroke="#dde3ee"
+        d="M{@frame.x(oval.start)} 58V{@frame.y(oval.office)}M{@frame.x(oval.end())} 58V{@frame.y(oval.bar)}"
+      />
+    }
     <polygon fill="#2c6b4b" points={@frame.ground_points(@ground)}/>
-    <polygon
-      class="small-oval"
-      class.blocked={not report.clearance.is_clear()}
-      points={@frame.oval_points(@oval)}
-    />
+    for end in editor.plan.hop_ends() {
+      <polygon
+        class="small-oval"
+        class.blocked={not report.hop(end).clearance.is_clear()}
+        points={@frame.oval_points(editor.plan.oval(end))}
+      />
+    }
   </svg>
 }

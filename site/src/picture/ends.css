@@ -11,3 +11,7 @@ text { fill: #fff; font-weight: 600; text-anchor: middle }
 .grip:hover { fill: #ffd66b55 }
 .grip .reach { fill: transparent; stroke: none }
 .grip path { fill: none }
+
+.tag { color: #ffd66b }
+.covered .tag { color: #ff8585 }
+.tag rect { fill: #14342b; stroke: currentColor; stroke-width: 1.5 }

@@ -1,7 +1,8 @@
-// One end of the link in the side view: its building, its mast, its cable and its antenna.
+// The masts in the side view, with their cables and antennas, and the building at each end.
 import ../editor
 import ../rules/catalog { Antenna, Mast }
 import ../rules/plan { Side }
+import ../rules/relay { Relay }
 import ../words
 import ./frame { Frame }
 import ./gesture
@@ -12,8 +13,6 @@ pub view End(frame: Frame, side: Side) {
   live rise = frame.rise(@rig.height).round_to(1)
   live facing = if side == :office { 1.0 } else { -1.0 }
   live size = frame.margin / 100.0
-  live drop = editor.plan.elevation_of(side) - editor.plan.elevation_of(side.other())
-  live slope = frame.rise(@drop).atan2(frame.span()).to_degrees()
 
   <g
     data-end={side.name}
@@ -26,17 +25,49 @@ pub view End(frame: Frame, side: Side) {
       </g>
       <MastShape mast={@rig.mast} rise={@rise}/>
       <path class="cable" d="M{-26.0 * @size} -3H-5V{-@rise}"/>
-      <g transform="translate(0 {-@rise}) rotate({@slope})">
+      <g transform="translate(0 {-@rise}) rotate({frame.slope(editor.plan.oval(side), side)})">
         <path class="antenna" d={antenna_path(@rig.antenna)}/>
       </g>
     </g>
-    <g class="grip" transform="translate(0 {-@rise})">
-      <circle class="reach" r="30"/>
-      <circle r="19"/>
-      <path d="M-5 -23l5 -5l5 5M-5 23l5 5l5 -5"/>
-    </g>
+    <Grip rise={@rise}/>
     <text class="height" y={-@rise - 35.0}>{words.metres(@rig.height)}</text>
     <text class="place" x={-46.0 * @facing * @size} y="18">{side.label}</text>
+  </g>
+}
+
+// Its two sides are drawn back to back, each with its own cable and antenna.
+pub view RelayMast(frame: Frame, relay: Relay) {
+  live rise = frame.rise(relay.rig.height).round_to(1)
+  live foot = frame.y(editor.plan.field.ground.level_at(relay.position))
+
+  <g
+    id="relay"
+    class.covered={editor.today.covered_by is not none}
+    transform="translate({frame.x(relay.position)} {@foot})"
+  >
+    <MastShape mast={relay.rig.mast} rise={@rise}/>
+    for end in Side.all {
+      <g transform="scale({if end == :bar { 1 } else { -1 }} 1)">
+        <path class="cable" d="M5 0V{-@rise}"/>
+        <g transform="translate(3 {-@rise}) rotate({frame.slope(editor.plan.oval(end), end.other())})">
+          <path class="antenna" d={antenna_path(relay.facing(end).antenna)}/>
+        </g>
+      </g>
+    }
+    <Grip rise={@rise}/>
+    <text class="height" y={-@rise - 35.0}>{words.metres(relay.rig.height)}</text>
+    <g class="tag">
+      <rect x="-36" y="4" width="72" height="22" rx="11"/>
+      <text class="place" y="19.5">"Relay"</text>
+    </g>
+  </g>
+}
+
+view Grip(rise: F64) {
+  <g class="grip" transform="translate(0 {-rise})">
+    <circle class="reach" r="30"/>
+    <circle r="19"/>
+    <path d="M-5 -23l5 -5l5 5M-5 23l5 5l5 -5"/>
   </g>
 }
 

@@ -9,10 +9,12 @@ import ../rules/plan { Plan, Side }
 // `length` metres long, and the top of the drawing is `ceiling` centimetres up.
 pub data Frame { width: F64, height: F64, margin: F64, footer: F64, length: Int, ceiling: Int }
 
-// The frame has room for both masts at full reach, so raising an antenna doesn't change its scale.
+// The frame has room for every mast at full reach, and for the relay on the highest ground, so
+// moving an antenna doesn't change its scale.
 pub fn Frame.around(plan: Plan, width: F64, height: F64, margin: F64, footer: F64) -> Frame {
   ground = plan.field.ground
   var highest: Int = ground.levels.max() else 0
+  if plan.relay is some(relay) { highest += relay.rig.mast.reach }
   for side in Side.all {
     highest = max(highest, plan.foot_of(side) + plan.rig(side).mast.reach)
   }
@@ -38,6 +40,12 @@ pub fn Frame.rise(self, height: Int) -> F64 { @zero() * F64(height) / F64(@ceili
 
 // How many times larger a metre of height is drawn than a metre of distance.
 pub fn Frame.stretch(self) -> F64 { @rise(100) * F64(@length) / @span() }
+
+// How many degrees below the level an oval is drawn as leaving the antenna on one side.
+pub fn Frame.slope(self, oval: Oval, side: Side) -> F64 {
+  drop = if side == :office { oval.office - oval.bar } else { oval.bar - oval.office }
+  @rise(drop).atan2(@x(oval.end()) - @x(oval.start)).to_degrees()
+}
 
 pub fn Frame.metres_at(self, x: F64) -> F64 { (x - @margin) * F64(@length) / @span() }
 

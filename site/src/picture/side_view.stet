@@ -2,7 +2,7 @@
 import ../editor
 import ../rules/plan { Side }
 import ../words
-import ./ends { End }
+import ./ends { End, RelayMast }
 import ./frame { Frame, ticks }
 import ./gesture
 import ./mark { Mark }
@@ -27,7 +27,7 @@ live fitted_frame = if @window_width < 640 {
 pub view SideView() {
   live frame = gesture.held_frame else @fitted_frame
   live ground = editor.plan.field.ground
-  live mark = Mark(@frame, editor.plan.oval(:office), editor.today.clearance)
+  live mark = Mark(@frame, editor.plan.oval(editor.today.tighter_end()), editor.today.clearance)
 
   <svg
     id="side-view"
@@ -48,9 +48,10 @@ pub view SideView() {
     }
     <polygon class="ground" points={@frame.ground_points(@ground)}/>
     <Distances frame={@frame}/>
-    <Beam frame={@frame}/>
+    for end in editor.plan.hop_ends() { <Beam frame={@frame} end={end}/> }
     for side in Side.all { <End frame={@frame} side={side}/> }
     <TightestPoint frame={@frame}/>
+    if editor.plan.relay is some(relay) { <RelayMast frame={@frame} relay={relay}/> }
     for index, obstacle in editor.plan.field.obstacles key index {
       <Caption frame={@frame} mark={@mark} obstacle={obstacle}/>
     }
@@ -107,16 +108,20 @@ view Distances(frame: Frame) {
   }
 }
 
-view Beam(frame: Frame) {
-  live oval = editor.plan.oval(:office)
+view Beam(frame: Frame, end: Side) {
+  live oval = editor.plan.oval(end)
 
-  <g class="beam" class.blocked={not editor.today.clearance.is_clear()}>
+  <g
+    class="beam"
+    data-beam={end.name}
+    class.blocked={not editor.today.hop(end).clearance.is_clear()}
+  >
     <polygon class="oval" points={frame.oval_points(@oval)}/>
     <line
       class="sight"
-      x1={frame.x(0)}
+      x1={frame.x(@oval.start)}
       y1={frame.y(@oval.office)}
-      x2={frame.x(@oval.length)}
+      x2={frame.x(@oval.end())}
       y2={frame.y(@oval.bar)}
     />
   </g>
@@ -126,7 +131,7 @@ view Beam(frame: Frame) {
 // ground.
 view TightestPoint(frame: Frame) {
   live clearance = editor.today.clearance
-  live underside = editor.plan.oval(:office).underside_at(@clearance.position)
+  live underside = editor.plan.oval(editor.today.tighter_end()).underside_at(@clearance.position)
   live x = frame.x(@clearance.position)
   live label_y = frame.height - frame.footer + 4.0
 

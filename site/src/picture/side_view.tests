@@ -3,7 +3,7 @@ import test_tabs { BoundingBox, BrowserTab, css }
 import ../pages { open_plan }
 import ../rules/examples { Example }
 import ../rules/obstacle { Kind, Obstacle }
-import ../rules/samples { flat_plan, lopsided_plan, thing }
+import ../rules/samples { flat_plan, hill_with, lopsided_plan, thing }
 
 with test_tabs
 
@@ -29,6 +29,25 @@ test "everything is drawn where the plan puts it" {
   // The gauge runs from the oval at 7.64 m down to the crowd at 4 m.
   expect drawn(tab, ".gauge", "d") == "M728 139.5h12h-6V256h-6h12"
   expect tab.has_text(css(".hint"), "at 8.2 times the scale")
+}
+
+// Here a metre along is 1.95 units from x = 110, and 34 m of height are drawn from y = 384 up to 0.
+test "the relay and both ovals are drawn, and only the one that's blocked is red" {
+  tab = open_plan(hill_with(:trees, 290, 310, 530, (4, none)))
+  sights = ["office", "bar"].map(end => {
+    ["x1", "y1", "x2", "y2"].map(name => drawn(tab, "[data-beam={end}] .sight", name)).join(" ")
+  })
+
+  expect sights == ["110 316.2 500 112.9", "500 112.9 890 316.2"]
+  expect drawn(tab, "#relay", "transform") == "translate(500 180.7)"
+  expect drawn(tab, "#relay .grip", "transform") == "translate(0 -67.8)"
+  expect tab.texts(css("#relay text")) == ["6.0 m", "Relay"] and tab.count(css(".antenna")) == 4
+
+  // Halfway along the bar's hop, its oval's underside is at 14.03 m.
+  expect drawn(tab, "[data-beam=bar] .oval", "points").contains(" 695,225.5 ")
+  expect drawn(tab, ".beam.blocked", "data-beam") == "bar"
+  expect tab.texts(css(".tightest text")) == ["0.27 m too high"]
+  expect tab.count(css(".small-oval")) == 10 and tab.count(css(".small-oval.blocked")) == 1
 }
 
 test "on a slope, a truck is drawn level and a crowd is drawn following it" {

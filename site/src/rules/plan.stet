@@ -162,6 +162,11 @@ pub fn Plan.hop(self, end: Side) -> Hop {
   }
 }
 
+// One end of each hop.
+pub fn Plan.hop_ends(self) -> List<Side> {
+  if @relay is none { [:office] } else { [:office, :bar] }
+}
+
 // The oval of the hop that one end is on.
 pub fn Plan.oval(self, end: Side) -> Oval {
   claim result.end() <= @field.ground.length
