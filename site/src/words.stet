@@ -2,6 +2,7 @@
 import ./rules/calendar { Calendar, Day }
 import ./rules/clearance { Clearance }
 import ./rules/field { Field }
+import ./rules/hop { Hop }
 import ./rules/obstacle { Obstacle }
 import ./rules/plan { Plan, Side }
 import ./rules/rig { Rig }
@@ -42,30 +43,61 @@ pub fn tightest(plan: Plan, report: DayReport) -> Text {
   if report.tightest is some(index) { plan.field.obstacles[index].title() } else { "The ground" }
 }
 
+// What covers the relay on a day, if anything does.
+pub fn cover(plan: Plan, report: DayReport) -> Text? {
+  "{plan.field.obstacles[try report.covered_by].title()} covers the relay"
+}
+
+// What stands at one side of an end's hop.
+pub fn station(plan: Plan, end: Side, side: Side) -> Str {
+  if side != end and plan.relay is not none { "relay" } else { side.name }
+}
+
+// Without a relay there's only one hop, which needs no name.
+fn on_hop(plan: Plan, end: Side) -> Text {
+  if plan.relay is none { "" } else { " on the {end.name}'s hop" }
+}
+
 // The first thing to put right on a day that fails.
 fn trouble(plan: Plan, report: DayReport) -> Text {
-  if not plan.hop(:office).shares_band() {
-    return "The office is on {plan.office.radio.band.label} and the bar is on {plan.bar.radio.band.label}, so they can't hear each other."
+  if cover(plan, report) is some(covering) { return "{covering}, so there's no link either way." }
+
+  for end in Side.all {
+    hop = plan.hop(end)
+    if hop.shares_band() { continue }
+    (near, far) = (station(plan, end, :office), station(plan, end, :bar))
+    return "The {near} is on {hop.office.radio.band.label} and the {far} is on {hop.bar.radio.band.label}, so they can't hear each other{on_hop(plan, end)}."
   }
 
   if not report.clearance.is_clear() {
-    return "{tightest(plan, report)} is {metres(-report.clearance.room)} too high for the oval to clear."
+    return "{tightest(plan, report)} is {metres(-report.clearance.room)} too high for the oval to clear{on_hop(plan, report.tighter_end())}."
   }
 
   from: Side = if report.to_bar <= report.to_office { :office } else { :bar }
-  "{from.direction()} gets {report.speed_from(from)} of the {plan.need} Mbit/s needed, because {why_slow(plan, from, report.day)}."
+  slowest = report.speed_from(from)
+  end: Side = if report.office_hop.speed_from(from) == slowest { :office } else { :bar }
+  "{from.direction()} gets {slowest} of the {plan.need} Mbit/s needed{on_hop(plan, end)}, because {why_slow(plan, end, from, report.day)}."
 }
 
-fn why_slow(plan: Plan, from: Side, day: Day) -> Text {
+// The crowd and taking turns are blamed only if the hop would be fast enough without them.
+fn why_slow(plan: Plan, end: Side, from: Side, day: Day) -> Text {
+  hop = plan.hop(end)
   for side in Side.all {
-    rig = plan.rig(side)
-    if rig.radio.speed < plan.need { return "the {side.name}'s radio is too slow" }
-    if rig.cable.speed < plan.need { return "the {side.name}'s cable is too slow" }
+    (rig, name) = (hop.rig(side), station(plan, end, side))
+    if rig.radio.speed < plan.need { return "the {name}'s radio is too slow" }
+    if rig.cable.speed < plan.need { return "the {name}'s cable is too slow" }
   }
 
-  emptied = Plan { ..plan, field: Field(plan.field.ground) }
-  if signal.speed(emptied.field, emptied.hop(:office), from, day, 0) < plan.need { return "the signal is too weak" }
-  "it's too weak beside the crowd's phones"
+  (alone, emptied) = (Hop { ..hop, takes_turns: false }, Field(plan.field.ground))
+  if signal.speed(plan.field, alone, from, day, 0) >= plan.need {
+    "the hops take turns on one band"
+  } else if signal.speed(emptied, hop, from, day, 0) >= plan.need {
+    "it's too weak beside the crowd's phones"
+  } else if signal.speed(emptied, alone, from, day, 0) >= plan.need {
+    "it's too weak beside the crowd's phones, and the hops take turns"
+  } else {
+    "the signal is too weak"
+  }
 }
 
 pub fn summary(plan: Plan, verdict: Verdict) -> Text {
@@ -74,12 +106,24 @@ pub fn summary(plan: Plan, verdict: Verdict) -> Text {
     failures = days.count(report => not report.works)
     name = plan.calendar.name(first.day)
     when = if failures == 1 { name } else { "{failures} of {days.size} days, first on {name}" }
-    return "It fails on {when}. {trouble(plan, first)}"
+    return "It fails on {when}. {trouble(plan, first)}{later_cover(plan, days, first)}"
   }
 
   slowest = days.map(it => min(it.to_bar, it.to_office)).min() else panic("there are no days")
   least = verdict.tightest_day().clearance.room
-  "It works both ways on all {days.size} days, at {slowest} Mbit/s or more, with {metres(least)} to spare under the oval."
+  ovals = if plan.relay is none { "oval" } else { "ovals" }
+  "It works both ways on all {days.size} days, at {slowest} Mbit/s or more, with {metres(least)} to spare under the {ovals}."
+}
+
+// No kit can mend a covered relay, so it's named even if an earlier day fails for another reason.
+fn later_cover(plan: Plan, days: [DayReport], first: DayReport) -> Text {
+  for report in days {
+    covering = cover(plan, report) else continue
+    if report.day == first.day { break }
+    return " {covering} on {plan.calendar.name(report.day)}."
+  }
+
+  ""
 }
 
 pub fn tight_warning(plan: Plan, report: DayReport) -> Text {

@@ -16,7 +16,7 @@ test "the crowd is blamed just when that direction is fast enough on a day witho
   plan.field.add(thing(:crowd, start, 200, 1))
   days = assess(plan).days
   if days[1].speed_from(from) < need {
-    expect why_slow(plan, from, 1).contains("crowd") == (days[0].speed_from(from) >= need)
+    expect why_slow(plan, :office, from, 1).contains("crowd") == (days[0].speed_from(from) >= need)
   }
 }
 

@@ -32,7 +32,9 @@ view Heading(index: Size, obstacle: Obstacle) {
   >
     <b>{obstacle.title()}</b>
     <small class="muted">{words.stay(editor.plan.calendar, obstacle)}</small>
-    if editor.verdict.obstacles.get(index) is some(clearance) {
+    if editor.plan.relay is some(relay) and obstacle.covers(relay.position) {
+      <span class="badge danger">"Covers the relay"</span>
+    } else if editor.verdict.obstacles.get(index) is some(clearance) {
       <span
         class="badge"
         class.success={clearance.is_clear()}

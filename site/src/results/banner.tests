@@ -4,7 +4,7 @@ import ../rules/examples { Example }
 import ../rules/obstacle { Obstacle }
 import ../rules/plan { Plan }
 import ../rules/rig { Rig }
-import ../rules/samples { flat_plan, staged_plan, thing }
+import ../rules/samples { flat_plan, hill_with, relayed_hill, staged_plan, thing }
 import ../rules/verdict { assess }
 
 with test_tabs
@@ -238,4 +238,66 @@ test "past three, the banner counts the rest of what was left out, whatever the 
   expect tab.texts(css(".stamp")) == ["Not approved"]
   expect tab.texts(css(".left-out"))
     == ["A, B, C and 1 more come after the last day, and weren't counted."]
+}
+
+fn findings(plan: Plan) -> List<Text> { open_plan(plan).texts(css(".findings p")) }
+
+test "the banner names what covers the relay, even if an earlier day fails for another reason" {
+  var plan = hill_with(:truck, 184, 200, 300, (3, 3))
+  tab = open_plan(plan)
+  expect tab.texts(css(".findings p"))
+    == ["It fails on Saturday. Truck covers the relay, so there's no link either way."]
+  tab.click(role(:tab, "Obstacles"))
+  expect tab.texts(css(".heading")) == ["Truck Sat only Covers the relay"]
+  plan.field.add(thing(:trees, 290, 530, 1).leaving(1))
+  expect findings(plan) == [
+    "It fails on 2 of 5 days, first on Thursday. Trees is 0.27 m too high for the oval to clear on the bar's hop. Truck covers the relay on Saturday.",
+  ]
+}
+
+test "a truck that stops a metre short of the relay leaves the link approved" {
+  expect findings(hill_with(:truck, 183, 199, 300, (3, 3))) == [
+    "It works both ways on all 5 days, at 50 Mbit/s or more, with 1.02 m to spare under the ovals.",
+  ]
+}
+
+test "a slow hop is named, and so is taking turns where that's the cause" {
+  (need, crowd, reason) = each(
+    (
+      51,
+      none,
+      "50 of the 51 Mbit/s needed on the office's hop, because the hops take turns on one band.",
+    ),
+    (
+      100,
+      none,
+      "50 of the 100 Mbit/s needed on the office's hop, because the hops take turns on one band.",
+    ),
+    (101, none, "50 of the 101 Mbit/s needed on the office's hop, because the signal is too weak."),
+    (
+      201,
+      none,
+      "50 of the 201 Mbit/s needed on the office's hop, because the office's radio is too slow.",
+    ),
+    (
+      25,
+      some(380),
+      "5 of the 25 Mbit/s needed on the bar's hop, because it's too weak beside the crowd's phones.",
+    ),
+    (
+      60,
+      some(380),
+      "5 of the 60 Mbit/s needed on the bar's hop, because it's too weak beside the crowd's phones, and the hops take turns.",
+    ),
+  )
+  var plan = Plan { ..relayed_hill(), need }
+  if crowd is some(start) { plan.field.add(thing(:crowd, start, 200, 0)) }
+  expect findings(plan)
+    == ["It fails on 5 of 5 days, first on Wednesday. Office → bar gets {reason}"]
+}
+
+test "the relay's own cable is blamed when it's too slow" {
+  var plan = Plan { ..relayed_hill(), need: 101 }
+  if edit plan.relay is some(relay) { relay.rig.set_cable(:bootlace) }
+  expect findings(plan)[0].ends_with("on the office's hop, because the relay's cable is too slow.")
 }

@@ -6,6 +6,8 @@ details { padding: 0; border: 0 }
   padding-top: 0.6rem;
 }
 h3 { margin: 0; font-size: 1em }
+.hop { margin-top: 1rem; color: var(--primary-text); font-size: 1.05em }
+.slower { padding-top: 1rem; font-weight: 600 }
 ul { margin: 0.4rem 0; padding: 0; list-style: none }
 li {
   display: flex;

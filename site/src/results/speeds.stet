@@ -14,7 +14,8 @@ pub view Speeds() {
     day: editor.plan.calendar.name(report.day),
     to_bar: report.to_bar,
     to_office: report.to_office,
-    tightest: "{words.tightest(editor.plan, report)}, {words.room(report.clearance)}",
+    tightest: words.cover(editor.plan, report)
+      else "{words.tightest(editor.plan, report)}, {words.room(report.clearance)}",
     works: report.works,
   })
 
@@ -27,11 +28,12 @@ pub view Speeds() {
   ]
 
   live table = data_table.table(@rows, row => row.day, @columns)
+  live ovals = if editor.plan.relay is none { "a clear oval" } else { "two clear ovals" }
 
   <section id="speeds" class="sheet report">
     <header>
       <h2>"Day by day"</h2>
-      <p class="muted">"Each day needs a clear oval, and {editor.plan.need} Mbit/s each way."</p>
+      <p class="muted">"Each day needs {@ovals}, and {editor.plan.need} Mbit/s each way."</p>
     </header>
     <data_table.Table table={@table} label="Day by day">
       view cell(row, field) {
@@ -56,36 +58,50 @@ view Speed(megabits: Int) {
 }
 
 view Workings() {
-  <div class="workings">
-    if not editor.plan.hop(:office).shares_band() {
+  if editor.plan.relay is none {
+    <HopWorkings end={:office}/>
+  } else if words.cover(editor.plan, editor.today) is some(covering) {
+    <div class="workings"><p>"{covering}, so nothing gets through."</p></div>
+  } else {
+    for end in Side.all {
+      <h3 class="hop">"The {end.name}'s hop, {editor.plan.hop(end).length} m"</h3>
+      <HopWorkings end={end}/>
+    }
+    <p class="slower">
+      "Each direction gets the speed of its slower hop: {editor.today.to_bar} Mbit/s to the bar, and {editor.today.to_office} Mbit/s to the office."
+    </p>
+  }
+}
+
+view HopWorkings(end: Side) {
+  <div class="workings" data-hop={end.name}>
+    if not editor.plan.hop(end).shares_band() {
       <p>"The radios are on different bands, so nothing gets through."</p>
-    } else if editor.today.clearance.cuts_sight() {
+    } else if editor.today.hop(end).clearance.cuts_sight() {
       <p>"The antennas can't see each other, so nothing gets through."</p>
     } else {
-      for side in Side.all { <Sum from={side}/> }
+      for side in Side.all { <Sum end={end} from={side}/> }
     }
   </div>
 }
 
-view Sum(from: Side) {
-  live budget = signal.budget(
-    editor.plan.field,
-    editor.plan.hop(:office),
-    from,
-    editor.day,
-    editor.today.clearance.depth,
-  )
-  live phones = @budget.noise - editor.plan.rig(from.other()).radio.noise
+view Sum(end: Side, from: Side) {
+  live hop = editor.plan.hop(end)
+  live report = editor.today.hop(end)
+  live budget = signal.budget(editor.plan.field, @hop, from, editor.day, @report.clearance.depth)
+  live phones = @budget.noise - @hop.rig(from.other()).radio.noise
+  live sender = words.station(editor.plan, end, from)
+  live listener = words.station(editor.plan, end, from.other())
 
   <div data-sum={from.name}>
-    <h3>{from.direction()}</h3>
+    <h3>"{if @sender == from.name { from.label } else { "Relay" }} → {@listener}"</h3>
     <ul>
-      <li>"The {from.name}'s radio sends"<span>"{@budget.power} dBm"</span></li>
+      <li>"The {@sender}'s radio sends"<span>"{@budget.power} dBm"</span></li>
       <li>"The two antennas add"<span>"{@budget.gain} dB"</span></li>
       <li>"The distance takes"<span>"{@budget.distance_loss} dB"</span></li>
       <li>"What's in the oval takes"<span>"{@budget.obstacle_loss} dB"</span></li>
       <li class="subtotal">
-        "The {from.other().name} hears"<span>"{@budget.received()} dBm"</span>
+        "The {@listener} hears"<span>"{@budget.received()} dBm"</span>
       </li>
       <li>"Noise, with {@phones} dB from phones"<span>"{@budget.noise} dBm"</span></li>
       <li>"Held back for rain and sway"<span>"{signal.reserve} dB"</span></li>
@@ -93,7 +109,8 @@ view Sum(from: Side) {
     </ul>
     <p class="muted">
       "That's good for {signal.percent_of_top_speed(@budget.margin())}% of the slower radio's speed. "
-      "Through these cables, it comes to {editor.today.speed_from(from)} Mbit/s."
+      if @hop.takes_turns { "The hops take turns on one band, which halves that. " }
+      "Through these cables, it comes to {@report.speed_from(from)} Mbit/s."
     </p>
   </div>
 }

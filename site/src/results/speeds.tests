@@ -1,6 +1,6 @@
 import test_tabs { css }
 import ../pages { open_plan }
-import ../rules/samples { flat_plan, lopsided_plan, thing }
+import ../rules/samples { flat_plan, hill_with, lopsided_plan, thing }
 
 with test_tabs
 
@@ -48,4 +48,38 @@ test "the workings count what's in the oval, until the line of sight is cut" {
   tab.click(css("[data-day='1']"))
   expect tab.texts(css(".workings"))
     == ["The antennas can't see each other, so nothing gets through."]
+}
+
+test "the workings show both hops, each with its own length and noise" {
+  var plan = hill_with(:crowd, 300, 320, 250, (0, none))
+  plan.move_relay(210)
+  tab = open_plan(plan)
+  tab.click("How Sunday's speeds are worked out")
+  expect tab.texts(css("details h3")) == [
+    "The office's hop, 210 m", "Office → relay", "Relay → office",
+    "The bar's hop, 190 m", "Relay → bar", "Bar → relay",
+  ]
+
+  // The crowd is 90 m from the relay, and 80 m from the bar.
+  expect tab.texts(css("[data-hop=office] [data-sum=office] span"))
+    == ["8 dBm", "30 dB", "95 dB", "0 dB", "-57 dBm", "-83 dBm", "10 dB", "16 dB"]
+  expect tab.texts(css("[data-hop=bar] [data-sum=office] span"))
+    == ["8 dBm", "30 dB", "94 dB", "0 dB", "-56 dBm", "-82 dBm", "10 dB", "16 dB"]
+  expect tab.texts(css("[data-hop=office] [data-sum=bar] p")) == [
+    "That's good for 50% of the slower radio's speed. The hops take turns on one band, which halves that. Through these cables, it comes to 50 Mbit/s.",
+  ]
+  expect tab.texts(css(".slower")) == [
+    "Each direction gets the speed of its slower hop: 30 Mbit/s to the bar, and 30 Mbit/s to the office.",
+  ]
+}
+
+test "a day on which the relay is covered says so, and has no sums" {
+  tab = open_plan(hill_with(:truck, 184, 200, 300, (3, 3)))
+  expect tab.texts(css("#speeds tbody tr"))[3..] == [
+    "Saturday Truck covers the relay No link No link Fails",
+    "Sunday The ground, 5.03 m to spare 50 Mbit/s 50 Mbit/s Works",
+  ]
+  tab.click(css("[data-day='3']"))
+  tab.click("How Saturday's speeds are worked out")
+  expect tab.texts(css(".workings")) == ["Truck covers the relay, so nothing gets through."]
 }
