@@ -1,5 +1,7 @@
-// What to load on the buggy for each end, and what it costs to hire.
+// What to load on the buggy for each mast, and what it costs to hire.
 import ./catalog { Antenna, Cable, Mast, Radio }
+import ./plan { Side }
+import ./relay { Relay }
 import ./rig { Rig }
 
 pub table Fitting | label: Str          | rule: Str                                     | price: Int {
@@ -88,6 +90,24 @@ fn fittings_needed(rig: Rig, fitting: Fitting) -> Int {
   }
 }
 
+// How many of a part the relay takes.
+pub fn needed_by_relay(relay: Relay, part: Part) -> Int {
+  // The mast, and what it's made of or held up by, count once. The rest count once for each radio.
+  claim result == match part {
+    :mast(_) | :fitting(:section | :guy_rope | :stake | :sandbag | :pad) => needed(relay.rig, part)
+    :radio(radio) => one_if(radio == relay.rig.radio) + one_if(radio == relay.bar_radio)
+    :antenna(antenna) => one_if(antenna == relay.rig.antenna) + one_if(antenna == relay.bar_antenna)
+    else => 2 * needed(relay.rig, part)
+  }
+
+  near = needed(relay.facing(:office), part)
+  if is_shared(part) { near } else { near + needed(relay.facing(:bar), part) }
+}
+
+fn is_shared(part: Part) -> Bool {
+  part is :mast(_) | :fitting(:section | :guy_rope | :stake | :sandbag | :pad)
+}
+
 fn all_parts() -> List<Part> {
   claim every part: Part { result.count(other => other == part) == 1 }
 
@@ -100,22 +120,29 @@ fn all_parts() -> List<Part> {
   parts
 }
 
-pub data Line { part: Part, office: Int, bar: Int }
+pub data Line { part: Part, office: Int, bar: Int, relay: Int = 0 }
 
-pub fn Line.total(self) -> Int { @office + @bar }
+pub fn Line.total(self) -> Int { @office + @relay + @bar }
 
 pub fn Line.price(self) -> Int { @total() * @part.price() }
 
-pub fn kit_list(office: Rig, bar: Rig) -> List<Line> {
-  // Each line has just what each end needs.
+spec fn is_needed(office: Rig, bar: Rig, relay: Relay?, part: Part) -> Bool {
+  needed(office, part) > 0
+    or needed(bar, part) > 0
+    or (relay is some(placed) and needed_by_relay(placed, part) > 0)
+}
+
+pub fn kit_list(office: Rig, bar: Rig, relay: Relay? = none) -> List<Line> {
+  // Each line has just what each mast needs.
   claim every line in result {
-    line.office == needed(office, line.part) and line.bar == needed(bar, line.part)
+    line.office == needed(office, line.part)
+      and line.bar == needed(bar, line.part)
+      and line.relay == if relay is some(placed) { needed_by_relay(placed, line.part) } else { 0 }
   }
 
-  // A part that either end needs is on exactly one line, and no other part is on any.
+  // A part that any mast needs is on exactly one line, and no other part is on any.
   claim every part: Part {
-    result.count(line => line.part == part)
-      == if needed(office, part) > 0 or needed(bar, part) > 0 { 1 } else { 0 }
+    result.count(line => line.part == part) == one_if(is_needed(office, bar, relay, part))
   }
 
   parts = all_parts()
@@ -123,21 +150,31 @@ pub fn kit_list(office: Rig, bar: Rig) -> List<Line> {
   for index, part in parts {
     invariant every wanted: Part {
       lines.count(line => line.part == wanted)
-        == if needed(office, wanted) > 0 or needed(bar, wanted) > 0 {
+        == if is_needed(office, bar, relay, wanted) {
           parts[..index].count(other => other == wanted)
         } else {
           0
         }
     }
 
-    line = Line { part, office: needed(office, part), bar: needed(bar, part) }
-    if line.office > 0 or line.bar > 0 { lines.push(line) }
+    line = Line {
+      part,
+      office: needed(office, part),
+      bar: needed(bar, part),
+      relay: if relay is some(placed) { needed_by_relay(placed, part) } else { 0 },
+    }
+
+    if line.office > 0 or line.bar > 0 or line.relay > 0 { lines.push(line) }
   }
 
   lines
 }
 
 pub fn price_of(rig: Rig) -> Int { all_parts().sum(part => needed(rig, part) * part.price()) }
+
+pub fn price_of_relay(relay: Relay) -> Int {
+  all_parts().sum(part => needed_by_relay(relay, part) * part.price())
+}
 
 // What must never happen to the crew: they reach an end and can't build it from its own column.
 pub proof fn an_end_can_be_built(rig: Rig) {
@@ -160,4 +197,21 @@ pub proof fn an_end_is_safe(rig: Rig) {
   }
 
   claim rig.cable == :glowworm or needed(rig, :fitting(:arrester)) >= 1
+}
+
+// Nor may the relay's crew be short of anything for its second radio, or be sent a second mast.
+pub proof fn a_relay_can_be_built(relay: Relay) {
+  spec rig = relay.rig
+  claim needed_by_relay(relay, :mast(rig.mast)) == 1
+  claim Radio.all.sum(radio => needed_by_relay(relay, :radio(radio))) == 2
+  claim Antenna.all.sum(antenna => needed_by_relay(relay, :antenna(antenna))) == 2
+  claim needed_by_relay(relay, :fitting(:injector)) == 2
+  claim rig.cable == :glowworm or needed_by_relay(relay, :fitting(:arrester)) == 2
+
+  // Its cable cuts into two runs, each of which reaches its antenna and is within the limit.
+  claim every end: Side {
+    run = relay.facing(end).cable_run()
+    needed_by_relay(relay, :cable(rig.cable)) == 2 * run
+      and rig.ground_run * 100 + rig.height <= run * 100 <= rig.cable.limit * 100
+  }
 }

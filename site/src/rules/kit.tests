@@ -26,3 +26,39 @@ test "a tower stands on pads, and a pump-up is guyed" {
 test "the lines' prices add up to the two ends'" (office: Rig, bar: Rig) {
   expect kit_list(office, bar).sum(line => line.price()) == price_of(office) + price_of(bar)
 }
+
+test "with a relay, the lines' prices add up to the three masts'" (
+  office: Rig,
+  bar: Rig,
+  relay: Relay,
+) {
+  expect kit_list(office, bar, relay: relay).sum(line => line.price())
+    == price_of(office) + price_of_relay(relay) + price_of(bar)
+}
+
+test "a relay has one tripod's sandbags or one tower's pads, and two cables' converters" {
+  (mast, footing, count) = each((Mast.tripod, Fitting.sandbag, 3), (Mast.tower, Fitting.pad, 4))
+  end = rig(:wren, :pole, 600, :mudlark, 10)
+  relay = Relay {
+    position: 100,
+    rig: rig(:wren, mast, 310, :glowworm, 100),
+    bar_radio: :swift,
+    bar_antenna: :cymbal,
+  }
+
+  lines = kit_list(end, end, relay: relay).filter(line => line.relay > 0)
+  expect lines.map(line => (line.part, line.relay)) == [
+    (:radio(:wren), 1),
+    (:radio(:swift), 1),
+    (:antenna(:tea_tray), 1),
+    (:antenna(:cymbal), 1),
+    (:mast(mast), 1),
+    (:cable(:glowworm), 212),
+    (:fitting(footing), count),
+    (:fitting(:bracket), 2),
+    (:fitting(:injector), 2),
+    (:fitting(:plug), 4),
+    (:fitting(:converter), 4),
+    (:fitting(:strap), 8),
+  ]
+}

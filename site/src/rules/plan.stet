@@ -135,7 +135,9 @@ pub fn Plan.latecomers(self) -> List<Obstacle> {
   @field.obstacles.filter(obstacle => obstacle.arrives > @calendar.last_day())
 }
 
-pub fn Plan.price(self) -> Int { kit.price_of(@office) + kit.price_of(@bar) }
+pub fn Plan.price(self) -> Int {
+  kit.price_of(@office) + (@relay.map(kit.price_of_relay) else 0) + kit.price_of(@bar)
+}
 
 // The hop that one end is on. Without a relay, both ends are on the same one.
 pub fn Plan.hop(self, end: Side) -> Hop {
