@@ -1,13 +1,15 @@
-// A card for each end's crew, with the figures that they need at the mast.
+// A card for each mast's crew, with the figures that they need at the mast.
 import ../editor
 import ../rules/aim
 import ../rules/plan { Bearing, Side }
+import ../rules/relay { Relay }
 import ../words
 
 pub view Rigging() {
   <div class="ends">
     for side in Side.all { <EndCard side={side}/> }
   </div>
+  if editor.plan.relay is some(relay) { <RelayCard relay={relay}/> }
 }
 
 view EndCard(side: Side) {
@@ -22,7 +24,7 @@ view EndCard(side: Side) {
         <dt>"Mast height"</dt>
         <dd>{words.metres(@rig.height)}</dd>
         <dt>"Bearing"</dt>
-        <dd>"{@bearing.zero_pad(3)}° {aim.compass_point(@bearing)}"</dd>
+        <dd>{heading(@bearing)}</dd>
         <dt>"Tilt"</dt>
         <dd>{words.tilt(aim.tilt(editor.plan, side))}</dd>
         <dt>"Cable to cut"</dt>
@@ -34,6 +36,43 @@ view EndCard(side: Side) {
     </div>
   </section>
 }
+
+view RelayCard(relay: Relay) {
+  <section class="sheet report" data-rigging="relay">
+    <header>
+      <h2>"Rigging the relay"</h2>
+      <p class="muted">
+        "{relay.position} m from the office, and {editor.plan.length() - relay.position} m from the bar"
+      </p>
+    </header>
+    <dl class="shared">
+      <dt>"Mast height"</dt>
+      <dd>{words.metres(relay.rig.height)}</dd>
+      <dt>"Cables to cut"</dt>
+      <dd>"2 × {relay.rig.cable_run()} m"</dd>
+    </dl>
+    <div class="ends antennas">
+      for end in Side.all {
+        (rig, bearing) = (relay.facing(end), aim.relay_bearing(editor.plan, end))
+        <div class="figures" data-facing={end.name}>
+          <div>
+            <h3>"Facing the {end.name}"</h3>
+            <p class="muted">"{rig.radio.label}, {rig.antenna.label}"</p>
+            <dl>
+              <dt>"Bearing"</dt>
+              <dd>{heading(bearing)}</dd>
+              <dt>"Tilt"</dt>
+              <dd>{words.tilt(aim.relay_tilt(editor.plan, end))}</dd>
+            </dl>
+          </div>
+          <Compass bearing={bearing}/>
+        </div>
+      }
+    </div>
+  </section>
+}
+
+fn heading(bearing: Bearing) -> Text { "{bearing.zero_pad(3)}° {aim.compass_point(bearing)}" }
 
 view Compass(bearing: Bearing) {
   <svg viewBox="-50 -50 100 100" aria-hidden="true">

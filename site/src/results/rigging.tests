@@ -1,6 +1,6 @@
 import test_tabs { css }
 import ../pages { open_plan }
-import ../rules/samples { lopsided_plan }
+import ../rules/samples { lopsided_plan, relayed_hill }
 
 test "each card has its own end's figures" with test_tabs {
   tab = open_plan(lopsided_plan())
@@ -11,4 +11,25 @@ test "each card has its own end's figures" with test_tabs {
   expect tab.texts(css("[data-rigging=bar] dd"))
     == ["4.0 m", "020° N", "0.8° down", "106 m", "100 Mbit/s"]
   expect tab.attribute(css("[data-rigging=bar] .needle"), "transform") == "rotate(20)"
+}
+
+test "the ends aim at the relay, and its card has each antenna's aim, in print too" with test_tabs {
+  var plan = relayed_hill()
+  plan.move_relay(100)
+  if edit plan.relay is some(relay) {
+    relay.rig.set_height(710)
+    relay.fit(:bar, :rook, :cymbal)
+  }
+
+  tab = open_plan(plan)
+  tab.set_printing(true)
+
+  // The relay's antennas are 10.1 m above the ends', which is 5.8° over 100 m and 1.9° over 300 m.
+  expect tab.texts(css("[data-rigging=office] dd"))[1..3] == ["070° E", "5.8° up"]
+  expect tab.texts(css("[data-rigging=bar] dd"))[1..3] == ["250° W", "1.9° up"]
+  expect tab.texts(css("[data-rigging=relay] dd"))
+    == ["7.1 m", "2 × 20 m", "250° W", "5.8° down", "070° E", "1.9° down"]
+  expect tab.texts(css("[data-facing] p")) == ["Wren 5, Tea Tray panel", "Rook 2, Cymbal dish"]
+  expect tab.is_visible("100 m from the office, and 300 m from the bar")
+  expect tab.is_visible(css("#relay")) and tab.is_visible(css("#kit th", text: "Relay"))
 }

@@ -8,11 +8,22 @@ pub fn bearing(plan: Plan, side: Side) -> Bearing {
   if side == :office { plan.bearing } else { (plan.bearing + 180) % 360 }
 }
 
-// Degrees above the horizontal, from the real distances and not the drawing's stretched ones.
-pub fn tilt(plan: Plan, side: Side) -> F64 {
-  rise = plan.elevation_of(side.other()) - plan.elevation_of(side)
-  F64(rise).atan2(F64(plan.length() * 100)).to_degrees()
+// The relay's antenna for an end looks straight back at it.
+pub fn relay_bearing(plan: Plan, end: Side) -> Bearing {
+  claim (result - bearing(plan, end)).abs() == 180
+
+  bearing(plan, end.other())
 }
+
+// Degrees above the horizontal, from the real distances and not the drawing's stretched ones. An
+// end aims at the other side of its own hop.
+pub fn tilt(plan: Plan, side: Side) -> F64 {
+  oval = plan.oval(side)
+  rise = if side == :office { oval.bar - oval.office } else { oval.office - oval.bar }
+  F64(rise).atan2(F64(oval.length * 100)).to_degrees()
+}
+
+pub fn relay_tilt(plan: Plan, end: Side) -> F64 { -tilt(plan, end) }
 
 pub fn compass_point(degrees: Bearing) -> Str {
   ["N", "NE", "E", "SE", "S", "SW", "W", "NW"][(degrees + 22) / 45 % 8]

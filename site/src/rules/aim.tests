@@ -10,12 +10,23 @@ test "the two ends face each other" {
   expect tilt(plan, :office).to_fixed(2) == "2.00" and tilt(plan, :bar).to_fixed(2) == "-2.00"
 }
 
-test "a beam at an antenna's tilt lands on the other antenna" (plan: Plan) {
+test "a beam at an antenna's tilt lands on the next antenna" (plan: Plan) {
   ground = plan.field.ground
-  rise = F64(ground.levels[40] + plan.bar.height - ground.levels[0] - plan.office.height)
-  run = F64(ground.length * 100)
-  expect (tilt(plan, :office).to_radians().tan() * run - rise).abs() < 0.001
-  expect (tilt(plan, :bar).to_radians().tan() * run + rise).abs() < 0.001
+  (office, bar) = (ground.levels[0] + plan.office.height, ground.levels[40] + plan.bar.height)
+  if plan.relay is some(relay) {
+    middle = ground.level_at(relay.position) + relay.rig.height
+    expect_landing(tilt(plan, :office), relay.position, middle - office)
+    expect_landing(relay_tilt(plan, :office), relay.position, office - middle)
+    expect_landing(relay_tilt(plan, :bar), ground.length - relay.position, bar - middle)
+    expect_landing(tilt(plan, :bar), ground.length - relay.position, middle - bar)
+  } else {
+    expect_landing(tilt(plan, :office), ground.length, bar - office)
+    expect_landing(tilt(plan, :bar), ground.length, office - bar)
+  }
+}
+
+fn expect_landing(degrees: F64, metres: Int, rise: Int) {
+  expect (degrees.to_radians().tan() * F64(metres * 100) - F64(rise)).abs() < 0.001
 }
 
 test "a bearing takes the nearest point of the compass" {
