@@ -8,7 +8,7 @@ import ./rules/obstacle { Kind, Obstacle }
 import ./rules/plan { Layout, Plan, Side }
 import ./rules/verdict { assess }
 
-pub type Panel = site | obstacles | end(Side)
+pub type Panel = site | obstacles | end(Side) | relay
 
 live store = storage.slot("plan", Example.meadow.plan(), on.outside_change: follow_other_tab())
 var history = History<Plan>.new(max_steps: 200)

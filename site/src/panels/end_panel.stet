@@ -1,65 +1,81 @@
-// Picks the kit for one end.
+// Picks the kit for one end, with fields that the relay's panel uses too.
 import ../editor
 import ../parts
 import ../rules/advice
 import ../rules/catalog { Antenna, Cable, Mast, Radio }
 import ../rules/kit { Part }
-import ../rules/plan { Side }
-import ../rules/rig { Refusal, Rig, highest_height, lowest_height, slack }
+import ../rules/plan { Side, Station }
+import ../rules/rig { MastHeight, Refusal, Rig, highest_height, lowest_height, slack }
 import ../rules/verdict { headroom }
 import ../words
 import ./inputs { HeightField, PartPicker, WholeField }
 
 pub view EndPanel(side: Side) {
   live rig = editor.plan.rig(side)
-  live band = @rig.radio.band
+
+  <RadioPickers rig={@rig} on.pick={editor.change(plan => equip(edit plan.rig(side), value))}/>
+  <MastFields station={:end(side)} rig={@rig}/>
+}
+
+// `facing` tells the relay's two sides apart.
+pub view RadioPickers(rig: Rig, facing: Str = "", on.pick: Part) {
+  <PartPicker
+    label="Radio{facing}"
+    choices={Radio.all.map(it => Part.radio(it))}
+    chosen={:radio(rig.radio)}
+    band={rig.radio.band}
+    on.pick={on.pick(value)}
+  />
+  <PartPicker
+    label="Antenna{facing}"
+    choices={Antenna.all.map(it => Part.antenna(it))}
+    chosen={:antenna(rig.antenna)}
+    band={rig.radio.band}
+    on.pick={on.pick(value)}
+  />
+}
+
+pub fn equip(edit rig: Rig, part: Part) {
+  match part {
+    :radio(radio) => rig.radio = radio
+    :antenna(antenna) => rig.antenna = antenna
+    else => panic("only a radio or an antenna is picked here")
+  }
+}
+
+pub view MastFields(station: Station, rig: Rig) {
+  live band = rig.radio.band
   var refusal: Refusal? = none
 
   fn change(make_change: fn(edit Rig) fails Refusal) {
     @refusal = none
-    editor.change(plan => make_change(edit plan.rig(side))) catch reason { @refusal = reason }
+    editor.change(plan => make_change(edit plan.rig_at(station))) catch reason { @refusal = reason }
   }
 
-  fn pick(part: Part) { change(it => fit(edit it, part)) }
-
   task forget_refusal {
-    restart on @rig
+    restart on rig
 
     @refusal = none
   }
 
   <PartPicker
-    label="Radio"
-    choices={Radio.all.map(it => Part.radio(it))}
-    chosen={:radio(@rig.radio)}
-    band={@band}
-    on.pick={pick(value)}
-  />
-  <PartPicker
-    label="Antenna"
-    choices={Antenna.all.map(it => Part.antenna(it))}
-    chosen={:antenna(@rig.antenna)}
-    band={@band}
-    on.pick={pick(value)}
-  />
-  <PartPicker
     label="Mast"
     choices={Mast.all.map(it => Part.mast(it))}
-    chosen={:mast(@rig.mast)}
+    chosen={:mast(rig.mast)}
     band={@band}
-    on.pick={pick(value)}
+    on.pick={if value is :mast(mast) { change(it => it.set_mast(mast)) }}
   />
   <PartPicker
     label="Cable"
     choices={Cable.all.map(it => Part.cable(it))}
-    chosen={:cable(@rig.cable)}
+    chosen={:cable(rig.cable)}
     band={@band}
-    on.pick={pick(value)}
+    on.pick={if value is :cable(cable) { change(it => it.set_cable(cable)) }}
   />
   <div class="pair">
     <HeightField
       label="Antenna height"
-      amount={@rig.height}
+      amount={rig.height}
       low={lowest_height}
       high={highest_height}
       on.enter={change(it => it.set_height(value))}
@@ -67,7 +83,7 @@ pub view EndPanel(side: Side) {
     <WholeField
       label="Socket to mast"
       unit="m"
-      amount={@rig.ground_run}
+      amount={rig.ground_run}
       low={0}
       high={250}
       on.enter={change(it => it.set_ground_run(value))}
@@ -76,26 +92,16 @@ pub view EndPanel(side: Side) {
   if @refusal is some(refusal) {
     <p class="alert warning" role="alert">{parts.explain(refusal)}</p>
   }
-  <HeightAdvice side={side} on.accept={change(it => it.set_height(value))}/>
-  <CableGauge rig={@rig}/>
-}
-
-fn fit(edit rig: Rig, part: Part) {
-  match part {
-    :radio(radio) => rig.radio = radio
-    :antenna(antenna) => rig.antenna = antenna
-    :mast(mast) => rig.set_mast(mast)
-    :cable(cable) => rig.set_cable(cable)
-    :fitting(_) => panic("fittings follow from the other parts")
-  }
+  <HeightAdvice station={station} rig={rig} on.accept={change(it => it.set_height(value))}/>
+  <CableGauge label={if station == :relay { "Each cable run" } else { "Cable run" }} rig={rig}/>
 }
 
 // Shows how much of the cable's limit each stretch of the run uses up.
-view CableGauge(rig: Rig) {
+view CableGauge(label: Str, rig: Rig) {
   live climb = rig.height.ceil_div(100)
 
   <div class="cable-run">
-    <p><b>"Cable run: {rig.cable_run()} m"</b>" of {rig.cable.limit} m allowed"</p>
+    <p><b>"{label}: {rig.cable_run()} m"</b>" of {rig.cable.limit} m allowed"</p>
     <div class="stretches" aria-hidden="true">
       for index, metres in [rig.ground_run, @climb, slack] key index {
         <span style.width="{F64(metres * 100) / F64(rig.cable.limit)}%"></span>
@@ -109,18 +115,37 @@ view CableGauge(rig: Rig) {
   </div>
 }
 
+fn lowest_clear(station: Station) -> MastHeight? {
+  match station {
+    :end(side) => advice.lowest_clear(editor.plan, side)
+    :relay => advice.lowest_at_relay(editor.plan, 0)
+  }
+}
+
+fn lowest_with_headroom(station: Station) -> MastHeight? {
+  match station {
+    :end(side) => advice.lowest_with_headroom(editor.plan, side)
+    :relay => advice.lowest_at_relay(editor.plan, headroom)
+  }
+}
+
 // The button is for the height that's named last.
-view HeightAdvice(side: Side, on.accept: Int) {
-  live rig = editor.plan.rig(side)
+view HeightAdvice(station: Station, rig: Rig, on.accept: Int) {
   live spare = "{words.metres(headroom)} to spare"
+  live is_relay = station == :relay
+  live here = if @is_relay { "at the relay" } else { "at this end" }
+  live others = match station {
+    :end(side) => "the {words.station(editor.plan, side, side.other())} as it is"
+    :relay => "the ends as they are"
+  }
 
   <p class="advice">
-    match advice.lowest_clear(editor.plan, side) {
+    match lowest_clear(station) {
       some(clear) => {
-        roomy = advice.lowest_with_headroom(editor.plan, side)
-        "With the {side.other().name} as it is, "
-        if roomy is none { "no height at this end leaves {@spare}, but " }
-        "the oval is clear every day from "
+        roomy = lowest_with_headroom(station)
+        "With {@others}, "
+        if roomy is none { "no height {@here} leaves {@spare}, but " }
+        "{if @is_relay { "each" } else { "the" }} oval is clear every day from "
         <b>{words.metres(clear)}</b>
         if roomy is some(height) {
           " up, and has {@spare} from "
@@ -128,13 +153,13 @@ view HeightAdvice(side: Side, on.accept: Int) {
         }
         " up. "
         offered = roomy else clear
-        if @rig.shortfall(offered) is some(shortfall) {
+        if rig.shortfall(offered) is some(shortfall) {
           {parts.remedy(shortfall)}
-        } else if offered != @rig.height {
+        } else if offered != rig.height {
           <button class="link" on.click={on.accept(offered)}>"Use that height"</button>
         }
       }
-      none => "No height at this end clears the oval, with the {side.other().name} as it is."
+      none => "No height {@here} clears {if @is_relay { "both ovals" } else { "the oval" }}, with {@others}."
     }
   </p>
 }

@@ -3,14 +3,16 @@ import widgets/tabs
 import ../editor { Panel }
 import ./end_panel { EndPanel }
 import ./obstacles_panel { ObstaclesPanel }
+import ./relay_panel { RelayPanel }
 import ./site_panel { SitePanel }
 
-const panels: List<Panel> = [:site, :obstacles, :end(:office), :end(:bar)]
+const panels: List<Panel> = [:site, :obstacles, :end(:office), :relay, :end(:bar)]
 
 table title(panel: Panel) -> Str {
   :site         => "Site"
   :obstacles    => "Obstacles"
   :end(:office) => "Office"
+  :relay => "Relay"
   :end(:bar)    => "Bar"
 }
 
@@ -30,6 +32,7 @@ pub view Sidebar() {
         :site => <SitePanel/>
         :obstacles => <ObstaclesPanel/>
         :end(side) => <EndPanel key={side} side={side}/>
+        :relay => <RelayPanel/>
       }
     </tabs.Panel>
   </aside>

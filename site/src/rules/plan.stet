@@ -24,6 +24,9 @@ pub fn Side.other(self) -> Side {
 // The direction in which this side sends.
 pub fn Side.direction(self) -> Text { "{@label} → {@other().name}" }
 
+// Where a mast stands.
+pub type Station = end(Side) | relay
+
 // Degrees clockwise from north.
 pub type Bearing = Int where 0 <= it < 360
 
@@ -54,6 +57,14 @@ pub fn Plan.length(self) -> Position { @field.ground.length }
 
 pub fn Plan.rig(self, side: Side) -> edit Rig {
   if side == :office { @office } else { @bar }
+}
+
+// The relay's two sides share this rig's mast, height, kind of cable and socket.
+pub fn Plan.rig_at(self, station: Station) -> edit Rig {
+  match station {
+    :end(side) => @rig(side)
+    :relay => (@relay else panic("there's no relay")).rig
+  }
 }
 
 pub fn Plan.position_of(self, side: Side) -> Position {
