@@ -156,7 +156,8 @@ pub fn kit_kept(verdict: Verdict) -> Text {
 }
 
 pub fn kit_refitted(own: Plan, found: Plan) -> Text {
-  news = "Both ends are refitted, for {pounds(found.price())} in all."
+  masts = if own.relay is none { "Both ends" } else { "All three masts" }
+  news = "{masts} are refitted, for {pounds(found.price())} in all."
   if assess(found).is_tight() {
     return "{news} No kit leaves {metres(headroom)} to spare here."
   }

@@ -301,3 +301,15 @@ test "the relay's own cable is blamed when it's too slow" {
   if edit plan.relay is some(relay) { relay.rig.set_cable(:bootlace) }
   expect findings(plan)[0].ends_with("on the office's hop, because the relay's cable is too slow.")
 }
+
+test "the search refits all three masts around a crowd that both of the relay's radios hear" {
+  tab = open_plan(hill_with(:crowd, 210, 250, 250, (2, none)))
+  expect tab.texts(css(".speeds"))
+    == List<Text>.filled(2, "→ 50 ← 50 Mbit/s") + List<Text>.filled(3, "→ 5 ← 5 Mbit/s")
+  expect tab.texts(css(".day.failing .day-name"))
+    == ["Friday fails", "Saturday fails", "Sunday fails"]
+  expect search(tab) == "All three masts are refitted, for £607 in all."
+  expect tab.texts(css(".stamp")) == ["Approved"] and tab.count(css(".tight")) == 0
+  expect saved_plan(tab).relay?.position == 200
+  expect search(tab) == "Nothing cheaper was found with 0.5 m to spare, so your kit stays as it is."
+}

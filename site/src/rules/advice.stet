@@ -3,8 +3,9 @@ import ./catalog { Antenna, Band, Cable, Mast, Radio }
 import ./clearance
 import ./kit
 import ./oval { Oval }
-import ./plan { Plan, Side }
+import ./plan { Need, Plan, Side }
 import ./relay { Relay }
+import ./relay_search
 import ./rig { MastHeight, Rig, highest_height, lowest_height }
 import ./signal
 import ./verdict { assess, headroom, is_clear_on, leaves_on, works_on }
@@ -39,11 +40,17 @@ spec fn keeps_sockets(plan: Plan, rigs: (Rig, Rig)) -> Bool {
   rigs.0.ground_run == plan.office.ground_run and rigs.1.ground_run == plan.bar.ground_run
 }
 
+// Only the kit differs. The relay hasn't come, gone or moved, and nor has any socket.
+pub spec fn is_same_site(plan: Plan, other: Plan) -> Bool {
+  other.relay?.position == plan.relay?.position
+    and other.relay?.rig.ground_run == plan.relay?.rig.ground_run
+    and other == Plan { ..plan, office: other.office, bar: other.bar, relay: other.relay }
+    and keeps_sockets(plan, (other.office, other.bar))
+}
+
 // The same site with other kit, which works on every day.
-spec fn is_refit_of(plan: Plan, found: Plan) -> Bool {
-  found == Plan { ..plan, office: found.office, bar: found.bar }
-    and keeps_sockets(plan, (found.office, found.bar))
-    and every day in 0..plan.calendar.day_count { works_on(found, day) }
+pub spec fn is_refit_of(plan: Plan, found: Plan) -> Bool {
+  is_same_site(plan, found) and every day in 0..plan.calendar.day_count { works_on(found, day) }
 }
 
 // The same site with the cheapest approved kit that isn't tight, among heights in whole half
@@ -57,6 +64,19 @@ pub fn cheapest(plan: Plan) -> Plan? {
 
 // The cheapest approved kit that has `room` to spare on every day.
 fn cheapest_leaving(plan: Plan, room: Int) -> Plan? {
+  claim if result is some(found) { is_refit_of(plan, found) and leaves_every_day(found, room) }
+
+  relay = plan.relay else return cheapest_direct(plan, room)
+  relay_search
+    .proposals(plan, relay, room)
+    .sorted_by(candidate => candidate.price())
+    .first_where(candidate => assess(candidate).is_approved())
+}
+
+// The same, for a link with no relay.
+fn cheapest_direct(plan: Plan, room: Int) -> Plan? {
+  require plan.relay is none
+
   claim if result is some(found) { is_refit_of(plan, found) and leaves_every_day(found, room) }
 
   // It gives up only once every proposal has been turned down.
@@ -112,7 +132,7 @@ fn proposals_on(plan: Plan, band: Band, room: Int) -> List<(Rig, Rig)> {
   equipped(office, band).flat_map(near => equipped(bar, band).map(far => (near, far)))
 }
 
-fn equipped(rig: Rig, band: Band) -> List<Rig> {
+pub fn equipped(rig: Rig, band: Band) -> List<Rig> {
   claim every other in result {
     other == rig.carrying(other.radio, other.antenna) and other.radio.band == band
   }
@@ -134,22 +154,19 @@ fn cheapest_masts(plan: Plan, band: Band, room: Int) -> (Rig, Rig)? {
   pairs = heights(50).filter_map(height => {
     oval = Oval { ..plan.oval(:office), band, office: plan.foot_of(:office) + height }
     bar_height = try lowest_for(plan, oval, :bar, 50, room)
-    some((try cheapest_rig(plan, :office, height), try cheapest_rig(plan, :bar, bar_height)))
+    some((try cheapest_rig(plan.office, plan.need, height), try cheapest_rig(plan.bar, plan.need, bar_height)))
   })
 
   pairs.min_by(price_of_pair)
 }
 
 // The cheapest mast that reaches a height, with the cheapest cable that's long and fast enough.
-fn cheapest_rig(plan: Plan, side: Side, height: MastHeight) -> Rig? {
+pub fn cheapest_rig(now: Rig, need: Need, height: MastHeight) -> Rig? {
   claim if result is some(found) {
-    found.ground_run == plan.rig(side).ground_run
-      and found.height == height
-      and found.cable.speed >= plan.need
+    found.ground_run == now.ground_run and found.height == height and found.cable.speed >= need
   }
 
-  now = plan.rig(side)
-  cables = Cable.all.filter(cable => cable.speed >= plan.need)
+  cables = Cable.all.filter(cable => cable.speed >= need)
   rigs = Mast.all.flat_map(mast => cables.filter_map(cable => {
     Rig.build(now.radio, now.antenna, mast, height, cable, now.ground_run)
   }))
@@ -157,7 +174,7 @@ fn cheapest_rig(plan: Plan, side: Side, height: MastHeight) -> Rig? {
   rigs.min_by(kit.price_of)
 }
 
-fn heights(step: Int) -> List<MastHeight> {
+pub fn heights(step: Int) -> List<MastHeight> {
   require step > 0
 
   claim never panics
@@ -166,7 +183,7 @@ fn heights(step: Int) -> List<MastHeight> {
 }
 
 // Raising an antenna never lowers the oval, so the heights can be searched by halves.
-fn lowest_for(plan: Plan, oval: Oval, side: Side, step: Int, room: Int) -> MastHeight? {
+pub fn lowest_for(plan: Plan, oval: Oval, side: Side, step: Int, room: Int) -> MastHeight? {
   require step > 0
 
   claim never panics
@@ -364,7 +381,7 @@ proof fn rig_is_found(plan: Plan, side: Side, like: Rig, height: MastHeight) {
   require like.ground_run == plan.rig(side).ground_run and like.cable.speed >= plan.need
   require height <= like.highest()
 
-  claim cheapest_rig(plan, side, height) is not none
+  claim cheapest_rig(plan.rig(side), plan.need, height) is not none
 }
 
 proof fn lowest_is_found(plan: Plan, oval: Oval, height: MastHeight, known: Oval, room: Int) {
