@@ -2,6 +2,7 @@
 import ./rules/calendar { Calendar, Day }
 import ./rules/clearance { Clearance }
 import ./rules/field { Field }
+import ./rules/hindrance { hindrance }
 import ./rules/hop { Hop }
 import ./rules/obstacle { Obstacle }
 import ./rules/plan { Plan, Side }
@@ -142,6 +143,20 @@ pub fn left_out(plan: Plan) -> Text? {
   }
 
   "{listed} come after the last day, and weren't counted."
+}
+
+// Why the search found nothing, and what to try.
+pub fn no_kit(plan: Plan) -> Text {
+  reason = match hindrance(plan) {
+    :covered(index) =>
+      "{plan.field.obstacles[index].title()} covers the relay. Move one or the other."
+    :no_masts_clear if plan.relay is none =>
+      "No masts can clear what's in the way. Move it, or add a relay."
+    :no_masts_clear => "No masts can clear what's in the way. Move it, or try moving the relay."
+    :too_slow => "No kit that clears is fast enough. Ask for less speed."
+  }
+
+  "No kit in the catalog works here. {reason}"
 }
 
 // Why the search left an approved kit alone.

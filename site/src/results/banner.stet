@@ -35,10 +35,8 @@ pub view Banner() {
 }
 
 fn fit_cheapest() {
-  found = advice.cheapest(editor.plan) else return toasts.show(
-    "No kit in the catalog works here. Move what's in the way, or ask for less speed.",
-    duration: 10s,
-  )
+  found =
+    advice.cheapest(editor.plan) else return toasts.show(words.no_kit(editor.plan), duration: 10s)
 
   if not advice.is_better(found, editor.plan) {
     return toasts.show(words.kit_kept(editor.verdict), duration: 10s)

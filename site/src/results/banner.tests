@@ -4,7 +4,7 @@ import ../rules/examples { Example }
 import ../rules/obstacle { Obstacle }
 import ../rules/plan { Plan }
 import ../rules/rig { Rig }
-import ../rules/samples { flat_plan, hill_with, relayed_hill, staged_plan, thing }
+import ../rules/samples { flat_plan, hill, hill_with, relayed_hill, staged_plan, thing }
 import ../rules/verdict { assess }
 
 with test_tabs
@@ -312,4 +312,23 @@ test "the search refits all three masts around a crowd that both of the relay's 
   expect tab.texts(css(".stamp")) == ["Approved"] and tab.count(css(".tight")) == 0
   expect saved_plan(tab).relay?.position == 200
   expect search(tab) == "Nothing cheaper was found with 0.5 m to spare, so your kit stays as it is."
+}
+
+test "when no kit works, the search gives the first reason, and changes nothing" {
+  (plan, reason) = each(
+    (hill_with(:truck, 184, 200, 300, (3, 3)), "Truck covers the relay. Move one or the other."),
+    (hill(), "No masts can clear what's in the way. Move it, or add a relay."),
+    (
+      hill_with(:trees, 290, 310, 3000, (4, none)),
+      "No masts can clear what's in the way. Move it, or try moving the relay.",
+    ),
+    (
+      Plan { ..relayed_hill(), need: 451 },
+      "No kit that clears is fast enough. Ask for less speed.",
+    ),
+    (Plan { ..flat_plan(), need: 901 }, "No kit that clears is fast enough. Ask for less speed."),
+  )
+  tab = open_plan(plan)
+  expect search(tab) == "No kit in the catalog works here. {reason}"
+  expect saved_plan(tab) == plan and tab.is_disabled("Undo")
 }

@@ -202,7 +202,7 @@ pub fn lowest_for(plan: Plan, oval: Oval, side: Side, step: Int, room: Int) -> M
 }
 
 // Whether there's this much room under the oval on every day.
-fn always_leaves(plan: Plan, oval: Oval, room: Int) -> Bool {
+pub fn always_leaves(plan: Plan, oval: Oval, room: Int) -> Bool {
   claim result
     == (clearance.leaves_over_ground(oval, plan.field.ground, room)
       and every obstacle in plan.field.obstacles {
@@ -224,7 +224,7 @@ spec fn hop_leaves_every_day(plan: Plan, end: Side, room: Int) -> Bool {
   every day in 0..plan.calendar.day_count { leaves_on(plan.field, plan.oval(end), day, room) }
 }
 
-spec fn leaves_every_day(plan: Plan, room: Int) -> Bool {
+pub spec fn leaves_every_day(plan: Plan, room: Int) -> Bool {
   every day in 0..plan.calendar.day_count { verdict.link_leaves_on(plan, day, room) }
 }
 

@@ -1,0 +1,54 @@
+// Why the search found no kit.
+import ./advice { always_leaves, is_same_site, leaves_every_day }
+import ./catalog { Cable, Mast }
+import ./plan { Plan, Side }
+import ./relay { Relay }
+import ./rig { Rig, slack }
+import ./verdict { cover_on, is_covered_on }
+
+// `covered` has the obstacle's place in the field's list.
+pub type Hindrance = covered(Size) | no_masts_clear | too_slow
+
+spec fn is_ever_covered(plan: Plan) -> Bool {
+  any day in 0..plan.calendar.day_count { is_covered_on(plan, day) }
+}
+
+// The first that applies, for a site where no kit works.
+pub fn hindrance(plan: Plan) -> Hindrance {
+  claim (result is :covered(_)) == is_ever_covered(plan)
+  claim if result is :covered(index) {
+    any day in 0..plan.calendar.day_count { cover_on(plan, day) == index }
+  }
+
+  claim (result == :no_masts_clear)
+    == (not is_ever_covered(plan) and not leaves_every_day(clearest(plan), 0))
+
+  for day in 0..plan.calendar.day_count {
+    if cover_on(plan, day) is some(index) { return :covered(index) }
+  }
+
+  best = clearest(plan)
+  if Side.all.all(end => always_leaves(best, best.oval(end), 0)) {
+    :too_slow
+  } else {
+    :no_masts_clear
+  }
+}
+
+// The same site with the highest and thinnest ovals that the catalog allows.
+fn clearest(plan: Plan) -> Plan {
+  claim is_same_site(plan, result)
+
+  Plan {
+    ..plan,
+    office: tallest(plan.office),
+    bar: tallest(plan.bar),
+    relay: plan.relay.map(relay => Relay { ..relay, rig: tallest(relay.rig), bar_radio: :swift }),
+  }
+}
+
+// A socket that's far enough away leaves even the longest cable too little for the whole tower.
+fn tallest(rig: Rig) -> Rig {
+  height = min(Mast.tower.reach, (Cable.glowworm.limit - rig.ground_run - slack) * 100)
+  Rig.build(:swift, rig.antenna, :tower, height, :glowworm, rig.ground_run) else panic("it fits")
+}
