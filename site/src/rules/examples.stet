@@ -1,4 +1,4 @@
-// Sites to start from. Each but the last works on setup day, and goes wrong in its own way.
+// Sites to start from. The first three work on setup day, and each goes wrong in its own way.
 import ./calendar { Calendar, Day }
 import ./catalog { Antenna, Mast, Radio }
 import ./field { Field }
@@ -11,6 +11,7 @@ pub table Example | label: Str {
   meadow          | "The stage gets in the way"
   valley          | "The crowd drowns one direction"
   ridge           | "One truck, for one day"
+  beacon          | "Behind a hill, so it needs a relay"
   blank           | "An empty field"
 }
 
@@ -19,6 +20,7 @@ pub fn Example.plan(self) -> Plan {
     :meadow => meadow()
     :valley => valley()
     :ridge => ridge()
+    :beacon => beacon()
     :blank => site("New bar", rolling(200, [100, 100]))
   }
 }
@@ -54,6 +56,18 @@ fn ridge() -> Plan {
   plan.field.add(thing(:marquee, "Tea tent", 22, 52, 420, 1))
   plan.field.add(thing(:truck, "Ice delivery", 120, 144, 420, 3).leaving(3))
   plan.field.add(thing(:crowd, "Crowd", 170, 236, 250, 2))
+  plan
+}
+
+// No masts can see over this hill, but with a relay added it works as it stands.
+fn beacon() -> Plan {
+  var plan = site("Far Side Tap", rolling(420, [100, 700, 1950, 900, 200]))
+  plan.bearing = 145
+  plan.office = rig(:kestrel, :tea_tray, :pole, 600, 15)
+  plan.bar = rig(:kestrel, :tea_tray, :pole, 700, 20)
+  plan.field.add(thing(:trees, "Copse", 70, 110, 400, 0))
+  plan.field.add(thing(:marquee, "Dance tent", 310, 345, 400, 1))
+  plan.field.add(thing(:crowd, "Crowd", 355, 405, 250, 2))
   plan
 }
 

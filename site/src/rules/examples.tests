@@ -1,3 +1,5 @@
+import ./advice
+import ./hindrance { hindrance }
 import ./verdict
 
 fn working_days(example: Example) -> List<Bool> {
@@ -19,4 +21,11 @@ test "the first example can be mended just by raising both antennas" {
   plan.office.set_height(800)
   plan.bar.set_height(800)
   expect verdict.assess(plan).is_approved()
+}
+
+test "the hill's example can't be mended by any kit, but can just by adding a relay" {
+  var plan = Example.beacon.plan()
+  expect advice.cheapest(plan) is none and hindrance(plan) == :no_masts_clear
+  plan.add_relay()
+  expect verdict.assess(plan).is_approved() and not verdict.assess(plan).is_tight()
 }
