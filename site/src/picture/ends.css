@@ -15,3 +15,7 @@ text { fill: #fff; font-weight: 600; text-anchor: middle }
 .tag { color: #ffd66b }
 .covered .tag { color: #ff8585 }
 .tag rect { fill: #14342b; stroke: currentColor; stroke-width: 1.5 }
+.tag path { fill: none; stroke: currentColor; stroke-width: 1.5 }
+.tag, .body { cursor: ew-resize }
+.body .reach { fill: transparent }
+#relay .cable { pointer-events: none }

@@ -16,7 +16,7 @@ pub view End(frame: Frame, side: Side) {
 
   <g
     data-end={side.name}
-    on.pointerdown={gesture.offer(:antenna(side))}
+    on.pointerdown={gesture.offer(:antenna(:end(side)))}
     transform="translate({frame.x(editor.plan.position_of(side))} {frame.y(editor.plan.foot_of(side))})"
   >
     <g transform="scale({@facing} 1)">
@@ -45,7 +45,10 @@ pub view RelayMast(frame: Frame, relay: Relay) {
     class.covered={editor.today.covered_by is not none}
     transform="translate({frame.x(relay.position)} {@foot})"
   >
-    <MastShape mast={relay.rig.mast} rise={@rise}/>
+    <g class="body" on.pointerdown={gesture.offer(:relay)}>
+      <rect class="reach" x="-10" y={-@rise} width="20" height={@rise}/>
+      <MastShape mast={relay.rig.mast} rise={@rise}/>
+    </g>
     for end in Side.all {
       <g transform="scale({if end == :bar { 1 } else { -1 }} 1)">
         <path class="cable" d="M5 0V{-@rise}"/>
@@ -54,10 +57,11 @@ pub view RelayMast(frame: Frame, relay: Relay) {
         </g>
       </g>
     }
-    <Grip rise={@rise}/>
+    <g on.pointerdown={gesture.offer(:antenna(:relay))}><Grip rise={@rise}/></g>
     <text class="height" y={-@rise - 35.0}>{words.metres(relay.rig.height)}</text>
-    <g class="tag">
+    <g class="tag" on.pointerdown={gesture.offer(:relay)}>
       <rect x="-36" y="4" width="72" height="22" rx="11"/>
+      <path d="M-25 11l-4 4l4 4M25 11l4 4l-4 4"/>
       <text class="place" y="19.5">"Relay"</text>
     </g>
   </g>

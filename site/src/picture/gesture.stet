@@ -5,12 +5,12 @@ import widgets/toasts
 import ../editor
 import ../rules/dragging { Handle, dragged, snapped }
 import ../rules/ground { Spot, highest_ground }
-import ../rules/plan { Plan, Side }
+import ../rules/plan { Plan, Station }
 import ../words
 import ./frame { Frame }
 
 pub type Tool = move | sketch
-pub type Grip = antenna(Side) | obstacle(Size, Handle) | ground
+pub type Grip = antenna(Station) | relay | obstacle(Size, Handle) | ground
 
 data Point { x: F64, y: F64 }
 
@@ -52,7 +52,8 @@ pub fn press(frame: Frame, event: PointerEvent) {
   if event.button != 0 or (@current is some(other) and other.pointer != event.id) { return }
   grip = if @tool == :sketch { Grip.ground } else { offered else return editor.deselect() }
   match grip {
-    :antenna(side) => editor.show_panel(:end(side))
+    :antenna(:end(side)) => editor.show_panel(:end(side))
+    :antenna(:relay) | :relay => editor.show_panel(:relay)
     :obstacle(index, _) => editor.select(index)
     :ground => {}
   }
@@ -73,9 +74,9 @@ pub fn move(event: PointerEvent) {
 pub fn release(event: PointerEvent) {
   held = drag_of(event) else return
   editor.keep_draft()
-  if held.grip is :antenna(side) and held.wanted_height(side) > editor.plan.rig(side).highest() {
-    toasts.show(words.height_limit(editor.plan.rig(side)))
-  }
+  :antenna(station) = held.grip else return
+  rig = editor.plan.rig_at(station)
+  if held.wanted_height(station) > rig.highest() { toasts.show(words.height_limit(rig)) }
 }
 
 pub fn cancel(event: PointerEvent) {
@@ -100,7 +101,8 @@ fn Drag.outcome(self) -> Plan {
   var plan = copy @before
   match @grip {
     :ground => plan.field.follow(@path.map(point => @spot_at(point)))
-    :antenna(side) => plan.rig(side).slide_to(@wanted_height(side))
+    :antenna(station) => plan.rig_at(station).slide_to(@wanted_height(station))
+    :relay => if @before.relay is some(relay) { plan.move_relay(relay.position + @along()) }
     :obstacle(index, handle) => {
       obstacle = @before.field.obstacles[index]
       plan.field.put(index, dragged(obstacle, handle, @along(), @up(), plan.length()))
@@ -118,7 +120,9 @@ fn Drag.up(self) -> Int {
   (@frame.level_at(@latest().y) - @frame.level_at(@origin().y)).round().to_int_clamped()
 }
 
-fn Drag.wanted_height(self, side: Side) -> Int { snapped(@before.rig(side).height + @up()) }
+fn Drag.wanted_height(self, station: Station) -> Int {
+  snapped(@before.rig_at(station).height + @up())
+}
 
 fn Drag.spot_at(self, point: Point) -> Spot {
   level = @frame.level_at(point.y).round().to_int_clamped(0, highest_ground)

@@ -69,6 +69,48 @@ test "an antenna stops where its mast or its cable runs out" {
   expect tab.texts(css("[data-end] .height")) == ["8.0 m", "7.0 m"]
 }
 
+fn with_relay() -> Plan {
+  var plan = flat_plan()
+  plan.add_relay()
+  plan
+}
+
+test "the relay is dragged along by its mast or its tag, as one step, to 20 m from either end" {
+  tab = open_plan(with_relay())
+  pull(tab, (100, 200), (63, 300))
+  expect tab.value("From office") == "63" and tab.value("Antenna height") == "6.00"
+  pull(tab, (68, -50), (-10, -50))
+  expect saved_plan(tab).relay?.position == 20
+  pull(tab, (20, 200), (210, 200))
+  expect saved_plan(tab).relay?.position == 180
+  for _ in 0..3 { tab.click("Undo") }
+  expect saved_plan(tab) == with_relay() and tab.is_disabled("Undo")
+}
+
+test "the relay's antennas are dragged up, as far as its mast and its cables go" {
+  tab = open_plan(with_relay())
+  pull(tab, (100, 600), (110, 730))
+  expect tab.value("From office") == "100" and tab.value("Antenna height") == "7.30"
+  pull(tab, (100, 730), (100, 1100))
+  expect tab.is_visible("That's the top of the Maypole guyed mast.")
+  enter(tab, "Antenna height", "6")
+  enter(tab, "Socket to mast", "81")
+  pull(tab, (100, 600), (100, 1100))
+  expect tab.is_visible("The cable is at its limit of 90 m, counting the climb.")
+  expect tab.texts(css("#relay .height")) == ["7.0 m"]
+}
+
+test "a relay that's undone while it's held stays gone" {
+  tab = open_plan(flat_plan())
+  tab.click(role(:tab, "Relay"))
+  tab.click("Add a relay")
+  hold(tab, (100, each(200, 600)), (70, 700))
+  tab.press("ctrl+z")
+  point(tab, 30, 200)
+  tab.pointer_up()
+  expect saved_plan(tab) == flat_plan()
+}
+
 test "an obstacle is resized by its handles, and can't be dragged past a mast" {
   tab = open_plan(with_truck())
   pull(tab, (100, 200), (60, 250))

@@ -67,6 +67,8 @@ pub view SideView() {
   <p class="hint">
     <span class="instructions">
       match gesture.tool {
+        :move if editor.plan.relay is not none =>
+          "Keep both ovals clear. Drag an antenna up or down, or the relay's mast along the field."
         :move => "Keep the oval clear. Drag an antenna up or down, or an obstacle along the field."
         :sketch => "Draw across the picture to shape the ground."
       }
