@@ -5,6 +5,12 @@
 
 text { fill: #fff; font-weight: 600; text-anchor: middle }
 .height { font-size: 15px }
+.nudged, #relay .height {
+  stroke: #1c2150d0;
+  stroke-width: 4;
+  stroke-linejoin: round;
+  paint-order: stroke;
+}
 .place { font-size: 13px }
 
 .grip { fill: #ffd66b1f; stroke: #ffd66b; stroke-width: 1.5; cursor: ns-resize }

@@ -4,15 +4,19 @@ import ../rules/catalog { Antenna, Mast }
 import ../rules/plan { Side }
 import ../rules/relay { Relay }
 import ../words
+import ./captions { RelaySpot, height_lift, tag_width }
 import ./frame { Frame }
 import ./gesture
 
 // Both ends are drawn as the office's is, with the mast's foot at 0,0, and the bar's is mirrored.
-pub view End(frame: Frame, side: Side) {
+pub view End(frame: Frame, side: Side, spot: RelaySpot?) {
   live rig = editor.plan.rig(side)
   live rise = frame.rise(@rig.height).round_to(1)
   live facing = if side == :office { 1.0 } else { -1.0 }
   live size = frame.margin / 100.0
+  live height = words.metres(@rig.height)
+  live baseline = frame.y(editor.plan.elevation_of(side)) - height_lift
+  live nudge = spot?.nudge(frame, side, @baseline, @height) else 0.0
 
   <g
     data-end={side.name}
@@ -30,20 +34,19 @@ pub view End(frame: Frame, side: Side) {
       </g>
     </g>
     <Grip rise={@rise}/>
-    <text class="height" y={-@rise - 35.0}>{words.metres(@rig.height)}</text>
+    <text class="height" class.nudged={@nudge > 0.0} x={-@nudge * @facing} y={-@rise - height_lift}>{@height}</text>
     <text class="place" x={-46.0 * @facing * @size} y="18">{side.label}</text>
   </g>
 }
 
 // Its two sides are drawn back to back, each with its own cable and antenna.
-pub view RelayMast(frame: Frame, relay: Relay) {
+pub view RelayMast(frame: Frame, relay: Relay, spot: RelaySpot) {
   live rise = frame.rise(relay.rig.height).round_to(1)
-  live foot = frame.y(editor.plan.field.ground.level_at(relay.position))
 
   <g
     id="relay"
     class.covered={editor.today.covered_by is not none}
-    transform="translate({frame.x(relay.position)} {@foot})"
+    transform="translate({spot.x} {spot.foot})"
   >
     <g class="body" on.pointerdown={gesture.offer(:relay)}>
       <rect class="reach" x="-10" y={-@rise} width="20" height={@rise}/>
@@ -58,9 +61,9 @@ pub view RelayMast(frame: Frame, relay: Relay) {
       </g>
     }
     <g on.pointerdown={gesture.offer(:antenna(:relay))}><Grip rise={@rise}/></g>
-    <text class="height" y={-@rise - 35.0}>{words.metres(relay.rig.height)}</text>
-    <g class="tag" on.pointerdown={gesture.offer(:relay)}>
-      <rect x="-36" y="4" width="72" height="22" rx="11"/>
+    <text class="height" x={spot.height_x - spot.x} y={-@rise - height_lift}>{words.metres(relay.rig.height)}</text>
+    <g class="tag" transform="translate({spot.tag_x - spot.x} 0)" on.pointerdown={gesture.offer(:relay)}>
+      <rect x={-tag_width / 2.0} y="4" width={tag_width} height="22" rx="11"/>
       <path d="M-25 11l-4 4l4 4M25 11l4 4l-4 4"/>
       <text class="place" y="19.5">"Relay"</text>
     </g>

@@ -2,10 +2,10 @@
 import ../editor
 import ../rules/plan { Side }
 import ../words
+import ./captions { RelaySpot, Upright }
 import ./ends { End, RelayMast }
 import ./frame { Frame, ticks }
 import ./gesture
-import ./mark { Mark }
 import ./things { Caption, Handles, Thing }
 
 var window_width = Window.size().0
@@ -27,7 +27,10 @@ live fitted_frame = if @window_width < 640 {
 pub view SideView() {
   live frame = gesture.held_frame else @fitted_frame
   live ground = editor.plan.field.ground
-  live mark = Mark(@frame, editor.plan.oval(editor.today.tighter_end()), editor.today.clearance)
+  live mark =
+    captions.mark(@frame, editor.plan.oval(editor.today.tighter_end()), editor.today.clearance)
+  live spot = editor.plan.relay.map(relay => RelaySpot(@frame, editor.plan, relay, @mark))
+  live uprights: List<Upright> = if @spot is some(spot) { [@mark, spot.upright] } else { [@mark] }
 
   <svg
     id="side-view"
@@ -49,11 +52,13 @@ pub view SideView() {
     <polygon class="ground" points={@frame.ground_points(@ground)}/>
     <Distances frame={@frame}/>
     for end in editor.plan.hop_ends() { <Beam frame={@frame} end={end}/> }
-    for side in Side.all { <End frame={@frame} side={side}/> }
-    <TightestPoint frame={@frame}/>
-    if editor.plan.relay is some(relay) { <RelayMast frame={@frame} relay={relay}/> }
+    for side in Side.all { <End frame={@frame} side={side} spot={@spot}/> }
+    <TightestPoint frame={@frame} spot={@spot}/>
+    if editor.plan.relay is some(relay) and @spot is some(spot) {
+      <RelayMast frame={@frame} relay={relay} spot={spot}/>
+    }
     for index, obstacle in editor.plan.field.obstacles key index {
-      <Caption frame={@frame} mark={@mark} obstacle={obstacle}/>
+      <Caption frame={@frame} uprights={@uprights} obstacle={obstacle}/>
     }
     if gesture.tool == :sketch {
       for peg, level in @ground.levels key peg {
@@ -67,8 +72,9 @@ pub view SideView() {
   <p class="hint">
     <span class="instructions">
       match gesture.tool {
-        :move if editor.plan.relay is not none =>
-          "Keep both ovals clear. Drag an antenna up or down, or the relay's mast along the field."
+        :move
+          if editor.plan.relay
+            is not none => "Keep both ovals clear. Drag an antenna up or down, or the relay's mast along the field."
         :move => "Keep the oval clear. Drag an antenna up or down, or an obstacle along the field."
         :sketch => "Draw across the picture to shape the ground."
       }
@@ -99,7 +105,8 @@ view Sky(frame: Frame) {
   for metres in ticks(frame.ceiling / 100 - 1, 7) {
     y = frame.y(metres * 100)
     <line class="rule" x2={frame.width} y1={y} y2={y}/>
-    <text class="scale" x="8" y={y - 4.0}>"{metres} m"</text>
+    // Any higher, and the label would be cut off.
+    if y >= 14.0 { <text class="scale" x="8" y={y - 4.0}>"{metres} m"</text> }
   }
 }
 
@@ -131,11 +138,13 @@ view Beam(frame: Frame, end: Side) {
 
 // A gauge from the oval's underside to whatever comes nearest to it, with its reading in the
 // ground.
-view TightestPoint(frame: Frame) {
+view TightestPoint(frame: Frame, spot: RelaySpot?) {
   live clearance = editor.today.clearance
   live underside = editor.plan.oval(editor.today.tighter_end()).underside_at(@clearance.position)
   live x = frame.x(@clearance.position)
   live label_y = frame.height - frame.footer + 4.0
+  live under = @x.clamp(frame.margin + 60.0, frame.width - frame.margin - 60.0)
+  live label_x = spot?.place_reading(frame, @under, @label_y, 124.0) else @under
 
   <g class="tightest" class.blocked={not @clearance.is_clear()}>
     <path class="leader" d="M{@x} {frame.y(@underside)}V{@label_y}"/>
@@ -143,7 +152,7 @@ view TightestPoint(frame: Frame) {
       class="gauge"
       d="M{@x - 6.0} {frame.y(@underside)}h12h-6V{frame.y(@underside - @clearance.room)}h-6h12"
     />
-    <g transform="translate({@x.clamp(frame.margin + 60.0, frame.width - frame.margin - 60.0)} {@label_y})">
+    <g transform="translate({@label_x} {@label_y})">
       <rect x="-62" width="124" height="22" rx="11"/>
       <text y="15.5">{words.room(@clearance)}</text>
     </g>

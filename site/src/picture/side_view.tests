@@ -3,6 +3,7 @@ import test_tabs { BoundingBox, BrowserTab, css }
 import ../pages { open_plan }
 import ../rules/examples { Example }
 import ../rules/obstacle { Kind, Obstacle }
+import ../rules/plan { Plan }
 import ../rules/samples { flat_plan, hill_with, lopsided_plan, thing }
 
 with test_tabs
@@ -117,6 +118,60 @@ test "a caption keeps off the mark, whatever its name and wherever its obstacle 
     for day in [0, 4] {
       tab.click(css("[data-day='{day}']"))
       expect_readable_captions(tab)
+    }
+  }
+}
+
+// The masts' captions and the mark's reading are whole, and keep off each other. No obstacle's
+// caption is on the relay or on the mark.
+fn expect_readable_relay(tab: BrowserTab) {
+  drawing = tab.bounding_box(css("#side-view"))
+  labels = tab.bounding_boxes(css(".height, [data-end] .place, .tag, .tightest rect"))
+  for index, label in labels {
+    expect labels[..index].all(other => not other.overlaps(label))
+    expect drawing.x <= label.x and label.x + label.width <= drawing.x + drawing.width
+  }
+
+  expect not tab.bounding_box(css("#relay .height")).overlaps(tab.bounding_box(css(".gauge")))
+  in_the_way = tab.bounding_boxes(css("#relay :is(.mast, .antenna, .height, .tag), .gauge"))
+  for caption in tab.bounding_boxes(css(".caption")) {
+    expect in_the_way.all(other => not other.overlaps(caption))
+    expect drawing.x <= caption.x and caption.x + caption.width <= drawing.x + drawing.width
+  }
+}
+
+// A relay on flat ground, and something of a height right beside it.
+fn crowded_relay(length: Int, position: Int, height: Int) -> Plan {
+  var plan = flat_plan()
+  plan.field.set_length(length)
+  plan.add_relay()
+  plan.move_relay(position)
+  start = if position * 2 < length { position + 1 } else { position - 21 }
+  plan.field.add(Obstacle { ..thing(:stage, start, height, 1), name: "Second stage" })
+  plan
+}
+
+test "the relay's captions can be read wherever it stands, on a desk or a phone" {
+  set_time_limit(3m)
+  var example = Example.beacon.plan()
+  example.add_relay()
+  tab = open_plan(
+    each(
+      example,
+      hill_with(:truck, 184, 200, 300, (3, 3)),
+      hill_with(:marquee, 250, 270, 300, (1, none)),
+      crowded_relay(200, 100, 300),
+      crowded_relay(200, 100, 900),
+      crowded_relay(200, 180, 500),
+      crowded_relay(1000, 20, 300),
+      crowded_relay(1000, 980, 900),
+    )
+  )
+  for width in [1280, 360] {
+    tab.resize(width, 800)
+    for day in [0, 3] {
+      tab.click(css("[data-day='{day}']"))
+      expect_readable_relay(tab)
     }
   }
 }

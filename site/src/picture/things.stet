@@ -3,9 +3,9 @@ import ../editor
 import ../rules/dragging { Handle }
 import ../rules/obstacle { Obstacle }
 import ../words
+import ./captions { Upright }
 import ./frame { Frame }
 import ./gesture
-import ./mark { Mark }
 import ./scenery { Scenery }
 
 pub view Thing(frame: Frame, index: Size, obstacle: Obstacle) {
@@ -26,11 +26,11 @@ pub view Thing(frame: Frame, index: Size, obstacle: Obstacle) {
 }
 
 // Captions are drawn after all the obstacles, so that none is hidden.
-pub view Caption(frame: Frame, mark: Mark, obstacle: Obstacle) {
+pub view Caption(frame: Frame, uprights: [Upright], obstacle: Obstacle) {
   live is_there = obstacle.is_there(editor.day)
   live when = if @is_there { "" } else { words.absence(editor.plan.calendar, obstacle, editor.day) }
   live y = frame.y(editor.plan.field.ground.top_of(obstacle, obstacle.middle()))
-  live place = mark.place(frame, frame.x(obstacle.middle()), @y - 4.0, [obstacle.title(), @when])
+  live place = captions.place(frame, uprights, frame.x(obstacle.middle()), @y - 4.0, [obstacle.title(), @when])
 
   <g
     class="caption"

@@ -66,7 +66,7 @@ fn beacon() -> Plan {
   plan.office = rig(:kestrel, :tea_tray, :pole, 600, 15)
   plan.bar = rig(:kestrel, :tea_tray, :pole, 700, 20)
   plan.field.add(thing(:trees, "Copse", 70, 110, 400, 0))
-  plan.field.add(thing(:marquee, "Dance tent", 310, 345, 400, 1))
+  plan.field.add(thing(:marquee, "Yurt", 310, 345, 400, 1))
   plan.field.add(thing(:crowd, "Crowd", 355, 405, 250, 2))
   plan
 }
