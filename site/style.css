@@ -86,6 +86,12 @@ main { display: grid; grid-template-columns: minmax(0, 1fr); gap: 1.25rem; align
   .page { padding-inline: 0.6rem }
 }
 
+/* A phone has room for the relay's column only in smaller type. */
+@media (width < 28rem) {
+  #kit.relayed { padding-inline: 0.6rem }
+  #kit.relayed :is(th, td) { padding-inline: 0.2rem; font-size: 0.78rem }
+}
+
 /* The crew sheet has the drawing and the results, without the controls. */
 @media print {
   html, body { background: none }

@@ -3,8 +3,9 @@ import ./pages { enter, open_plan, saved_plan }
 import ./rules/advice
 import ./rules/kit
 import ./rules/obstacle { Kind, Obstacle }
-import ./rules/plan { Plan }
-import ./rules/samples { awkward_site, flat_plan, thing }
+import ./rules/plan { Plan, Station }
+import ./rules/rig { Rig }
+import ./rules/samples { awkward_site, flat_plan, relayed_hill, thing }
 import ./rules/verdict { assess }
 
 with test_tabs
@@ -88,10 +89,26 @@ test "every panel fits a phone" {
   expect tab.attribute(css("#side-view"), "viewBox") == "0 0 520 420"
 }
 
+test "a relay's panel, card and column fit a phone, even with the longest figures" {
+  var plan = relayed_hill()
+  for station in [Station.end(:office), :relay, :end(:bar)] {
+    plan.rig_at(station) =
+      Rig.build(:swift, :cymbal, :tower, 1800, :glowworm, 230) else panic("it fits")
+  }
+
+  tab = open_plan(plan)
+  tab.resize(360, 740)
+  tab.click(role(:tab, "Relay"))
+  expect not tab.overflows_horizontally(css("html"))
+  expect not tab.overflows_horizontally(css(".sidebar [role=tablist]"))
+  (card, table) = (tab.bounding_box(css("#kit")), tab.bounding_box(css("#kit table")))
+  expect table.x + table.width <= card.x + card.width
+}
+
 test "any plan can be shown, and is stamped as the rules judge it" (plan: Plan) {
   set_time_limit(5m)
   tab = open_plan(plan)
-  for panel in ["Site", "Obstacles", "Bar"] { tab.click(role(:tab, panel)) }
+  for panel in ["Site", "Obstacles", "Relay", "Bar"] { tab.click(role(:tab, panel)) }
   expect (tab.texts(css(".stamp")) == ["Approved"]) == assess(plan).is_approved()
   expect tab.count(css("#speeds tbody tr")) == plan.calendar.day_count
   expect tab.count(css(".thing")) == plan.field.obstacles.size
@@ -142,6 +159,8 @@ test "the largest plan can be shown and refitted" {
     })
   }
 
+  // The obstacles reach to 939 m, so that a relay has to stand beyond them.
+  if each(false, true) { plan.add_relay() }
   tab = open_plan(plan)
   tab.click("Find the cheapest kit")
   expect tab.texts(css(".stamp")) == ["Approved"]
@@ -150,4 +169,11 @@ test "the largest plan can be shown and refitted" {
 test "random use never breaks the page" {
   set_time_limit(2m)
   open_tab("/").run_random_steps(60)
+}
+
+test "nor does random use of a plan with a relay" {
+  set_time_limit(2m)
+  tab = open_plan(relayed_hill())
+  tab.click(role(:tab, "Relay"))
+  tab.run_random_steps(60)
 }

@@ -150,6 +150,19 @@ test "the drawing stays where it is as the warning comes and goes" {
   }
 }
 
+test "nor does it move for a relay's longest reason" {
+  var plan = Plan { ..hill_with(:crowd, 380, 400, 200, (0, none)), need: 60 }
+  plan.field.add(Obstacle { ..thing(:trees, 201, 50, 4), name: "WORLD MUSIC MAIN MARQUEE" })
+  plan.calendar.day_count = 14
+  tab = open_plan(plan)
+  tab.resize(1248, 1400)
+  tab.click(role(:tab, "Relay"))
+  drawing = tab.bounding_box(css("#side-view"))
+  enter(tab, "From office", "201")
+  expect tab.has_text(css(".findings"), "and the hops take turns. WORLD MUSIC MAIN MARQUEE covers")
+  expect tab.bounding_box(css("#side-view")).y == drawing.y
+}
+
 // Presses the button, and returns what the page says about it.
 fn search(tab: BrowserTab) -> Text {
   tab.click("Find the cheapest kit")

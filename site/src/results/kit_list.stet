@@ -46,7 +46,7 @@ pub view KitList() {
 
   live table = data_table.table(@rows, row => row.part, @columns)
 
-  <section id="kit" class="sheet report">
+  <section id="kit" class="sheet report" class.relayed={@plan.relay is not none}>
     <header>
       <h2>"Kit list"</h2>
       <p>
