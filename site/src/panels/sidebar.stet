@@ -12,7 +12,7 @@ table title(panel: Panel) -> Str {
   :site         => "Site"
   :obstacles    => "Obstacles"
   :end(:office) => "Office"
-  :relay => "Relay"
+  :relay        => "Relay"
   :end(:bar)    => "Bar"
 }
 

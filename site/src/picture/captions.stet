@@ -32,7 +32,13 @@ pub fn mark(frame: Frame, oval: Oval, clearance: Clearance) -> Upright {
 
 // A caption is centred on `x`, and reaches down to `bottom`. If an upright would cross it, it goes
 // beside that: on the nearer side, unless it would run off the drawing there.
-pub fn place(frame: Frame, uprights: [Upright], x: F64, bottom: F64, lines: [Text]) -> (F64, Anchor) {
+pub fn place(
+  frame: Frame,
+  uprights: [Upright],
+  x: F64,
+  bottom: F64,
+  lines: [Text],
+) -> (F64, Anchor) {
   width = F64(lines.map(line => width_of(line)).max() else 0)
   middle = clear_of(frame, uprights.filter(it => it.top <= bottom), x, width)
   if middle == x { return (x, :middle) }

@@ -34,7 +34,9 @@ pub view End(frame: Frame, side: Side, spot: RelaySpot?) {
       </g>
     </g>
     <Grip rise={@rise}/>
-    <text class="height" class.nudged={@nudge > 0.0} x={-@nudge * @facing} y={-@rise - height_lift}>{@height}</text>
+    <text class="height" class.nudged={@nudge > 0.0} x={-@nudge * @facing} y={-@rise - height_lift}>
+      {@height}
+    </text>
     <text class="place" x={-46.0 * @facing * @size} y="18">{side.label}</text>
   </g>
 }
@@ -61,8 +63,14 @@ pub view RelayMast(frame: Frame, relay: Relay, spot: RelaySpot) {
       </g>
     }
     <g on.pointerdown={gesture.offer(:antenna(:relay))}><Grip rise={@rise}/></g>
-    <text class="height" x={spot.height_x - spot.x} y={-@rise - height_lift}>{words.metres(relay.rig.height)}</text>
-    <g class="tag" transform="translate({spot.tag_x - spot.x} 0)" on.pointerdown={gesture.offer(:relay)}>
+    <text class="height" x={spot.height_x - spot.x} y={-@rise - height_lift}>
+      {words.metres(relay.rig.height)}
+    </text>
+    <g
+      class="tag"
+      transform="translate({spot.tag_x - spot.x} 0)"
+      on.pointerdown={gesture.offer(:relay)}
+    >
       <rect x={-tag_width / 2.0} y="4" width={tag_width} height="22" rx="11"/>
       <path d="M-25 11l-4 4l4 4M25 11l4 4l-4 4"/>
       <text class="place" y="19.5">"Relay"</text>

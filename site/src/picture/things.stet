@@ -30,7 +30,8 @@ pub view Caption(frame: Frame, uprights: [Upright], obstacle: Obstacle) {
   live is_there = obstacle.is_there(editor.day)
   live when = if @is_there { "" } else { words.absence(editor.plan.calendar, obstacle, editor.day) }
   live y = frame.y(editor.plan.field.ground.top_of(obstacle, obstacle.middle()))
-  live place = captions.place(frame, uprights, frame.x(obstacle.middle()), @y - 4.0, [obstacle.title(), @when])
+  live place =
+    captions.place(frame, uprights, frame.x(obstacle.middle()), @y - 4.0, [obstacle.title(), @when])
 
   <g
     class="caption"

@@ -1,7 +1,11 @@
 // Searches for mast heights and kit. A search only proposes, and the verdict has the last word.
+import ./calendar { Day }
 import ./catalog { Antenna, Band, Cable, Mast, Radio }
 import ./clearance
+import ./field { Field }
+import ./hop { Hop }
 import ./kit
+import ./obstacle { Position }
 import ./oval { Oval }
 import ./plan { Need, Plan, Side }
 import ./relay { Relay }
@@ -67,15 +71,12 @@ fn cheapest_leaving(plan: Plan, room: Int) -> Plan? {
   claim if result is some(found) { is_refit_of(plan, found) and leaves_every_day(found, room) }
 
   relay = plan.relay else return cheapest_direct(plan, room)
-  relay_search
-    .proposals(plan, relay, room)
-    .sorted_by(candidate => candidate.price())
-    .first_where(candidate => assess(candidate).is_approved())
+  relay_search.cheapest_leaving(plan, relay, room)
 }
 
 // The same, for a link with no relay.
 fn cheapest_direct(plan: Plan, room: Int) -> Plan? {
-  require plan.relay is none
+  proved require plan.relay is none
 
   claim if result is some(found) { is_refit_of(plan, found) and leaves_every_day(found, room) }
 
@@ -91,7 +92,14 @@ fn cheapest_direct(plan: Plan, room: Int) -> Plan? {
   proposals = Band.all.flat_map(band => proposals_on(plan, band, room))
   for (office, bar) in proposals.sorted_by(price_of_pair) {
     candidate = Plan { ..plan, office, bar }
-    proof agrees_with_verdict(candidate, :office, room)
+    prove any band: Band {
+      suits(plan, (office, bar), band, room)
+        and office.radio.band == band
+        and bar.radio.band == band
+    }
+
+    prove is_same_site(plan, candidate) and has_room(plan, candidate, room)
+    proof room_is_left(plan, candidate, room)
     if assess(candidate).is_approved() { return candidate }
   }
 
@@ -125,17 +133,45 @@ spec fn suits(plan: Plan, rigs: (Rig, Rig), band: Band, room: Int) -> Bool {
 // Once the oval is clear, height makes no difference to speed. So a band's cheapest masts can be
 // found first, and then tried with each choice of radios and antennas.
 fn proposals_on(plan: Plan, band: Band, room: Int) -> List<(Rig, Rig)> {
+  proved require plan.relay is none
+
   claim every rigs in result { suits(plan, rigs, band, room) }
   claim every rigs in result { rigs.0.radio.band == band and rigs.1.radio.band == band }
 
   (office, bar) = cheapest_masts(plan, band, room) else return []
-  equipped(office, band).flat_map(near => equipped(bar, band).map(far => (near, far)))
+  equipped_pairs(office, bar, band)
+}
+
+// Two masts and cables, with each choice of radios and antennas on a band.
+pub fn equipped_pairs(office: Rig, bar: Rig, band: Band) -> List<(Rig, Rig)> {
+  claim every (near, far) in result {
+    is_equipped(office, near, band) and is_equipped(bar, far, band)
+  }
+
+  claim every near in equipped(office, band) {
+    every far in equipped(bar, band) { result.has((near, far)) }
+  }
+
+  pairs(equipped(office, band), equipped(bar, band))
+}
+
+// Each item of one list with each item of another.
+pub fn pairs<T: Copy + Equal>(firsts: [T], seconds: [T]) -> List<(T, T)> {
+  claim every (first, second) in result { firsts.has(first) and seconds.has(second) }
+  claim every first in firsts {
+    every second in seconds { result.has((first, second)) }
+  }
+
+  firsts.flat_map(first => seconds.map(second => (first, second)))
+}
+
+// The same mast and cable, with a radio on a band.
+pub spec fn is_equipped(rig: Rig, other: Rig, band: Band) -> Bool {
+  other == rig.carrying(other.radio, other.antenna) and other.radio.band == band
 }
 
 pub fn equipped(rig: Rig, band: Band) -> List<Rig> {
-  claim every other in result {
-    other == rig.carrying(other.radio, other.antenna) and other.radio.band == band
-  }
+  claim every other in result { is_equipped(rig, other, band) }
 
   claim every radio: Radio {
     every antenna: Antenna {
@@ -149,12 +185,19 @@ pub fn equipped(rig: Rig, band: Band) -> List<Rig> {
 }
 
 fn cheapest_masts(plan: Plan, band: Band, room: Int) -> (Rig, Rig)? {
+  proved require plan.relay is none
+
   claim if result is some(rigs) { suits(plan, rigs, band, room) }
 
   pairs = heights(50).filter_map(height => {
     oval = Oval { ..plan.oval(:office), band, office: plan.foot_of(:office) + height }
     bar_height = try lowest_for(plan, oval, :bar, 50, room)
-    some((try cheapest_rig(plan.office, plan.need, height), try cheapest_rig(plan.bar, plan.need, bar_height)))
+    some(
+      (
+        try cheapest_rig(plan.office, plan.need, height),
+        try cheapest_rig(plan.bar, plan.need, bar_height),
+      )
+    )
   })
 
   pairs.min_by(price_of_pair)
@@ -187,18 +230,18 @@ pub fn lowest_for(plan: Plan, oval: Oval, side: Side, step: Int, room: Int) -> M
   require step > 0
 
   claim never panics
+  claim if result is some(height) { always_leaves(plan, moved(plan, oval, side, height), room) }
 
   choices = heights(step)
   choices.get(choices.partition_point(height => {
-    elevation = plan.foot_of(side) + height
-    moved = if side == :office {
-      Oval { ..oval, office: elevation }
-    } else {
-      Oval { ..oval, bar: elevation }
-    }
-
-    not always_leaves(plan, moved, room)
+    not always_leaves(plan, moved(plan, oval, side, height), room)
   }))
+}
+
+// The same oval, with one end's antenna at another height.
+pub fn moved(plan: Plan, oval: Oval, side: Side, height: MastHeight) -> Oval {
+  elevation = plan.foot_of(side) + height
+  if side == :office { Oval { ..oval, office: elevation } } else { Oval { ..oval, bar: elevation } }
 }
 
 // Whether there's this much room under the oval on every day.
@@ -236,6 +279,40 @@ proof fn agrees_with_verdict(plan: Plan, end: Side, room: Int) {
     if leaves_on(plan.field, plan.oval(end), obstacle.arrives, room) {
       clearance.leaves_over(plan.oval(end), plan.field.ground, obstacle, room)
     }
+  }
+}
+
+// Both of another kit's ovals would have this much room on this site.
+pub spec fn has_room(plan: Plan, other: Plan, room: Int) -> Bool {
+  always_leaves(plan, other.oval(:office), room) and always_leaves(plan, other.oval(:bar), room)
+}
+
+pub proof fn room_is_left(plan: Plan, other: Plan, room: Int) {
+  require other.field == plan.field and other.calendar == plan.calendar
+
+  claim has_room(plan, other, room) == leaves_every_day(other, room)
+
+  agrees_with_verdict(other, :office, room)
+  agrees_with_verdict(other, :bar, room)
+  prove always_leaves(plan, other.oval(:office), room)
+    == always_leaves(other, other.oval(:office), room)
+  prove always_leaves(plan, other.oval(:bar), room) == always_leaves(other, other.oval(:bar), room)
+}
+
+// Ovals that have any room at all are clear.
+pub proof fn room_means_clear(plan: Plan, room: Int) {
+  require room >= 0 and leaves_every_day(plan, room)
+
+  claim every day in 0..plan.calendar.day_count {
+    is_clear_on(plan.field, plan.oval(:office), day)
+      and is_clear_on(plan.field, plan.oval(:bar), day)
+  }
+
+  prove every day in 0..plan.calendar.day_count {
+    is_clear_on(plan.field, plan.oval(:office), day)
+      and is_clear_on(plan.field, plan.oval(:bar), day)
+  } by {
+    prove verdict.link_leaves_on(plan, day, room)
   }
 }
 
@@ -309,6 +386,7 @@ pub proof fn search_misses_nothing(plan: Plan, rival: Plan) {
   }
 
   verdict.clear_means_leaving_zero(rival.field, rival.oval(:office))
+  verdict.clear_means_leaving_zero(rival.field, rival.oval(:bar))
   search_matches(plan, rival, 0)
   if leaves_every_day(rival, 50) {
     // Then the first search, for a kit with headroom, finds one.
@@ -317,50 +395,77 @@ pub proof fn search_misses_nothing(plan: Plan, rival: Plan) {
   }
 }
 
-// One of the proposals has the rival's radios and antennas, on masts that leave as much room.
 proof fn search_matches(plan: Plan, rival: Plan, room: Int) {
   require room >= 0 and is_refit_of(plan, rival) and leaves_every_day(rival, room)
 
   claim cheapest_leaving(plan, room) is not none
 
+  match plan.relay {
+    some(relay) => relay_search.search_matches(plan, relay, rival, room)
+    none => direct_search_matches(plan, rival, room)
+  }
+}
+
+// One of the proposals has the rival's radios and antennas, on masts that leave as much room.
+proof fn direct_search_matches(plan: Plan, rival: Plan, room: Int) {
+  require plan.relay is none
+  require room >= 0 and is_refit_of(plan, rival) and leaves_every_day(rival, room)
+
+  claim cheapest_direct(plan, room) is not none
+
   spec band = rival.office.radio.band
-  agrees_with_verdict(rival, :office, room)
+  prove works_on(rival, 0)
+  prove rival.relay is none and rival.bar.radio.band == band
+  room_is_left(plan, rival, room)
   masts_are_found(plan, rival, room)
   if cheapest_masts(plan, band, room) is some((office, bar)) {
     spec near = office.carrying(rival.office.radio, rival.office.antenna)
     spec far = bar.carrying(rival.bar.radio, rival.bar.antenna)
     spec candidate = Plan { ..plan, office: near, bar: far }
     prove equipped(office, band).has(near) and equipped(bar, band).has(far)
+    prove equipped_pairs(office, bar, band).has((near, far))
     prove proposals_on(plan, band, room).has((near, far))
+    room_is_left(plan, candidate, room)
     works_as_well(rival, candidate, room)
   }
+}
+
+// The same radios and antennas, on other masts and with cables that carry the speed that's needed.
+pub spec fn is_as_fast(hop: Hop, other: Hop, need: Int) -> Bool {
+  (other.start, other.length, other.takes_turns) == (hop.start, hop.length, hop.takes_turns)
+    and (other.office.radio, other.office.antenna) == (hop.office.radio, hop.office.antenna)
+    and (other.bar.radio, other.bar.antenna) == (hop.bar.radio, hop.bar.antenna)
+    and min(other.office.cable.speed, other.bar.cable.speed) >= need
+}
+
+pub proof fn stays_fast(field: Field, hop: Hop, other: Hop, from: Side, day: Day, need: Need) {
+  require is_as_fast(hop, other, need) and signal.speed(field, hop, from, day, 0) >= need
+
+  claim signal.speed(field, other, from, day, 0) >= need
 }
 
 // With the same radios and antennas, other masts and cables work too, if they leave room and are
 // fast enough.
 proof fn works_as_well(rival: Plan, candidate: Plan, room: Int) {
-  require is_refit_of(candidate, rival) and rival.hop(:office).shares_band()
-  require every side: Side {
-    candidate.rig(side).radio == rival.rig(side).radio
-      and candidate.rig(side).antenna == rival.rig(side).antenna
-  }
-
-  require room >= 0
-    and suits(candidate, (candidate.office, candidate.bar), rival.office.radio.band, room)
+  require rival.relay is none and candidate.relay is none and is_refit_of(candidate, rival)
+  require is_as_fast(rival.hop(:office), candidate.hop(:office), rival.need)
+  require room >= 0 and leaves_every_day(candidate, room)
 
   claim assess(candidate).is_approved()
 
-  agrees_with_verdict(candidate, :office, 0)
-  verdict.clear_means_leaving_zero(candidate.field, candidate.oval(:office))
-  prove always_leaves(candidate, candidate.oval(:office), 0)
+  room_means_clear(candidate, room)
+  prove candidate.hop(:bar) == candidate.hop(:office)
   prove every day in 0..candidate.calendar.day_count { works_on(candidate, day) } by {
-    prove works_on(rival, day) and is_clear_on(candidate.field, candidate.oval(:office), day)
+    prove works_on(rival, day)
+    stays_fast(rival.field, rival.hop(:office), candidate.hop(:office), :office, day, rival.need)
+    stays_fast(rival.field, rival.hop(:office), candidate.hop(:office), :bar, day, rival.need)
   }
 }
 
 // A mast and a cable that reach a height also reach the next half metre.
 proof fn masts_are_found(plan: Plan, rival: Plan, room: Int) {
-  require is_refit_of(plan, rival) and rival.hop(:office).shares_band()
+  require plan.relay is none and rival.relay is none and is_same_site(plan, rival)
+  require rival.office.radio.band == rival.bar.radio.band
   require always_leaves(plan, rival.oval(:office), room)
   require rival.office.cable.speed >= plan.need and rival.bar.cable.speed >= plan.need
 
@@ -368,44 +473,68 @@ proof fn masts_are_found(plan: Plan, rival: Plan, room: Int) {
 
   spec height = rival.office.height.round_up(50)
   spec bar_height = rival.bar.height.round_up(50)
-  spec oval = Oval { ..rival.oval(:office), office: plan.foot_of(:office) + height }
+  spec band = rival.office.radio.band
+  spec oval = Oval { ..plan.oval(:office), band, office: plan.foot_of(:office) + height }
   prove heights(50)[(height - lowest_height) / 50] == height
-  lowest_is_found(plan, oval, bar_height, rival.oval(:office), room)
-  rig_is_found(plan, :office, rival.office, height)
+  lowest_is_found(plan, oval, :bar, bar_height, rival.oval(:office), room)
+  rig_is_found(plan.office, plan.need, rival.office, height)
   if lowest_for(plan, oval, :bar, 50, room) is some(lowest) {
-    rig_is_found(plan, :bar, rival.bar, lowest)
+    rig_is_found(plan.bar, plan.need, rival.bar, lowest)
   }
 }
 
-proof fn rig_is_found(plan: Plan, side: Side, like: Rig, height: MastHeight) {
-  require like.ground_run == plan.rig(side).ground_run and like.cable.speed >= plan.need
+pub proof fn rig_is_found(now: Rig, need: Need, like: Rig, height: MastHeight) {
+  require like.ground_run == now.ground_run and like.cable.speed >= need
   require height <= like.highest()
 
-  claim cheapest_rig(plan.rig(side), plan.need, height) is not none
+  claim cheapest_rig(now, need, height) is not none
 }
 
-proof fn lowest_is_found(plan: Plan, oval: Oval, height: MastHeight, known: Oval, room: Int) {
-  require oval.length == plan.length() and height % 50 == 0
-  require known.length == oval.length and known.band == oval.band
-  require known.office <= oval.office and known.bar <= plan.foot_of(:bar) + height
+// Two ovals over the same stretch, where `high` is no fatter and has neither antenna lower.
+pub spec fn is_above(high: Oval, low: Oval) -> Bool {
+  high.start == low.start
+    and high.length == low.length
+    and high.band.wavelength <= low.band.wavelength
+    and high.office >= low.office
+    and high.bar >= low.bar
+}
+
+pub proof fn lowest_is_found(
+  plan: Plan,
+  oval: Oval,
+  side: Side,
+  height: MastHeight,
+  known: Oval,
+  room: Int,
+) {
+  require height % 50 == 0 and is_above(moved(plan, oval, side, height), known)
   require always_leaves(plan, known, room)
 
-  claim lowest_for(plan, oval, :bar, 50, room) is some(lowest) and lowest <= height
+  claim lowest_for(plan, oval, side, 50, room) is some(lowest) and lowest <= height
 
   prove heights(50)[(height - lowest_height) / 50] == height
   prove every higher in height..=highest_height {
-    always_leaves(plan, Oval { ..oval, bar: plan.foot_of(:bar) + higher }, room)
+    always_leaves(plan, moved(plan, oval, side, higher), room)
   } by {
-    raising_keeps_room(plan, known, Oval { ..oval, bar: plan.foot_of(:bar) + higher }, room)
+    raising_keeps_room(plan, known, moved(plan, oval, side, higher), room)
   }
 }
 
-proof fn raising_keeps_room(plan: Plan, low: Oval, high: Oval, room: Int) {
-  require low.length == plan.length() and high.length == low.length and high.band == low.band
-  require low.office <= high.office and low.bar <= high.bar
-  require always_leaves(plan, low, room)
+pub proof fn raising_keeps_room(plan: Plan, low: Oval, high: Oval, room: Int) {
+  require is_above(high, low) and always_leaves(plan, low, room)
 
   claim always_leaves(plan, high, room)
 
-  prove every at in 0..=low.length { low.underside_at(at) <= high.underside_at(at) }
+  prove every at in low.start..=low.end() { low.underside_at(at) <= high.underside_at(at) } by {
+    underside_rises(low, high, at)
+  }
+}
+
+proof fn underside_rises(low: Oval, high: Oval, at: Position) {
+  require is_above(high, low) and low.start <= at <= low.end()
+
+  claim low.underside_at(at) <= high.underside_at(at)
+
+  prove low.sight_at(at) <= high.sight_at(at)
+  prove high.radius_at(at) <= low.radius_at(at)
 }

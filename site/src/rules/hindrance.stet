@@ -28,7 +28,8 @@ pub fn hindrance(plan: Plan) -> Hindrance {
   }
 
   best = clearest(plan)
-  if Side.all.all(end => always_leaves(best, best.oval(end), 0)) {
+  proof advice.room_is_left(plan, best, 0)
+  if always_leaves(plan, best.oval(:office), 0) and always_leaves(plan, best.oval(:bar), 0) {
     :too_slow
   } else {
     :no_masts_clear
@@ -51,4 +52,23 @@ fn clearest(plan: Plan) -> Plan {
 fn tallest(rig: Rig) -> Rig {
   height = min(Mast.tower.reach, (Cable.glowworm.limit - rig.ground_run - slack) * 100)
   Rig.build(:swift, rig.antenna, :tower, height, :glowworm, rig.ground_run) else panic("it fits")
+}
+
+// What must never happen to the technician: they're told that no masts can clear, when some can, or
+// are told to ask for less speed, when no kit clears at all.
+pub proof fn masts_are_blamed_fairly(plan: Plan, rival: Plan) {
+  require is_same_site(plan, rival)
+
+  claim if hindrance(plan) == :no_masts_clear { not leaves_every_day(rival, 0) }
+  claim if hindrance(plan) == :too_slow {
+    is_same_site(plan, clearest(plan)) and leaves_every_day(clearest(plan), 0)
+  }
+
+  spec best = clearest(plan)
+  advice.room_is_left(plan, rival, 0)
+  advice.room_is_left(plan, best, 0)
+  if leaves_every_day(rival, 0) {
+    advice.raising_keeps_room(plan, rival.oval(:office), best.oval(:office), 0)
+    advice.raising_keeps_room(plan, rival.oval(:bar), best.oval(:bar), 0)
+  }
 }

@@ -5,8 +5,8 @@ import ./oval { Elevation, Oval, Span }
 import ./plan { Side }
 import ./rig { Rig }
 
-// `office` and `bar` are the rigs on the office's side of it and on the bar's, and either may be the
-// relay's. It `takes_turns` if it shares the air with another hop.
+// `office` and `bar` are the rigs on the office's side of it and on the bar's, and either may be
+// the relay's. It `takes_turns` if it shares the air with another hop.
 pub data Hop { start: Position, length: Span, office: Rig, bar: Rig, takes_turns: Bool }
   where start + length <= longest_field
 
