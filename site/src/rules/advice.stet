@@ -82,28 +82,23 @@ fn cheapest_direct(plan: Plan, room: Int) -> Plan? {
 
   // It gives up only once every proposal has been turned down.
   claim if result is none {
-    every band: Band {
-      proposals_on(plan, band, room) returns _ and every rigs in proposals_on(plan, band, room) {
-        not assess(Plan { ..plan, office: rigs.0, bar: rigs.1 }).is_approved()
-      }
-    }
+    proposals(plan, room) returns _
+      and every rigs in proposals(plan, room) { not assess(with_ends(plan, rigs)).is_approved() }
   }
 
-  proposals = Band.all.flat_map(band => proposals_on(plan, band, room))
-  for (office, bar) in proposals.sorted_by(price_of_pair) {
-    candidate = Plan { ..plan, office, bar }
-    prove any band: Band {
-      suits(plan, (office, bar), band, room)
-        and office.radio.band == band
-        and bar.radio.band == band
-    }
-
-    prove is_same_site(plan, candidate) and has_room(plan, candidate, room)
-    proof room_is_left(plan, candidate, room)
+  for rigs in proposals(plan, room).sorted_by(price_of_pair) {
+    candidate = with_ends(plan, rigs)
+    proof suiting_leaves_room(plan, rigs, room)
     if assess(candidate).is_approved() { return candidate }
   }
 
   none
+}
+
+fn with_ends(plan: Plan, rigs: (Rig, Rig)) -> Plan {
+  claim never panics
+
+  Plan { ..plan, office: rigs.0, bar: rigs.1 }
 }
 
 // Whether a kit that the search found should replace the technician's own.
@@ -128,6 +123,23 @@ spec fn suits(plan: Plan, rigs: (Rig, Rig), band: Band, room: Int) -> Bool {
   keeps_sockets(plan, rigs)
     and min(rigs.0.cable.speed, rigs.1.cable.speed) >= plan.need
     and always_leaves(plan, Oval { length: plan.length(), office, bar, band }, room)
+}
+
+fn proposals(plan: Plan, room: Int) -> List<(Rig, Rig)> {
+  proved require plan.relay is none
+
+  claim every rigs in result {
+    rigs.0.radio.band == rigs.1.radio.band and suits(plan, rigs, rigs.0.radio.band, room)
+  }
+
+  claim every band: Band {
+    proposals_on(plan, band, room) returns _
+      and every rigs in proposals_on(plan, band, room) { result.has(rigs) }
+  }
+
+  var found = List<(Rig, Rig)>()
+  for band in Band.all { found += proposals_on(plan, band, room) }
+  found
 }
 
 // Once the oval is clear, height makes no difference to speed. So a band's cheapest masts can be
@@ -299,6 +311,15 @@ pub proof fn room_is_left(plan: Plan, other: Plan, room: Int) {
   prove always_leaves(plan, other.oval(:bar), room) == always_leaves(other, other.oval(:bar), room)
 }
 
+proof fn suiting_leaves_room(plan: Plan, rigs: (Rig, Rig), room: Int) {
+  require plan.relay is none and rigs.0.radio.band == rigs.1.radio.band
+  require suits(plan, rigs, rigs.0.radio.band, room)
+
+  claim is_same_site(plan, with_ends(plan, rigs)) and leaves_every_day(with_ends(plan, rigs), room)
+
+  room_is_left(plan, with_ends(plan, rigs), room)
+}
+
 // Ovals that have any room at all are clear.
 pub proof fn room_means_clear(plan: Plan, room: Int) {
   require room >= 0 and leaves_every_day(plan, room)
@@ -421,12 +442,15 @@ proof fn direct_search_matches(plan: Plan, rival: Plan, room: Int) {
   if cheapest_masts(plan, band, room) is some((office, bar)) {
     spec near = office.carrying(rival.office.radio, rival.office.antenna)
     spec far = bar.carrying(rival.bar.radio, rival.bar.antenna)
-    spec candidate = Plan { ..plan, office: near, bar: far }
+    spec candidate = with_ends(plan, (near, far))
     prove equipped(office, band).has(near) and equipped(bar, band).has(far)
     prove equipped_pairs(office, bar, band).has((near, far))
     prove proposals_on(plan, band, room).has((near, far))
-    room_is_left(plan, candidate, room)
+    suiting_leaves_room(plan, (near, far), room)
     works_as_well(rival, candidate, room)
+
+    // Without this, only the longer search finds the proof.
+    prove if cheapest_direct(plan, room) is none { proposals(plan, room).has((near, far)) }
   }
 }
 
