@@ -306,9 +306,6 @@ pub proof fn room_is_left(plan: Plan, other: Plan, room: Int) {
 
   agrees_with_verdict(other, :office, room)
   agrees_with_verdict(other, :bar, room)
-  prove always_leaves(plan, other.oval(:office), room)
-    == always_leaves(other, other.oval(:office), room)
-  prove always_leaves(plan, other.oval(:bar), room) == always_leaves(other, other.oval(:bar), room)
 }
 
 proof fn suiting_leaves_room(plan: Plan, rigs: (Rig, Rig), room: Int) {
@@ -316,8 +313,6 @@ proof fn suiting_leaves_room(plan: Plan, rigs: (Rig, Rig), room: Int) {
   require suits(plan, rigs, rigs.0.radio.band, room)
 
   claim is_same_site(plan, with_ends(plan, rigs)) and leaves_every_day(with_ends(plan, rigs), room)
-
-  room_is_left(plan, with_ends(plan, rigs), room)
 }
 
 // Ovals that have any room at all are clear.
@@ -436,7 +431,6 @@ proof fn direct_search_matches(plan: Plan, rival: Plan, room: Int) {
 
   spec band = rival.office.radio.band
   prove works_on(rival, 0)
-  prove rival.relay is none and rival.bar.radio.band == band
   room_is_left(plan, rival, room)
   masts_are_found(plan, rival, room)
   if cheapest_masts(plan, band, room) is some((office, bar)) {
@@ -444,7 +438,6 @@ proof fn direct_search_matches(plan: Plan, rival: Plan, room: Int) {
     spec far = bar.carrying(rival.bar.radio, rival.bar.antenna)
     spec candidate = with_ends(plan, (near, far))
     prove equipped(office, band).has(near) and equipped(bar, band).has(far)
-    prove equipped_pairs(office, bar, band).has((near, far))
     prove proposals_on(plan, band, room).has((near, far))
     suiting_leaves_room(plan, (near, far), room)
     works_as_well(rival, candidate, room)
@@ -455,14 +448,14 @@ proof fn direct_search_matches(plan: Plan, rival: Plan, room: Int) {
 }
 
 // The same radios and antennas, on other masts and with cables that carry the speed that's needed.
-pub spec fn is_as_fast(hop: Hop, other: Hop, need: Int) -> Bool {
+spec fn is_as_fast(hop: Hop, other: Hop, need: Int) -> Bool {
   (other.start, other.length, other.takes_turns) == (hop.start, hop.length, hop.takes_turns)
     and (other.office.radio, other.office.antenna) == (hop.office.radio, hop.office.antenna)
     and (other.bar.radio, other.bar.antenna) == (hop.bar.radio, hop.bar.antenna)
     and min(other.office.cable.speed, other.bar.cable.speed) >= need
 }
 
-pub proof fn stays_fast(field: Field, hop: Hop, other: Hop, from: Side, day: Day, need: Need) {
+proof fn stays_fast(field: Field, hop: Hop, other: Hop, from: Side, day: Day, need: Need) {
   require is_as_fast(hop, other, need) and signal.speed(field, hop, from, day, 0) >= need
 
   claim signal.speed(field, other, from, day, 0) >= need
@@ -482,6 +475,8 @@ proof fn works_as_well(rival: Plan, candidate: Plan, room: Int) {
   prove every day in 0..candidate.calendar.day_count { works_on(candidate, day) } by {
     prove works_on(rival, day)
     stays_fast(rival.field, rival.hop(:office), candidate.hop(:office), :office, day, rival.need)
+
+    // The other direction stays fast for the same reason.
     stays_fast(rival.field, rival.hop(:office), candidate.hop(:office), :bar, day, rival.need)
   }
 }

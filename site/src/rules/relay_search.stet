@@ -222,11 +222,11 @@ pub proof fn search_matches(plan: Plan, relay: Relay, rival: Plan, room: Int) {
   if cheapest_on(relay, all_masts(plan, relay, room), near, far) is some(masts) {
     prove masts.suit(plan, relay, room)
     radios_are_found(plan, rival.hop(:office), masts.hop(plan, :office), near)
+
+    // The bar's hop is fitted by itself, in the same way.
     radios_are_found(plan, rival.hop(:bar), masts.hop(plan, :bar), far)
     prove with_radios(plan, relay, masts) is not none
-    prove proposal_on(plan, relay, all_masts(plan, relay, room), near, far) is not none
     if cheapest_leaving(plan, relay, room) is none {
-      prove proposals(plan, relay, room).size > 0
       sound_is_approved(plan, rival, proposals(plan, relay, room)[0], room)
     }
   }
@@ -242,8 +242,6 @@ proof fn rival_is_fast(plan: Plan, rival: Plan) {
 
   claim is_always_fast(plan, rival.hop(:office)) and is_always_fast(plan, rival.hop(:bar))
   claim is_matched(rival.hop(:office), plan.need) and is_matched(rival.hop(:bar), plan.need)
-
-  prove works_on(rival, 0)
 }
 
 proof fn sound_is_approved(plan: Plan, rival: Plan, candidate: Plan, room: Int) {
@@ -251,10 +249,8 @@ proof fn sound_is_approved(plan: Plan, rival: Plan, candidate: Plan, room: Int) 
 
   claim assess(candidate).is_approved()
 
-  advice.room_is_left(plan, candidate, room)
   advice.room_means_clear(candidate, room)
   prove every day in 0..plan.calendar.day_count { works_on(candidate, day) } by {
-    prove works_on(rival, day)
     prove not verdict.is_covered_on(candidate, day)
   }
 }
@@ -276,12 +272,7 @@ proof fn radios_are_found(plan: Plan, known: Hop, hop: Hop, band: Band) {
   prove every day in 0..plan.calendar.day_count {
     signal.speed(plan.field, fitted, :office, day, 0) >= plan.need
       and signal.speed(plan.field, fitted, :bar, day, 0) >= plan.need
-  } by {
-    advice.stays_fast(plan.field, known, fitted, :office, day, plan.need)
-    advice.stays_fast(plan.field, known, fitted, :bar, day, plan.need)
   }
-
-  prove is_always_fast(plan, fitted)
 }
 
 // The rival's masts and cables also reach the next half metre, at the relay and at each end.
@@ -304,7 +295,6 @@ proof fn masts_are_found(plan: Plan, relay: Relay, rival: Plan, room: Int) {
       and cheapest_leg(plan, :office, near, elevation, room) is some(office)
       and cheapest_leg(plan, :bar, far, elevation, room) is some(bar) {
     spec (offices, bars) = (legs(plan, :office, elevation, room), legs(plan, :bar, elevation, room))
-    prove offices.has(office) and bars.has(bar)
     prove advice.pairs(offices, bars).has((office, bar))
     prove masts_at(plan, relay, height, room).has(Masts { office, relay: rig, bar })
     prove all_masts(plan, relay, room).has(Masts { office, relay: rig, bar })
