@@ -139,7 +139,7 @@ fn measure(
 }
 
 fn at_point(oval: Oval, position: Position, top: Int) -> Clearance {
-  require oval.start <= position <= oval.end()
+  proved require oval.start <= position <= oval.end()
 
   claim result.position == position and result.room == room_at(oval, position, top)
   claim result.depth == depth_at(oval, position, top)

@@ -29,17 +29,18 @@ pub fn Oval.crosses(self, obstacle: Obstacle) -> Bool {
 
 // The height of the straight line between the antennas.
 pub fn Oval.sight_at(self, position: Position) -> Int {
-  require @start <= position <= @end()
+  require 0 <= position - @start <= @length
 
   spec scaled = @office * (@end() - position) + @bar * (position - @start)
   claim result * @length <= scaled < (result + 1) * @length
 
-  (@office * (@end() - position) + @bar * (position - @start)) / @length
+  along = position - @start
+  (@office * (@length - along) + @bar * along) / @length
 }
 
 // At d1 and d2 from the two ends, the zone's radius is the root of wavelength × d1 × d2 / length.
 pub fn Oval.radius_at(self, position: Position) -> Int {
-  require @start <= position <= @end()
+  require 0 <= position - @start <= @length
 
   // It's never less than 60% of the zone's. The 10 is what's left of the change of units.
   spec scaled = 6 * 6 * @band.wavelength * (position - @start) * (@end() - position)
@@ -49,8 +50,8 @@ pub fn Oval.radius_at(self, position: Position) -> Int {
   // Nor is it a whole centimetre more, which would fail a link that works.
   claim result == 0 or (result - 1) * (result - 1) * 10 * @length < scaled
 
-  (near, far) = (position - @start, @end() - position)
-  root_rounded_up((36 * @band.wavelength * near * far).ceil_div(10 * @length))
+  along = position - @start
+  root_rounded_up((36 * @band.wavelength * along * (@length - along)).ceil_div(10 * @length))
 }
 
 fn root_rounded_up(square: Int) -> Int {
@@ -64,7 +65,7 @@ fn root_rounded_up(square: Int) -> Int {
 }
 
 pub fn Oval.underside_at(self, position: Position) -> Int {
-  require @start <= position <= @end()
+  require 0 <= position - @start <= @length
 
   claim result + @radius_at(position) == @sight_at(position)
 

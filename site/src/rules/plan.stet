@@ -103,6 +103,10 @@ pub fn Plan.add_relay(edit self) {
 
 // It stops 20 m short of either end.
 pub fn Plan.move_relay(edit self, wanted: Int) {
+  claim self == Plan { ..old self, relay: @relay }
+  claim @relay
+    == (old @relay).map(relay => Relay { ..relay, position: nearest_allowed(wanted, @length()) })
+
   position = nearest_allowed(wanted, @length())
   @relay = @relay.map(relay => Relay { ..relay, position })
 }
@@ -182,6 +186,10 @@ pub fn Plan.hop_ends(self) -> List<Side> {
 
 // The oval of the hop that one end is on.
 pub fn Plan.oval(self, end: Side) -> Oval {
+  spec hop = @hop(end)
+  claim result.start == hop.start and result.length == hop.length
+  claim result.band.wavelength
+    == max(hop.office.radio.band.wavelength, hop.bar.radio.band.wavelength)
   claim result.end() <= @field.ground.length
   claim match end {
     :office => result.start == 0 and result.office == @elevation_of(:office)

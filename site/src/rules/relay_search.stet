@@ -113,8 +113,14 @@ fn Masts.is_on(self, near: Band, far: Band) -> Bool { @office.band == near and @
 
 fn all_masts(plan: Plan, relay: Relay, room: Int) -> List<Masts> {
   claim every masts in result { masts.suit(plan, relay, room) }
+  claim every height in heights(50) {
+    masts_at(plan, relay, height, room) returns _
+      and every masts in masts_at(plan, relay, height, room) { result.has(masts) }
+  }
 
-  heights(50).flat_map(height => masts_at(plan, relay, height, room))
+  var found = List<Masts>()
+  for height in heights(50) { found += masts_at(plan, relay, height, room) }
+  found
 }
 
 // The cheapest masts for each pair of bands, with the relay at one height.
