@@ -107,3 +107,32 @@ test "a plan without a relay gets the answers that it always did" {
   )
   expect answers(plan) == (figures, found)
 }
+
+fn relayed_site(seed: u8) -> Plan {
+  var plan = awkward_site(seed)
+  plan.need = min(plan.need, 60)
+  plan.add_relay()
+  plan.rig_at(:relay).set_ground_run([30, 80][seed % 2])
+  plan
+}
+
+fn relay_answers(plan: Plan) -> Text {
+  found = advice.cheapest(plan) else return "£{plan.price()}, no kit"
+  "£{plan.price()}, £{found.price()} with {describe(found.rig_at(:relay))}"
+}
+
+// These were recorded while every cable had 2 m of slack.
+test "a plan with a relay gets the prices that it always did" {
+  set_time_limit(2m)
+  (seed, expected) = each(
+    (0, "£1216, £780 with wren coaster pole 550 bootlace"),
+    (1, "£1395, £2310 with sparrow tea_tray tower 1800 glowworm"),
+    (2, "£1363, £1626 with sparrow coaster pump_up 900 mudlark"),
+    (3, "£1572, £3067 with sparrow tea_tray tower 1800 glowworm"),
+    (4, "£2332, £2137 with wren coaster tripod 350 bootlace"),
+    (5, "£2031, £1970 with sparrow tea_tray pole 700 mudlark"),
+    (6, "£1630, £1340 with rook tea_tray tripod 400 bootlace"),
+    (7, "£1851, £2163 with wren coaster pump_up 1000 glowworm"),
+  )
+  expect relay_answers(relayed_site(u8(seed))) == expected
+}
