@@ -5,7 +5,7 @@ import ../rules/advice
 import ../rules/catalog { Antenna, Cable, Mast, Radio }
 import ../rules/kit { Part }
 import ../rules/plan { Side, Station }
-import ../rules/rig { MastHeight, Refusal, Rig, highest_height, lowest_height, slack }
+import ../rules/rig { MastHeight, Refusal, Rig, highest_height, lowest_height }
 import ../rules/verdict { headroom }
 import ../words
 import ./inputs { HeightField, PartPicker, WholeField }
@@ -103,14 +103,14 @@ view CableGauge(label: Str, rig: Rig) {
   <div class="cable-run">
     <p><b>"{label}: {rig.cable_run()} m"</b>" of {rig.cable.limit} m allowed"</p>
     <div class="stretches" aria-hidden="true">
-      for index, metres in [rig.ground_run, @climb, slack] key index {
+      for index, metres in [rig.ground_run, @climb, rig.slack] key index {
         <span style.width="{F64(metres * 100) / F64(rig.cable.limit)}%"></span>
       }
     </div>
     <p class="legend">
       <span>"{rig.ground_run} m ground"</span>
       <span>"{@climb} m climb"</span>
-      <span>"{slack} m slack"</span>
+      <span>"{rig.slack} m slack"</span>
     </p>
   </div>
 }

@@ -1,6 +1,6 @@
 import random
 import ./obstacle { Kind }
-import ./rig { GroundRun }
+import ./rig { GroundRun, Slack }
 import ./samples { awkward_site, flat_plan, hill_with, relayed_hill, thing }
 import ./signal
 
@@ -108,8 +108,15 @@ fn every_rig(like: Rig) -> List<Rig> {
   for mast in Mast.all {
     for cable in Cable.all {
       for height in heights(50) {
-        rig = Rig.build(like.radio, like.antenna, mast, height, cable, like.ground_run)
-          else continue
+        rig = Rig.build(
+          like.radio,
+          like.antenna,
+          mast,
+          height,
+          cable,
+          like.ground_run,
+          slack: like.slack,
+        ) else continue
         rigs += equipped(rig, like.radio.band)
       }
     }
@@ -123,7 +130,11 @@ test "no kit that's approved is better than what the search finds" (
   bar: Rig,
   start: Start,
 ) {
-  var plan = Plan { ..flat_plan(), office, bar, need: 20 }
+  // A plan has one slack, and both cables have room for the lesser.
+  var near = office, far = bar
+  near.set_slack(min(office.slack, bar.slack))
+  far.set_slack(near.slack)
+  var plan = Plan { ..flat_plan(), office: near, bar: far, need: 20 }
   if not plan.hop(:office).shares_band() { plan.bar.radio = office.radio }
   for side in Side.all {
     plan.rig(side).slide_to(plan.rig(side).highest().round_down(50))
@@ -152,8 +163,8 @@ fn least_price(plan: Plan, room: Int) -> Int? {
   var prices = List<Int>()
   for band in Band.all {
     clear = clear_heights(plan, band, room)
-    at_bar = outfits(band, plan.bar.ground_run)
-    for near in outfits(band, plan.office.ground_run) {
+    at_bar = outfits(band, plan.bar.ground_run, plan.slack())
+    for near in outfits(band, plan.office.ground_run, plan.slack()) {
       for far in at_bar {
         trial = Plan { ..plan, office: near.sample, bar: far.sample }
         if Side.all.any(side => is_ever_slow(trial, side)) { continue }
@@ -202,15 +213,24 @@ fn is_ever_slow(plan: Plan, from: Side) -> Bool {
 // A radio, an antenna and a cable, with the least that a rig of them costs at each height.
 data Outfit { sample: Rig, prices: List<Int?> }
 
-fn outfits(band: Band, ground_run: GroundRun) -> List<Outfit> {
+fn outfits(band: Band, ground_run: GroundRun, slack: Slack) -> List<Outfit> {
   var found = List<Outfit>()
   for radio in Radio.all.filter(it => it.band == band) {
     for antenna in Antenna.all {
       for cable in Cable.all {
-        sample = Rig.build(radio, antenna, :tripod, 200, cable, 0) else panic("it fits")
+        sample =
+          Rig.build(radio, antenna, :tripod, 200, cable, 0, slack: slack) else panic("it fits")
         prices = List.filled_by(height_count, number => {
           rigs = Mast.all.filter_map(
-            mast => Rig.build(radio, antenna, mast, height_numbered(number), cable, ground_run)
+            mast => Rig.build(
+              radio,
+              antenna,
+              mast,
+              height_numbered(number),
+              cable,
+              ground_run,
+              slack: slack,
+            )
           )
           rigs.map(kit.price_of).min()
         })
@@ -235,6 +255,14 @@ test "the search leaves the headroom over something that's there for any one day
   var plan = Plan { ..flat_plan(), need: 25 }
   plan.field.add(thing(:truck, 90, height, day).leaving(day))
   expect_cheapest(plan)
+}
+
+test "it does so with more slack or less, and keeps that slack" {
+  set_time_limit(2m)
+  (seed, slack) = (u8(each(0..5)), each(1, 7, 15))
+  plan = awkward_site(seed, slack: slack)
+  expect_cheapest(plan)
+  if cheapest(plan) is some(found) { expect found.slack() == slack }
 }
 
 fn expect_cheapest(plan: Plan) {

@@ -3,7 +3,7 @@ import ./advice { always_leaves, is_same_site, leaves_every_day }
 import ./catalog { Cable, Mast }
 import ./plan { Plan, Side }
 import ./relay { Relay }
-import ./rig { Rig, slack }
+import ./rig { Rig }
 import ./verdict { cover_on, is_covered_on }
 
 // `covered` has the obstacle's place in the field's list.
@@ -50,8 +50,9 @@ fn clearest(plan: Plan) -> Plan {
 
 // A socket that's far enough away leaves even the longest cable too little for the whole tower.
 fn tallest(rig: Rig) -> Rig {
-  height = min(Mast.tower.reach, (Cable.glowworm.limit - rig.ground_run - slack) * 100)
-  Rig.build(:swift, rig.antenna, :tower, height, :glowworm, rig.ground_run) else panic("it fits")
+  height = min(Mast.tower.reach, (Cable.glowworm.limit - rig.ground_run - rig.slack) * 100)
+  Rig.build(:swift, rig.antenna, :tower, height, :glowworm, rig.ground_run, slack: rig.slack)
+    else panic("it fits")
 }
 
 // What must never happen to the technician: they're told that no masts can clear, when some can, or

@@ -27,3 +27,13 @@ test "a mast counts only as high as a cable can climb it" {
   plan.office.set_ground_run(242)
   expect advice.cheapest(plan) is none and hindrance(plan) == :no_masts_clear
 }
+
+test "the slack takes its share of that cable" {
+  (slack, expected) = each((1, Hindrance.too_slow), (2, Hindrance.no_masts_clear))
+  var plan = Plan { ..flat_plan(), need: 901 }
+  plan.field.add(thing(:truck, 0, 650, 0))
+  plan.office.set_cable(:glowworm)
+  plan.office.set_ground_run(242)
+  plan.set_slack(slack)
+  expect hindrance(plan) == expected
+}

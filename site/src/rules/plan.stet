@@ -8,7 +8,7 @@ import ./kit
 import ./obstacle { Obstacle, Position }
 import ./oval { Elevation, Oval, shortest_span }
 import ./relay { Relay, best_position, carried, nearest_allowed }
-import ./rig { Rig }
+import ./rig { Refusal, Rig, Slack }
 
 pub table Side | label: Str {
   office       | "Office"
@@ -45,7 +45,10 @@ pub data Plan {
   relay: Relay? = none,
 }
   where relay is not some(placed)
-    or shortest_span <= placed.position <= field.ground.length - shortest_span
+      or shortest_span <= placed.position <= field.ground.length - shortest_span,
+    // Every cable has the same slack.
+    bar.slack == office.slack,
+    relay is not some(placed) or placed.rig.slack == office.slack
 
 pub Plan is Json
 
@@ -65,6 +68,25 @@ pub fn Plan.rig_at(self, station: Station) -> edit Rig {
     :end(side) => @rig(side)
     :relay => (@relay else panic("there's no relay")).rig
   }
+}
+
+pub fn Plan.slack(self) -> Slack { @office.slack }
+
+// Why one mast's cable can't take more slack.
+pub data SlackRefusal { station: Station, reason: Refusal }
+
+fn with_slack(rig: Rig, slack: Slack, station: Station) -> Rig {
+  var changed = rig
+  changed.set_slack(slack) catch reason { fail SlackRefusal { station, reason } }
+  changed
+}
+
+// Every cable gets it, or none does.
+pub fn Plan.set_slack(edit self, slack: Slack) {
+  office = with_slack(@office, slack, :end(:office))
+  relay = @relay.map(placed => Relay { ..placed, rig: with_slack(placed.rig, slack, :relay) })
+  bar = with_slack(@bar, slack, :end(:bar))
+  self = Plan { ..self, office, bar, relay }
 }
 
 pub fn Plan.position_of(self, side: Side) -> Position {
@@ -90,12 +112,13 @@ pub fn Plan.add_relay(edit self) {
     and relay.position == best_position(@field, @calendar)
     and every end: Side {
       some(relay.facing(end))
-        == Rig.build(@rig(end).radio, @rig(end).antenna, :pole, 600, :mudlark, 10)
+        == Rig.build(@rig(end).radio, @rig(end).antenna, :pole, 600, :mudlark, 10, slack: @slack())
     }
 
   @relay = Relay {
     position: best_position(@field, @calendar),
-    rig: Rig.build(@office.radio, @office.antenna, :pole, 600, :mudlark, 10) else panic("it fits"),
+    rig: Rig.build(@office.radio, @office.antenna, :pole, 600, :mudlark, 10, slack: @slack())
+      else panic("it fits"),
     bar_radio: @bar.radio,
     bar_antenna: @bar.antenna,
   }

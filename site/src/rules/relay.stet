@@ -10,15 +10,15 @@ import ./plan { Side }
 import ./rig { Rig }
 
 // `rig` faces the office. The side that faces the bar has only a radio and an antenna to choose, so
-// the two can't disagree about the mast, the height, the kind of cable or the socket.
+// the two can't disagree about the mast, the height, the kind of cable, the socket or the slack.
 pub data Relay { position: Position, rig: Rig, bar_radio: Radio, bar_antenna: Antenna }
 
 pub Relay is Json
 
 // The radio, antenna and cable that serve one end, on the mast that they share.
 pub fn Relay.facing(self, end: Side) -> Rig {
-  claim (result.mast, result.height, result.cable, result.ground_run)
-    == (@rig.mast, @rig.height, @rig.cable, @rig.ground_run)
+  claim (result.mast, result.height, result.cable, result.ground_run, result.slack)
+    == (@rig.mast, @rig.height, @rig.cable, @rig.ground_run, @rig.slack)
   claim (result.radio, result.antenna) == match end {
     :office => (@rig.radio, @rig.antenna)
     :bar => (@bar_radio, @bar_antenna)

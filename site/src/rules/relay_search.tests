@@ -2,6 +2,7 @@ import random
 import ./catalog { Antenna, Cable, Mast, Radio }
 import ./field { Field }
 import ./ground { Ground }
+import ./rig { Slack }
 import ./samples { awkward_site, hill_with, relayed_hill, thing }
 import ./verdict { assess }
 
@@ -66,7 +67,7 @@ fn rigs_at(plan: Plan, like: Rig, height: MastHeight) -> List<Rig> {
   Mast.all
     .flat_map(mast => {
       Cable.all.filter_map(
-        cable => Rig.build(:wren, :coaster, mast, height, cable, like.ground_run)
+        cable => Rig.build(:wren, :coaster, mast, height, cable, like.ground_run, slack: like.slack)
       )
     })
     .filter(rig => rig.cable.speed >= plan.need)
@@ -136,19 +137,29 @@ fn expect_cheapest(plan: Plan) {
   if found is some(best) {
     expect assess(best).is_approved() and assess(best).is_tight() == (roomy_price is none)
     expect best.layout() == plan.layout() and best.relay?.rig.ground_run == relay.rig.ground_run
+    expect best.slack() == plan.slack()
   }
 }
 
 test "the search finds the price that trying everything would, or nothing when that finds nothing" {
   set_time_limit(5m)
-  seed = u8(each(0..24))
-  var plan = awkward_site(seed), rng = random.new(Int(seed) + 100)
+  expect_cheapest(awkward_relay(u8(each(0..24)), 2))
+}
+
+test "it does so with more slack or less" {
+  set_time_limit(5m)
+  expect_cheapest(awkward_relay(u8(each(0..4)), each(1, 7, 15)))
+}
+
+fn awkward_relay(seed: u8, slack: Slack) -> Plan {
+  var plan = awkward_site(seed, slack: slack), rng = random.new(Int(seed) + 100)
   plan.need = min(plan.need, [60, 450][rng.below(2)])
   plan.add_relay()
   plan.rig_at(:relay).slide_to(200)
   plan.rig_at(:relay).set_cable(:glowworm)
-  plan.rig_at(:relay).set_ground_run([18, 36, 86, 246][rng.below(4)] - rng.below(15))
-  expect_cheapest(plan)
+  plan.rig_at(:relay)
+    .set_ground_run([20, 38, 88, 248][rng.below(4)] - min(slack + rng.below(15), 20))
+  plan
 }
 
 test "it leaves the headroom over something that's on either hop for a day, if a kit can" {

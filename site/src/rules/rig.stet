@@ -3,8 +3,14 @@
 import json { Json }
 import ./catalog { Antenna, Cable, Mast, Radio }
 
-// Each run has this many metres over, for a drip loop at the top and a coil at the socket.
-pub const slack = 2
+pub const least_slack = 1
+pub const most_slack = 15
+
+// The metres that a run has over, for a drip loop at the top and a coil at the socket.
+pub type Slack = Int where least_slack <= it <= most_slack
+
+// The examples have this much, and so does a plan that was saved before it could be chosen.
+const usual_slack = 2
 
 pub const lowest_height = 200
 pub const highest_height = 1800
@@ -22,10 +28,11 @@ pub type Rig {
   pub readonly height: MastHeight,
   pub readonly cable: Cable,
   pub readonly ground_run: GroundRun,
+  pub readonly slack: Slack = usual_slack,
 }
   claim @height <= @mast.reach
   // The ground run, the climb and the slack together never exceed the cable's limit.
-  claim @ground_run * 100 + @height + slack * 100 <= @cable.limit * 100
+  claim @ground_run * 100 + @height + @slack * 100 <= @cable.limit * 100
 
 pub Rig is Json
 
@@ -33,7 +40,7 @@ pub Rig is Json
 pub type Refusal = mast_too_short(mast: Mast) | cable_too_long(cable: Cable, run: Int)
 
 // Cable is cut by the whole metre.
-pub fn run_for(ground_run: GroundRun, height: MastHeight) -> Int {
+pub fn run_for(ground_run: GroundRun, height: MastHeight, slack: Slack) -> Int {
   ground_run + height.ceil_div(100) + slack
 }
 
@@ -45,16 +52,17 @@ pub fn Rig.build(
   height: MastHeight,
   cable: Cable,
   ground_run: GroundRun,
+  slack: Slack = usual_slack,
 ) -> Rig? {
   spec fits = height <= mast.reach and ground_run * 100 + height + slack * 100 <= cable.limit * 100
   claim (result is not none) == fits
   claim if result is some(rig) {
-    (rig.radio, rig.antenna, rig.mast, rig.height, rig.cable, rig.ground_run)
-      == (radio, antenna, mast, height, cable, ground_run)
+    (rig.radio, rig.antenna, rig.mast, rig.height, rig.cable, rig.ground_run, rig.slack)
+      == (radio, antenna, mast, height, cable, ground_run, slack)
   }
 
-  if height > mast.reach or run_for(ground_run, height) > cable.limit { return none }
-  Rig { radio, antenna, mast, height, cable, ground_run }
+  if height > mast.reach or run_for(ground_run, height, slack) > cable.limit { return none }
+  Rig { radio, antenna, mast, height, cable, ground_run, slack }
 }
 
 // The same mast and cable, with another radio and antenna.
@@ -62,22 +70,23 @@ pub fn Rig.carrying(self, radio: Radio, antenna: Antenna) -> Rig { Rig { ..self,
 
 // The metres of cable to cut for this end.
 pub fn Rig.cable_run(self) -> Int {
-  spec needed = @ground_run * 100 + @height + slack * 100
+  spec needed = @ground_run * 100 + @height + @slack * 100
 
   // The cable reaches the antenna, with less than a metre wasted, and is within its limit.
   claim needed <= result * 100 < needed + 100
   claim result <= @cable.limit
 
-  run_for(@ground_run, @height)
+  run_for(@ground_run, @height, @slack)
 }
 
 // The highest that the antenna can go before the mast or the cable runs out.
 pub fn Rig.highest(self) -> MastHeight {
   claim every height: MastHeight {
-    (height <= result) == (height <= @mast.reach and run_for(@ground_run, height) <= @cable.limit)
+    (height <= result)
+      == (height <= @mast.reach and run_for(@ground_run, height, @slack) <= @cable.limit)
   }
 
-  min(@mast.reach, (@cable.limit - @ground_run - slack) * 100)
+  min(@mast.reach, (@cable.limit - @ground_run - @slack) * 100)
 }
 
 // What would have to be changed for an antenna to go higher.
@@ -88,9 +97,9 @@ pub fn Rig.shortfall(self, height: MastHeight) -> Shortfall? {
   claim (result is none) == (height <= @highest())
   claim (result is some(:mast | :both)) == (height > @mast.reach)
   claim (result is some(:cable | :both))
-    == (@ground_run * 100 + height + slack * 100 > @cable.limit * 100)
+    == (@ground_run * 100 + height + @slack * 100 > @cable.limit * 100)
 
-  match (height > @mast.reach, run_for(@ground_run, height) > @cable.limit) {
+  match (height > @mast.reach, run_for(@ground_run, height, @slack) > @cable.limit) {
     (true, true) => :both
     (true, false) => :mast
     (false, true) => :cable
@@ -98,8 +107,8 @@ pub fn Rig.shortfall(self, height: MastHeight) -> Shortfall? {
   }
 }
 
-fn check_run(cable: Cable, ground_run: GroundRun, height: MastHeight) {
-  run = run_for(ground_run, height)
+fn check_run(cable: Cable, ground_run: GroundRun, height: MastHeight, slack: Slack) {
+  run = run_for(ground_run, height, slack)
   if run > cable.limit { fail Refusal.cable_too_long(cable, run) }
 }
 
@@ -108,7 +117,7 @@ pub fn Rig.set_height(edit self, height: MastHeight) {
   claim self == if succeeds { Rig { ..old self, height } } else { old self }
 
   if height > @mast.reach { fail Refusal.mast_too_short(@mast) }
-  check_run(@cable, @ground_run, height)
+  check_run(@cable, @ground_run, height, @slack)
   @height = height
 }
 
@@ -123,18 +132,26 @@ pub fn Rig.slide_to(edit self, height: Int) {
 }
 
 pub fn Rig.set_ground_run(edit self, ground_run: GroundRun) {
-  claim succeeds == (run_for(ground_run, @height) <= @cable.limit)
+  claim succeeds == (run_for(ground_run, @height, @slack) <= @cable.limit)
   claim self == if succeeds { Rig { ..old self, ground_run } } else { old self }
 
-  check_run(@cable, ground_run, @height)
+  check_run(@cable, ground_run, @height, @slack)
   @ground_run = ground_run
+}
+
+pub fn Rig.set_slack(edit self, slack: Slack) {
+  claim succeeds == (run_for(@ground_run, @height, slack) <= @cable.limit)
+  claim self == if succeeds { Rig { ..old self, slack } } else { old self }
+
+  check_run(@cable, @ground_run, @height, slack)
+  @slack = slack
 }
 
 pub fn Rig.set_cable(edit self, cable: Cable) {
   claim succeeds == (@cable_run() <= cable.limit)
   claim self == if succeeds { Rig { ..old self, cable } } else { old self }
 
-  check_run(cable, @ground_run, @height)
+  check_run(cable, @ground_run, @height, @slack)
   @cable = cable
 }
 

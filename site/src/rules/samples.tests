@@ -5,7 +5,7 @@ import ./field { Field }
 import ./ground { Ground }
 import ./obstacle { Kind, Obstacle, ObstacleHeight }
 import ./plan { Plan, Side }
-import ./rig { Rig }
+import ./rig { Rig, Slack }
 
 // Two Wrens on 6 m poles, 200 m apart on flat ground, from Wednesday to Sunday. Each hears
 // 8 + 15 + 15 - 94 = -56 dBm, which is a margin of 24 dB, so they run at half of 200 Mbit/s.
@@ -69,13 +69,14 @@ pub fn hill_with(kind: Kind, from: Int, to: Int, height: Int, days: (Day, Day?))
 }
 
 // Its sockets are often so far off that the climb decides which cable will reach.
-pub fn awkward_site(seed: u8) -> Plan {
+pub fn awkward_site(seed: u8, slack: Slack = 2) -> Plan {
   var rng = random.new(seed), plan = flat_plan()
+  plan.set_slack(slack)
   plan.need = [1, 25, 100, 101, 300, 900][rng.below(6)]
   for side in Side.all {
     plan.rig(side).slide_to(200)
     plan.rig(side).set_cable(:glowworm)
-    plan.rig(side).set_ground_run([18, 36, 86, 246][rng.below(4)] - rng.below(15))
+    plan.rig(side).set_ground_run([20, 38, 88, 248][rng.below(4)] - min(slack + rng.below(15), 20))
   }
 
   plan.field.sketch((0, rng.below(500)), (40, rng.below(500)))
