@@ -1,6 +1,7 @@
 // What the page calls each part, and what it says about it.
 import ./rules/catalog { Band, Cable, gain }
 import ./rules/kit { Part }
+import ./rules/plan { SlackRefusal }
 import ./rules/rig { Refusal, Shortfall }
 import ./words
 
@@ -42,6 +43,11 @@ pub fn explain(refusal: Refusal) -> Text {
       "With the climb, that takes {run} m of cable, and {cable.label} is limited to {cable.limit} m. {advice}"
     }
   }
+}
+
+pub fn explain_slack(refusal: SlackRefusal) -> Text {
+  place = if refusal.station is :end(side) { side.name } else { "relay" }
+  "That's too much slack at the {place}. {explain(refusal.reason)}"
 }
 
 pub table remedy(shortfall: Shortfall) -> Str {

@@ -1,8 +1,11 @@
 // The facts of the site and the festival.
 import ../editor
+import ../parts
 import ../rules/calendar { Weekday, most_days }
 import ../rules/ground { Peg, highest_ground, last_peg, shortest_field }
 import ../rules/obstacle { longest_field }
+import ../rules/plan { SlackRefusal }
+import ../rules/rig { Slack, least_slack, most_slack }
 import ./inputs { HeightField, WholeField }
 
 pub view SitePanel() {
@@ -61,7 +64,35 @@ pub view SitePanel() {
   <small id="setup-day-note" class="muted">
     "Days are counted from setup day, so changing it moves every arrival, but never the verdict."
   </small>
+  <SlackField/>
   <GroundFields/>
+}
+
+view SlackField() {
+  var refusal: SlackRefusal? = none
+
+  fn enter(slack: Slack) {
+    @refusal = none
+    editor.change(it => it.set_slack(slack)) catch reason { @refusal = reason }
+  }
+
+  task forget_refusal {
+    restart on editor.plan
+
+    @refusal = none
+  }
+
+  <WholeField
+    label="Slack on each cable"
+    unit="m"
+    amount={editor.plan.slack()}
+    low={least_slack}
+    high={most_slack}
+    on.enter={enter(value)}
+  />
+  if @refusal is some(refusal) {
+    <p class="alert warning" role="alert">{parts.explain_slack(refusal)}</p>
+  }
 }
 
 // Sets the ground a peg at a time, for someone with surveyed levels or without a pointer.
