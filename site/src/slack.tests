@@ -45,6 +45,25 @@ test "the slack can be from 1 to 15 m, and the field gives that range for any ot
   expect saved_plan(tab) == before
 }
 
+test "each card says how much of a cable is slack, on screen and in print" {
+  plan = each(flat_site(), relayed_hill())
+  tab = open_plan(plan)
+  set_slack(tab, 5)
+  tab.set_printing(each(false, true))
+  for side in ["office", "bar"] {
+    expect card(tab, side)[6..10] == ["Cable to cut", "21 m", "Of which slack", "5 m"]
+  }
+
+  if plan.relay is not none {
+    expect card(tab, "relay")[2..6] == ["Cables to cut", "2 × 21 m", "Of which slack", "5 m each"]
+  }
+}
+
+// Each label on a rigging card, and then its figure.
+fn card(tab: BrowserTab, station: Str) -> List<Text> {
+  tab.texts(css("[data-rigging={station}] dl > *"))
+}
+
 test "each run's breakdown has the slack" {
   tab = open_plan(flat_site())
   set_slack(tab, 5)

@@ -21,9 +21,9 @@ test "a relay is added on the hilltop, and removing it leaves the plan as it was
   expect tab.texts(css(".speed")) == ["To bar: 50 Mbit/s", "To office: 50 Mbit/s"]
   expect tab.texts(css("#kit header p")) == ["Office £221 + relay £365 + bar £221 = £807"]
   expect tab.texts(css("[data-rigging] dd")) == [
-    "6.0 m", "070° E", "5.1° up", "18 m", "50 Mbit/s",
-    "6.0 m", "250° W", "5.1° up", "18 m", "50 Mbit/s",
-    "6.0 m", "2 × 18 m", "250° W", "5.1° down", "070° E", "5.1° down",
+    "6.0 m", "070° E", "5.1° up", "18 m", "2 m", "50 Mbit/s",
+    "6.0 m", "250° W", "5.1° up", "18 m", "2 m", "50 Mbit/s",
+    "6.0 m", "2 × 18 m", "2 m each", "250° W", "5.1° down", "070° E", "5.1° down",
   ]
   tab.click("Remove the relay")
   expect saved_plan(tab) == hill()

@@ -29,6 +29,8 @@ view EndCard(side: Side) {
         <dd>{words.tilt(aim.tilt(editor.plan, side))}</dd>
         <dt>"Cable to cut"</dt>
         <dd>"{@rig.cable_run()} m"</dd>
+        <dt>"Of which slack"</dt>
+        <dd>"{@rig.slack} m"</dd>
         <dt>"Sends at"</dt>
         <dd>{words.speed_range(@speeds[0], @speeds[@speeds.size - 1])}</dd>
       </dl>
@@ -50,6 +52,8 @@ view RelayCard(relay: Relay) {
       <dd>{words.metres(relay.rig.height)}</dd>
       <dt>"Cables to cut"</dt>
       <dd>"2 × {relay.rig.cable_run()} m"</dd>
+      <dt>"Of which slack"</dt>
+      <dd>"{relay.rig.slack} m each"</dd>
     </dl>
     <div class="ends antennas">
       for end in Side.all {

@@ -7,9 +7,9 @@ test "each card has its own end's figures" with test_tabs {
 
   // The bar's antenna is 2.9 m higher, which is 0.83° over 200 m.
   expect tab.texts(css("[data-rigging=office] dd"))
-    == ["6.1 m", "200° S", "0.8° up", "19 m", "60 to 200 Mbit/s"]
+    == ["6.1 m", "200° S", "0.8° up", "19 m", "2 m", "60 to 200 Mbit/s"]
   expect tab.texts(css("[data-rigging=bar] dd"))
-    == ["4.0 m", "020° N", "0.8° down", "106 m", "100 Mbit/s"]
+    == ["4.0 m", "020° N", "0.8° down", "106 m", "2 m", "100 Mbit/s"]
   expect tab.attribute(css("[data-rigging=bar] .needle"), "transform") == "rotate(20)"
 }
 
@@ -28,7 +28,7 @@ test "the ends aim at the relay, and its card has each antenna's aim, in print t
   expect tab.texts(css("[data-rigging=office] dd"))[1..3] == ["070° E", "5.8° up"]
   expect tab.texts(css("[data-rigging=bar] dd"))[1..3] == ["250° W", "1.9° up"]
   expect tab.texts(css("[data-rigging=relay] dd"))
-    == ["7.1 m", "2 × 20 m", "250° W", "5.8° down", "070° E", "1.9° down"]
+    == ["7.1 m", "2 × 20 m", "2 m each", "250° W", "5.8° down", "070° E", "1.9° down"]
   expect tab.texts(css("[data-facing] p")) == ["Wren 5, Tea Tray panel", "Rook 2, Cymbal dish"]
   expect tab.is_visible("100 m from the office, and 300 m from the bar")
   expect tab.is_visible(css("#relay")) and tab.is_visible(css("#kit th", text: "Relay"))
