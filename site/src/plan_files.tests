@@ -1,5 +1,7 @@
-import test_tabs { css, open_blank_tab, open_tab }
-import ./pages { open_plan, saved_plan }
+import test_tabs { BrowserTab, css, open_blank_tab, open_tab, role }
+import ./pages { enter, open_plan, saved_plan }
+import ./rules/examples { Example }
+import ./rules/plan { Station }
 import ./rules/samples { flat_plan, lopsided_plan, relayed_hill }
 
 with test_tabs
@@ -123,6 +125,63 @@ test "a file from before there were relays opens with none" {
   tab.add_file("old.json", "application/json", file)
   tab.type(css("input[type=file]"), "old.json")
   expect saved_plan(tab) == flat_plan() and saved_plan(tab).relay is none
+}
+
+fn open_file(tab: BrowserTab, text: [u8]) {
+  tab.add_file("plan.json", "application/json", text)
+  tab.type(css("input[type=file]"), "plan.json")
+}
+
+test "the slack outlasts a reload and a file, an example has 2 m, and Undo brings it back" {
+  tab = open_plan(each(flat_plan(), relayed_hill()))
+  tab.click(role(:tab, "Site"))
+  enter(tab, "Slack on each cable", "5")
+  tab.reload()
+  tab.click("Save to a file")
+  other = open_tab("/", browser: "laptop")
+  open_file(other, tab.downloads()[0].body)
+  other.click(role(:tab, "Site"))
+  expect other.value("Slack on each cable") == "5" and saved_plan(other) == saved_plan(tab)
+  other.click("Start from")
+  other.click("An empty field")
+  expect other.value("Slack on each cable") == "2"
+  other.click("Undo")
+  expect other.value("Slack on each cable") == "5"
+}
+
+expect Example.all.all(example => example.plan().slack() == 2)
+
+test "a plan from before the slack could be chosen has 2 m, with or without a relay" {
+  plan = each(flat_plan(), relayed_hill())
+  older = json.encode(plan).replace(`,"slack":2`, "")
+  expect not older.contains("slack")
+  var open = lopsided_plan()
+  open.set_slack(5)
+  tab = open_plan(open)
+  open_file(tab, older.bytes)
+  expect saved_plan(tab) == plan and saved_plan(tab).slack() == 2
+  tab.store(:local, "plan", older)
+  tab.reload()
+  expect tab.count(css(".notice")) == 0 and tab.has_text(css(".legend"), "2 m slack")
+}
+
+test "a file is turned away if its slack is out of range, or takes a cable past its limit" {
+  (ground_run, at_limit, past_limit) = each((10, 1, 0), (10, 15, 16), (79, 5, 6), (83, 1, 2))
+  good = json.encode(flat_plan()).replace(`"ground_run":10`, "\"ground_run\":{ground_run}")
+  tab = open_plan(lopsided_plan())
+  open_file(tab, good.replace(`"slack":2`, "\"slack\":{past_limit}").bytes)
+  expect tab.has_text(css(".toast"), "nothing has changed") and saved_plan(tab) == lopsided_plan()
+  open_file(tab, good.replace(`"slack":2`, "\"slack\":{at_limit}").bytes)
+  expect saved_plan(tab).slack() == at_limit
+}
+
+test "a file in which one mast has a slack of its own is turned away" {
+  station = each(Station.end(:office), Station.relay, Station.end(:bar))
+  var plan = relayed_hill()
+  plan.rig_at(station).set_ground_run(11)
+  tab = open_plan(flat_plan())
+  open_file(tab, json.encode(plan).replace(`11,"slack":2`, `11,"slack":3`).bytes)
+  expect tab.has_text(css(".toast"), "nothing has changed") and saved_plan(tab) == flat_plan()
 }
 
 test "an example opens on the day that fails, and Undo brings the old plan back" {
