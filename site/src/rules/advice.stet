@@ -40,11 +40,17 @@ pub fn lowest_at_relay(plan: Plan, room: Int) -> MastHeight? {
 }
 
 // How far each socket is from its mast is a fact of the site. With less, the cable wouldn't reach.
-spec fn keeps_sockets(plan: Plan, rigs: (Rig, Rig)) -> Bool {
-  rigs.0.ground_run == plan.office.ground_run and rigs.1.ground_run == plan.bar.ground_run
+// So is the slack that's wanted there.
+pub spec fn is_same_socket(rig: Rig, other: Rig) -> Bool {
+  other.ground_run == rig.ground_run and other.slack == rig.slack
 }
 
-// Only the kit differs. The relay hasn't come, gone or moved, and nor has any socket.
+spec fn keeps_sockets(plan: Plan, rigs: (Rig, Rig)) -> Bool {
+  is_same_socket(plan.office, rigs.0) and is_same_socket(plan.bar, rigs.1)
+}
+
+// Only the kit differs. The relay hasn't come, gone or moved, and nor has any socket. The slack
+// is the same.
 pub spec fn is_same_site(plan: Plan, other: Plan) -> Bool {
   other.relay?.position == plan.relay?.position
     and other.relay?.rig.ground_run == plan.relay?.rig.ground_run
@@ -96,6 +102,8 @@ fn cheapest_direct(plan: Plan, room: Int) -> Plan? {
 }
 
 fn with_ends(plan: Plan, rigs: (Rig, Rig)) -> Plan {
+  proved require keeps_sockets(plan, rigs)
+
   claim never panics
 
   Plan { ..plan, office: rigs.0, bar: rigs.1 }
@@ -218,7 +226,7 @@ fn cheapest_masts(plan: Plan, band: Band, room: Int) -> (Rig, Rig)? {
 // The cheapest mast that reaches a height, with the cheapest cable that's long and fast enough.
 pub fn cheapest_rig(now: Rig, need: Need, height: MastHeight) -> Rig? {
   claim if result is some(found) {
-    found.ground_run == now.ground_run and found.height == height and found.cable.speed >= need
+    is_same_socket(now, found) and found.height == height and found.cable.speed >= need
   }
 
   cables = Cable.all.filter(cable => cable.speed >= need)
@@ -335,7 +343,7 @@ pub proof fn room_means_clear(plan: Plan, room: Int) {
 // Whatever mast and cable take an end's antenna to an advised height, its oval is then clear, or
 // has half a metre to spare, on every day. At 10 cm lower, it doesn't.
 pub proof fn advice_is_just_enough(plan: Plan, side: Side, rig: Rig) {
-  require rig.radio == plan.rig(side).radio
+  require rig.radio == plan.rig(side).radio and rig.slack == plan.slack()
 
   spec raised = if side == :office {
     Plan { ..plan, office: rig }
@@ -373,7 +381,7 @@ pub proof fn advice_is_just_enough(plan: Plan, side: Side, rig: Rig) {
 
 // The same goes for the relay, with both ovals.
 pub proof fn relay_advice_is_just_enough(plan: Plan, relay: Relay, rig: Rig, room: Int) {
-  require plan.relay == relay and rig.radio == relay.rig.radio
+  require plan.relay == relay and rig.radio == relay.rig.radio and rig.slack == plan.slack()
 
   spec raised = Plan { ..plan, relay: Relay { ..relay, rig } }
   claim if lowest_at_relay(plan, room) is some(advised) and rig.height == advised {
@@ -503,7 +511,7 @@ proof fn masts_are_found(plan: Plan, rival: Plan, room: Int) {
 }
 
 pub proof fn rig_is_found(now: Rig, need: Need, like: Rig, height: MastHeight) {
-  require like.ground_run == now.ground_run and like.cable.speed >= need
+  require is_same_socket(now, like) and like.cable.speed >= need
   require height <= like.highest()
 
   claim cheapest_rig(now, need, height) is not none

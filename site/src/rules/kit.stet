@@ -1,6 +1,6 @@
 // What to load on the buggy for each mast, and what it costs to hire.
 import ./catalog { Antenna, Cable, Mast, Radio }
-import ./plan { Side }
+import ./plan { Plan, Side }
 import ./relay { Relay }
 import ./rig { Rig }
 
@@ -214,4 +214,18 @@ pub proof fn a_relay_can_be_built(relay: Relay) {
     needed_by_relay(relay, :cable(rig.cable)) == 2 * run
       and rig.ground_run * 100 + rig.height <= run * 100 <= rig.cable.limit * 100
   }
+}
+
+// Nor may any cable be cut, or listed, with a slack other than the one that the plan shows.
+pub proof fn every_cable_has_the_slack(plan: Plan, end: Side, side: Side) {
+  spec rig = plan.hop(end).rig(side)
+  claim rig.slack == plan.slack()
+  claim rig.cable_run() == rig.ground_run + rig.height.ceil_div(100) + plan.slack()
+  claim needed(rig, :cable(rig.cable)) == rig.cable_run()
+}
+
+pub proof fn slack_changes_no_fitting(rig: Rig, other: Rig, fitting: Fitting) {
+  require rig.is_same_but_slack(other)
+
+  claim needed(other, :fitting(fitting)) == needed(rig, :fitting(fitting))
 }

@@ -81,8 +81,34 @@ fn with_slack(rig: Rig, slack: Slack, station: Station) -> Rig {
   changed
 }
 
+spec fn has_room_for(rig: Rig, slack: Slack) -> Bool {
+  rig.ground_run * 100 + rig.height + slack * 100 <= rig.cable.limit * 100
+}
+
+// Nothing differs, unless it's the slack.
+pub spec fn Plan.is_same_but_slack(self, other: Plan) -> Bool {
+  other == Plan { ..self, office: other.office, bar: other.bar, relay: other.relay }
+    and other.relay?.position == @relay?.position
+    and every end: Side {
+      every side: Side {
+        @hop(end).rig(side).is_same_but_slack(other.hop(end).rig(side))
+      }
+    }
+}
+
 // Every cable gets it, or none does.
 pub fn Plan.set_slack(edit self, slack: Slack) {
+  claim never panics
+  claim succeeds == every end: Side {
+    every side: Side { has_room_for((old self).hop(end).rig(side), slack) }
+  }
+
+  claim if succeeds {
+    @slack() == slack and (old self).is_same_but_slack(self)
+  } else {
+    self == old self
+  }
+
   office = with_slack(@office, slack, :end(:office))
   relay = @relay.map(placed => Relay { ..placed, rig: with_slack(placed.rig, slack, :relay) })
   bar = with_slack(@bar, slack, :end(:bar))

@@ -2,7 +2,7 @@
 // the two hops don't affect each other, so each is fitted by itself.
 import ./advice {
   always_leaves, cheapest_rig, equipped_pairs, has_room, heights, is_refit_of, is_same_site,
-  leaves_every_day, lowest_for,
+  is_same_socket, leaves_every_day, lowest_for,
 }
 import ./catalog { Band }
 import ./hop { Hop }
@@ -10,7 +10,7 @@ import ./kit
 import ./oval { Elevation, Oval }
 import ./plan { Plan, Side }
 import ./relay { Relay }
-import ./rig { MastHeight, Rig, lowest_height }
+import ./rig { MastHeight, Rig, Slack, lowest_height }
 import ./signal
 import ./verdict { assess, works_on }
 
@@ -42,7 +42,7 @@ pub fn cheapest_leaving(plan: Plan, relay: Relay, room: Int) -> Plan? {
 
 // Its socket is where it was, its cable is fast enough, and its oval leaves the room on its band.
 spec fn Leg.suits(self, plan: Plan, end: Side, elevation: Elevation, room: Int) -> Bool {
-  @rig.ground_run == plan.rig(end).ground_run
+  is_same_socket(plan.rig(end), @rig)
     and @rig.cable.speed >= plan.need
     and always_leaves(
       plan,
@@ -53,10 +53,14 @@ spec fn Leg.suits(self, plan: Plan, end: Side, elevation: Elevation, room: Int) 
 
 spec fn Masts.suit(self, plan: Plan, relay: Relay, room: Int) -> Bool {
   elevation = plan.field.ground.level_at(relay.position) + @relay.height
-  @relay.ground_run == relay.rig.ground_run
+  is_same_socket(relay.rig, @relay)
     and @relay.cable.speed >= plan.need
     and @office.suits(plan, :office, elevation, room)
     and @bar.suits(plan, :bar, elevation, room)
+}
+
+spec fn Masts.have(self, slack: Slack) -> Bool {
+  @office.rig.slack == slack and @relay.slack == slack and @bar.rig.slack == slack
 }
 
 // It's the same site, with ovals that leave the room, and hops that are fast enough.
@@ -93,7 +97,7 @@ fn proposals(plan: Plan, relay: Relay, room: Int) -> List<Plan> {
 }
 
 fn proposal_on(plan: Plan, relay: Relay, choices: [Masts], near: Band, far: Band) -> Plan? {
-  proved require plan.relay == relay
+  proved require plan.relay == relay and every masts in choices { masts.have(plan.slack()) }
 
   with_radios(plan, relay, try cheapest_on(relay, choices, near, far))
 }
@@ -157,7 +161,7 @@ fn level_oval(plan: Plan, end: Side, band: Band, elevation: Elevation) -> Oval {
 }
 
 fn with_radios(plan: Plan, relay: Relay, masts: Masts) -> Plan? {
-  proved require plan.relay == relay
+  proved require plan.relay == relay and masts.have(plan.slack())
 
   claim every room: Int {
     if masts.suit(plan, relay, room) and result is some(fitted) { is_sound(plan, fitted, room) }

@@ -68,6 +68,11 @@ pub fn Rig.build(
 // The same mast and cable, with another radio and antenna.
 pub fn Rig.carrying(self, radio: Radio, antenna: Antenna) -> Rig { Rig { ..self, radio, antenna } }
 
+pub spec fn Rig.is_same_but_slack(self, other: Rig) -> Bool {
+  (@radio, @antenna, @mast, @height, @cable, @ground_run)
+    == (other.radio, other.antenna, other.mast, other.height, other.cable, other.ground_run)
+}
+
 // The metres of cable to cut for this end.
 pub fn Rig.cable_run(self) -> Int {
   spec needed = @ground_run * 100 + @height + @slack * 100

@@ -467,3 +467,14 @@ pub proof fn nothing_gets_through(plan: Plan, day: Day, index: Size, position: P
     == 100
   prove obstacle_clearance(plan.field, plan.oval(end), index).depth >= 100
 }
+
+// Nor may a new slack change the stamp, or any day's speed in either direction.
+pub proof fn slack_changes_no_verdict(plan: Plan, other: Plan) {
+  require plan.is_same_but_slack(other)
+
+  claim assess(other).is_approved() == assess(plan).is_approved()
+  claim every day in 0..plan.calendar.day_count {
+    (before, after) = (assess(plan).days[day], assess(other).days[day])
+    (after.works, after.to_bar, after.to_office) == (before.works, before.to_bar, before.to_office)
+  }
+}
