@@ -32,3 +32,26 @@ README.md names each of these gaps, or part of it, so they aren't counted as bug
 - **A mistyped width moves an obstacle.** In a 200 m field, a stage at 100 m that's given a width of 150 and then 15 ends up at 50 m, with no message. Should a width that passes the bar's mast be refused, as such a "From office" is?
 - **Undo keeps only 200 steps, and each arrow key in a field is one.** Open an example over your own plan, and step "Mast to mast" up 205 times: your plan can't be brought back. README.md gives only a reload and another tab as the limits.
 - **Stepping through "Arrives" lengthens a one-day stay.** Down and then Up turns a truck's "Thu only" into "Thu to Fri". That can fail a day that works, but can't approve one that doesn't.
+
+## 2027-01-08, of 8a7347a
+
+The code is the same as in the review above, so this one looked where that didn't.
+
+**What was tried,** on the built page in Chromium:
+
+- 3,350 random clicks, entries, drags and sketches, at desktop and phone widths, with Escape or Delete during some drags. The fields always matched the saved plan, and the results matched those of the same plan opened in another browser. All 1,481 steps of Undo and Redo gave the right plan.
+- 336 random plans against their mirror images, with office and bar swapped: all three masts' advice and cards, the obstacles' badges, the speeds and the search's price. On each, the kit list and the speed workings added up, and the banner's first failing day and speed were the table's.
+- Leaving the page and going Back, a browser restart, fractions and other odd numbers, and the wheel over a field.
+- Saving with slashes, markup, emoji or Arabic in the name. Opening files with a byte order mark, Windows line ends, repeated or missing keys, or slacks that disagree.
+- A kit list of 24 lines, printed from dark mode and on a 320 px screen. Sketching under 40 obstacles of 930 m each lags, at up to 0.7 s a move.
+
+### Bugs
+
+**No new bug was found. Bug 1 above is still open, and more clicks set it off than it lists.** A refused entry for an obstacle is also dropped without a word by a click on an **Add** button, on another obstacle in the list or the drawing, or on the drawing's sky.
+
+From **An empty field**, add a crowd, type 170 in "From office", and click **Add Crowd** again with no Enter first. The page should say "Enter 0 to 160.", as it does with Enter. It says nothing, the first crowd stays at 80 m, and the link is approved. With that crowd from 170 m to the bar, it fails, at 10 of the 25 Mbit/s needed.
+
+### For the owner to decide
+
+- **A link is approved with a truck parked on an end's mast.** From **An empty field**, add a truck, enter 0 in "From office", and find the cheapest kit. It approves a guyed Maypole at the office for £287 in all, with no warning. A truck on the relay's metre fails the day, and README.md gives that rule for the relay alone. Should the ends have it too, or a warning?
+- **"No masts can clear" can send the technician to move a stage, when less slack would do.** From **An empty field**, give the office fibre and a socket 232 m away, set the slack to 14 m, and add a stage 10 m from the office. The search says "No masts can clear what's in the way. Move it, or add a relay", and the advice asks for "a longer cable", which the catalog doesn't have. With 2 m of slack, the search finds a kit for £1,174. README.md names both gaps, and it takes over 232 m of socket distance and slack together. Should the page name those two as the cause?
