@@ -1,6 +1,7 @@
 // Steps that the page tests share.
 import json
 import test_tabs { BrowserTab, css, open_blank_tab, role }
+import ./rules/examples { Example }
 import ./rules/plan { Plan }
 
 pub fn open_plan(plan: Plan) -> BrowserTab {
@@ -26,4 +27,16 @@ pub fn pick(tab: BrowserTab, picker: Str, part: Str) {
 
 pub fn working_days(tab: BrowserTab) -> List<Text> {
   tab.texts(css(".day:not(.failing) .day-name")).map(text => text.replace(" works", ""))
+}
+
+// Opens "An empty field" on the day after setup, as the menu does.
+pub fn open_empty_field() -> BrowserTab {
+  tab = open_plan(Example.blank.plan())
+  tab.click(css("[data-day='1']"))
+  tab
+}
+
+// What each toast says, without its button.
+pub fn toast_texts(tab: BrowserTab) -> List<Text> {
+  tab.texts(css(".toast")).map(text => text.replace(" ×", ""))
 }
