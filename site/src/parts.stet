@@ -46,8 +46,7 @@ pub fn explain(refusal: Refusal) -> Text {
 }
 
 pub fn explain_slack(refusal: SlackRefusal) -> Text {
-  place = if refusal.station is :end(side) { side.name } else { "relay" }
-  "That's too much slack at the {place}. {explain(refusal.reason)}"
+  "That's too much slack at the {refusal.station.name()}. {explain(refusal.reason)}"
 }
 
 pub table remedy(shortfall: Shortfall) -> Str {

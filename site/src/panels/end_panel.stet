@@ -9,6 +9,7 @@ import ../rules/rig { MastHeight, Refusal, Rig, highest_height, lowest_height }
 import ../rules/verdict { headroom }
 import ../words
 import ./inputs { HeightField, PartPicker, WholeField }
+import ./refusals { FieldName }
 
 pub view EndPanel(side: Side) {
   live rig = editor.plan.rig(side)
@@ -45,17 +46,15 @@ pub fn equip(edit rig: Rig, part: Part) {
 
 pub view MastFields(station: Station, rig: Rig) {
   live band = rig.radio.band
-  var refusal: Refusal? = none
+  live owner = "the {station.name()}"
+  live refusal = refusals.keeper()
 
-  fn change(make_change: fn(edit Rig) fails Refusal) {
-    @refusal = none
-    editor.change(plan => make_change(edit plan.rig_at(station))) catch reason { @refusal = reason }
-  }
-
-  task forget_refusal {
-    restart on rig
-
-    @refusal = none
+  fn change(label: Str, make_change: fn(edit Rig) fails Refusal) {
+    name = FieldName { label, owner: @owner }
+    @refusal.begin_entry(name)
+    editor.change(plan => make_change(edit plan.rig_at(station))) catch reason {
+      @refusal.refuse(name, parts.explain(reason))
+    }
   }
 
   <PartPicker
@@ -63,36 +62,40 @@ pub view MastFields(station: Station, rig: Rig) {
     choices={Mast.all.map(it => Part.mast(it))}
     chosen={:mast(rig.mast)}
     band={@band}
-    on.pick={if value is :mast(mast) { change(it => it.set_mast(mast)) }}
+    on.pick={if value is :mast(mast) { change("Mast", it => it.set_mast(mast)) }}
   />
   <PartPicker
     label="Cable"
     choices={Cable.all.map(it => Part.cable(it))}
     chosen={:cable(rig.cable)}
     band={@band}
-    on.pick={if value is :cable(cable) { change(it => it.set_cable(cable)) }}
+    on.pick={if value is :cable(cable) { change("Cable", it => it.set_cable(cable)) }}
   />
   <div class="pair">
     <HeightField
       label="Antenna height"
+      owner={@owner}
       amount={rig.height}
       low={lowest_height}
       high={highest_height}
-      on.enter={change(it => it.set_height(value))}
+      on.enter={change("Antenna height", it => it.set_height(value))}
     />
     <WholeField
       label="Socket to mast"
+      owner={@owner}
       unit="m"
       amount={rig.ground_run}
       low={0}
       high={250}
-      on.enter={change(it => it.set_ground_run(value))}
+      on.enter={change("Socket to mast", it => it.set_ground_run(value))}
     />
   </div>
-  if @refusal is some(refusal) {
-    <p class="alert warning" role="alert">{parts.explain(refusal)}</p>
-  }
-  <HeightAdvice station={station} rig={rig} on.accept={change(it => it.set_height(value))}/>
+  if @refusal.reason is some(reason) { <p class="alert warning" role="alert">{reason}</p> }
+  <HeightAdvice
+    station={station}
+    rig={rig}
+    on.accept={change("Use that height", it => it.set_height(value))}
+  />
   <CableGauge label={if station == :relay { "Each cable run" } else { "Cable run" }} rig={rig}/>
 }
 

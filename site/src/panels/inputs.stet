@@ -3,21 +3,33 @@ import widgets/menus
 import ../parts
 import ../rules/catalog { Band }
 import ../rules/kit { Part }
+import ./refusals { FieldName }
 
 type Metres = Decimal(2)
 
-pub view WholeField(label: Str, unit: Str, amount: Int, low: Int, high: Int, on.enter: Int) {
-  var is_refused = false
+// These two read the text themselves, so that a blank or a fraction is refused like any other
+// entry.
+pub view WholeField(
+  label: Str,
+  owner: Text? = none,
+  unit: Str,
+  amount: Int,
+  low: Int,
+  high: Int,
+  on.enter: Int,
+) {
+  live name = FieldName { label, owner }
+  live refusal = refusals.keeper()
 
-  fn enter(typed: Int) {
-    @is_refused = not (low <= typed <= high)
-    if not @is_refused { on.enter(typed) }
-  }
-
-  task forget_refusal {
-    restart on amount
-
-    @is_refused = false
+  fn enter(text: Str) {
+    @refusal.begin_entry(@name)
+    typed =
+      text.to_int() else return @refusal.refuse(@name, "Enter a whole number from {low} to {high}.")
+    if low <= typed <= high {
+      on.enter(typed)
+    } else {
+      @refusal.refuse(@name, "Enter {low} to {high}.")
+    }
   }
 
   <label>
@@ -28,30 +40,37 @@ pub view WholeField(label: Str, unit: Str, amount: Int, low: Int, high: Int, on.
         aria-label={label}
         min={low}
         max={high}
-        value={amount}
+        value={"{amount}"}
         on.change={enter(value)}
       />
       <span class="muted">{unit}</span>
     </span>
-    if @is_refused {
-      <small class="danger" role="alert">"Enter {low} to {high}."</small>
-    }
+    if @refusal.reason is some(reason) { <small class="danger" role="alert">{reason}</small> }
   </label>
 }
 
 // It shows metres, but its parameters and its answer are in centimetres.
-pub view HeightField(label: Str, amount: Int, low: Int, high: Int, on.enter: Int) {
-  var is_refused = false
+pub view HeightField(
+  label: Str,
+  owner: Text? = none,
+  amount: Int,
+  low: Int,
+  high: Int,
+  on.enter: Int,
+) {
+  live name = FieldName { label, owner }
+  live refusal = refusals.keeper()
 
-  fn enter(typed: Metres) {
-    @is_refused = not (low <= typed.units <= high)
-    if not @is_refused { on.enter(typed.units) }
-  }
-
-  task forget_refusal {
-    restart on amount
-
-    @is_refused = false
+  fn enter(text: Str) {
+    @refusal.begin_entry(@name)
+    range = "Enter {Metres.units(low)} to {Metres.units(high)}"
+    typed =
+      Metres.read(text) else return @refusal.refuse(@name, "{range}, to two decimals at most.")
+    if low <= typed.units <= high {
+      on.enter(typed.units)
+    } else {
+      @refusal.refuse(@name, "{range}.")
+    }
   }
 
   <label>
@@ -61,16 +80,12 @@ pub view HeightField(label: Str, amount: Int, low: Int, high: Int, on.enter: Int
         type="number"
         aria-label={label}
         step="0.1"
-        value={Metres.units(amount)}
+        value={"{Metres.units(amount)}"}
         on.change={enter(value)}
       />
       <span class="muted">"m"</span>
     </span>
-    if @is_refused {
-      <small class="danger" role="alert">
-        "Enter {Metres.units(low)} to {Metres.units(high)}."
-      </small>
-    }
+    if @refusal.reason is some(reason) { <small class="danger" role="alert">{reason}</small> }
   </label>
 }
 

@@ -63,6 +63,7 @@ view Details(index: Size, obstacle: Obstacle) {
     <div class="pair">
       <WholeField
         label="From office"
+        owner={obstacle.title()}
         unit="m"
         amount={obstacle.start}
         low={0}
@@ -71,6 +72,7 @@ view Details(index: Size, obstacle: Obstacle) {
       />
       <WholeField
         label="Width"
+        owner={obstacle.title()}
         unit="m"
         amount={obstacle.width}
         low={1}
@@ -79,6 +81,7 @@ view Details(index: Size, obstacle: Obstacle) {
       />
       <HeightField
         label="Height"
+        owner={obstacle.title()}
         amount={obstacle.height}
         low={shortest_obstacle}
         high={tallest_obstacle}

@@ -225,3 +225,38 @@ test "an entry that's put right leaves no message" {
   tab.click(role(:tab, "Bar"))
   expect saved_plan(tab).office.ground_run == 12 and toast_texts(tab).is_empty()
 }
+
+test "a click that leaves the field in place gets one toast, since the field may be out of sight" {
+  tab = open_empty_field()
+  tab.type("Socket to mast", "120")
+  tab.click(css("[data-day='2']"))
+  expect toast_texts(tab) == [far_socket] and tab.count(css(".fields .alert")) == 1
+  tab.click(role(:tab, "Bar"))
+  expect toast_texts(tab) == [far_socket]
+}
+
+test "a reason doesn't wait for ever for a press to end" {
+  tab = open_empty_field()
+  tab.type("Socket to mast", "120")
+  tab.hover(css("[data-day='2']"))
+  tab.pointer_down()
+  expect toast_texts(tab).is_empty() and tab.count(css(".fields .alert")) == 0
+  wait(4s)
+  expect toast_texts(tab) == [far_socket] and tab.count(css(".fields .alert")) == 1
+}
+
+test "a refused ground level names its own peg once another is chosen" {
+  tab = open_empty_field()
+  tab.click(role(:tab, "Site"))
+  enter(tab, "Ground level", "21")
+  tab.type("Ground at", "50 m")
+  expect toast_texts(tab)
+    == ["“Ground level” for the peg at 100 m wasn't changed. Enter 0.00 to 20.00."]
+}
+
+test "taking the advised height doesn't drop the reason for a typed one" {
+  tab = open_empty_field()
+  enter(tab, "Antenna height", "9")
+  tab.click("Use that height")
+  expect tab.value("Antenna height") == "2.00" and tab.has_text(css(".toast"), "stops at 4.0 m")
+}

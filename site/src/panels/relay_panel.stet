@@ -33,6 +33,7 @@ fn add_or_remove() {
 view Details(relay: Relay) {
   <WholeField
     label="From office"
+    owner="the relay"
     unit="m"
     amount={relay.position}
     low={shortest_span}

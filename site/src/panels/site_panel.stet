@@ -4,9 +4,9 @@ import ../parts
 import ../rules/calendar { Weekday, most_days }
 import ../rules/ground { Peg, highest_ground, last_peg, shortest_field }
 import ../rules/obstacle { longest_field }
-import ../rules/plan { SlackRefusal }
 import ../rules/rig { Slack, least_slack, most_slack }
 import ./inputs { HeightField, WholeField }
+import ./refusals { FieldName }
 
 pub view SitePanel() {
   live plan = editor.plan
@@ -69,30 +69,25 @@ pub view SitePanel() {
 }
 
 view SlackField() {
-  var refusal: SlackRefusal? = none
+  live name = FieldName { label: "Slack on each cable" }
+  live refusal = refusals.keeper()
 
   fn enter(slack: Slack) {
-    @refusal = none
-    editor.change(it => it.set_slack(slack)) catch reason { @refusal = reason }
-  }
-
-  task forget_refusal {
-    restart on editor.plan
-
-    @refusal = none
+    @refusal.begin_entry(@name)
+    editor.change(it => it.set_slack(slack)) catch reason {
+      @refusal.refuse(@name, parts.explain_slack(reason))
+    }
   }
 
   <WholeField
-    label="Slack on each cable"
+    label={@name.label}
     unit="m"
     amount={editor.plan.slack()}
     low={least_slack}
     high={most_slack}
     on.enter={enter(value)}
   />
-  if @refusal is some(refusal) {
-    <p class="alert warning" role="alert">{parts.explain_slack(refusal)}</p>
-  }
+  if @refusal.reason is some(reason) { <p class="alert warning" role="alert">{reason}</p> }
 }
 
 // Sets the ground a peg at a time, for someone with surveyed levels or without a pointer.
@@ -112,6 +107,7 @@ view GroundFields() {
     <HeightField
       key={@peg}
       label="Ground level"
+      owner="the peg at {@ground.position_of(@peg)} m"
       amount={@ground.levels[@peg]}
       low={0}
       high={highest_ground}

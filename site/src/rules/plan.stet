@@ -27,6 +27,10 @@ pub fn Side.direction(self) -> Text { "{@label} → {@other().name}" }
 // Where a mast stands.
 pub type Station = end(Side) | relay
 
+pub fn Station.name(self) -> Str {
+  if self is :end(side) { side.name } else { "relay" }
+}
+
 // Degrees clockwise from north.
 pub type Bearing = Int where 0 <= it < 360
 
