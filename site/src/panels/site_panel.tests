@@ -2,6 +2,7 @@ import random
 import test_tabs { css, role }
 import ../pages { enter, open_plan, saved_plan, working_days }
 import ../rules/examples { Example }
+import ../rules/obstacle { Obstacle }
 import ../rules/plan { Plan }
 import ../rules/samples { flat_plan, relayed_hill, thing }
 
@@ -121,4 +122,36 @@ test "a new length moves the relay with the sketch, and the old one puts it back
   tab.click(role(:tab, "Site"))
   enter(tab, "Speed needed each way", "26")
   expect saved_plan(tab) == Plan { ..plan, need: 26 }
+}
+
+// It fails by 0.14 m, on a stage from 100 to 300 m.
+fn wide_stage_plan() -> Plan {
+  var plan = Plan { ..flat_plan(), need: 25 }
+  plan.field.set_length(400)
+  plan.office.set_height(800)
+  plan.bar.set_height(500)
+  plan.field.add(Obstacle { ..thing(:stage, 100, 470, 1), width: 200 })
+  plan
+}
+
+test "a length that's less than the stage's width is refused, so a reload can't leave it narrow" {
+  tab = open_plan(wide_stage_plan())
+  expect tab.has_text(css(".banner"), "Stage is 0.14 m too high")
+  tab.click(role(:tab, "Site"))
+  for length in [50, 199] {
+    enter(tab, "Mast to mast", "{length}")
+    expect tab.texts(css(".fields [role=alert]"))
+      == ["Stage is 200 m wide, and wouldn't fit in {length} m."]
+  }
+
+  tab.reload()
+  expect saved_plan(tab) == wide_stage_plan()
+  tab.click(role(:tab, "Site"))
+  enter(tab, "Mast to mast", "200")
+  expect saved_plan(tab).field.obstacles.map(it => (it.start, it.end())) == [(0, 200)]
+  tab.reload()
+  tab.click(role(:tab, "Site"))
+  enter(tab, "Mast to mast", "400")
+  expect saved_plan(tab) == wide_stage_plan()
+  expect tab.has_text(css(".banner"), "Stage is 0.14 m too high")
 }
