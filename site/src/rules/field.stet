@@ -87,7 +87,10 @@ spec fn keeps_its_place(now: Obstacle, length: Int, before: Obstacle, length_bef
 // The sketch stretches. Each obstacle keeps its size, and stays over the same part of the sketch.
 pub fn Field.set_length(edit self, length: Length) {
   claim @ground == Ground { ..old @ground, length } and @obstacles.size == old @obstacles.size
-  claim every index, now in @obstacles { is_kept(now, (old @obstacles)[index], length) }
+  claim every index, now in @obstacles {
+    now == Obstacle { ..(old @obstacles)[index], start: now.start }
+  }
+
   claim every index, now in @obstacles {
     keeps_its_place(now, length, (old @obstacles)[index], old @ground.length)
   }
