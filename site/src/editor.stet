@@ -95,12 +95,12 @@ fn follow_other_tab() {
   @selected = none
 }
 
-// Stretching rounds the place of each obstacle and of the relay, and narrows an obstacle that
-// doesn't fit. So that this doesn't add up, each length is worked out from the same layout, until
-// something else in it changes.
+// Stretching rounds the place of each obstacle and of the relay, and keeps them inside the field.
+// So that this doesn't add up, each length is worked out from the same layout, until something
+// else in it changes.
 pub fn set_length(length: Length) {
   now = @store.value.layout()
-  if @unstretched?.stretched(now.field.ground.length) != now { @unstretched = copy now }
+  if @unstretched?.stretches_to(now) != true { @unstretched = copy now }
   layout = (@unstretched else now).stretched(length)
   change(next => next.set_layout(layout))
 }

@@ -7,8 +7,11 @@ import ./refusals { FieldName }
 
 type Metres = Decimal(2)
 
-// These two read the text themselves, so that a blank or a fraction is refused like any other
-// entry.
+// A second lower limit on a field, which has a reason of its own.
+pub data Floor { least: Int, reason: Text }
+
+// Both number fields read the text themselves, so that a blank or a fraction is refused like any
+// other entry.
 pub view WholeField(
   label: Str,
   owner: Text? = none,
@@ -16,6 +19,7 @@ pub view WholeField(
   amount: Int,
   low: Int,
   high: Int,
+  floor: Floor? = none,
   on.enter: Int,
 ) {
   live name = FieldName { label, owner }
@@ -25,11 +29,10 @@ pub view WholeField(
     @refusal.begin_entry(@name)
     typed =
       text.to_int() else return @refusal.refuse(@name, "Enter a whole number from {low} to {high}.")
-    if low <= typed <= high {
-      on.enter(typed)
-    } else {
-      @refusal.refuse(@name, "Enter {low} to {high}.")
-    }
+    var reasons = List<Text>()
+    if not (low <= typed <= high) { reasons.push("Enter {low} to {high}.") }
+    if floor is some(limit) and typed < limit.least { reasons.push(limit.reason) }
+    if reasons.is_empty() { on.enter(typed) } else { @refusal.refuse(@name, reasons.join(" ")) }
   }
 
   <label>

@@ -1,5 +1,6 @@
 import test_tabs { BrowserTab, css, role, wait }
 import ../pages { enter, open_empty_field, open_plan, pick, saved_plan, toast_texts }
+import ../rules/obstacle { Obstacle }
 import ../rules/plan { Plan }
 import ../rules/samples { flat_plan, thing }
 
@@ -61,7 +62,7 @@ fn full_plan() -> Plan {
   plan.add_relay()
   plan.bar.set_ground_run(80)
   plan.field.add(thing(:truck, 40, 400, 0))
-  plan.field.add(thing(:stage, 140, 300, 0))
+  plan.field.add(Obstacle { ..thing(:stage, 140, 300, 0), width: 56 })
   plan
 }
 
@@ -78,6 +79,7 @@ fn refused_in(panel: Str) -> List<Entry> {
     "Site" => [
       ("Speed needed each way", "0", "1 to 1000"),
       ("Mast to mast", "1001", "50 to 1000"),
+      ("Mast to mast", "55", "Stage is 56 m wide"),
       ("Bearing to the bar", "360", "0 to 359"),
       ("Days, with setup", "2.5", "2 to 14"),
       ("Slack on each cable", "", "1 to 15"),

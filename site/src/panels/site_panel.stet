@@ -3,9 +3,9 @@ import ../editor
 import ../parts
 import ../rules/calendar { Weekday, most_days }
 import ../rules/ground { Peg, highest_ground, last_peg, shortest_field }
-import ../rules/obstacle { longest_field }
+import ../rules/obstacle { Obstacle, longest_field }
 import ../rules/rig { Slack, least_slack, most_slack }
-import ./inputs { HeightField, WholeField }
+import ./inputs { Floor, HeightField, WholeField }
 import ./refusals { FieldName }
 
 pub view SitePanel() {
@@ -30,6 +30,7 @@ pub view SitePanel() {
       amount={@plan.length()}
       low={shortest_field}
       high={longest_field}
+      floor={@plan.field.widest().map(room_for)}
       on.enter={editor.set_length(value)}
     />
     <WholeField
@@ -66,6 +67,11 @@ pub view SitePanel() {
   </small>
   <SlackField/>
   <GroundFields/>
+}
+
+fn room_for(obstacle: Obstacle) -> Floor {
+  reason = "{obstacle.title()} is {obstacle.width} m wide, so the field can't be shorter than that."
+  Floor { least: obstacle.width, reason }
 }
 
 view SlackField() {

@@ -2,7 +2,7 @@ import random
 import test_tabs { css, role }
 import ../pages { enter, open_plan, saved_plan, working_days }
 import ../rules/examples { Example }
-import ../rules/obstacle { Obstacle }
+import ../rules/obstacle { Kind, Obstacle }
 import ../rules/plan { Plan }
 import ../rules/samples { flat_plan, relayed_hill, thing }
 
@@ -83,7 +83,7 @@ test "a length that's stepped down and back up leaves the crowd beside the bar" 
 test "a length that's mistyped and put right leaves the obstacles as they were" {
   tab = open_plan(Example.valley.plan())
   tab.click(role(:tab, "Site"))
-  enter(tab, "Mast to mast", "60")
+  enter(tab, "Mast to mast", "{each(60, 122)}")
   enter(tab, "Mast to mast", "360")
   expect saved_plan(tab).field.obstacles == Example.valley.plan().field.obstacles
 }
@@ -97,8 +97,10 @@ test "the field depends on its length, and not on the lengths that were tried on
   for _ in 0..2 {
     for _ in 0..3 {
       length = 50 + rng.below([50, 950][rng.below(2)])
+      before = saved_plan(tab).field
       enter(tab, "Mast to mast", "{length}")
-      expect saved_plan(tab).field == laid_out.stretched(length)
+      is_refused = before.obstacles.any(it => it.width > length)
+      expect saved_plan(tab).field == if is_refused { before } else { laid_out.stretched(length) }
     }
 
     // Once the field is edited, that's the one to stretch.
@@ -141,7 +143,7 @@ test "a length that's less than the stage's width is refused, so a reload can't 
   for length in [50, 199] {
     enter(tab, "Mast to mast", "{length}")
     expect tab.texts(css(".fields [role=alert]"))
-      == ["Stage is 200 m wide, and wouldn't fit in {length} m."]
+      == ["Stage is 200 m wide, so the field can't be shorter than that."]
   }
 
   tab.reload()
@@ -154,4 +156,32 @@ test "a length that's less than the stage's width is refused, so a reload can't 
   enter(tab, "Mast to mast", "400")
   expect saved_plan(tab) == wide_stage_plan()
   expect tab.has_text(css(".banner"), "Stage is 0.14 m too high")
+}
+
+test "a short length is blamed on the first of the widest obstacles, whatever its days" {
+  (typed, reason) = each(
+    (60, "Trees is 90 m wide, so the field can't be shorter than that."),
+    (49, "Enter 50 to 1000. Trees is 90 m wide, so the field can't be shorter than that."),
+    (1001, "Enter 50 to 1000."),
+  )
+  var plan = flat_plan()
+  for (kind, width, arrives) in [(Kind.stage, 70, 0), (:trees, 90, 9), (:crowd, 90, 0)] {
+    plan.field.add(Obstacle { ..thing(kind, 10, 200, arrives), width })
+  }
+
+  tab = open_plan(plan)
+  tab.click(role(:tab, "Site"))
+  enter(tab, "Mast to mast", "{typed}")
+  expect tab.texts(css(".fields [role=alert]")) == [reason] and saved_plan(tab) == plan
+}
+
+test "a stage that has since gone doesn't keep the field from being shortened" {
+  tab = open_plan(wide_stage_plan())
+  tab.click(role(:tab, "Site"))
+  enter(tab, "Mast to mast", "300")
+  var shorter = flat_plan()
+  shorter.field.set_length(100)
+  other = open_plan(shorter)
+  enter(tab, "Mast to mast", "60")
+  expect saved_plan(other).length() == 60
 }

@@ -17,28 +17,28 @@ pub Field is Json
 pub fn Field.new(ground: Ground) -> Field { Field { ground, obstacles: [] } }
 
 // An edit that lost an obstacle, or shrank it, or changed its days, could get a blocked link
-// approved. So the field keeps what it's given, and only moves or narrows what wouldn't fit.
-spec fn is_kept(kept: Obstacle, given: Obstacle, length: Int) -> Bool {
-  kept == Obstacle { ..given, start: kept.start, width: kept.width }
-    and kept.width == min(given.width, length)
+// approved. So the field keeps what it's given, and only moves what wouldn't fit.
+spec fn is_kept(kept: Obstacle, given: Obstacle) -> Bool {
+  kept == Obstacle { ..given, start: kept.start }
 }
 
 spec fn is_placed(placed: Obstacle, given: Obstacle, length: Int) -> Bool {
-  is_kept(placed, given, length) and placed.end() == min(given.end(), length)
+  is_kept(placed, given) and placed.end() == min(given.end(), length)
 }
 
-// Slides an obstacle inside a field, and narrows it only if it's wider than the whole field.
+// Slides an obstacle inside a field.
 fn fitted(obstacle: Obstacle, start: Int, length: Length) -> Obstacle {
+  require obstacle.width <= length
+
   claim result.end() <= length
 
-  width = min(obstacle.width, length)
-  Obstacle { ..obstacle, width, start: start.clamp(0, length - width) }
+  Obstacle { ..obstacle, start: start.clamp(0, length - obstacle.width) }
 }
 
 pub fn Field.is_full(self) -> Bool { @obstacles.size >= most_obstacles }
 
 pub fn Field.add(edit self, obstacle: Obstacle) {
-  require not @is_full()
+  require not @is_full() and obstacle.width <= @ground.length
 
   claim @ground == old @ground and @obstacles.size == old @obstacles.size + 1
   claim @obstacles[..@obstacles.size - 1] == old @obstacles
@@ -84,13 +84,29 @@ spec fn keeps_its_place(now: Obstacle, length: Int, before: Obstacle, length_bef
   (ahead <= length_before or now.start == 0) and (ahead >= -length_before or now.end() == length)
 }
 
-// The sketch stretches. Each obstacle keeps its size, and stays over the same part of the sketch.
-pub fn Field.set_length(edit self, length: Length) {
-  claim @ground == Ground { ..old @ground, length } and @obstacles.size == old @obstacles.size
-  claim every index, now in @obstacles {
-    now == Obstacle { ..(old @obstacles)[index], start: now.start }
+pub fn Field.fits_in(self, length: Int) -> Bool { @obstacles.all(it => it.width <= length) }
+
+// The obstacle that limits how short the field can be. A tie goes to the first in the list.
+pub fn Field.widest(self) -> Obstacle? {
+  claim every length: Length {
+    @fits_in(length) == (result is not some(it) or it.width <= length)
   }
 
+  claim if result is some(widest) {
+    (every other in @obstacles { other.width <= widest.width }) and any index, it in @obstacles {
+      it == widest and every earlier in 0..index { @obstacles[earlier].width < widest.width }
+    }
+  }
+
+  @obstacles.max_by(it => it.width)
+}
+
+// The sketch stretches. Each obstacle keeps its size, and stays over the same part of the sketch.
+pub fn Field.set_length(edit self, length: Length) {
+  require @fits_in(length)
+
+  claim @ground == Ground { ..old @ground, length } and @obstacles.size == old @obstacles.size
+  claim every index, now in @obstacles { is_kept(now, (old @obstacles)[index]) }
   claim every index, now in @obstacles {
     keeps_its_place(now, length, (old @obstacles)[index], old @ground.length)
   }
@@ -101,13 +117,17 @@ pub fn Field.set_length(edit self, length: Length) {
 
 // Moves an obstacle to the whole metre that's nearest to its place in a field of another length.
 fn carried(obstacle: Obstacle, from: Length, to: Length) -> Obstacle {
-  claim is_kept(result, obstacle, to) and keeps_its_place(result, to, obstacle, from)
+  require obstacle.width <= to
+
+  claim is_kept(result, obstacle) and keeps_its_place(result, to, obstacle, from)
 
   scaled_start = (obstacle.start + obstacle.end()) * to - obstacle.width * from
   fitted(obstacle, (scaled_start + from).floor_div(2 * from), to)
 }
 
 pub fn Field.stretched(self, length: Length) -> Field {
+  require @fits_in(length)
+
   var field = self
   field.set_length(length)
   field

@@ -30,7 +30,8 @@ test "newcomers take the widest gap, and names of their own" {
 test "a shorter field keeps its obstacles inside it" {
   var field = Field(Ground.flat(200, 0))
   field.add(field.newcomer(:truck, 1))
-  field.add(Obstacle { ..field.newcomer(:crowd, 1), start: 80, width: 120 })
+  field.add(Obstacle { ..field.newcomer(:crowd, 1), start: 100, width: 100 })
+  expect field.widest() == field.obstacles[1] and not field.fits_in(99)
   field.set_length(100)
   expect field.obstacles.map(it => "{it.start}-{it.end()}") == ["42-58", "0-100"]
   expect json.try_decode<Field>(json.encode(field)) == field

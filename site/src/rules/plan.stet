@@ -170,10 +170,18 @@ pub data Layout { field: Field, relay: Position? }
 pub fn Plan.layout(self) -> Layout { Layout { field: @field, relay: @relay?.position } }
 
 pub fn Layout.stretched(self, length: Length) -> Layout {
+  require @field.fits_in(length)
+
   Layout {
     field: @field.stretched(length),
     relay: @relay.map(position => carried(position, @field.ground.length, length)),
   }
+}
+
+// Whether another layout is just this one at another length.
+pub fn Layout.stretches_to(self, other: Layout) -> Bool {
+  length = other.field.ground.length
+  @field.fits_in(length) and @stretched(length) == other
 }
 
 pub fn Plan.set_layout(edit self, layout: Layout) {
