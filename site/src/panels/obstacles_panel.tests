@@ -1,5 +1,5 @@
 import test_tabs { css, role }
-import ../pages { enter, open_plan, saved_plan, working_days }
+import ../pages { enter, open_empty_field, open_plan, saved_plan, working_days }
 import ../rules/samples { flat_plan, thing }
 
 with test_tabs
@@ -127,4 +127,15 @@ test "no last day that's on offer changes the arrival, and each from the arrival
   }
 
   expect reached.size == 5 - stage.arrives and saved_plan(tab) == plan
+}
+
+test "a width that would pass the bar's mast is refused, and the stage stays where it is" {
+  tab = open_empty_field()
+  tab.click("Add Stage")
+  enter(tab, "From office", "100")
+  for (typed, width) in [(150, 30), (101, 30), (100, 100), (15, 15)] {
+    enter(tab, "Width", "{typed}")
+    expect saved_plan(tab).field.obstacles.map(it => (it.start, it.width)) == [(100, width)]
+    expect tab.is_visible("Enter 1 to 100.") == (typed != width)
+  }
 }
