@@ -50,7 +50,7 @@ pub fn Field.add(edit self, obstacle: Obstacle) {
 pub fn Field.put(edit self, index: Size, obstacle: Obstacle) {
   claim @ground == old @ground and @obstacles.size == old @obstacles.size
   claim every at, now in @obstacles {
-    if at == index { is_placed(now, obstacle, @ground.length) } else { now == (old @obstacles)[at] }
+    now == if at == index { obstacle } else { (old @obstacles)[at] }
   }
 
   @obstacles[index] = fitted(obstacle, obstacle.start, @ground.length)
