@@ -76,7 +76,7 @@ view Details(index: Size, obstacle: Obstacle) {
         unit="m"
         amount={obstacle.width}
         low={1}
-        high={@length}
+        high={@length - obstacle.start}
         on.enter={editor.change_obstacle(index, it => Obstacle { ..it, width: value })}
       />
       <HeightField

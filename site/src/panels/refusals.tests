@@ -88,7 +88,7 @@ fn refused_in(panel: Str) -> List<Entry> {
     ]
     "Obstacles" => [
       ("From office", "181", "0 to 180"),
-      ("Width", "0", "Enter 1 to"),
+      ("Width", "161", "1 to 160"),
       ("Height", "4.125", "0.50 to 30.00"),
     ]
     else => [

@@ -17,7 +17,7 @@ pub Field is Json
 pub fn Field.new(ground: Ground) -> Field { Field { ground, obstacles: [] } }
 
 // An edit that lost an obstacle, or shrank it, or changed its days, could get a blocked link
-// approved. So the field keeps what it's given, and only moves what wouldn't fit.
+// approved. So adding one, or changing the length, may move it and nothing more.
 spec fn is_kept(kept: Obstacle, given: Obstacle) -> Bool {
   kept == Obstacle { ..given, start: kept.start }
 }
@@ -48,12 +48,14 @@ pub fn Field.add(edit self, obstacle: Obstacle) {
 }
 
 pub fn Field.put(edit self, index: Size, obstacle: Obstacle) {
+  require obstacle.end() <= @ground.length
+
   claim @ground == old @ground and @obstacles.size == old @obstacles.size
   claim every at, now in @obstacles {
     now == if at == index { obstacle } else { (old @obstacles)[at] }
   }
 
-  @obstacles[index] = fitted(obstacle, obstacle.start, @ground.length)
+  @obstacles[index] = obstacle
 }
 
 pub fn Field.remove(edit self, index: Size) {
