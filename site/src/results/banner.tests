@@ -1,5 +1,5 @@
 import test_tabs { BrowserTab, css, open_tab, role }
-import ../pages { enter, open_plan, pick, saved_plan }
+import ../pages { enter, open_empty_field, open_plan, pick, saved_plan }
 import ../rules/examples { Example }
 import ../rules/obstacle { Obstacle }
 import ../rules/plan { Plan }
@@ -344,4 +344,30 @@ test "when no kit works, the search gives the first reason, and changes nothing"
   tab = open_plan(plan)
   expect search(tab) == "No kit in the catalog works here. {reason}"
   expect saved_plan(tab) == plan and tab.is_disabled("Undo")
+}
+
+test "a truck on an end's mast gets a warning, on screen and in print, and is still approved" {
+  tab = open_empty_field()
+  tab.click("Add Truck")
+  enter(tab, "From office", "0")
+  expect search(tab) == "Both ends are refitted, for £287 in all."
+  for is_printing in [true, false] {
+    tab.set_printing(is_printing)
+    expect tab.texts(css(".stamp")) == ["Approved"]
+    expect tab.texts(css(".banner .on-mast"))
+      == ["Truck stands on the office's mast from Thursday."]
+  }
+
+  enter(tab, "From office", "1")
+  expect tab.count(css(".on-mast")) == 0
+  enter(tab, "From office", "184")
+  expect tab.texts(css(".on-mast")) == ["Truck stands on the bar's mast from Thursday."]
+}
+
+test "a crowd on a mast gets no warning, and nor does a truck that comes after the last day" {
+  var plan = Example.blank.plan()
+  plan.field.add(
+    each(Obstacle { ..thing(:crowd, 160, 250, 1), width: 40 }, thing(:truck, 0, 420, 5))
+  )
+  expect open_plan(plan).count(css(".on-mast")) == 0
 }
