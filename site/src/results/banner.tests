@@ -1,7 +1,8 @@
+import random
 import test_tabs { BrowserTab, css, open_tab, role }
 import ../pages { enter, open_empty_field, open_plan, pick, saved_plan }
 import ../rules/examples { Example }
-import ../rules/obstacle { Obstacle }
+import ../rules/obstacle { Kind, Obstacle }
 import ../rules/plan { Plan }
 import ../rules/rig { Rig }
 import ../rules/samples { flat_plan, hill, hill_with, relayed_hill, staged_plan, thing }
@@ -370,4 +371,37 @@ test "a crowd on a mast gets no warning, and nor does a truck that comes after t
     each(Obstacle { ..thing(:crowd, 160, 250, 1), width: 40 }, thing(:truck, 0, 420, 5))
   )
   expect open_plan(plan).count(css(".on-mast")) == 0
+}
+
+// The ticket's words, a day and an obstacle at a time.
+fn expected_warning(plan: Plan, end: Str, metre: Int) -> Text? {
+  for day in 0..plan.calendar.day_count {
+    for it in plan.field.obstacles {
+      if it.kind is :crowd | :trees or day < it.arrives or day > (it.last_day else day) { continue }
+      if it.start <= metre <= it.start + it.width {
+        return "{it.name} stands on the {end}'s mast from {plan.calendar.name(day)}."
+      }
+    }
+  }
+
+  none
+}
+
+test "each end that anything solid ever covers is named, with the first day and the first thing" {
+  var rng = random.new(u8(each(0..24))), plan = flat_plan()
+  if rng.below(2) == 0 { plan.add_relay() }
+  for number in 0..6 {
+    (start, width) = [(0, 1), (1, 198), (180, 20), (0, 200), (179, 20), (1, 5)][rng.below(6)]
+    arrives = rng.below(7)
+    plan.field.add(Obstacle {
+      ..thing(Kind.all[rng.below(6)], start, [50, 900][rng.below(2)], arrives),
+      name: "Thing {number}",
+      width,
+      last_day: if rng.below(2) == 0 { arrives } else { none },
+    })
+  }
+
+  expect open_plan(plan).texts(css(".on-mast")) == [("office", 0), ("bar", 200)].filter_map(
+    ((end, metre)) => expected_warning(plan, end, metre)
+  )
 }
