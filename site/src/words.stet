@@ -2,6 +2,7 @@
 import ./rules/calendar { Calendar, Day }
 import ./rules/clearance { Clearance }
 import ./rules/field { Field }
+import ./rules/footing { first_intruder }
 import ./rules/hindrance { hindrance }
 import ./rules/hop { Hop }
 import ./rules/obstacle { Obstacle }
@@ -129,6 +130,14 @@ fn later_cover(plan: Plan, days: [DayReport], first: DayReport) -> Text {
 
 pub fn tight_warning(plan: Plan, report: DayReport) -> Text {
   "Tight: {tightest(plan, report)} leaves only {metres(report.clearance.room)} on {plan.calendar.name(report.day)}."
+}
+
+// A warning for each end whose mast has something standing on it.
+pub fn mast_warnings(plan: Plan) -> List<Text> {
+  Side.all.filter_map(end => {
+    first = try first_intruder(plan, end)
+    "{plan.field.obstacles[first.index].title()} stands on the {end.name}'s mast from {plan.calendar.name(first.day)}."
+  })
 }
 
 // Names the obstacles that come too late to count, if there are any.

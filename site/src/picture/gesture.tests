@@ -1,6 +1,6 @@
 import json
 import random
-import test_tabs { BrowserTab, css, open_tab, role }
+import test_tabs { BrowserTab, css, open_tab, role, wait }
 import ../pages { enter, open_plan, saved_plan }
 import ../rules/samples { flat_plan, thing }
 
@@ -282,4 +282,15 @@ test "in any panel, a touch anywhere in the drawing keeps an entry just as Enter
   })
 
   expect outcomes[1] == outcomes[0] and outcomes[0] != plan
+}
+
+test "a truck that's dragged onto a mast is warned of once it's let go, so the drawing holds still" {
+  tab = open_plan(with_truck())
+  tab.resize(1400, 1000)
+  drawing = tab.bounding_box(css("#side-view"))
+  hold(tab, (100, 200), (-10, 200))
+  wait(5s)
+  expect tab.value("From office") == "0" and tab.bounding_box(css("#side-view")) == drawing
+  tab.pointer_up()
+  expect tab.texts(css(".on-mast")) == ["Truck stands on the office's mast from Thursday."]
 }

@@ -32,7 +32,7 @@ p { margin: 0; line-height: 1.35; overflow-wrap: anywhere }
 
 .caution { display: flex; gap: 0.35rem; color: var(--caution); font-weight: 600 }
 .caution > :global(svg) { flex: none; margin-block-start: 0.1rem }
-.left-out { flex-basis: 100%; padding-block-end: 0.4rem }
+.on-mast, .left-out { flex-basis: 100%; padding-block-end: 0.4rem }
 
 @media (width < 78rem) {
   .banner { row-gap: 0.5rem; padding-block: 0.8rem }

@@ -2,11 +2,15 @@
 import icons { Icon }
 import widgets/toasts
 import ../editor
+import ../presses
 import ../rules/advice
 import ../words
 
 pub view Banner() {
   live is_approved = editor.verdict.is_approved()
+
+  // These make the banner taller, so they wait for a drag or a press to end.
+  live mast_warnings = presses.steady(words.mast_warnings(editor.plan_before_drag))
 
   <section class="banner" class.approved={@is_approved} aria-label="Verdict">
     <h2 class="stamp">
@@ -28,6 +32,9 @@ pub view Banner() {
     <button class.primary={not @is_approved} on.click={fit_cheapest()}>
       <Icon name={icons.wand_sparkles}/>"Find the cheapest kit"
     </button>
+    for warning in @mast_warnings.value {
+      <p class="caution on-mast" role="status"><Icon name={icons.triangle_alert}/>{warning}</p>
+    }
     if words.left_out(editor.plan) is some(notice) {
       <p class="caution left-out" role="status"><Icon name={icons.calendar_x}/>{notice}</p>
     }

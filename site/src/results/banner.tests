@@ -405,3 +405,13 @@ test "each end that anything solid ever covers is named, with the first day and 
     ((end, metre)) => expected_warning(plan, end, metre)
   )
 }
+
+test "the warning doesn't push a button out from under the click that brings it" {
+  tab = open_empty_field()
+  tab.resize(1400, 1000)
+  tab.click("Add Truck")
+  tab.type("From office", "0")
+  tab.point_at("Add Crowd", 20.0, 3.0)
+  tab.click("Add Crowd")
+  expect tab.count(css(".thing")) == 2 and tab.count(css(".on-mast")) == 1
+}
