@@ -415,3 +415,33 @@ test "the warning doesn't push a button out from under the click that brings it"
   tab.click("Add Crowd")
   expect tab.count(css(".thing")) == 2 and tab.count(css(".on-mast")) == 1
 }
+
+// The office's socket is 232 m away, with 14 m of slack, and there's a stage 10 m from its mast.
+fn open_far_socket() -> BrowserTab {
+  tab = open_empty_field()
+  pick(tab, "Cable", "Glowworm fibre cable")
+  enter(tab, "Socket to mast", "232")
+  tab.click(role(:tab, "Site"))
+  enter(tab, "Slack on each cable", "14")
+  tab.click("Add Stage")
+  enter(tab, "From office", "10")
+  tab
+}
+
+test "the search blames the cable where less slack would do" {
+  tab = open_far_socket()
+  before = saved_plan(tab)
+  expect search(tab)
+    == "No kit in the catalog works here. The cable is too short. With 14 m of slack, even the longest can't climb to 18 m at the office (socket 232 m away). Try less slack or a nearer socket."
+  expect saved_plan(tab) == before
+  tab.click(role(:tab, "Site"))
+  enter(tab, "Slack on each cable", "2")
+  expect search(tab).starts_with("Both ends are refitted, for £1,174 in all.")
+}
+
+test "it still blames the masts where no cable would help" {
+  tab = open_far_socket()
+  enter(tab, "Height", "30")
+  expect search(tab)
+    == "No kit in the catalog works here. No masts can clear what's in the way. Move it, or add a relay."
+}
