@@ -73,3 +73,18 @@ pub proof fn masts_are_blamed_fairly(plan: Plan, rival: Plan) {
     advice.raising_keeps_room(plan, rival.oval(:bar), best.oval(:bar), 0)
   }
 }
+
+// The same field and days, with the masts in the same places. The sockets may be anywhere.
+spec fn is_same_layout(plan: Plan, other: Plan) -> Bool {
+  other.field == plan.field
+    and other.calendar == plan.calendar
+    and other.relay?.position == plan.relay?.position
+}
+
+// Nor may they be sent to move a stage, when some kit would clear it from nearer sockets or with
+// less slack.
+pub proof fn no_cable_would_help(plan: Plan, rival: Plan) {
+  require is_same_layout(plan, rival)
+
+  claim if hindrance(plan) == :no_masts_clear { not leaves_every_day(rival, 0) }
+}
