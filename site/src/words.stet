@@ -3,11 +3,11 @@ import ./rules/calendar { Calendar, Day }
 import ./rules/clearance { Clearance }
 import ./rules/field { Field }
 import ./rules/footing { first_intruder }
-import ./rules/hindrance { hindrance }
+import ./rules/hindrance { hindrance, short_of_cable }
 import ./rules/hop { Hop }
 import ./rules/obstacle { Obstacle }
 import ./rules/plan { Plan, Side }
-import ./rules/rig { Rig }
+import ./rules/rig { Rig, highest_height }
 import ./rules/signal
 import ./rules/verdict { DayReport, Verdict, assess, headroom }
 
@@ -162,10 +162,16 @@ pub fn no_kit(plan: Plan) -> Text {
     :no_masts_clear if plan.relay is none =>
       "No masts can clear what's in the way. Move it, or add a relay."
     :no_masts_clear => "No masts can clear what's in the way. Move it, or try moving the relay."
+    :cable_too_short => cable_too_short(plan)
     :too_slow => "No kit that clears is fast enough. Ask for less speed."
   }
 
   "No kit in the catalog works here. {reason}"
+}
+
+fn cable_too_short(plan: Plan) -> Text {
+  masts = short_of_cable(plan).map(it => "the {it.name()} (socket {plan.rig_at(it).ground_run} m away)")
+  "The cable is too short. With {plan.slack()} m of slack, even the longest can't climb to {highest_height / 100} m at {masts.join(" or ")}. Try less slack or a nearer socket."
 }
 
 // Why the search left an approved kit alone.

@@ -3,7 +3,7 @@ import test_tabs { BrowserTab, css, open_tab, role }
 import ../pages { enter, open_empty_field, open_plan, pick, saved_plan }
 import ../rules/examples { Example }
 import ../rules/obstacle { Kind, Obstacle }
-import ../rules/plan { Plan }
+import ../rules/plan { Plan, Station }
 import ../rules/rig { Rig }
 import ../rules/samples { flat_plan, hill, hill_with, relayed_hill, staged_plan, thing }
 import ../rules/verdict { assess }
@@ -444,4 +444,27 @@ test "it still blames the masts where no cable would help" {
   enter(tab, "Height", "30")
   expect search(tab)
     == "No kit in the catalog works here. No masts can clear what's in the way. Move it, or add a relay."
+}
+
+test "each mast that the longest cable can't climb to the top is named, and no other" {
+  (office, bar, named) = each(
+    (230, 230, "the relay (socket 240 m away)"),
+    (
+      231,
+      235,
+      "the office (socket 231 m away) or the relay (socket 240 m away) or the bar (socket 235 m away)",
+    ),
+  )
+  var plan = hill_with(:trees, 201, 205, 1200, (0, none))
+  for (station, metres) in [
+    (Station.end(:office), office),
+    (Station.relay, 240),
+    (Station.end(:bar), bar),
+  ] {
+    plan.rig_at(station).set_cable(:glowworm)
+    plan.rig_at(station).set_ground_run(metres)
+  }
+
+  expect search(open_plan(plan))
+    == "No kit in the catalog works here. The cable is too short. With 2 m of slack, even the longest can't climb to 18 m at {named}. Try less slack or a nearer socket."
 }

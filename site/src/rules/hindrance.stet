@@ -1,13 +1,13 @@
 // Why the search found no kit.
 import ./advice { always_leaves, is_same_site, leaves_every_day }
 import ./catalog { Cable, Mast }
-import ./plan { Plan, Side }
+import ./plan { Plan, Station }
 import ./relay { Relay }
 import ./rig { Rig }
 import ./verdict { cover_on, is_covered_on }
 
 // `covered` has the obstacle's place in the field's list.
-pub type Hindrance = covered(Size) | no_masts_clear | too_slow
+pub type Hindrance = covered(Size) | no_masts_clear | cable_too_short | too_slow
 
 spec fn is_ever_covered(plan: Plan) -> Bool {
   any day in 0..plan.calendar.day_count { is_covered_on(plan, day) }
@@ -20,20 +20,25 @@ pub fn hindrance(plan: Plan) -> Hindrance {
     any day in 0..plan.calendar.day_count { cover_on(plan, day) == index }
   }
 
-  claim (result == :no_masts_clear)
-    == (not is_ever_covered(plan) and not leaves_every_day(clearest(plan), 0))
+  claim (result == :too_slow) == (not is_ever_covered(plan) and leaves_every_day(clearest(plan), 0))
+  claim if result is :no_masts_clear | :cable_too_short {
+    (result == :cable_too_short) == leaves_every_day(clearest(beside_sockets(plan)), 0)
+  }
 
   for day in 0..plan.calendar.day_count {
     if cover_on(plan, day) is some(index) { return :covered(index) }
   }
 
+  if can_clear(plan) { return :too_slow }
+  if can_clear(beside_sockets(plan)) { :cable_too_short } else { :no_masts_clear }
+}
+
+fn can_clear(plan: Plan) -> Bool {
+  claim result == leaves_every_day(clearest(plan), 0)
+
   best = clearest(plan)
   proof advice.room_is_left(plan, best, 0)
-  if always_leaves(plan, best.oval(:office), 0) and always_leaves(plan, best.oval(:bar), 0) {
-    :too_slow
-  } else {
-    :no_masts_clear
-  }
+  always_leaves(plan, best.oval(:office), 0) and always_leaves(plan, best.oval(:bar), 0)
 }
 
 // The same site with the highest and thinnest ovals that the catalog allows.
@@ -49,18 +54,55 @@ fn clearest(plan: Plan) -> Plan {
 }
 
 // A socket that's far enough away leaves even the longest cable too little for the whole tower.
+fn highest_climb(rig: Rig) -> Int {
+  min(Mast.tower.reach, (Cable.glowworm.limit - rig.ground_run - rig.slack) * 100)
+}
+
 fn tallest(rig: Rig) -> Rig {
-  height = min(Mast.tower.reach, (Cable.glowworm.limit - rig.ground_run - rig.slack) * 100)
+  height = highest_climb(rig)
   Rig.build(:swift, rig.antenna, :tower, height, :glowworm, rig.ground_run, slack: rig.slack)
     else panic("it fits")
 }
 
-// What must never happen to the technician: they're told that no masts can clear, when some can, or
-// are told to ask for less speed, when no kit clears at all.
+// With each socket at the foot of its mast, a cable climbs as high as one of any length would.
+fn beside_sockets(plan: Plan) -> Plan {
+  Plan {
+    ..plan,
+    office: beside_socket(plan.office),
+    bar: beside_socket(plan.bar),
+    relay: plan.relay.map(relay => Relay { ..relay, rig: beside_socket(relay.rig) }),
+  }
+}
+
+fn beside_socket(rig: Rig) -> Rig {
+  Rig.build(rig.radio, rig.antenna, rig.mast, rig.height, rig.cable, 0, slack: rig.slack)
+    else panic("it takes less cable")
+}
+
+// The masts that the longest cable can't climb to the top of the tower, from the office on.
+pub fn short_of_cable(plan: Plan) -> List<Station> {
+  claim every station: Station {
+    result.has(station)
+      == ((station != :relay or plan.relay is not none) and every cable: Cable {
+        plan.rig_at(station).ground_run + 18 + plan.slack() > cable.limit
+      })
+  }
+
+  stations: List<Station> = if plan.relay is none {
+    [:end(:office), :end(:bar)]
+  } else {
+    [:end(:office), :relay, :end(:bar)]
+  }
+
+  stations.filter(station => highest_climb(plan.rig_at(station)) < Mast.tower.reach)
+}
+
+// What must never happen to the technician: they're told that no masts can clear, or that the cable
+// is too short, when some kit can clear, or are told to ask for less speed, when none can.
 pub proof fn masts_are_blamed_fairly(plan: Plan, rival: Plan) {
   require is_same_site(plan, rival)
 
-  claim if hindrance(plan) == :no_masts_clear { not leaves_every_day(rival, 0) }
+  claim if hindrance(plan) is :no_masts_clear | :cable_too_short { not leaves_every_day(rival, 0) }
   claim if hindrance(plan) == :too_slow {
     is_same_site(plan, clearest(plan)) and leaves_every_day(clearest(plan), 0)
   }
@@ -87,4 +129,24 @@ pub proof fn no_cable_would_help(plan: Plan, rival: Plan) {
   require is_same_layout(plan, rival)
 
   claim if hindrance(plan) == :no_masts_clear { not leaves_every_day(rival, 0) }
+
+  spec best = clearest(beside_sockets(plan))
+  advice.room_is_left(plan, rival, 0)
+  advice.room_is_left(plan, best, 0)
+  if leaves_every_day(rival, 0) {
+    advice.raising_keeps_room(plan, rival.oval(:office), best.oval(:office), 0)
+    advice.raising_keeps_room(plan, rival.oval(:bar), best.oval(:bar), 0)
+  }
+}
+
+// Nor may they be sent to move a socket for nothing, or without being told which.
+pub proof fn cable_is_blamed_fairly(plan: Plan) {
+  require hindrance(plan) == :cable_too_short
+
+  spec best = clearest(beside_sockets(plan))
+  claim is_same_layout(plan, best) and leaves_every_day(best, 0)
+  claim not short_of_cable(plan).is_empty()
+
+  advice.room_is_left(plan, clearest(plan), 0)
+  advice.room_is_left(plan, best, 0)
 }

@@ -25,15 +25,23 @@ test "a mast counts only as high as a cable can climb it" {
   plan.field.add(thing(:truck, 0, 700, 0))
   plan.office.set_cable(:glowworm)
   plan.office.set_ground_run(242)
-  expect advice.cheapest(plan) is none and hindrance(plan) == :no_masts_clear
+  expect advice.cheapest(plan) is none and hindrance(plan) == :cable_too_short
 }
 
 test "the slack takes its share of that cable" {
-  (slack, expected) = each((1, Hindrance.too_slow), (2, Hindrance.no_masts_clear))
+  (slack, expected) = each((1, Hindrance.too_slow), (2, Hindrance.cable_too_short))
   var plan = Plan { ..flat_plan(), need: 901 }
   plan.field.add(thing(:truck, 0, 650, 0))
   plan.office.set_cable(:glowworm)
   plan.office.set_ground_run(242)
   plan.set_slack(slack)
+  expect hindrance(plan) == expected
+}
+
+test "the cable is blamed right up to what the towers would clear" {
+  (height, expected) = each((1751, Hindrance.cable_too_short), (1752, Hindrance.no_masts_clear))
+  var plan = staged_plan(height)
+  plan.bar.set_cable(:glowworm)
+  plan.bar.set_ground_run(231)
   expect hindrance(plan) == expected
 }
