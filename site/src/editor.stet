@@ -28,7 +28,6 @@ pub var panel = Panel.end(:office)
 pub var selected: Size? = none
 
 pub live plan = @draft else @store.value
-pub live plan_before_drag = @store.value
 pub live is_drafting = @draft is not none
 pub live verdict = assess(@plan)
 pub live day: Day = min(@chosen_day, @plan.calendar.last_day())

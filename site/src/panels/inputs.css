@@ -1,6 +1,6 @@
 label { align-content: start }
 input { width: 100%; min-width: 0 }
-small.danger { color: var(--bad) }
+small.danger { color: var(--bad); overflow-wrap: anywhere }
 
 .picker { display: grid; gap: 0.25rem; font-weight: 500 }
 .picker > :global(button) { width: 100%; height: auto; padding-block: 0.4rem }

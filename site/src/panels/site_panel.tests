@@ -185,3 +185,15 @@ test "a stage that has since gone doesn't keep the field from being shortened" {
   enter(tab, "Mast to mast", "60")
   expect saved_plan(other).length() == 60
 }
+
+test "the longest name fits beside the field on a phone" {
+  var plan = flat_plan()
+  plan.field.add(Obstacle { ..thing(:stage, 10, 200, 0), name: "W".repeat(24), width: 90 })
+  tab = open_plan(plan)
+  tab.resize(360, 740)
+  tab.click(role(:tab, "Site"))
+  enter(tab, "Mast to mast", "60")
+  reason = tab.bounding_box(css(".fields [role=alert]"))
+  expect reason.x + reason.width <= tab.bounding_box("Bearing to the bar").x
+  expect not tab.overflows_horizontally(css(".fields [role=alert]"))
+}

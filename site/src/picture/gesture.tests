@@ -294,3 +294,21 @@ test "a truck that's dragged onto a mast is warned of once it's let go, so the d
   tab.pointer_up()
   expect tab.texts(css(".on-mast")) == ["Truck stands on the office's mast from Thursday."]
 }
+
+test "a click on an antenna doesn't move it, though the entry that it sends brings a warning" {
+  tab = open_plan(with_truck())
+  tab.resize(1400, 1000)
+  pull(tab, (100, 200), (100, 200))
+  tab.type("From office", "0")
+  point(tab, 200, 600)
+  (page, drawing) = (tab.bounding_box(css(".page")), tab.bounding_box(css("#side-view")))
+  tab.pointer_down()
+
+  // The hand wobbles by a pixel, wherever the drawing is by now.
+  scale = drawing.width / 1000.0
+  (left, top) = (drawing.x - page.x, drawing.y - page.y)
+  tab.point_at(css(".page"), left + x(200) * scale + 1.0, top + y(600) * scale)
+  tab.pointer_up()
+  expect tab.value("Antenna height") == "6.00"
+  expect saved_plan(tab).bar.height == 600 and tab.count(css(".on-mast")) == 1
+}

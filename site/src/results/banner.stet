@@ -10,7 +10,7 @@ pub view Banner() {
   live is_approved = editor.verdict.is_approved()
 
   // These make the banner taller, so they wait for a drag or a press to end.
-  live mast_warnings = presses.steady(words.mast_warnings(editor.plan_before_drag))
+  live mast_warnings = presses.steady(words.mast_warnings(editor.plan))
 
   <section class="banner" class.approved={@is_approved} aria-label="Verdict">
     <h2 class="stamp">
