@@ -170,7 +170,8 @@ pub fn no_kit(plan: Plan) -> Text {
 }
 
 fn cable_too_short(plan: Plan) -> Text {
-  masts = short_of_cable(plan).map(it => "the {it.name()} (socket {plan.rig_at(it).ground_run} m away)")
+  masts =
+    short_of_cable(plan).map(it => "the {it.name()} (socket {plan.rig_at(it).ground_run} m away)")
   "The cable is too short. With {plan.slack()} m of slack, even the longest can't climb to {highest_height / 100} m at {masts.join(" or ")}. Try less slack or a nearer socket."
 }
 

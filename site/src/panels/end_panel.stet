@@ -49,6 +49,7 @@ pub view MastFields(station: Station, rig: Rig) {
   live owner = "the {station.name()}"
   live refusal = refusals.keeper()
 
+  // `label` names the control that was used. Only the same one's next use drops its reason.
   fn change(label: Str, make_change: fn(edit Rig) fails Refusal) {
     name = FieldName { label, owner: @owner }
     @refusal.begin_entry(name)
