@@ -1,5 +1,5 @@
 import test_tabs { BrowserTab, css, open_tab, role }
-import ./pages { enter, open_plan, saved_plan }
+import ./pages { enter, open_empty_field, open_plan, saved_plan }
 import ./rules/advice
 import ./rules/kit
 import ./rules/obstacle { Kind, Obstacle }
@@ -59,6 +59,20 @@ test "a change can be undone and redone, and outlasts a reload" {
   tab.press("ctrl+shift+z")
   tab.reload()
   expect tab.value("Antenna height") == "7.00"
+}
+
+test "Undo keeps the last 200 steps" {
+  set_time_limit(3m)
+  tab = open_empty_field()
+  tab.click(role(:tab, "Site"))
+  for length in 201..=405 { enter(tab, "Mast to mast", "{length}") }
+  var steps = 0
+  while not tab.is_disabled("Undo") {
+    tab.click("Undo")
+    steps += 1
+  }
+
+  expect steps == 200 and tab.value("Mast to mast") == "205"
 }
 
 test "two tabs share the plan, and neither undoes the other's work" {

@@ -40,3 +40,11 @@ pub fn open_empty_field() -> BrowserTab {
 pub fn toast_texts(tab: BrowserTab) -> List<Text> {
   tab.texts(css(".toast")).map(text => text.replace(" ×", ""))
 }
+
+// The price of the whole kit, as the kit list shows it.
+pub fn total_price(tab: BrowserTab) -> Text { tab.texts(css("#kit header b"))[0] }
+
+pub fn start_from(tab: BrowserTab, example: Str) {
+  tab.click("Start from")
+  tab.click(example)
+}

@@ -1,5 +1,5 @@
 import test_tabs { BrowserTab, css, open_blank_tab, open_tab, role }
-import ./pages { enter, open_plan, saved_plan }
+import ./pages { enter, open_empty_field, open_plan, saved_plan, start_from, toast_texts }
 import ./rules/examples { Example }
 import ./rules/plan { Station }
 import ./rules/samples { flat_plan, lopsided_plan, relayed_hill }
@@ -15,6 +15,25 @@ test "a saved file opens as the same plan in another browser" {
   other.add_file("plan.json", "application/json", file.body)
   other.type(css("input[type=file]"), "plan.json")
   expect saved_plan(other) == lopsided_plan()
+}
+
+test "a plan whose bar has a blank name is called Office to the bar, and so is its file" {
+  tab = open_empty_field()
+  tab.click(role(:tab, "Site"))
+  enter(tab, "Name of the bar", "  ")
+  tab.click("Save to a file")
+  expect tab.is_visible("Office to the bar") and tab.downloads()[0].name == "Office to the bar.json"
+}
+
+test "a file of 1,000,000 bytes opens, and one that's a byte longer is turned away" {
+  text = json.encode(lopsided_plan())
+  tab = open_empty_field()
+  open_file(tab, text.pad_end(1_000_001).bytes)
+  expect toast_texts(tab)
+    == ["That file isn't a plan that this page can use, so nothing has changed."]
+  expect saved_plan(tab) == Example.blank.plan()
+  open_file(tab, text.pad_end(1_000_000).bytes)
+  expect saved_plan(tab) == lopsided_plan()
 }
 
 test "a file that's damaged, or whose cable is too long, is turned away" {
@@ -193,6 +212,14 @@ test "an example opens on the day that fails, and Undo brings the old plan back"
   expect tab.texts(css(".caption.absent text")) == ["Ice delivery", "gone"]
   tab.click("Undo")
   expect saved_plan(tab) == flat_plan()
+}
+
+test "opening the plan that's already open says so, and is no step for Undo" {
+  tab = open_tab("/")
+  for _ in 0..2 { start_from(tab, "An empty field") }
+  expect toast_texts(tab).has("That plan is already open.")
+  tab.click("Undo")
+  expect tab.is_visible("Office to Cider Barn") and tab.is_disabled("Undo")
 }
 
 test "the page says when what was saved can't be read" {

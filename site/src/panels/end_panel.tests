@@ -1,5 +1,5 @@
 import test_tabs { css, role }
-import ../pages { enter, open_plan, pick, saved_plan }
+import ../pages { enter, open_empty_field, open_plan, pick, saved_plan, total_price }
 import ../rules/catalog { Mast }
 import ../rules/samples { flat_plan, staged_plan, thing }
 
@@ -59,6 +59,28 @@ test "a height that can't be had changes nothing" {
   expect tab.is_visible("Enter 0 to 250.")
   expect saved_plan(tab) == flat_plan() and tab.is_disabled("Undo")
   expect tab.value("Antenna height") == "6.00" and tab.value("Socket to mast") == "10"
+}
+
+test "a socket can be as far off as the longest cable reaches, and no further" {
+  tab = open_empty_field()
+  pick(tab, "Cable", "Glowworm fibre cable")
+  enter(tab, "Socket to mast", "245")
+  expect tab.texts(css(".fields .alert")) == [
+    "With the climb, that takes 251 m of cable, and Glowworm fibre is limited to 250 m. No cable can go that far.",
+  ]
+  enter(tab, "Socket to mast", "244")
+  expect tab.texts(css("[data-rigging=office] dd"))[3] == "250 m" and total_price(tab) == "£1,097"
+}
+
+test "an antenna can be at the top of the tallest mast, and no higher" {
+  tab = open_empty_field()
+  pick(tab, "Mast", "Giraffe trailer tower")
+  enter(tab, "Antenna height", "18.01")
+  expect tab.texts(css(".fields [role=alert]")) == ["Enter 2.00 to 18.00."]
+  enter(tab, "Antenna height", "18")
+  expect tab.texts(css("[data-rigging=office] dd"))[..4]
+    == ["18.0 m", "070° E", "4.0° down", "30 m"]
+  expect total_price(tab) == "£784"
 }
 
 test "radios on different bands aren't approved" {

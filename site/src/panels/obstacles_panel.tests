@@ -26,6 +26,18 @@ test "a tall truck spoils just the days that it's there" {
   expect tab.texts(css(".stamp")) == ["Approved"]
 }
 
+test "a day in the second week has a 2 after its name, in the banner and in the list" {
+  tab = open_empty_field()
+  tab.click(role(:tab, "Site"))
+  enter(tab, "Days, with setup", "9")
+  tab.click("Add Stage")
+  tab.type("Arrives", "Wednesday 2")
+  expect tab.texts(css(".banner p")) == [
+    "It fails on 2 of 9 days, first on Wednesday 2. Stage is 4.97 m too high for the oval to clear.",
+  ]
+  expect tab.texts(css(".heading small")) == ["From Wed 2"]
+}
+
 test "each row measures and edits its own obstacle" {
   var plan = flat_plan()
   plan.field.add(thing(:truck, 90, 400, 0))

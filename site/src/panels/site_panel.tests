@@ -1,6 +1,6 @@
 import random
 import test_tabs { css, role }
-import ../pages { enter, open_plan, saved_plan, working_days }
+import ../pages { enter, open_empty_field, open_plan, saved_plan, working_days }
 import ../rules/examples { Example }
 import ../rules/obstacle { Kind, Obstacle }
 import ../rules/plan { Plan }
@@ -196,4 +196,21 @@ test "the longest name fits beside the field on a phone" {
   reason = tab.bounding_box(css(".fields [role=alert]"))
   expect reason.x + reason.width <= tab.bounding_box("Bearing to the bar").x
   expect not tab.overflows_horizontally(css(".fields [role=alert]"))
+}
+
+test "a slack that's too much for several cables is blamed on the mast nearest the office" {
+  tab = open_empty_field()
+  tab.click(role(:tab, "Relay"))
+  tab.click("Add a relay")
+  enter(tab, "Socket to mast", "80")
+  tab.click(role(:tab, "Bar"))
+  enter(tab, "Socket to mast", "84")
+  tab.click(role(:tab, "Site"))
+  for (slack, mast) in [("5", "relay"), ("3", "bar")] {
+    enter(tab, "Slack on each cable", slack)
+    expect tab.texts(css(".fields .alert")) == [
+      "That's too much slack at the {mast}. With the climb, that takes 91 m of cable, and Mudlark armoured is limited to 90 m. Glowworm fibre can go that far.",
+    ]
+    expect tab.value("Slack on each cable") == "2" and saved_plan(tab).slack() == 2
+  }
 }
