@@ -1,18 +1,23 @@
 // Searches for mast heights and kit. A search only proposes, and the verdict has the last word.
 import ./calendar { Day }
-import ./catalog { Antenna, Band, Cable, Mast, Radio }
-import ./clearance
+import ./catalog { Band }
 import ./field { Field }
 import ./hop { Hop }
 import ./kit
-import ./obstacle { Position }
+import ./mast_heights {
+  agrees_with_verdict, always_leaves, heights, hop_leaves_every_day, leaves_every_day, lowest_for,
+  lowest_is_found, room_is_left, room_means_clear,
+}
 import ./oval { Oval }
 import ./plan { Need, Plan, Side }
+import ./refit {
+  cheapest_rig, equipped, equipped_pairs, is_refit_of, is_same_site, keeps_sockets, rig_is_found,
+}
 import ./relay { Relay }
 import ./relay_search
-import ./rig { MastHeight, Rig, highest_height, lowest_height }
+import ./rig { MastHeight, Rig, lowest_height }
 import ./signal
-import ./verdict { assess, headroom, is_clear_on, leaves_on, works_on }
+import ./verdict { assess, headroom, is_clear_on, works_on }
 
 // The lowest that an end's antenna can be, to 10 cm, for its own hop's oval to be clear on every
 // day while the others stay where they are. It's none if no mast is tall enough.
@@ -37,30 +42,6 @@ pub fn lowest_at_relay(plan: Plan, room: Int) -> MastHeight? {
     not (always_leaves(plan, Oval { ..near, bar: elevation }, room)
       and always_leaves(plan, Oval { ..far, office: elevation }, room))
   }))
-}
-
-// How far each socket is from its mast is a fact of the site. With less, the cable wouldn't reach.
-// So is the slack that's wanted there.
-pub spec fn is_same_socket(rig: Rig, other: Rig) -> Bool {
-  other.ground_run == rig.ground_run and other.slack == rig.slack
-}
-
-spec fn keeps_sockets(plan: Plan, rigs: (Rig, Rig)) -> Bool {
-  is_same_socket(plan.office, rigs.0) and is_same_socket(plan.bar, rigs.1)
-}
-
-// Only the kit differs. The relay hasn't come, gone or moved, and nor has any socket. The slack
-// is the same.
-pub spec fn is_same_site(plan: Plan, other: Plan) -> Bool {
-  other.relay?.position == plan.relay?.position
-    and other.relay?.rig.ground_run == plan.relay?.rig.ground_run
-    and other == Plan { ..plan, office: other.office, bar: other.bar, relay: other.relay }
-    and keeps_sockets(plan, (other.office, other.bar))
-}
-
-// The same site with other kit, which works on every day.
-pub spec fn is_refit_of(plan: Plan, found: Plan) -> Bool {
-  is_same_site(plan, found) and every day in 0..plan.calendar.day_count { works_on(found, day) }
 }
 
 // The same site with the cheapest approved kit that isn't tight, among heights in whole half
@@ -162,48 +143,6 @@ fn proposals_on(plan: Plan, band: Band, room: Int) -> List<(Rig, Rig)> {
   equipped_pairs(office, bar, band)
 }
 
-// Two masts and cables, with each choice of radios and antennas on a band.
-pub fn equipped_pairs(office: Rig, bar: Rig, band: Band) -> List<(Rig, Rig)> {
-  claim every (near, far) in result {
-    is_equipped(office, near, band) and is_equipped(bar, far, band)
-  }
-
-  claim every near in equipped(office, band) {
-    every far in equipped(bar, band) { result.has((near, far)) }
-  }
-
-  pairs(equipped(office, band), equipped(bar, band))
-}
-
-// Each item of one list with each item of another.
-pub fn pairs<T: Copy + Equal>(firsts: [T], seconds: [T]) -> List<(T, T)> {
-  claim every (first, second) in result { firsts.has(first) and seconds.has(second) }
-  claim every first in firsts {
-    every second in seconds { result.has((first, second)) }
-  }
-
-  firsts.flat_map(first => seconds.map(second => (first, second)))
-}
-
-// The same mast and cable, with a radio on a band.
-pub spec fn is_equipped(rig: Rig, other: Rig, band: Band) -> Bool {
-  other == rig.carrying(other.radio, other.antenna) and other.radio.band == band
-}
-
-pub fn equipped(rig: Rig, band: Band) -> List<Rig> {
-  claim every other in result { is_equipped(rig, other, band) }
-
-  claim every radio: Radio {
-    every antenna: Antenna {
-      if radio.band == band { result.has(rig.carrying(radio, antenna)) }
-    }
-  }
-
-  Radio.all
-    .filter(radio => radio.band == band)
-    .flat_map(radio => Antenna.all.map(antenna => rig.carrying(radio, antenna)))
-}
-
 fn cheapest_masts(plan: Plan, band: Band, room: Int) -> (Rig, Rig)? {
   proved require plan.relay is none
 
@@ -223,121 +162,11 @@ fn cheapest_masts(plan: Plan, band: Band, room: Int) -> (Rig, Rig)? {
   pairs.min_by(price_of_pair)
 }
 
-// The cheapest mast that reaches a height, with the cheapest cable that's long and fast enough.
-pub fn cheapest_rig(now: Rig, need: Need, height: MastHeight) -> Rig? {
-  claim if result is some(found) {
-    is_same_socket(now, found) and found.height == height and found.cable.speed >= need
-  }
-
-  cables = Cable.all.filter(cable => cable.speed >= need)
-  rigs = Mast.all.flat_map(mast => cables.filter_map(cable => {
-    Rig.build(now.radio, now.antenna, mast, height, cable, now.ground_run, slack: now.slack)
-  }))
-
-  rigs.min_by(kit.price_of)
-}
-
-pub fn heights(step: Int) -> List<MastHeight> {
-  require step > 0
-
-  claim never panics
-
-  List.filled_by((highest_height - lowest_height) / step + 1, index => lowest_height + index * step)
-}
-
-// Raising an antenna never lowers the oval, so the heights can be searched by halves.
-pub fn lowest_for(plan: Plan, oval: Oval, side: Side, step: Int, room: Int) -> MastHeight? {
-  require step > 0
-
-  claim never panics
-  claim if result is some(height) { always_leaves(plan, moved(plan, oval, side, height), room) }
-
-  choices = heights(step)
-  choices.get(choices.partition_point(height => {
-    not always_leaves(plan, moved(plan, oval, side, height), room)
-  }))
-}
-
-// The same oval, with one end's antenna at another height.
-pub fn moved(plan: Plan, oval: Oval, side: Side, height: MastHeight) -> Oval {
-  elevation = plan.foot_of(side) + height
-  if side == :office { Oval { ..oval, office: elevation } } else { Oval { ..oval, bar: elevation } }
-}
-
-// Whether there's this much room under the oval on every day.
-pub fn always_leaves(plan: Plan, oval: Oval, room: Int) -> Bool {
-  claim result
-    == (clearance.leaves_over_ground(oval, plan.field.ground, room)
-      and every obstacle in plan.field.obstacles {
-        if obstacle.arrives < plan.calendar.day_count {
-          clearance.leaves_over(oval, plan.field.ground, obstacle, room)
-        }
-      })
-
-  ground = plan.field.ground
-  for obstacle in plan.field.obstacles {
-    if obstacle.arrives > plan.calendar.last_day() or not oval.crosses(obstacle) { continue }
-    if clearance.over_obstacle(oval, ground, obstacle).room < room { return false }
-  }
-
-  clearance.over_ground(oval, ground).room >= room
-}
-
-spec fn hop_leaves_every_day(plan: Plan, end: Side, room: Int) -> Bool {
-  every day in 0..plan.calendar.day_count { leaves_on(plan.field, plan.oval(end), day, room) }
-}
-
-pub spec fn leaves_every_day(plan: Plan, room: Int) -> Bool {
-  every day in 0..plan.calendar.day_count { verdict.link_leaves_on(plan, day, room) }
-}
-
-// The advice looks at each obstacle once, and agrees with the verdict, which looks at each day.
-proof fn agrees_with_verdict(plan: Plan, end: Side, room: Int) {
-  claim always_leaves(plan, plan.oval(end), room) == hop_leaves_every_day(plan, end, room)
-
-  prove every obstacle in plan.field.obstacles {
-    if leaves_on(plan.field, plan.oval(end), obstacle.arrives, room) {
-      clearance.leaves_over(plan.oval(end), plan.field.ground, obstacle, room)
-    }
-  }
-}
-
-// Both of another kit's ovals would have this much room on this site.
-pub spec fn has_room(plan: Plan, other: Plan, room: Int) -> Bool {
-  always_leaves(plan, other.oval(:office), room) and always_leaves(plan, other.oval(:bar), room)
-}
-
-pub proof fn room_is_left(plan: Plan, other: Plan, room: Int) {
-  require other.field == plan.field and other.calendar == plan.calendar
-
-  claim has_room(plan, other, room) == leaves_every_day(other, room)
-
-  agrees_with_verdict(other, :office, room)
-  agrees_with_verdict(other, :bar, room)
-}
-
 proof fn suiting_leaves_room(plan: Plan, rigs: (Rig, Rig), room: Int) {
   require plan.relay is none and rigs.0.radio.band == rigs.1.radio.band
   require suits(plan, rigs, rigs.0.radio.band, room)
 
   claim is_same_site(plan, with_ends(plan, rigs)) and leaves_every_day(with_ends(plan, rigs), room)
-}
-
-// Ovals that have any room at all are clear.
-pub proof fn room_means_clear(plan: Plan, room: Int) {
-  require room >= 0 and leaves_every_day(plan, room)
-
-  claim every day in 0..plan.calendar.day_count {
-    is_clear_on(plan.field, plan.oval(:office), day)
-      and is_clear_on(plan.field, plan.oval(:bar), day)
-  }
-
-  prove every day in 0..plan.calendar.day_count {
-    is_clear_on(plan.field, plan.oval(:office), day)
-      and is_clear_on(plan.field, plan.oval(:bar), day)
-  } by {
-    prove verdict.link_leaves_on(plan, day, room)
-  }
 }
 
 // Whatever mast and cable take an end's antenna to an advised height, its oval is then clear, or
@@ -508,60 +337,4 @@ proof fn masts_are_found(plan: Plan, rival: Plan, room: Int) {
   if lowest_for(plan, oval, :bar, 50, room) is some(lowest) {
     rig_is_found(plan.bar, plan.need, rival.bar, lowest)
   }
-}
-
-pub proof fn rig_is_found(now: Rig, need: Need, like: Rig, height: MastHeight) {
-  require is_same_socket(now, like) and like.cable.speed >= need
-  require height <= like.highest()
-
-  claim cheapest_rig(now, need, height) is not none
-}
-
-// Two ovals over the same stretch, where `high` is no fatter and has neither antenna lower.
-pub spec fn is_above(high: Oval, low: Oval) -> Bool {
-  high.start == low.start
-    and high.length == low.length
-    and high.band.wavelength <= low.band.wavelength
-    and high.office >= low.office
-    and high.bar >= low.bar
-}
-
-pub proof fn lowest_is_found(
-  plan: Plan,
-  oval: Oval,
-  side: Side,
-  height: MastHeight,
-  known: Oval,
-  room: Int,
-) {
-  require height % 50 == 0 and is_above(moved(plan, oval, side, height), known)
-  require always_leaves(plan, known, room)
-
-  claim lowest_for(plan, oval, side, 50, room) is some(lowest) and lowest <= height
-
-  prove heights(50)[(height - lowest_height) / 50] == height
-  prove every higher in height..=highest_height {
-    always_leaves(plan, moved(plan, oval, side, higher), room)
-  } by {
-    raising_keeps_room(plan, known, moved(plan, oval, side, higher), room)
-  }
-}
-
-pub proof fn raising_keeps_room(plan: Plan, low: Oval, high: Oval, room: Int) {
-  require is_above(high, low) and always_leaves(plan, low, room)
-
-  claim always_leaves(plan, high, room)
-
-  prove every at in low.start..=low.end() { low.underside_at(at) <= high.underside_at(at) } by {
-    underside_rises(low, high, at)
-  }
-}
-
-proof fn underside_rises(low: Oval, high: Oval, at: Position) {
-  require is_above(high, low) and low.start <= at <= low.end()
-
-  claim low.underside_at(at) <= high.underside_at(at)
-
-  prove low.sight_at(at) <= high.sight_at(at)
-  prove high.radius_at(at) <= low.radius_at(at)
 }

@@ -1,4 +1,5 @@
 import random
+import ./catalog { Antenna, Cable, Mast, Radio }
 import ./obstacle { Kind }
 import ./rig { GroundRun, Slack }
 import ./samples { awkward_site, flat_plan, hill_with, relayed_hill, thing }

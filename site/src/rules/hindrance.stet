@@ -1,7 +1,8 @@
 // Why the search found no kit.
-import ./advice { always_leaves, is_same_site, leaves_every_day }
 import ./catalog { Cable, Mast }
+import ./mast_heights { always_leaves, leaves_every_day }
 import ./plan { Plan, Station }
+import ./refit { is_same_site }
 import ./relay { Relay }
 import ./rig { Rig }
 import ./verdict { cover_on, is_covered_on }
@@ -37,7 +38,7 @@ fn can_clear(plan: Plan) -> Bool {
   claim result == leaves_every_day(clearest(plan), 0)
 
   best = clearest(plan)
-  proof advice.room_is_left(plan, best, 0)
+  proof mast_heights.room_is_left(plan, best, 0)
   always_leaves(plan, best.oval(:office), 0) and always_leaves(plan, best.oval(:bar), 0)
 }
 
@@ -108,11 +109,11 @@ pub proof fn masts_are_blamed_fairly(plan: Plan, rival: Plan) {
   }
 
   spec best = clearest(plan)
-  advice.room_is_left(plan, rival, 0)
-  advice.room_is_left(plan, best, 0)
+  mast_heights.room_is_left(plan, rival, 0)
+  mast_heights.room_is_left(plan, best, 0)
   if leaves_every_day(rival, 0) {
-    advice.raising_keeps_room(plan, rival.oval(:office), best.oval(:office), 0)
-    advice.raising_keeps_room(plan, rival.oval(:bar), best.oval(:bar), 0)
+    mast_heights.raising_keeps_room(plan, rival.oval(:office), best.oval(:office), 0)
+    mast_heights.raising_keeps_room(plan, rival.oval(:bar), best.oval(:bar), 0)
   }
 }
 
@@ -131,11 +132,11 @@ pub proof fn no_cable_would_help(plan: Plan, rival: Plan) {
   claim if hindrance(plan) == :no_masts_clear { not leaves_every_day(rival, 0) }
 
   spec best = clearest(beside_sockets(plan))
-  advice.room_is_left(plan, rival, 0)
-  advice.room_is_left(plan, best, 0)
+  mast_heights.room_is_left(plan, rival, 0)
+  mast_heights.room_is_left(plan, best, 0)
   if leaves_every_day(rival, 0) {
-    advice.raising_keeps_room(plan, rival.oval(:office), best.oval(:office), 0)
-    advice.raising_keeps_room(plan, rival.oval(:bar), best.oval(:bar), 0)
+    mast_heights.raising_keeps_room(plan, rival.oval(:office), best.oval(:office), 0)
+    mast_heights.raising_keeps_room(plan, rival.oval(:bar), best.oval(:bar), 0)
   }
 }
 
@@ -147,6 +148,6 @@ pub proof fn cable_is_blamed_fairly(plan: Plan) {
   claim is_same_layout(plan, best) and leaves_every_day(best, 0)
   claim not short_of_cable(plan).is_empty()
 
-  advice.room_is_left(plan, clearest(plan), 0)
-  advice.room_is_left(plan, best, 0)
+  mast_heights.room_is_left(plan, clearest(plan), 0)
+  mast_heights.room_is_left(plan, best, 0)
 }

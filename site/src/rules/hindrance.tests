@@ -1,3 +1,4 @@
+import ./advice
 import ./samples { flat_plan, hill, hill_with, relayed_hill, staged_plan, thing }
 
 test "a covered relay comes first, and the obstacle that covers it soonest is named" {

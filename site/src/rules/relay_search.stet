@@ -1,14 +1,12 @@
 // Searches for kit for a link with a relay. Once the relay's height and each hop's band are chosen,
 // the two hops don't affect each other, so each is fitted by itself.
-import ./advice {
-  always_leaves, cheapest_rig, equipped_pairs, has_room, heights, is_refit_of, is_same_site,
-  is_same_socket, leaves_every_day, lowest_for,
-}
 import ./catalog { Band }
 import ./hop { Hop }
 import ./kit
+import ./mast_heights { always_leaves, has_room, heights, leaves_every_day, lowest_for }
 import ./oval { Elevation, Oval }
 import ./plan { Plan, Side }
+import ./refit { cheapest_rig, equipped_pairs, is_refit_of, is_same_site, is_same_socket }
 import ./relay { Relay }
 import ./rig { MastHeight, Rig, Slack, lowest_height }
 import ./signal
@@ -33,7 +31,7 @@ pub fn cheapest_leaving(plan: Plan, relay: Relay, room: Int) -> Plan? {
   }
 
   for candidate in proposals(plan, relay, room).sorted_by(it => it.price()) {
-    proof advice.room_is_left(plan, candidate, room)
+    proof mast_heights.room_is_left(plan, candidate, room)
     if assess(candidate).is_approved() { return candidate }
   }
 
@@ -46,7 +44,7 @@ spec fn Leg.suits(self, plan: Plan, end: Side, elevation: Elevation, room: Int) 
     and @rig.cable.speed >= plan.need
     and always_leaves(
       plan,
-      advice.moved(plan, level_oval(plan, end, @band, elevation), end, @rig.height),
+      mast_heights.moved(plan, level_oval(plan, end, @band, elevation), end, @rig.height),
       room,
     )
 }
@@ -135,7 +133,7 @@ fn masts_at(plan: Plan, relay: Relay, height: MastHeight, room: Int) -> List<Mas
   elevation = plan.field.ground.level_at(relay.position) + height
   offices = legs(plan, :office, elevation, room)
   bars = legs(plan, :bar, elevation, room)
-  advice.pairs(offices, bars).map(((office, bar)) => Masts { office, relay: rig, bar })
+  refit.pairs(offices, bars).map(((office, bar)) => Masts { office, relay: rig, bar })
 }
 
 fn legs(plan: Plan, end: Side, elevation: Elevation, room: Int) -> List<Leg> {
@@ -198,8 +196,8 @@ fn cheapest_radios(plan: Plan, hop: Hop, band: Band) -> Hop? {
 
 spec fn is_refitted(hop: Hop, fitted: Hop, band: Band) -> Bool {
   fitted == Hop { ..hop, office: fitted.office, bar: fitted.bar }
-    and advice.is_equipped(hop.office, fitted.office, band)
-    and advice.is_equipped(hop.bar, fitted.bar, band)
+    and refit.is_equipped(hop.office, fitted.office, band)
+    and refit.is_equipped(hop.bar, fitted.bar, band)
 }
 
 // Whether a hop is fast enough both ways on every day, given a clear oval.
@@ -225,7 +223,7 @@ pub proof fn search_matches(plan: Plan, relay: Relay, rival: Plan, room: Int) {
   claim cheapest_leaving(plan, relay, room) is not none
 
   spec (near, far) = (rival.office.radio.band, rival.bar.radio.band)
-  advice.room_is_left(plan, rival, room)
+  mast_heights.room_is_left(plan, rival, room)
   rival_is_fast(plan, rival)
   masts_are_found(plan, relay, rival, room)
   prove cheapest_on(relay, all_masts(plan, relay, room), near, far) is not none
@@ -259,7 +257,7 @@ proof fn sound_is_approved(plan: Plan, rival: Plan, candidate: Plan, room: Int) 
 
   claim assess(candidate).is_approved()
 
-  advice.room_means_clear(candidate, room)
+  mast_heights.room_means_clear(candidate, room)
   prove every day in 0..plan.calendar.day_count { works_on(candidate, day) } by {
     prove not verdict.is_covered_on(candidate, day)
   }
@@ -277,7 +275,7 @@ proof fn radios_are_found(plan: Plan, known: Hop, hop: Hop, band: Band) {
   spec office = hop.office.carrying(known.office.radio, known.office.antenna)
   spec bar = hop.bar.carrying(known.bar.radio, known.bar.antenna)
   spec fitted = Hop { ..hop, office, bar }
-  prove advice.equipped(hop.office, band).has(office) and advice.equipped(hop.bar, band).has(bar)
+  prove refit.equipped(hop.office, band).has(office) and refit.equipped(hop.bar, band).has(bar)
   prove equipped_pairs(hop.office, hop.bar, band).has((office, bar))
   prove every day in 0..plan.calendar.day_count {
     signal.speed(plan.field, fitted, :office, day, 0) >= plan.need
@@ -298,14 +296,14 @@ proof fn masts_are_found(plan: Plan, relay: Relay, rival: Plan, room: Int) {
   spec height = like.height.round_up(50)
   spec elevation = plan.field.ground.level_at(relay.position) + height
   prove heights(50)[(height - lowest_height) / 50] == height
-  advice.rig_is_found(relay.rig, plan.need, like, height)
+  refit.rig_is_found(relay.rig, plan.need, like, height)
   leg_is_found(plan, rival, :office, elevation, room)
   leg_is_found(plan, rival, :bar, elevation, room)
   if cheapest_rig(relay.rig, plan.need, height) is some(rig)
       and cheapest_leg(plan, :office, near, elevation, room) is some(office)
       and cheapest_leg(plan, :bar, far, elevation, room) is some(bar) {
     spec (offices, bars) = (legs(plan, :office, elevation, room), legs(plan, :bar, elevation, room))
-    prove advice.pairs(offices, bars).has((office, bar))
+    prove refit.pairs(offices, bars).has((office, bar))
     prove masts_at(plan, relay, height, room).has(Masts { office, relay: rig, bar })
     prove all_masts(plan, relay, room).has(Masts { office, relay: rig, bar })
   }
@@ -320,8 +318,15 @@ proof fn leg_is_found(plan: Plan, rival: Plan, end: Side, elevation: Elevation, 
   claim cheapest_leg(plan, end, band, elevation, room) is not none
 
   spec oval = level_oval(plan, end, band, elevation)
-  advice.lowest_is_found(plan, oval, end, rival.rig(end).height.round_up(50), rival.oval(end), room)
+  mast_heights.lowest_is_found(
+    plan,
+    oval,
+    end,
+    rival.rig(end).height.round_up(50),
+    rival.oval(end),
+    room,
+  )
   if lowest_for(plan, oval, end, 50, room) is some(lowest) {
-    advice.rig_is_found(plan.rig(end), plan.need, rival.rig(end), lowest)
+    refit.rig_is_found(plan.rig(end), plan.need, rival.rig(end), lowest)
   }
 }

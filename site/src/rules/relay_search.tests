@@ -1,4 +1,5 @@
 import random
+import ./advice
 import ./catalog { Antenna, Cable, Mast, Radio }
 import ./field { Field }
 import ./ground { Ground }
