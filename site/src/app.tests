@@ -1,11 +1,11 @@
 import test_tabs { BrowserTab, css, open_tab, role }
 import ./pages { enter, open_empty_field, open_plan, saved_plan }
-import ./rules/advice
 import ./rules/kit
 import ./rules/obstacle { Kind, Obstacle }
 import ./rules/plan { Plan, Station }
 import ./rules/rig { Rig }
 import ./rules/samples { awkward_site, flat_plan, relayed_hill, thing }
+import ./rules/search
 import ./rules/verdict { assess }
 
 with test_tabs
@@ -135,7 +135,7 @@ test "the page shows the rules' own figures, for each day and each end" {
   tab = open_plan(plan)
   expect_figures(tab, plan)
   tab.click("Find the cheapest kit")
-  expect saved_plan(tab) == (advice.cheapest(plan) else plan)
+  expect saved_plan(tab) == (search.cheapest(plan) else plan)
   expect_figures(tab, saved_plan(tab))
 }
 

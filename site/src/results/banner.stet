@@ -3,7 +3,7 @@ import icons { Icon }
 import widgets/toasts
 import ../editor
 import ../presses
-import ../rules/advice
+import ../rules/search
 import ../words
 
 pub view Banner() {
@@ -43,9 +43,9 @@ pub view Banner() {
 
 fn fit_cheapest() {
   found =
-    advice.cheapest(editor.plan) else return toasts.show(words.no_kit(editor.plan), duration: 10s)
+    search.cheapest(editor.plan) else return toasts.show(words.no_kit(editor.plan), duration: 10s)
 
-  if not advice.is_better(found, editor.plan) {
+  if not search.is_better(found, editor.plan) {
     return toasts.show(words.kit_kept(editor.verdict), duration: 10s)
   }
 

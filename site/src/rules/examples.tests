@@ -1,5 +1,5 @@
-import ./advice
 import ./hindrance { hindrance }
+import ./search
 import ./verdict
 
 fn working_days(example: Example) -> List<Bool> {
@@ -25,7 +25,7 @@ test "the first example can be mended just by raising both antennas" {
 
 test "the hill's example can't be mended by any kit, but can just by adding a relay" {
   var plan = Example.beacon.plan()
-  expect advice.cheapest(plan) is none and hindrance(plan) == :no_masts_clear
+  expect search.cheapest(plan) is none and hindrance(plan) == :no_masts_clear
   plan.add_relay()
   expect verdict.assess(plan).is_approved() and not verdict.assess(plan).is_tight()
 }

@@ -1,5 +1,5 @@
-import ./advice
 import ./samples { flat_plan, hill, hill_with, relayed_hill, staged_plan, thing }
+import ./search
 
 test "a covered relay comes first, and the obstacle that covers it soonest is named" {
   var plan = Plan { ..hill_with(:wheel, 190, 210, 3000, (4, none)), need: 1000 }
@@ -26,7 +26,7 @@ test "a mast counts only as high as a cable can climb it" {
   plan.field.add(thing(:truck, 0, 700, 0))
   plan.office.set_cable(:glowworm)
   plan.office.set_ground_run(242)
-  expect advice.cheapest(plan) is none and hindrance(plan) == :cable_too_short
+  expect search.cheapest(plan) is none and hindrance(plan) == :cable_too_short
 }
 
 test "the slack takes its share of that cable" {

@@ -19,18 +19,20 @@ data Leg { band: Band, rig: Rig }
 data Masts { office: Leg, relay: Rig, bar: Leg }
 
 // The cheapest approved kit that has `room` to spare on every day.
-pub fn cheapest_leaving(plan: Plan, relay: Relay, room: Int) -> Plan? {
+pub fn cheapest_relayed(plan: Plan, relay: Relay, room: Int) -> Plan? {
   proved require plan.relay == relay
 
   claim if result is some(found) { is_refit_of(plan, found) and leaves_every_day(found, room) }
 
   // It gives up only once every proposal has been turned down.
   claim if result is none {
-    proposals(plan, relay, room) returns _
-      and every candidate in proposals(plan, relay, room) { not assess(candidate).is_approved() }
+    relayed_proposals(plan, relay, room) returns _
+      and every candidate in relayed_proposals(plan, relay, room) {
+        not assess(candidate).is_approved()
+      }
   }
 
-  for candidate in proposals(plan, relay, room).sorted_by(it => it.price()) {
+  for candidate in relayed_proposals(plan, relay, room).sorted_by(it => it.price()) {
     proof mast_heights.room_is_left(plan, candidate, room)
     if assess(candidate).is_approved() { return candidate }
   }
@@ -70,7 +72,7 @@ spec fn is_sound(plan: Plan, candidate: Plan, room: Int) -> Bool {
 }
 
 // The cheapest kit on each pair of bands.
-fn proposals(plan: Plan, relay: Relay, room: Int) -> List<Plan> {
+fn relayed_proposals(plan: Plan, relay: Relay, room: Int) -> List<Plan> {
   proved require plan.relay == relay
 
   claim every candidate in result { is_sound(plan, candidate, room) }
@@ -216,16 +218,16 @@ fn is_always_fast(plan: Plan, hop: Hop) -> Bool {
 }
 
 // If any kit works and leaves the room, one of the proposals is on the same bands, and is approved.
-pub proof fn search_matches(plan: Plan, relay: Relay, rival: Plan, room: Int) {
+pub proof fn relayed_search_matches(plan: Plan, relay: Relay, rival: Plan, room: Int) {
   require plan.relay == relay
   require room >= 0 and is_refit_of(plan, rival) and leaves_every_day(rival, room)
 
-  claim cheapest_leaving(plan, relay, room) is not none
+  claim cheapest_relayed(plan, relay, room) is not none
 
   spec (near, far) = (rival.office.radio.band, rival.bar.radio.band)
   mast_heights.room_is_left(plan, rival, room)
   rival_is_fast(plan, rival)
-  masts_are_found(plan, relay, rival, room)
+  three_masts_are_found(plan, relay, rival, room)
   prove cheapest_on(relay, all_masts(plan, relay, room), near, far) is not none
   if cheapest_on(relay, all_masts(plan, relay, room), near, far) is some(masts) {
     prove masts.suit(plan, relay, room)
@@ -234,8 +236,8 @@ pub proof fn search_matches(plan: Plan, relay: Relay, rival: Plan, room: Int) {
     // The bar's hop is fitted by itself, in the same way.
     radios_are_found(plan, rival.hop(:bar), masts.hop(plan, :bar), far)
     prove with_radios(plan, relay, masts) is not none
-    if cheapest_leaving(plan, relay, room) is none {
-      sound_is_approved(plan, rival, proposals(plan, relay, room)[0], room)
+    if cheapest_relayed(plan, relay, room) is none {
+      sound_is_approved(plan, rival, relayed_proposals(plan, relay, room)[0], room)
     }
   }
 }
@@ -284,7 +286,7 @@ proof fn radios_are_found(plan: Plan, known: Hop, hop: Hop, band: Band) {
 }
 
 // The rival's masts and cables also reach the next half metre, at the relay and at each end.
-proof fn masts_are_found(plan: Plan, relay: Relay, rival: Plan, room: Int) {
+proof fn three_masts_are_found(plan: Plan, relay: Relay, rival: Plan, room: Int) {
   require plan.relay == relay and is_same_site(plan, rival) and has_room(plan, rival, room)
   require is_matched(rival.hop(:office), plan.need) and is_matched(rival.hop(:bar), plan.need)
 

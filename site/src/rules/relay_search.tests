@@ -1,20 +1,20 @@
 import random
-import ./advice
 import ./catalog { Antenna, Cable, Mast, Radio }
 import ./field { Field }
 import ./ground { Ground }
 import ./rig { Slack }
 import ./samples { awkward_site, hill_with, relayed_hill, thing }
+import ./search
 import ./verdict { assess }
 
-fn found_for(plan: Plan) -> Plan { advice.cheapest(plan) else panic("there's a kit that works") }
+fn found_for(plan: Plan) -> Plan { search.cheapest(plan) else panic("there's a kit that works") }
 
 test "the hill's cheapest kit rises with the speed, up to four Swifts taking turns" {
   expect found_for(relayed_hill()).price() == 450
   fastest = found_for(Plan { ..relayed_hill(), need: 450 })
   expect fastest.price() == 1886
   expect Side.all.all(end => Side.all.all(side => fastest.hop(end).rig(side).radio == :swift))
-  expect advice.cheapest(Plan { ..relayed_hill(), need: 451 }) is none
+  expect search.cheapest(Plan { ..relayed_hill(), need: 451 }) is none
 }
 
 test "beside a crowd, the hops go on different bands" {
@@ -26,7 +26,7 @@ test "beside a crowd, the hops go on different bands" {
 
 test "no kit is found for a relay that's covered on any one day" {
   day = each(0..5)
-  expect advice.cheapest(hill_with(:trees, 200, 201, 50, (day, day))) is none
+  expect search.cheapest(hill_with(:trees, 200, 201, 50, (day, day))) is none
 }
 
 // A slow model of the search. It has the verdict judge every pair of heights on each hop, and tries
@@ -132,7 +132,7 @@ fn least_gear(plan: Plan, relay: Relay, end: Side, band: Band, other: Band) -> I
 
 fn expect_cheapest(plan: Plan) {
   relay = plan.relay else panic("it has a relay")
-  (found, roomy_price) = (advice.cheapest(plan), least_price(plan, relay, 50))
+  (found, roomy_price) = (search.cheapest(plan), least_price(plan, relay, 50))
   expect found?.price()
     == if roomy_price is none { least_price(plan, relay, 0) } else { roomy_price }
   if found is some(best) {

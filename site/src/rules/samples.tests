@@ -1,4 +1,4 @@
-// Plans for the tests. All but the last are simple enough to work out by hand.
+// Plans for the tests, and ways to read them. All but `awkward_site` can be worked out by hand.
 import random
 import ./calendar { Calendar, Day }
 import ./field { Field }
@@ -6,6 +6,7 @@ import ./ground { Ground }
 import ./obstacle { Kind, Obstacle, ObstacleHeight }
 import ./plan { Plan, Side }
 import ./rig { Rig, Slack }
+import ./verdict { assess }
 
 // Two Wrens on 6 m poles, 200 m apart on flat ground, from Wednesday to Sunday. Each hears
 // 8 + 15 + 15 - 94 = -56 dBm, which is a margin of 24 dB, so they run at half of 200 Mbit/s.
@@ -84,4 +85,9 @@ pub fn awkward_site(seed: u8, slack: Slack = 2) -> Plan {
   plan.field.add(thing(:crowd, rng.below(180), 250, 4))
   plan.field.set_length(50 + rng.below(150))
   plan
+}
+
+// The least room under any oval, on any day.
+pub fn least_room(plan: Plan) -> Int {
+  assess(plan).days.map(report => report.clearance.room).min() else panic("there are no days")
 }
