@@ -5,7 +5,7 @@ import ../rules/advice
 import ../rules/catalog { Antenna, Cable, Mast, Radio }
 import ../rules/kit { Part }
 import ../rules/plan { Side, Station }
-import ../rules/rig { MastHeight, Refusal, Rig, highest_height, lowest_height }
+import ../rules/rig { Refusal, Rig, highest_height, lowest_height }
 import ../rules/verdict { headroom }
 import ../words
 import ./inputs { HeightField, PartPicker, WholeField }
@@ -119,20 +119,6 @@ view CableGauge(label: Str, rig: Rig) {
   </div>
 }
 
-fn lowest_clear(station: Station) -> MastHeight? {
-  match station {
-    :end(side) => advice.lowest_clear(editor.plan, side)
-    :relay => advice.lowest_at_relay(editor.plan, 0)
-  }
-}
-
-fn lowest_with_headroom(station: Station) -> MastHeight? {
-  match station {
-    :end(side) => advice.lowest_with_headroom(editor.plan, side)
-    :relay => advice.lowest_at_relay(editor.plan, headroom)
-  }
-}
-
 // The button is for the height that's named last.
 view HeightAdvice(station: Station, rig: Rig, on.accept: Int) {
   live spare = "{words.metres(headroom)} to spare"
@@ -144,9 +130,9 @@ view HeightAdvice(station: Station, rig: Rig, on.accept: Int) {
   }
 
   <p class="advice">
-    match lowest_clear(station) {
+    match advice.lowest_clear(editor.plan, station) {
       some(clear) => {
-        roomy = lowest_with_headroom(station)
+        roomy = advice.lowest_with_headroom(editor.plan, station)
         "With {@others}, "
         if roomy is none { "no height {@here} leaves {@spare}, but " }
         "{if @is_relay { "each" } else { "the" }} oval is clear every day from "

@@ -6,10 +6,10 @@ type Start = Int where 0 <= it <= 180
 type Tallness = Int where 50 <= it <= 1900
 type Arrival = Int where 0 <= it <= 5
 
-fn towered(plan: Plan, side: Side, height: MastHeight) -> Plan {
+fn towered(plan: Plan, station: Station, height: MastHeight) -> Plan {
   var next = plan
-  next.rig(side).set_mast(:tower)
-  next.rig(side).set_height(height)
+  next.rig_at(station).set_mast(:tower)
+  next.rig_at(station).set_height(height)
   next
 }
 
@@ -23,10 +23,10 @@ test "the lowest clear height is the first that trying them all would find" (
   plan.field.sketch((0, 150), (40, 0))
   plan.field.add(thing(:stage, start, height, arrives))
   expected = heights(10).first_where(tried => {
-    assess(towered(plan, side, tried)).days.all(report => report.clearance.is_clear())
+    assess(towered(plan, :end(side), tried)).days.all(report => report.clearance.is_clear())
   })
 
-  expect lowest_clear(plan, side) == expected
+  expect lowest_clear(plan, :end(side)) == expected
 }
 
 test "the height for the headroom is the first that trying them all would find" (
@@ -38,16 +38,15 @@ test "the height for the headroom is the first that trying them all would find" 
   var plan = flat_plan()
   plan.field.sketch((0, 150), (40, 0))
   plan.field.add(thing(:truck, start, height, day).leaving(day))
-  expected = heights(10).first_where(tried => least_room(towered(plan, side, tried)) >= 50)
-  expect lowest_with_headroom(plan, side) == expected
+  expected = heights(10).first_where(tried => least_room(towered(plan, :end(side), tried)) >= 50)
+  expect lowest_with_headroom(plan, :end(side)) == expected
 }
 
 test "with a relay, an end's advice is for its own hop, and the relay's is for both" {
   plan = hill_with(:marquee, 250, 270, 300, (1, none))
-  expect (lowest_at_relay(plan, 0), lowest_at_relay(plan, 50)) == (some(560), some(640))
-  expect (lowest_clear(plan, :bar), lowest_with_headroom(plan, :bar)) == (some(530), some(670))
-  expect (lowest_clear(plan, :office), lowest_with_headroom(plan, :office))
-    == (some(200), some(200))
+  (station, clear, roomy) =
+    each((Station.end(:office), 200, 200), (Station.relay, 560, 640), (Station.end(:bar), 530, 670))
+  expect lowest_clear(plan, station) == clear and lowest_with_headroom(plan, station) == roomy
 }
 
 test "with a relay, each advised height is the first that trying them all would find" {
@@ -60,20 +59,19 @@ test "with a relay, each advised height is the first that trying them all would 
   }
 
   room = each(0, 50)
-  for side in Side.all {
-    advised = if room == 0 { lowest_clear(plan, side) } else { lowest_with_headroom(plan, side) }
-    expect advised == heights(10).first_where(tried => {
-      assess(towered(plan, side, tried)).days.all(report => report.hop(side).clearance.room >= room)
-    })
-  }
-
-  expect lowest_at_relay(plan, room) == heights(10).first_where(tried => {
-    var raised = copy plan
-    if edit raised.relay is some(relay) {
-      relay.rig.set_mast(:tower)
-      relay.rig.set_height(tried)
+  for station in [Station.end(:office), :relay, :end(:bar)] {
+    advised = if room == 0 {
+      lowest_clear(plan, station)
+    } else {
+      lowest_with_headroom(plan, station)
     }
 
-    least_room(raised) >= room
-  })
+    expect advised == heights(10).first_where(tried => {
+      raised = towered(plan, station, tried)
+      match station {
+        :end(side) => assess(raised).days.all(report => report.hop(side).clearance.room >= room)
+        :relay => least_room(raised) >= room
+      }
+    })
+  }
 }

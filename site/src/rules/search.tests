@@ -14,7 +14,10 @@ fn answers(plan: Plan) -> (Text, Text) {
   verdict = assess(plan)
   last = verdict.days[plan.calendar.last_day()]
   advised = Side.all
-    .flat_map(side => [advice.lowest_clear(plan, side), advice.lowest_with_headroom(plan, side)])
+    .flat_map(side => [
+      advice.lowest_clear(plan, :end(side)),
+      advice.lowest_with_headroom(plan, :end(side)),
+    ])
     .map(height => if height is some(centimetres) { "{centimetres}" } else { "-" })
   (
     "{verdict.is_approved()} {last.to_bar}/{last.to_office} £{plan.price()} {advised.join(" ")}",
@@ -148,7 +151,8 @@ test "what arrives on the day after the last changes no verdict, search or advic
   expect cheapest(fuller).map(it => (it.office, it.bar))
     == cheapest(plan).map(it => (it.office, it.bar))
   for side in Side.all {
-    expect advice.lowest_clear(fuller, side) == advice.lowest_clear(plan, side)
-    expect advice.lowest_with_headroom(fuller, side) == advice.lowest_with_headroom(plan, side)
+    expect advice.lowest_clear(fuller, :end(side)) == advice.lowest_clear(plan, :end(side))
+    expect advice.lowest_with_headroom(fuller, :end(side))
+      == advice.lowest_with_headroom(plan, :end(side))
   }
 }
