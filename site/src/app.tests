@@ -3,8 +3,7 @@ import ./pages { enter, open_empty_field, open_plan, saved_plan }
 import ./rules/kit
 import ./rules/obstacle { Kind, Obstacle }
 import ./rules/plan { Plan, Station }
-import ./rules/rig { Rig }
-import ./rules/samples { awkward_site, flat_plan, relayed_hill, thing }
+import ./rules/samples { awkward_site, flat_plan, relayed_hill, rig_of, thing }
 import ./rules/search
 import ./rules/verdict { assess }
 
@@ -106,8 +105,7 @@ test "every panel fits a phone" {
 test "a relay's panel, card and column fit a phone, even with the longest figures" {
   var plan = relayed_hill()
   for station in [Station.end(:office), :relay, :end(:bar)] {
-    plan.rig_at(station) =
-      Rig.build(:swift, :cymbal, :tower, 1800, :glowworm, 230) else panic("it fits")
+    plan.rig_at(station) = rig_of(:swift, :cymbal, :tower, 1800, :glowworm, 230)
   }
 
   tab = open_plan(plan)
@@ -147,7 +145,7 @@ fn expect_figures(tab: BrowserTab, plan: Plan) {
   expect numbers(tab, "#speeds", 3) == days.map(day => day.to_bar)
   expect numbers(tab, "#speeds", 4) == days.map(day => day.to_office)
 
-  lines = kit.kit_list(plan.office, plan.bar)
+  lines = kit.kit_list(plan.office, plan.bar, plan.relay)
   expect numbers(tab, "#kit", 2) == lines.map(line => line.office)
   expect numbers(tab, "#kit", 3) == lines.map(line => line.bar)
   expect numbers(tab, "#kit", 4) == lines.map(line => line.office + line.bar)

@@ -4,8 +4,7 @@ import ../pages { enter, open_empty_field, open_plan, pick, saved_plan }
 import ../rules/examples { Example }
 import ../rules/obstacle { Kind, Obstacle }
 import ../rules/plan { Plan, Station }
-import ../rules/rig { Rig }
-import ../rules/samples { flat_plan, hill, hill_with, relayed_hill, staged_plan, thing }
+import ../rules/samples { flat_plan, hill, hill_with, relayed_hill, rig_of, staged_plan, thing }
 import ../rules/verdict { assess }
 
 with test_tabs
@@ -183,8 +182,8 @@ test "the search leaves the headroom over a truck that's there for one day" {
 
 test "a tight kit gives way to a dearer one, which is said to be for the headroom" {
   var plan = staged_plan(450)
-  plan.office = Rig.build(:wren, :coaster, :tripod, 350, :bootlace, 10) else panic("it fits")
-  plan.bar = Rig.build(:wren, :coaster, :pole, 800, :bootlace, 10) else panic("it fits")
+  plan.office = rig_of(:wren, :coaster, :tripod, 350, :bootlace, 10)
+  plan.bar = rig_of(:wren, :coaster, :pole, 800, :bootlace, 10)
   tab = open_plan(plan)
   warning = "Tight: Main stage leaves only 0.05 m on Friday."
   expect tab.texts(css("#kit header b")) == ["£323"] and tab.texts(css(".tight")) == [warning]

@@ -34,7 +34,7 @@ fn row_for(line: Line) -> KitRow {
 
 pub view KitList() {
   live plan = editor.plan
-  live rows = kit_list(@plan.office, @plan.bar, relay: @plan.relay).map(row_for)
+  live rows = kit_list(@plan.office, @plan.bar, @plan.relay).map(row_for)
   live columns = [
     column("part", "Part", sortable: false, cell_class: "wrap"),
     column("office", "Office", sortable: false),

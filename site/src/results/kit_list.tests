@@ -1,7 +1,6 @@
 import test_tabs { css }
 import ../pages { open_plan }
-import ../rules/rig { Rig }
-import ../rules/samples { lopsided_plan, relayed_hill }
+import ../rules/samples { lopsided_plan, relayed_hill, rig_of }
 
 test "the kit list counts and prices each end's parts" with test_tabs {
   tab = open_plan(lopsided_plan())
@@ -32,10 +31,7 @@ test "the kit list counts and prices each end's parts" with test_tabs {
 
 test "the relay has a column, with one mast and two of what each radio needs" with test_tabs {
   var plan = relayed_hill()
-  if edit plan.relay is some(relay) {
-    relay.rig = Rig.build(:wren, :tea_tray, :pole, 610, :bootlace, 31) else panic("it fits")
-  }
-
+  plan.rig_at(:relay) = rig_of(:wren, :tea_tray, :pole, 610, :bootlace, 31)
   tab = open_plan(plan)
   expect tab.texts(css("#kit thead th")) == ["Part", "Office", "Relay", "Bar", "All", "Hire"]
   expect tab.texts(css("#kit tbody tr")) == [

@@ -1,5 +1,5 @@
 // Halfway along 200 m at 5.8 GHz, the oval's radius is 0.6 × √(0.052 × 50) = 0.967 m.
-const level_oval = Oval { length: 200, office: 600, bar: 600, band: :middle }
+const level_oval = Oval { start: 0, length: 200, office: 600, bar: 600, band: :middle }
 
 fn truck(height: Int) -> Obstacle {
   Obstacle { kind: :truck, name: "", start: 100, width: 20, height, arrives: 1 }

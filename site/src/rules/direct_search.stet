@@ -54,7 +54,7 @@ spec fn suits(plan: Plan, rigs: (Rig, Rig), band: Band, room: Int) -> Bool {
   (office, bar) = (plan.foot_of(:office) + rigs.0.height, plan.foot_of(:bar) + rigs.1.height)
   keeps_sockets(plan, rigs)
     and min(rigs.0.cable.speed, rigs.1.cable.speed) >= plan.need
-    and always_leaves(plan, Oval { length: plan.length(), office, bar, band }, room)
+    and always_leaves(plan, Oval { start: 0, length: plan.length(), office, bar, band }, room)
 }
 
 fn direct_proposals(plan: Plan, room: Int) -> List<(Rig, Rig)> {

@@ -1,6 +1,6 @@
 import ./catalog { Antenna, Cable, Mast, Radio }
 import ./rig { GroundRun, MastHeight, Slack }
-import ./samples { awkward_site, flat_plan, least_room, thing }
+import ./samples { awkward_site, flat_plan, least_room, rig_of, thing }
 import ./search { cheapest }
 
 type Start = Int where 0 <= it <= 180
@@ -29,15 +29,8 @@ fn every_rig(like: Rig) -> List<Rig> {
   for mast in Mast.all {
     for cable in Cable.all {
       for height in heights(50) {
-        rig = Rig.build(
-          like.radio,
-          like.antenna,
-          mast,
-          height,
-          cable,
-          like.ground_run,
-          slack: like.slack,
-        ) else continue
+        rig = Rig.build(like.radio, like.antenna, mast, height, cable, like.ground_run, like.slack)
+          else continue
         rigs += equipped(rig, like.radio.band)
       }
     }
@@ -106,7 +99,7 @@ const height_count = 33
 fn height_numbered(number: Int) -> MastHeight { 200 + 50 * number }
 
 fn on_tower(radio: Radio, number: Int) -> Rig {
-  Rig.build(radio, :coaster, :tower, height_numbered(number), :mudlark, 0) else panic("it fits")
+  rig_of(radio, :coaster, :tower, height_numbered(number), :mudlark, 0)
 }
 
 fn clear_heights(plan: Plan, band: Band, room: Int) -> List<(Int, Int)> {
@@ -139,8 +132,7 @@ fn outfits(band: Band, ground_run: GroundRun, slack: Slack) -> List<Outfit> {
   for radio in Radio.all.filter(it => it.band == band) {
     for antenna in Antenna.all {
       for cable in Cable.all {
-        sample =
-          Rig.build(radio, antenna, :tripod, 200, cable, 0, slack: slack) else panic("it fits")
+        sample = Rig.build(radio, antenna, :tripod, 200, cable, 0, slack) else panic("it fits")
         prices = List.filled_by(height_count, number => {
           rigs = Mast.all.filter_map(
             mast => Rig.build(
@@ -150,7 +142,7 @@ fn outfits(band: Band, ground_run: GroundRun, slack: Slack) -> List<Outfit> {
               height_numbered(number),
               cable,
               ground_run,
-              slack: slack,
+              slack,
             )
           )
           rigs.map(kit.price_of).min()

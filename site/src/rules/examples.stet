@@ -5,7 +5,7 @@ import ./field { Field }
 import ./ground { Ground, Length, Level, last_peg }
 import ./obstacle { Kind, Obstacle, ObstacleHeight, Position }
 import ./plan { Plan }
-import ./rig { GroundRun, MastHeight, Rig }
+import ./rig { GroundRun, MastHeight, Rig, usual_slack }
 
 pub table Example | label: Str {
   meadow          | "The stage gets in the way"
@@ -98,7 +98,8 @@ fn rolling(length: Length, levels: [Level]) -> Ground {
 }
 
 fn rig(radio: Radio, antenna: Antenna, mast: Mast, height: MastHeight, run: GroundRun) -> Rig {
-  Rig.build(radio, antenna, mast, height, :mudlark, run) else panic("an example's rig doesn't fit")
+  Rig.build(radio, antenna, mast, height, :mudlark, run, usual_slack)
+    else panic("an example's rig doesn't fit")
 }
 
 fn thing(

@@ -61,7 +61,7 @@ fn highest_climb(rig: Rig) -> Int {
 
 fn tallest(rig: Rig) -> Rig {
   height = highest_climb(rig)
-  Rig.build(:swift, rig.antenna, :tower, height, :glowworm, rig.ground_run, slack: rig.slack)
+  Rig.build(:swift, rig.antenna, :tower, height, :glowworm, rig.ground_run, rig.slack)
     else panic("it fits")
 }
 
@@ -76,7 +76,7 @@ fn beside_sockets(plan: Plan) -> Plan {
 }
 
 fn beside_socket(rig: Rig) -> Rig {
-  Rig.build(rig.radio, rig.antenna, rig.mast, rig.height, rig.cable, 0, slack: rig.slack)
+  Rig.build(rig.radio, rig.antenna, rig.mast, rig.height, rig.cable, 0, rig.slack)
     else panic("it takes less cable")
 }
 

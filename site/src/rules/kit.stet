@@ -54,7 +54,7 @@ spec fn count_by_rule(rig: Rig, rule: Str) -> Int? {
   }
 }
 
-// How many of a part one end takes. Cable is counted in metres.
+// How many of a part one rig takes. Cable is counted in metres.
 pub fn needed(rig: Rig, part: Part) -> Int {
   // An end gets just what it picked, and the fittings that their printed rules give it.
   claim match part {
@@ -120,7 +120,7 @@ fn all_parts() -> List<Part> {
   parts
 }
 
-pub data Line { part: Part, office: Int, bar: Int, relay: Int = 0 }
+pub data Line { part: Part, office: Int, bar: Int, relay: Int }
 
 pub fn Line.total(self) -> Int { @office + @relay + @bar }
 
@@ -132,7 +132,7 @@ spec fn is_needed(office: Rig, bar: Rig, relay: Relay?, part: Part) -> Bool {
     or (relay is some(placed) and needed_by_relay(placed, part) > 0)
 }
 
-pub fn kit_list(office: Rig, bar: Rig, relay: Relay? = none) -> List<Line> {
+pub fn kit_list(office: Rig, bar: Rig, relay: Relay?) -> List<Line> {
   // Each line has just what each mast needs.
   claim every line in result {
     line.office == needed(office, line.part)

@@ -1,11 +1,11 @@
-fn rig(radio: Radio, mast: Mast, height: Int, cable: Cable, ground_run: Int) -> Rig {
-  Rig.build(radio, :tea_tray, mast, height, cable, ground_run) else panic("it fits")
-}
+import ./samples { rig_of }
 
 test "two unlike ends are counted apart" {
-  (office, bar) =
-    (rig(:kestrel, :pole, 410, :mudlark, 10), rig(:wren, :tripod, 400, :glowworm, 100))
-  expect kit_list(office, bar).map(line => (line.part, line.office, line.bar)) == [
+  (office, bar) = (
+    rig_of(:kestrel, :tea_tray, :pole, 410, :mudlark, 10),
+    rig_of(:wren, :tea_tray, :tripod, 400, :glowworm, 100),
+  )
+  expect kit_list(office, bar, none).map(line => (line.part, line.office, line.bar)) == [
     (:radio(:wren), 0, 1), (:radio(:kestrel), 1, 0), (:antenna(:tea_tray), 1, 1),
     (:mast(:tripod), 0, 1), (:mast(:pole), 1, 0), (:cable(:mudlark), 17, 0),
     (:cable(:glowworm), 0, 106), (:fitting(:section), 3, 0), (:fitting(:guy_rope), 6, 0),
@@ -17,14 +17,18 @@ test "two unlike ends are counted apart" {
 }
 
 test "a tower stands on pads, and a pump-up is guyed" {
-  lines = kit_list(rig(:wren, :tower, 1500, :mudlark, 0), rig(:wren, :pump_up, 1200, :mudlark, 0))
-  expect lines.has(Line { part: :fitting(:pad), office: 4, bar: 0 })
-  expect lines.has(Line { part: :fitting(:guy_rope), office: 0, bar: 9 })
+  lines = kit_list(
+    rig_of(:wren, :tea_tray, :tower, 1500, :mudlark, 0),
+    rig_of(:wren, :tea_tray, :pump_up, 1200, :mudlark, 0),
+    none,
+  )
+  expect lines.has(Line { part: :fitting(:pad), office: 4, bar: 0, relay: 0 })
+  expect lines.has(Line { part: :fitting(:guy_rope), office: 0, bar: 9, relay: 0 })
   expect not lines.any(line => line.part == :fitting(:section))
 }
 
 test "the lines' prices add up to the two ends'" (office: Rig, bar: Rig) {
-  expect kit_list(office, bar).sum(line => line.price()) == price_of(office) + price_of(bar)
+  expect kit_list(office, bar, none).sum(line => line.price()) == price_of(office) + price_of(bar)
 }
 
 test "with a relay, the lines' prices add up to the three masts'" (
@@ -32,21 +36,21 @@ test "with a relay, the lines' prices add up to the three masts'" (
   bar: Rig,
   relay: Relay,
 ) {
-  expect kit_list(office, bar, relay: relay).sum(line => line.price())
+  expect kit_list(office, bar, relay).sum(line => line.price())
     == price_of(office) + price_of_relay(relay) + price_of(bar)
 }
 
 test "a relay has one tripod's sandbags or one tower's pads, and two cables' converters" {
   (mast, footing, count) = each((Mast.tripod, Fitting.sandbag, 3), (Mast.tower, Fitting.pad, 4))
-  end = rig(:wren, :pole, 600, :mudlark, 10)
+  end = rig_of(:wren, :tea_tray, :pole, 600, :mudlark, 10)
   relay = Relay {
     position: 100,
-    rig: rig(:wren, mast, 310, :glowworm, 100),
+    rig: rig_of(:wren, :tea_tray, mast, 310, :glowworm, 100),
     bar_radio: :swift,
     bar_antenna: :cymbal,
   }
 
-  lines = kit_list(end, end, relay: relay).filter(line => line.relay > 0)
+  lines = kit_list(end, end, relay).filter(line => line.relay > 0)
   expect lines.map(line => (line.part, line.relay)) == [
     (:radio(:wren), 1),
     (:radio(:swift), 1),

@@ -13,7 +13,7 @@ pub type Span = Int where shortest_span <= it <= longest_field
 
 // It runs for `length` metres from `start`. `office` and `bar` are where the antennas are, on the
 // office's side and on the bar's. Its positions are the field's own.
-pub data Oval { start: Position = 0, length: Span, office: Elevation, bar: Elevation, band: Band }
+pub data Oval { start: Position, length: Span, office: Elevation, bar: Elevation, band: Band }
   where start + length <= longest_field
 
 pub fn Oval.end(self) -> Position {

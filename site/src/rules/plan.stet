@@ -50,7 +50,7 @@ pub data Plan {
 }
   where relay is not some(placed)
       or shortest_span <= placed.position <= field.ground.length - shortest_span,
-    // Every cable has the same slack.
+    // Each rig keeps a copy of the slack, as rig.stet explains, and the copies agree.
     bar.slack == office.slack,
     relay is not some(placed) or placed.rig.slack == office.slack
 
@@ -142,12 +142,12 @@ pub fn Plan.add_relay(edit self) {
     and relay.position == best_position(@field, @calendar)
     and every end: Side {
       some(relay.facing(end))
-        == Rig.build(@rig(end).radio, @rig(end).antenna, :pole, 600, :mudlark, 10, slack: @slack())
+        == Rig.build(@rig(end).radio, @rig(end).antenna, :pole, 600, :mudlark, 10, @slack())
     }
 
   @relay = Relay {
     position: best_position(@field, @calendar),
-    rig: Rig.build(@office.radio, @office.antenna, :pole, 600, :mudlark, 10, slack: @slack())
+    rig: Rig.build(@office.radio, @office.antenna, :pole, 600, :mudlark, 10, @slack())
       else panic("it fits"),
     bar_radio: @bar.radio,
     bar_antenna: @bar.antenna,

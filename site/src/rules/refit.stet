@@ -38,7 +38,7 @@ pub fn cheapest_rig(now: Rig, need: Need, height: MastHeight) -> Rig? {
 
   cables = Cable.all.filter(cable => cable.speed >= need)
   rigs = Mast.all.flat_map(mast => cables.filter_map(cable => {
-    Rig.build(now.radio, now.antenna, mast, height, cable, now.ground_run, slack: now.slack)
+    Rig.build(now.radio, now.antenna, mast, height, cable, now.ground_run, now.slack)
   }))
 
   rigs.min_by(kit.price_of)

@@ -1,7 +1,7 @@
 import json
 import ./obstacle { Obstacle }
 import ./plan { Plan }
-import ./samples { flat_plan, hill, lopsided_plan, relayed_hill, thing }
+import ./samples { flat_plan, hill, lopsided_plan, relayed_hill, rig_of, thing }
 
 fn start_of(plan: Plan) -> Int { best_position(plan.field, plan.calendar) }
 
@@ -9,8 +9,8 @@ test "a new relay gets a Maypole, and copies of what each side faces" {
   var plan = lopsided_plan()
   plan.add_relay()
   relay = plan.relay else panic("it was added")
-  expect relay.facing(:office) == Rig.build(:kestrel, :tea_tray, :pole, 600, :mudlark, 10)
-  expect relay.facing(:bar) == Rig.build(:wren, :coaster, :pole, 600, :mudlark, 10)
+  expect relay.facing(:office) == rig_of(:kestrel, :tea_tray, :pole, 600, :mudlark, 10)
+  expect relay.facing(:bar) == rig_of(:wren, :coaster, :pole, 600, :mudlark, 10)
   expect Plan { ..plan, relay: none } == lopsided_plan()
 }
 

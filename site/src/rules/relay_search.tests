@@ -3,7 +3,7 @@ import ./catalog { Antenna, Cable, Mast, Radio }
 import ./field { Field }
 import ./ground { Ground }
 import ./rig { Slack }
-import ./samples { awkward_site, hill_with, relayed_hill, thing }
+import ./samples { awkward_site, hill_with, relayed_hill, rig_of, thing }
 import ./search
 import ./verdict { assess }
 
@@ -68,7 +68,7 @@ fn rigs_at(plan: Plan, like: Rig, height: MastHeight) -> List<Rig> {
   Mast.all
     .flat_map(mast => {
       Cable.all.filter_map(
-        cable => Rig.build(:wren, :coaster, mast, height, cable, like.ground_run, slack: like.slack)
+        cable => Rig.build(:wren, :coaster, mast, height, cable, like.ground_run, like.slack)
       )
     })
     .filter(rig => rig.cable.speed >= plan.need)
@@ -83,7 +83,7 @@ fn bare_prices(plan: Plan, like: Rig) -> List<Int?> {
 
 fn on_tower(band: Band, height: MastHeight) -> Rig {
   radio = Radio.all.first_where(it => it.band == band) else panic("each band has a radio")
-  Rig.build(radio, :coaster, :tower, height, :mudlark, 0) else panic("it fits")
+  rig_of(radio, :coaster, :tower, height, :mudlark, 0)
 }
 
 // For each of the relay's heights, the numbers of those that leave the room at the office, and at

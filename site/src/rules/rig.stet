@@ -1,5 +1,5 @@
-// A rig is everything at one end of the link: a radio and its antenna up a mast, and the cable that
-// runs to them from indoors.
+// A rig is a radio and its antenna up a mast, and the cable that runs to them from a socket. Each
+// end has one, and the relay has one facing each end.
 import json { Json }
 import ./catalog { Antenna, Cable, Mast, Radio }
 
@@ -10,7 +10,7 @@ pub const most_slack = 15
 pub type Slack = Int where least_slack <= it <= most_slack
 
 // The examples have this much, and so does a plan that was saved before it could be chosen.
-const usual_slack = 2
+pub const usual_slack = 2
 
 pub const lowest_height = 200
 pub const highest_height = 1800
@@ -21,6 +21,9 @@ pub type MastHeight = Int where lowest_height <= it <= highest_height
 // Metres along the ground, from the indoor socket to the foot of the mast.
 pub type GroundRun = Int where 0 <= it <= 250
 
+// A plan has one slack, but each rig keeps a copy, so that the cable's limit can be a claim on this
+// type, which no change and no file can break. Plan's `where` keeps the copies equal. The default
+// is only for reading a saved rig that has no slack.
 pub type Rig {
   pub radio: Radio,
   pub antenna: Antenna,
@@ -52,7 +55,7 @@ pub fn Rig.build(
   height: MastHeight,
   cable: Cable,
   ground_run: GroundRun,
-  slack: Slack = usual_slack,
+  slack: Slack,
 ) -> Rig? {
   spec fits = height <= mast.reach and ground_run * 100 + height + slack * 100 <= cable.limit * 100
   claim (result is not none) == fits
@@ -73,7 +76,7 @@ pub spec fn Rig.is_same_but_slack(self, other: Rig) -> Bool {
     == (other.radio, other.antenna, other.mast, other.height, other.cable, other.ground_run)
 }
 
-// The metres of cable to cut for this end.
+// The metres of cable to cut for this rig.
 pub fn Rig.cable_run(self) -> Int {
   spec needed = @ground_run * 100 + @height + @slack * 100
 

@@ -1,17 +1,30 @@
 // Plans for the tests, and ways to read them. All but `awkward_site` can be worked out by hand.
 import random
 import ./calendar { Calendar, Day }
+import ./catalog { Antenna, Cable, Mast, Radio }
 import ./field { Field }
 import ./ground { Ground }
 import ./obstacle { Kind, Obstacle, ObstacleHeight }
 import ./plan { Plan, Side }
-import ./rig { Rig, Slack }
+import ./rig { GroundRun, MastHeight, Rig, Slack }
 import ./verdict { assess }
+
+// It has 2 m of slack.
+pub fn rig_of(
+  radio: Radio,
+  antenna: Antenna,
+  mast: Mast,
+  height: MastHeight,
+  cable: Cable,
+  ground_run: GroundRun,
+) -> Rig {
+  Rig.build(radio, antenna, mast, height, cable, ground_run, 2) else panic("it doesn't fit")
+}
 
 // Two Wrens on 6 m poles, 200 m apart on flat ground, from Wednesday to Sunday. Each hears
 // 8 + 15 + 15 - 94 = -56 dBm, which is a margin of 24 dB, so they run at half of 200 Mbit/s.
 pub fn flat_plan() -> Plan {
-  rig = Rig.build(:wren, :tea_tray, :pole, 600, :mudlark, 10) else panic("it fits")
+  rig = rig_of(:wren, :tea_tray, :pole, 600, :mudlark, 10)
   Plan {
     name: "Test bar",
     field: Field(Ground.flat(200, 0)),
@@ -40,8 +53,8 @@ pub fn staged_plan(height: ObstacleHeight) -> Plan {
 // 5 m higher, and it has a crowd 20 m from its mast from Saturday.
 pub fn lopsided_plan() -> Plan {
   var plan = Plan { ..flat_plan(), bearing: 200, need: 100 }
-  plan.office = Rig.build(:kestrel, :tea_tray, :pole, 610, :mudlark, 10) else panic("it fits")
-  plan.bar = Rig.build(:wren, :coaster, :tripod, 400, :glowworm, 100) else panic("it fits")
+  plan.office = rig_of(:kestrel, :tea_tray, :pole, 610, :mudlark, 10)
+  plan.bar = rig_of(:wren, :coaster, :tripod, 400, :glowworm, 100)
   plan.field.sketch((40, 500), (40, 500))
   plan.field.add(thing(:crowd, 160, 400, 3))
   plan
