@@ -50,11 +50,6 @@ pub fn cover(plan: Plan, report: DayReport) -> Text? {
   "{plan.field.obstacles[try report.covered_by].title()} covers the relay"
 }
 
-// What stands at one side of an end's hop.
-pub fn station(plan: Plan, end: Side, side: Side) -> Str {
-  if side != end and plan.relay is not none { "relay" } else { side.name }
-}
-
 // Without a relay there's only one hop, which needs no name.
 fn on_hop(plan: Plan, end: Side) -> Text {
   if plan.relay is none { "" } else { " on the {end.name}'s hop" }
@@ -67,7 +62,7 @@ fn trouble(plan: Plan, report: DayReport) -> Text {
   for end in Side.all {
     hop = plan.hop(end)
     if hop.shares_band() { continue }
-    (near, far) = (station(plan, end, :office), station(plan, end, :bar))
+    (near, far) = (plan.station_on(end, :office).name(), plan.station_on(end, :bar).name())
     return "The {near} is on {hop.office.radio.band.label} and the {far} is on {hop.bar.radio.band.label}, so they can't hear each other{on_hop(plan, end)}."
   }
 
@@ -85,7 +80,7 @@ fn trouble(plan: Plan, report: DayReport) -> Text {
 fn why_slow(plan: Plan, end: Side, from: Side, day: Day) -> Text {
   hop = plan.hop(end)
   for side in Side.all {
-    (rig, name) = (hop.rig(side), station(plan, end, side))
+    (rig, name) = (hop.rig(side), plan.station_on(end, side).name())
     if rig.radio.speed < plan.need { return "the {name}'s radio is too slow" }
     if rig.cable.speed < plan.need { return "the {name}'s cable is too slow" }
   }

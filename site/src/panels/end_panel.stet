@@ -125,7 +125,7 @@ view HeightAdvice(station: Station, rig: Rig, on.accept: Int) {
   live is_relay = station == :relay
   live here = if @is_relay { "at the relay" } else { "at this end" }
   live others = match station {
-    :end(side) => "the {words.station(editor.plan, side, side.other())} as it is"
+    :end(side) => "the {editor.plan.station_on(side, side.other()).name()} as it is"
     :relay => "the ends as they are"
   }
 

@@ -90,18 +90,18 @@ view Sum(end: Side, from: Side) {
   live report = editor.today.hop(end)
   live budget = signal.budget(editor.plan.field, @hop, from, editor.day, @report.clearance.depth)
   live phones = @budget.noise - @hop.rig(from.other()).radio.noise
-  live sender = words.station(editor.plan, end, from)
-  live listener = words.station(editor.plan, end, from.other())
+  live sender = editor.plan.station_on(end, from)
+  live listener = editor.plan.station_on(end, from.other())
 
   <div data-sum={from.name}>
-    <h3>"{if @sender == from.name { from.label } else { "Relay" }} → {@listener}"</h3>
+    <h3>"{@sender.label()} → {@listener.name()}"</h3>
     <ul>
-      <li>"The {@sender}'s radio sends"<span>"{@budget.power} dBm"</span></li>
+      <li>"The {@sender.name()}'s radio sends"<span>"{@budget.power} dBm"</span></li>
       <li>"The two antennas add"<span>"{@budget.gain} dB"</span></li>
       <li>"The distance takes"<span>"{@budget.distance_loss} dB"</span></li>
       <li>"What's in the oval takes"<span>"{@budget.obstacle_loss} dB"</span></li>
       <li class="subtotal">
-        "The {@listener} hears"<span>"{@budget.received()} dBm"</span>
+        "The {@listener.name()} hears"<span>"{@budget.received()} dBm"</span>
       </li>
       <li>"Noise, with {@phones} dB from phones"<span>"{@budget.noise} dBm"</span></li>
       <li>"Held back for rain and sway"<span>"{signal.reserve} dB"</span></li>

@@ -31,6 +31,10 @@ pub fn Station.name(self) -> Str {
   if self is :end(side) { side.name } else { "relay" }
 }
 
+pub fn Station.label(self) -> Str {
+  if self is :end(side) { side.label } else { "Relay" }
+}
+
 // Degrees clockwise from north.
 pub type Bearing = Int where 0 <= it < 360
 
@@ -238,6 +242,11 @@ pub fn Plan.hop(self, end: Side) -> Hop {
     :office => Hop { start: 0, length: at, office: @office, bar: facing, takes_turns }
     :bar => Hop { start: at, length: @length() - at, office: facing, bar: @bar, takes_turns }
   }
+}
+
+// The mast that stands at one side of an end's hop.
+pub fn Plan.station_on(self, end: Side, side: Side) -> Station {
+  if side != end and @relay is not none { :relay } else { :end(side) }
 }
 
 // One end of each hop.
