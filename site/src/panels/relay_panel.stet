@@ -5,8 +5,8 @@ import ../rules/kit { Part }
 import ../rules/oval { shortest_span }
 import ../rules/plan { Side }
 import ../rules/relay { Relay }
-import ./end_panel { MastFields, RadioPickers, equip }
 import ./inputs { WholeField }
+import ./rig_fields { MastFields, RadioPickers, equip }
 
 pub view RelayPanel() {
   // It's one button for both, so that it keeps the focus, and Ctrl+Z still reaches the page.

@@ -14,6 +14,3 @@
 
 .legend { display: flex; gap: 0.9rem; color: var(--muted-foreground); font-size: 0.8rem }
 .legend span::before { content: "● "; color: var(--stretch) }
-
-.advice { color: var(--muted-foreground) }
-.advice b { color: var(--foreground); white-space: nowrap }
