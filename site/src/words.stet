@@ -1,14 +1,12 @@
 // How the page puts its figures and findings into words.
 import ./rules/calendar { Calendar, Day }
 import ./rules/clearance { Clearance }
-import ./rules/field { Field }
 import ./rules/footing { first_intruder }
 import ./rules/hindrance { hindrance, short_of_cable }
-import ./rules/hop { Hop }
 import ./rules/obstacle { Obstacle }
 import ./rules/plan { Plan, Side }
 import ./rules/rig { Rig, highest_height }
-import ./rules/signal
+import ./rules/trouble { Cause, later_cover, trouble_on }
 import ./rules/verdict { DayReport, Verdict, assess, headroom }
 
 // Centimetres are shown only when there are some, so that nothing is rounded into looking fine.
@@ -45,9 +43,9 @@ pub fn tightest(plan: Plan, report: DayReport) -> Text {
   if report.tightest is some(index) { plan.field.obstacles[index].title() } else { "The ground" }
 }
 
-// What covers the relay on a day, if anything does.
-pub fn cover(plan: Plan, report: DayReport) -> Text? {
-  "{plan.field.obstacles[try report.covered_by].title()} covers the relay"
+// `index` is the place in the field's list of the obstacle that covers it.
+pub fn cover(plan: Plan, index: Size) -> Text {
+  "{plan.field.obstacles[index].title()} covers the relay"
 }
 
 // Without a relay there's only one hop, which needs no name.
@@ -55,45 +53,27 @@ fn on_hop(plan: Plan, end: Side) -> Text {
   if plan.relay is none { "" } else { " on the {end.name}'s hop" }
 }
 
-// The first thing to put right on a day that fails.
-fn trouble(plan: Plan, report: DayReport) -> Text {
-  if cover(plan, report) is some(covering) { return "{covering}, so there's no link either way." }
-
-  for end in Side.all {
-    hop = plan.hop(end)
-    if hop.shares_band() { continue }
-    (near, far) = (plan.station_on(end, :office).name(), plan.station_on(end, :bar).name())
-    return "The {near} is on {hop.office.radio.band.label} and the {far} is on {hop.bar.radio.band.label}, so they can't hear each other{on_hop(plan, end)}."
+fn why_it_fails(plan: Plan, report: DayReport) -> Text {
+  match trouble_on(plan, report) {
+    :covered(index) => "{cover(plan, index)}, so there's no link either way."
+    :different_bands(end) => {
+      hop = plan.hop(end)
+      (near, far) = (plan.station_on(end, :office).name(), plan.station_on(end, :bar).name())
+      "The {near} is on {hop.office.radio.band.label} and the {far} is on {hop.bar.radio.band.label}, so they can't hear each other{on_hop(plan, end)}."
+    }
+    :blocked(end) => "{tightest(plan, report)} is {metres(-report.clearance.room)} too high for the oval to clear{on_hop(plan, end)}."
+    :slow(end, from, cause) => "{from.direction()} gets {report.speed_from(from)} of the {plan.need} Mbit/s needed{on_hop(plan, end)}, because {describe(cause)}."
   }
-
-  if not report.clearance.is_clear() {
-    return "{tightest(plan, report)} is {metres(-report.clearance.room)} too high for the oval to clear{on_hop(plan, report.tighter_end())}."
-  }
-
-  from: Side = if report.to_bar <= report.to_office { :office } else { :bar }
-  slowest = report.speed_from(from)
-  end: Side = if report.office_hop.speed_from(from) == slowest { :office } else { :bar }
-  "{from.direction()} gets {slowest} of the {plan.need} Mbit/s needed{on_hop(plan, end)}, because {why_slow(plan, end, from, report.day)}."
 }
 
-// The crowd and taking turns are blamed only if the hop would be fast enough without them.
-fn why_slow(plan: Plan, end: Side, from: Side, day: Day) -> Text {
-  hop = plan.hop(end)
-  for side in Side.all {
-    (rig, name) = (hop.rig(side), plan.station_on(end, side).name())
-    if rig.radio.speed < plan.need { return "the {name}'s radio is too slow" }
-    if rig.cable.speed < plan.need { return "the {name}'s cable is too slow" }
-  }
-
-  (alone, emptied) = (Hop { ..hop, takes_turns: false }, Field(plan.field.ground))
-  if signal.speed(plan.field, alone, from, day, 0) >= plan.need {
-    "the hops take turns on one band"
-  } else if signal.speed(emptied, hop, from, day, 0) >= plan.need {
-    "it's too weak beside the crowd's phones"
-  } else if signal.speed(emptied, alone, from, day, 0) >= plan.need {
-    "it's too weak beside the crowd's phones, and the hops take turns"
-  } else {
-    "the signal is too weak"
+fn describe(cause: Cause) -> Text {
+  match cause {
+    :radio(station) => "the {station.name()}'s radio is too slow"
+    :cable(station) => "the {station.name()}'s cable is too slow"
+    :taking_turns => "the hops take turns on one band"
+    :crowd => "it's too weak beside the crowd's phones"
+    :crowd_and_taking_turns => "it's too weak beside the crowd's phones, and the hops take turns"
+    :weak_signal => "the signal is too weak"
   }
 }
 
@@ -103,24 +83,15 @@ pub fn summary(plan: Plan, verdict: Verdict) -> Text {
     failures = days.count(report => not report.works)
     name = plan.calendar.name(first.day)
     when = if failures == 1 { name } else { "{failures} of {days.size} days, first on {name}" }
-    return "It fails on {when}. {trouble(plan, first)}{later_cover(plan, days, first)}"
+    failure = "It fails on {when}. {why_it_fails(plan, first)}"
+    (day, index) = later_cover(verdict, first.day) else return failure
+    return "{failure} {cover(plan, index)} on {plan.calendar.name(day)}."
   }
 
   slowest = days.map(it => min(it.to_bar, it.to_office)).min() else panic("there are no days")
   least = verdict.tightest_day().clearance.room
   ovals = if plan.relay is none { "oval" } else { "ovals" }
   "It works both ways on all {days.size} days, at {slowest} Mbit/s or more, with {metres(least)} to spare under the {ovals}."
-}
-
-// No kit can mend a covered relay, so it's named even if an earlier day fails for another reason.
-fn later_cover(plan: Plan, days: [DayReport], first: DayReport) -> Text {
-  for report in days {
-    covering = cover(plan, report) else continue
-    if report.day == first.day { break }
-    return " {covering} on {plan.calendar.name(report.day)}."
-  }
-
-  ""
 }
 
 pub fn tight_warning(plan: Plan, report: DayReport) -> Text {
@@ -152,8 +123,7 @@ pub fn left_out(plan: Plan) -> Text? {
 // Why the search found nothing, and what to try.
 pub fn no_kit(plan: Plan) -> Text {
   reason = match hindrance(plan) {
-    :covered(index) =>
-      "{plan.field.obstacles[index].title()} covers the relay. Move one or the other."
+    :covered(index) => "{cover(plan, index)}. Move one or the other."
     :no_masts_clear if plan.relay is none =>
       "No masts can clear what's in the way. Move it, or add a relay."
     :no_masts_clear => "No masts can clear what's in the way. Move it, or try moving the relay."

@@ -14,8 +14,10 @@ pub view Speeds() {
     day: editor.plan.calendar.name(report.day),
     to_bar: report.to_bar,
     to_office: report.to_office,
-    tightest: words.cover(editor.plan, report)
-      else "{words.tightest(editor.plan, report)}, {words.room(report.clearance)}",
+    tightest: match report.covered_by {
+      some(index) => words.cover(editor.plan, index)
+      none => "{words.tightest(editor.plan, report)}, {words.room(report.clearance)}"
+    },
     works: report.works,
   })
 
@@ -60,8 +62,8 @@ view Speed(megabits: Int) {
 view Workings() {
   if editor.plan.relay is none {
     <HopWorkings end={:office}/>
-  } else if words.cover(editor.plan, editor.today) is some(covering) {
-    <div class="workings"><p>"{covering}, so nothing gets through."</p></div>
+  } else if editor.today.covered_by is some(index) {
+    <div class="workings"><p>"{words.cover(editor.plan, index)}, so nothing gets through."</p></div>
   } else {
     for end in Side.all {
       <h3 class="hop">"The {end.name}'s hop, {editor.plan.hop(end).length} m"</h3>
