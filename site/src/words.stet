@@ -5,7 +5,7 @@ import ./rules/footing { first_intruder }
 import ./rules/hindrance { hindrance, short_of_cable }
 import ./rules/obstacle { Obstacle }
 import ./rules/plan { Plan, Side }
-import ./rules/rig { Rig, highest_height }
+import ./rules/rig { highest_height }
 import ./rules/trouble { Cause, later_cover, trouble_on }
 import ./rules/verdict { DayReport, Verdict, assess, headroom }
 
@@ -172,12 +172,6 @@ pub fn stay(calendar: Calendar, obstacle: Obstacle) -> Text {
     some(last) => "{first} to {short_day(calendar, last)}"
     none => if obstacle.arrives == 0 { "Every day" } else { "From {first}" }
   }
-}
-
-// Why an antenna won't go any higher.
-pub fn height_limit(rig: Rig) -> Text {
-  if rig.highest() == rig.mast.reach { return "That's the top of the {rig.mast.label}." }
-  "The cable is at its limit of {rig.cable.limit} m, counting the climb."
 }
 
 pub fn pounds(price: Int) -> Text { "£{price.with_commas()}" }

@@ -1,6 +1,6 @@
 // Says how high a mast's antenna should be, and offers to put it there.
 import ../editor
-import ../parts
+import ../reasons
 import ../rules/advice
 import ../rules/plan { Station }
 import ../rules/rig { Rig }
@@ -32,7 +32,7 @@ pub view HeightAdvice(station: Station, rig: Rig, on.accept: Int) {
         " up. "
         offered = roomy else clear
         if rig.shortfall(offered) is some(shortfall) {
-          {parts.remedy(shortfall)}
+          {reasons.remedy(shortfall)}
         } else if offered != rig.height {
           <button class="link" on.click={on.accept(offered)}>"Use that height"</button>
         }

@@ -1,6 +1,6 @@
 // The fields that pick a rig, at either end or at the relay.
 import ../editor
-import ../parts
+import ../reasons
 import ../rules/catalog { Antenna, Cable, Mast, Radio }
 import ../rules/kit { Part }
 import ../rules/plan { Station }
@@ -45,7 +45,7 @@ pub view MastFields(station: Station, rig: Rig) {
     name = FieldName { label, owner: @owner }
     @refusal.begin_entry(name)
     editor.change(plan => make_change(edit plan.rig_at(station))) catch reason {
-      @refusal.refuse(name, parts.explain(reason))
+      @refusal.refuse(name, reasons.explain(reason))
     }
   }
 

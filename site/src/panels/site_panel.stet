@@ -1,6 +1,6 @@
 // The facts of the site and the festival.
 import ../editor
-import ../parts
+import ../reasons
 import ../rules/calendar { Weekday, most_days }
 import ../rules/ground { Peg, highest_ground, last_peg, shortest_field }
 import ../rules/obstacle { Obstacle, longest_field }
@@ -81,7 +81,7 @@ view SlackField() {
   fn enter(slack: Slack) {
     @refusal.begin_entry(@name)
     editor.change(it => it.set_slack(slack)) catch reason {
-      @refusal.refuse(@name, parts.explain_slack(reason))
+      @refusal.refuse(@name, reasons.explain_slack(reason))
     }
   }
 

@@ -3,10 +3,10 @@
 import browser
 import widgets/toasts
 import ../editor
+import ../reasons
 import ../rules/dragging { Handle, dragged, snapped }
 import ../rules/ground { Spot, highest_ground }
 import ../rules/plan { Plan, Station }
-import ../words
 import ./frame { Frame }
 
 pub type Tool = move | sketch
@@ -76,7 +76,7 @@ pub fn release(event: PointerEvent) {
   editor.keep_draft()
   :antenna(station) = held.grip else return
   rig = editor.plan.rig_at(station)
-  if held.wanted_height(station) > rig.highest() { toasts.show(words.height_limit(rig)) }
+  if held.wanted_height(station) > rig.highest() { toasts.show(reasons.height_limit(rig)) }
 }
 
 pub fn cancel(event: PointerEvent) {
