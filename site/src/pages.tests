@@ -42,9 +42,20 @@ pub fn toast_texts(tab: BrowserTab) -> List<Text> {
 }
 
 // The price of the whole kit, as the kit list shows it.
-pub fn total_price(tab: BrowserTab) -> Text { tab.texts(css("#kit header b"))[0] }
+pub fn total_price(tab: BrowserTab) -> Text {
+  [price] = tab.texts(css("#kit header b")) else panic("there isn't just one total")
+  price
+}
 
 pub fn start_from(tab: BrowserTab, example: Str) {
   tab.click("Start from")
   tab.click(example)
+}
+
+// Presses "Find the cheapest kit", and returns what the page says about it.
+pub fn find_kit(tab: BrowserTab) -> Text {
+  tab.click("Find the cheapest kit")
+  said = toast_texts(tab).last() else panic("nothing was said")
+  tab.click("Dismiss")
+  said
 }

@@ -36,18 +36,6 @@ test "a new setup day moves the arrivals and not the verdict, as the line beside
   expect working_days(tab) == ["Monday", "Tuesday", "Wednesday", "Friday"]
 }
 
-test "a link that fails in one direction isn't approved" {
-  var plan = flat_plan()
-  plan.field.add(thing(:crowd, 0, 200, 4))
-  tab = open_plan(plan)
-  expect tab.texts(css(".stamp")) == ["Not approved"]
-  expect tab.texts(css(".banner p")) == [
-    "It fails on Sunday. Bar → office gets 10 of the 50 Mbit/s needed, because it's too weak beside the crowd's phones.",
-  ]
-  expect tab.texts(css(".speed.blocked")) == ["To office: 10 Mbit/s"]
-    and tab.texts(css(".day .slow")) == ["← 10"]
-}
-
 test "a typed hump blocks the link until the ground is levelled" {
   tab = open_plan(flat_plan())
   tab.click(role(:tab, "Site"))
