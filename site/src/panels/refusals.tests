@@ -220,6 +220,19 @@ test "no reason is pushed out by another field's, or by later news" {
   expect entries.all(entry => is_in_toast(tab, entry, "the office"))
 }
 
+test "a number that's out of range doesn't push out the reason that the plan gave for another" {
+  (panel, field, too_much, out_of_range, range) = each(
+    ("Office", "Antenna height", "9", "19", "Enter 2.00 to 18.00."),
+    ("Site", "Slack on each cable", "5", "16", "Enter 1 to 15."),
+  )
+  tab = open_plan(full_plan())
+  show_fields(tab, panel)
+  enter(tab, field, too_much)
+  [warning] = tab.texts(css(".fields .alert")) else panic("the plan gave no reason")
+  enter(tab, field, out_of_range)
+  expect tab.texts(css(".fields [role=alert]")) == [range, warning] and toast_texts(tab).is_empty()
+}
+
 test "an entry that's put right leaves no message" {
   tab = open_plan(full_plan())
   enter(tab, "Socket to mast", each("120", "251"))
