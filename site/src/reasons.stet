@@ -1,5 +1,6 @@
 // Why the page won't do what was asked, in words.
 import ./rules/catalog { Cable }
+import ./rules/obstacle { Obstacle }
 import ./rules/plan { SlackRefusal }
 import ./rules/rig { Refusal, Rig, Shortfall }
 import ./words
@@ -23,6 +24,13 @@ pub fn explain(refusal: Refusal) -> Text {
 
 pub fn explain_slack(refusal: SlackRefusal) -> Text {
   "That's too much slack at the {refusal.station.name()}. {explain(refusal.reason)}"
+}
+
+// Why the field can't have this length, if its widest obstacle wouldn't fit.
+pub fn too_short(widest: Obstacle?, length: Int) -> Text? {
+  obstacle = try widest
+  if length >= obstacle.width { return none }
+  "{obstacle.title()} is {obstacle.width} m wide, so the field can't be shorter than that."
 }
 
 // Why a dragged antenna won't go any higher.

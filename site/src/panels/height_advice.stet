@@ -7,6 +7,8 @@ import ../rules/rig { Rig }
 import ../rules/verdict { headroom }
 import ../words
 
+pub const button_label = "Use that height"
+
 // The button is for the height that's named last.
 pub view HeightAdvice(station: Station, rig: Rig, on.accept: Int) {
   live spare = "{words.metres(headroom)} to spare"
@@ -34,7 +36,7 @@ pub view HeightAdvice(station: Station, rig: Rig, on.accept: Int) {
         if rig.shortfall(offered) is some(shortfall) {
           {reasons.remedy(shortfall)}
         } else if offered != rig.height {
-          <button class="link" on.click={on.accept(offered)}>"Use that height"</button>
+          <button class="link" on.click={on.accept(offered)}>{button_label}</button>
         }
       }
       none => "No height {@here} clears {if @is_relay { "both ovals" } else { "the oval" }}, with {@others}."

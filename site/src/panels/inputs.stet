@@ -1,38 +1,25 @@
-// The fields that the panels share. Each hands on a value only once it's whole and in range.
+// The fields that the panels share.
 import widgets/menus
 import ../parts
 import ../rules/catalog { Band }
 import ../rules/kit { Part }
+import ./numbers { Range }
 import ./refusals { FieldName }
 
-type Metres = Decimal(2)
-
-// A second lower limit on a field, which has a reason of its own.
-pub data Floor { least: Int, reason: Text }
-
-// Both number fields read the text themselves, so that a blank or a fraction is refused like any
-// other entry.
-pub view WholeField(
+// It hands on a number only if that's in its range.
+pub view NumberField(
   label: Str,
   owner: Text? = none,
   unit: Str,
   amount: Int,
-  low: Int,
-  high: Int,
-  floor: Floor? = none,
+  range: Range,
   on.enter: Int,
 ) {
-  live name = FieldName { label, owner }
-  live refusal = refusals.keeper()
+  live keeper = refusals.keeper()
+  live is_whole = range.notation == :whole
 
   fn enter(text: Str) {
-    @refusal.begin_entry(@name)
-    typed =
-      text.to_int() else return @refusal.refuse(@name, "Enter a whole number from {low} to {high}.")
-    var reasons = List<Text>()
-    if not (low <= typed <= high) { reasons.push("Enter {low} to {high}.") }
-    if floor is some(limit) and typed < limit.least { reasons.push(limit.reason) }
-    if reasons.is_empty() { on.enter(typed) } else { @refusal.refuse(@name, reasons.join(" ")) }
+    @keeper.attempt(FieldName { label, owner }, () => on.enter(range.read(text)))
   }
 
   <label>
@@ -41,54 +28,15 @@ pub view WholeField(
       <input
         type="number"
         aria-label={label}
-        min={low}
-        max={high}
-        value={"{amount}"}
+        min={if @is_whole { some(range.low) } else { none }}
+        max={if @is_whole { some(range.high) } else { none }}
+        step={if @is_whole { none } else { some("0.1") }}
+        value={range.write(amount)}
         on.change={enter(value)}
       />
       <span class="muted">{unit}</span>
     </span>
-    if @refusal.reason is some(reason) { <small class="danger" role="alert">{reason}</small> }
-  </label>
-}
-
-// It shows metres, but its parameters and its answer are in centimetres.
-pub view HeightField(
-  label: Str,
-  owner: Text? = none,
-  amount: Int,
-  low: Int,
-  high: Int,
-  on.enter: Int,
-) {
-  live name = FieldName { label, owner }
-  live refusal = refusals.keeper()
-
-  fn enter(text: Str) {
-    @refusal.begin_entry(@name)
-    range = "Enter {Metres.units(low)} to {Metres.units(high)}"
-    typed =
-      Metres.read(text) else return @refusal.refuse(@name, "{range}, to two decimals at most.")
-    if low <= typed.units <= high {
-      on.enter(typed.units)
-    } else {
-      @refusal.refuse(@name, "{range}.")
-    }
-  }
-
-  <label>
-    {label}
-    <span class="input">
-      <input
-        type="number"
-        aria-label={label}
-        step="0.1"
-        value={"{Metres.units(amount)}"}
-        on.change={enter(value)}
-      />
-      <span class="muted">"m"</span>
-    </span>
-    if @refusal.reason is some(reason) { <small class="danger" role="alert">{reason}</small> }
+    if @keeper.reason is some(reason) { <small class="danger" role="alert">{reason}</small> }
   </label>
 }
 

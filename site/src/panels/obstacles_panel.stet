@@ -4,7 +4,8 @@ import ../editor
 import ../rules/calendar { Day }
 import ../rules/obstacle { Obstacle, shortest_obstacle, tallest_obstacle }
 import ../words
-import ./inputs { HeightField, WholeField }
+import ./inputs { NumberField }
+import ./numbers
 
 pub view ObstaclesPanel() {
   if editor.plan.field.obstacles.is_empty() {
@@ -61,30 +62,28 @@ view Details(index: Size, obstacle: Obstacle) {
     </label>
     <Stay index={index} obstacle={obstacle}/>
     <div class="pair">
-      <WholeField
+      <NumberField
         label="From office"
         owner={obstacle.title()}
         unit="m"
         amount={obstacle.start}
-        low={0}
-        high={@length - obstacle.width}
+        range={numbers.whole(0, @length - obstacle.width)}
         on.enter={editor.change_obstacle(index, it => Obstacle { ..it, start: value })}
       />
-      <WholeField
+      <NumberField
         label="Width"
         owner={obstacle.title()}
         unit="m"
         amount={obstacle.width}
-        low={1}
-        high={@length - obstacle.start}
+        range={numbers.whole(1, @length - obstacle.start)}
         on.enter={editor.change_obstacle(index, it => Obstacle { ..it, width: value })}
       />
-      <HeightField
+      <NumberField
         label="Height"
         owner={obstacle.title()}
+        unit="m"
         amount={obstacle.height}
-        low={shortest_obstacle}
-        high={tallest_obstacle}
+        range={numbers.height(shortest_obstacle, tallest_obstacle)}
         on.enter={editor.change_obstacle(index, it => Obstacle { ..it, height: value })}
       />
     </div>

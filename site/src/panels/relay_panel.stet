@@ -5,7 +5,8 @@ import ../rules/kit { Part }
 import ../rules/oval { shortest_span }
 import ../rules/plan { Side }
 import ../rules/relay { Relay }
-import ./inputs { WholeField }
+import ./inputs { NumberField }
+import ./numbers
 import ./rig_fields { MastFields, RadioPickers, equip }
 
 pub view RelayPanel() {
@@ -31,13 +32,12 @@ fn add_or_remove() {
 }
 
 view Details(relay: Relay) {
-  <WholeField
+  <NumberField
     label="From office"
     owner="the relay"
     unit="m"
     amount={relay.position}
-    low={shortest_span}
-    high={editor.plan.length() - shortest_span}
+    range={numbers.whole(shortest_span, editor.plan.length() - shortest_span)}
     on.enter={editor.change(plan => plan.move_relay(value))}
   />
   <MastFields station={:relay} rig={relay.rig}/>

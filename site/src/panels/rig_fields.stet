@@ -1,13 +1,13 @@
 // The fields that pick a rig, at either end or at the relay.
 import ../editor
-import ../reasons
 import ../rules/catalog { Antenna, Cable, Mast, Radio }
 import ../rules/kit { Part }
 import ../rules/plan { Station }
-import ../rules/rig { Refusal, Rig, highest_height, lowest_height }
+import ../rules/rig { Refusal, Rig, farthest_socket, highest_height, lowest_height }
 import ./height_advice { HeightAdvice }
-import ./inputs { HeightField, PartPicker, WholeField }
-import ./refusals { FieldName }
+import ./inputs { NumberField, PartPicker }
+import ./numbers
+import ./refusals { FieldName, Warning }
 
 // `facing` tells the relay's two sides apart.
 pub view RadioPickers(rig: Rig, facing: Str = "", on.pick: Part) {
@@ -35,58 +35,62 @@ pub fn equip(edit rig: Rig, part: Part) {
   }
 }
 
+// The controls that share a mast's warning, and what a toast calls each.
+table Control | label: Str {
+  mast        | "Mast"
+  cable       | "Cable"
+  height      | "Antenna height"
+  socket      | "Socket to mast"
+  advice      | height_advice.button_label
+}
+
 pub view MastFields(station: Station, rig: Rig) {
   live band = rig.radio.band
   live owner = "the {station.name()}"
-  live refusal = refusals.keeper()
+  live warning = refusals.keeper()
 
-  // `label` names the control that was used. Only the same one's next use drops its reason.
-  fn change(label: Str, make_change: fn(edit Rig) fails Refusal) {
-    name = FieldName { label, owner: @owner }
-    @refusal.begin_entry(name)
-    editor.change(plan => make_change(edit plan.rig_at(station))) catch reason {
-      @refusal.refuse(name, reasons.explain(reason))
-    }
+  fn change(control: Control, make_change: fn(edit Rig) fails Refusal) {
+    field = FieldName { label: control.label, owner: @owner }
+    @warning.attempt(field, () => editor.change(plan => make_change(edit plan.rig_at(station))))
   }
 
   <PartPicker
-    label="Mast"
+    label={Control.mast.label}
     choices={Mast.all.map(it => Part.mast(it))}
     chosen={:mast(rig.mast)}
     band={@band}
-    on.pick={if value is :mast(mast) { change("Mast", it => it.set_mast(mast)) }}
+    on.pick={if value is :mast(mast) { change(:mast, it => it.set_mast(mast)) }}
   />
   <PartPicker
-    label="Cable"
+    label={Control.cable.label}
     choices={Cable.all.map(it => Part.cable(it))}
     chosen={:cable(rig.cable)}
     band={@band}
-    on.pick={if value is :cable(cable) { change("Cable", it => it.set_cable(cable)) }}
+    on.pick={if value is :cable(cable) { change(:cable, it => it.set_cable(cable)) }}
   />
   <div class="pair">
-    <HeightField
-      label="Antenna height"
+    <NumberField
+      label={Control.height.label}
       owner={@owner}
+      unit="m"
       amount={rig.height}
-      low={lowest_height}
-      high={highest_height}
-      on.enter={change("Antenna height", it => it.set_height(value))}
+      range={numbers.height(lowest_height, highest_height)}
+      on.enter={change(:height, it => it.set_height(value))}
     />
-    <WholeField
-      label="Socket to mast"
+    <NumberField
+      label={Control.socket.label}
       owner={@owner}
       unit="m"
       amount={rig.ground_run}
-      low={0}
-      high={250}
-      on.enter={change("Socket to mast", it => it.set_ground_run(value))}
+      range={numbers.whole(0, farthest_socket)}
+      on.enter={change(:socket, it => it.set_ground_run(value))}
     />
   </div>
-  if @refusal.reason is some(reason) { <p class="alert warning" role="alert">{reason}</p> }
+  <Warning reason={@warning.reason}/>
   <HeightAdvice
     station={station}
     rig={rig}
-    on.accept={change("Use that height", it => it.set_height(value))}
+    on.accept={change(:advice, it => it.set_height(value))}
   />
   <CableGauge label={if station == :relay { "Each cable run" } else { "Cable run" }} rig={rig}/>
 }

@@ -3,42 +3,43 @@ import ../editor
 import ../reasons
 import ../rules/calendar { Weekday, most_days }
 import ../rules/ground { Peg, highest_ground, last_peg, shortest_field }
-import ../rules/obstacle { Obstacle, longest_field }
-import ../rules/rig { Slack, least_slack, most_slack }
-import ./inputs { Floor, HeightField, WholeField }
-import ./refusals { FieldName }
+import ../rules/obstacle { longest_field }
+import ../rules/rig { least_slack, most_slack }
+import ./inputs { NumberField }
+import ./numbers
+import ./refusals { FieldName, Warning }
 
 pub view SitePanel() {
   live plan = editor.plan
+  live lengths = numbers.Range {
+    ..numbers.whole(shortest_field, longest_field),
+    objection: reasons.too_short(@plan.field.widest(), _),
+  }
 
   <label>
     "Name of the bar"
     <input maxlength="24" value={@plan.name} on.change={editor.change(it => it.name = copy value)}/>
   </label>
-  <WholeField
+  <NumberField
     label="Speed needed each way"
     unit="Mbit/s"
     amount={@plan.need}
-    low={1}
-    high={1000}
+    range={numbers.whole(1, 1000)}
     on.enter={editor.change(it => it.need = value)}
   />
   <div class="pair">
-    <WholeField
+    <NumberField
       label="Mast to mast"
       unit="m"
       amount={@plan.length()}
-      low={shortest_field}
-      high={longest_field}
-      floor={@plan.field.widest().map(room_for)}
+      range={@lengths}
       on.enter={editor.set_length(value)}
     />
-    <WholeField
+    <NumberField
       label="Bearing to the bar"
       unit="°"
       amount={@plan.bearing}
-      low={0}
-      high={359}
+      range={numbers.whole(0, 359)}
       on.enter={editor.change(it => it.bearing = value)}
     />
   </div>
@@ -53,12 +54,11 @@ pub view SitePanel() {
         for weekday in Weekday.all { <option value={weekday.name}>{weekday.label}</option> }
       </select>
     </label>
-    <WholeField
+    <NumberField
       label="Days, with setup"
       unit=""
       amount={@plan.calendar.day_count}
-      low={2}
-      high={most_days}
+      range={numbers.whole(2, most_days)}
       on.enter={editor.change(it => it.calendar.day_count = value)}
     />
   </div>
@@ -69,31 +69,18 @@ pub view SitePanel() {
   <GroundFields/>
 }
 
-fn room_for(obstacle: Obstacle) -> Floor {
-  reason = "{obstacle.title()} is {obstacle.width} m wide, so the field can't be shorter than that."
-  Floor { least: obstacle.width, reason }
-}
-
 view SlackField() {
-  live name = FieldName { label: "Slack on each cable" }
-  live refusal = refusals.keeper()
+  live field = FieldName { label: "Slack on each cable" }
+  live warning = refusals.keeper()
 
-  fn enter(slack: Slack) {
-    @refusal.begin_entry(@name)
-    editor.change(it => it.set_slack(slack)) catch reason {
-      @refusal.refuse(@name, reasons.explain_slack(reason))
-    }
-  }
-
-  <WholeField
-    label={@name.label}
+  <NumberField
+    label={@field.label}
     unit="m"
     amount={editor.plan.slack()}
-    low={least_slack}
-    high={most_slack}
-    on.enter={enter(value)}
+    range={numbers.whole(least_slack, most_slack)}
+    on.enter={@warning.attempt(@field, () => editor.change(it => it.set_slack(value)))}
   />
-  if @refusal.reason is some(reason) { <p class="alert warning" role="alert">{reason}</p> }
+  <Warning reason={@warning.reason}/>
 }
 
 // Sets the ground a peg at a time, for someone with surveyed levels or without a pointer.
@@ -110,13 +97,13 @@ view GroundFields() {
         }
       </select>
     </label>
-    <HeightField
+    <NumberField
       key={@peg}
       label="Ground level"
       owner="the peg at {@ground.position_of(@peg)} m"
+      unit="m"
       amount={@ground.levels[@peg]}
-      low={0}
-      high={highest_ground}
+      range={numbers.height(0, highest_ground)}
       on.enter={editor.change(it => it.field.sketch((@peg, value), (@peg, value)))}
     />
   </div>

@@ -18,8 +18,10 @@ pub const highest_height = 1800
 // Centimetres from the foot of the mast to the antenna.
 pub type MastHeight = Int where lowest_height <= it <= highest_height
 
+pub const farthest_socket = 250
+
 // Metres along the ground, from the indoor socket to the foot of the mast.
-pub type GroundRun = Int where 0 <= it <= 250
+pub type GroundRun = Int where 0 <= it <= farthest_socket
 
 // A plan has one slack, but each rig keeps a copy, so that the cable's limit can be a claim on this
 // type, which no change and no file can break. Plan's `where` keeps the copies equal. The default
