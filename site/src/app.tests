@@ -183,7 +183,7 @@ test "random use never breaks the page" {
   open_tab("/").run_random_steps(60)
 }
 
-test "nor does random use of a plan with a relay" {
+test "random use of a plan with a relay never breaks the page" {
   set_time_limit(2m)
   tab = open_plan(relayed_hill())
   tab.click(role(:tab, "Relay"))

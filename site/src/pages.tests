@@ -59,3 +59,13 @@ pub fn find_kit(tab: BrowserTab) -> Text {
   tab.click("Dismiss")
   said
 }
+
+pub fn enter_slack(tab: BrowserTab, metres: Int) {
+  tab.click(role(:tab, "Site"))
+  enter(tab, "Slack on each cable", "{metres}")
+}
+
+// The kit list's row for a part.
+pub fn kit_row(tab: BrowserTab, part: Str) -> Text {
+  tab.texts(css("#kit tbody tr")).first_where(row => row.starts_with(part)) else panic("no {part}")
+}

@@ -131,7 +131,7 @@ test "a relay that's just past a limit is turned away, from a file and from the 
   expect tab.has_text(css(".notice"), "couldn't be read")
 }
 
-test "a file from before there were relays opens with none" {
+test "a file that says nothing of a relay or of slack opens with no relay" {
   rig = `{"radio":"wren","antenna":"tea_tray","mast":"pole","height":600,"cable":"mudlark","ground_run":10}`
   file = concat([
     `{"name":"Test bar","field":{"ground":{"length":200,"levels":[0`,
@@ -168,9 +168,7 @@ test "the slack outlasts a reload and a file, an example has 2 m, and Undo bring
   expect other.value("Slack on each cable") == "5"
 }
 
-expect Example.all.all(example => example.plan().slack() == 2)
-
-test "a plan from before the slack could be chosen has 2 m, with or without a relay" {
+test "a saved plan that gives no slack has 2 m, with or without a relay" {
   plan = each(flat_plan(), relayed_hill())
   older = json.encode(plan).replace(`,"slack":2`, "")
   expect not older.contains("slack")

@@ -8,7 +8,7 @@ with test_tabs
 
 const far_socket = "“Socket to mast” for the office wasn't changed. With the climb, that takes 126 m of cable, and Mudlark armoured is limited to 90 m. Glowworm fibre can go that far."
 
-test "a socket that's too far off is still refused in so many words after a refit" {
+test "the reason for a socket that's too far off outlasts a refit" {
   tab = open_empty_field()
   tab.type("Socket to mast", "120")
   tab.click("Find the cheapest kit")
@@ -16,7 +16,7 @@ test "a socket that's too far off is still refused in so many words after a refi
   expect saved_plan(tab).office.ground_run == 10
 }
 
-test "so it is after a click or a tap on the bar's tab" {
+test "the reason for a socket that's too far off outlasts a click or a tap on the bar's tab" {
   tab = open_empty_field()
   tab.type("Socket to mast", "120")
   if each(true, false) { tab.click(role(:tab, "Bar")) } else { tab.tap(role(:tab, "Bar")) }

@@ -1,5 +1,5 @@
 import test_tabs { BrowserTab, css, role }
-import ../pages { enter, open_plan, pick, saved_plan }
+import ../pages { enter, enter_slack, kit_row, open_plan, pick, saved_plan, total_price }
 import ../rules/plan { Plan }
 import ../rules/samples { hill, hill_with, relayed_hill, thing }
 
@@ -34,6 +34,21 @@ test "a relay is added on the hilltop, and removing it leaves the plan as it was
   expect saved_plan(tab) == hill() and tab.is_visible("Add a relay")
 }
 
+test "a relay that's added after the slack is changed gets that slack" {
+  tab = open_plan(hill())
+  enter_slack(tab, 5)
+  tab.click(role(:tab, "Relay"))
+  tab.click("Add a relay")
+  expect tab.texts(css(".cable-run p"))
+    == ["Each cable run: 21 m of 90 m allowed", "10 m ground 6 m climb 5 m slack"]
+  expect kit_row(tab, "Mudlark") == "Mudlark armoured cable 21 m 42 m 21 m 84 m £168"
+  expect tab.texts(css("#kit header p")) == ["Office £227 + relay £377 + bar £227 = £831"]
+  added_later = saved_plan(tab)
+  other = open_plan(relayed_hill())
+  enter_slack(other, 5)
+  expect saved_plan(other) == added_later
+}
+
 test "a hop needs one band, and hops on different bands don't take turns" {
   tab = open_relay(relayed_hill())
   pick(tab, "Radio facing the bar", "Rook 2 radio")
@@ -45,7 +60,7 @@ test "a hop needs one band, and hops on different bands don't take turns" {
   pick(tab, "Radio", "Rook 2 radio")
   expect tab.texts(css(".speed")) == ["To bar: 100 Mbit/s", "To office: 100 Mbit/s"]
   expect tab.has_text(css(".approved"), "with 4.5 m to spare")
-  expect tab.texts(css("#kit header b")) == ["£827"]
+  expect total_price(tab) == "£827"
 }
 
 test "each side's picker changes that side alone" {
@@ -82,7 +97,7 @@ test "a relay that's added again keeps off the truck that covered it" {
   expect tab.value("From office") == "201"
 }
 
-test "its place can be typed, 20 m or more from each end" {
+test "the relay's place can be typed, 20 m or more from each end" {
   tab = open_relay(relayed_hill())
   for (typed, position) in [(20, 20), (19, 20), (380, 380), (381, 380)] {
     enter(tab, "From office", "{typed}")
@@ -91,7 +106,7 @@ test "its place can be typed, 20 m or more from each end" {
   }
 }
 
-test "changing the length back restores its place, and keeps the kit that it was given meanwhile" {
+test "changing the length back restores the relay's place, and keeps the kit that it was given meanwhile" {
   tab = open_relay(relayed_hill())
   enter(tab, "From office", "30")
   tab.click(role(:tab, "Site"))

@@ -1,6 +1,6 @@
-import test_tabs { css }
-import ../pages { enter, open_empty_field, open_plan, pick, saved_plan, total_price }
-import ../rules/samples { flat_plan }
+import test_tabs { css, role }
+import ../pages { enter, enter_slack, open_empty_field, open_plan, pick, saved_plan, total_price }
+import ../rules/samples { flat_plan, modest_plan, staged_plan }
 
 with test_tabs
 
@@ -66,4 +66,30 @@ test "an antenna can be at the top of the tallest mast, and no higher" {
   expect tab.texts(css("[data-rigging=office] dd"))[..4]
     == ["18.0 m", "070° E", "4.0° down", "30 m"]
   expect total_price(tab) == "£784"
+}
+
+test "each run's breakdown has the slack" {
+  tab = open_plan(modest_plan())
+  enter_slack(tab, 5)
+  tab.click(role(:tab, "Office"))
+  enter(tab, "Antenna height", "6.1")
+  expect tab.texts(css(".cable-run p"))
+    == ["Cable run: 22 m of 90 m allowed", "10 m ground 7 m climb 5 m slack"]
+  tab.click(role(:tab, "Bar"))
+  expect tab.texts(css(".cable-run p"))
+    == ["Cable run: 21 m of 90 m allowed", "10 m ground 6 m climb 5 m slack"]
+  expect total_price(tab) == "£465"
+}
+
+test "the slack counts towards the limit when the antenna is raised, or a height is advised" {
+  var plan = staged_plan(600)
+  plan.office.set_mast(:tower)
+  plan.office.set_ground_run(78)
+  tab = open_plan(plan)
+  expect tab.is_visible("Use that height")
+  enter_slack(tab, 5)
+  tab.click(role(:tab, "Office"))
+  expect tab.has_text(css(".advice"), "That takes a longer cable.")
+  enter(tab, "Antenna height", "7.1")
+  expect tab.has_text(css(".fields .alert"), "that takes 91 m of cable")
 }

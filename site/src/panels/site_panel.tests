@@ -1,10 +1,12 @@
 import random
 import test_tabs { css, role }
-import ../pages { enter, open_empty_field, open_plan, saved_plan, working_days }
+import ../pages {
+  enter, enter_slack, kit_row, open_empty_field, open_plan, saved_plan, total_price, working_days,
+}
 import ../rules/examples { Example }
 import ../rules/obstacle { Kind, Obstacle }
-import ../rules/plan { Plan }
-import ../rules/samples { flat_plan, relayed_hill, thing }
+import ../rules/plan { Plan, Station }
+import ../rules/samples { flat_plan, modest_plan, relayed_hill, thing }
 
 with test_tabs
 
@@ -124,7 +126,7 @@ fn wide_stage_plan() -> Plan {
   plan
 }
 
-test "a length that's less than the stage's width is refused, so a reload can't leave it narrow" {
+test "a length that's less than the stage's width is refused, and the stage keeps its width" {
   tab = open_plan(wide_stage_plan())
   expect tab.has_text(css(".banner"), "Stage is 0.14 m too high")
   tab.click(role(:tab, "Site"))
@@ -186,6 +188,56 @@ test "the longest name fits beside the field on a phone" {
   expect not tab.overflows_horizontally(css(".fields [role=alert]"))
 }
 
+test "more slack is more cable and nothing else, and is one step for Undo" {
+  tab = open_plan(modest_plan())
+  tab.click(role(:tab, "Site"))
+  expect tab.value("Slack on each cable") == "2" and total_price(tab) == "£442"
+  enter_slack(tab, 5)
+  expect kit_row(tab, "Mudlark") == "Mudlark armoured cable 21 m 21 m 42 m £84"
+  expect kit_row(tab, "Cable strap") == "Cable strap One for each metre of climb 6 6 12 £12"
+  expect total_price(tab) == "£454" and tab.texts(css(".stamp")) == ["Approved"]
+  expect tab.texts(css(".speed")) == ["To bar: 100 Mbit/s", "To office: 100 Mbit/s"]
+  expect tab.has_text(css(".banner"), "with 5.03 m to spare")
+  tab.click("Undo")
+  expect tab.value("Slack on each cable") == "2"
+    and total_price(tab) == "£442"
+    and tab.is_disabled("Undo")
+}
+
+test "the slack can be from 1 to 15 m, and the field gives that range for any other" {
+  (slack, run, price, outside) = each((1, 17, "£438", 0), (15, 31, "£494", 16))
+  tab = open_plan(modest_plan())
+  enter_slack(tab, slack)
+  expect kit_row(tab, "Mudlark").contains("cable {run} m {run} m") and total_price(tab) == price
+  before = saved_plan(tab)
+  enter_slack(tab, outside)
+  expect tab.is_visible("Enter 1 to 15.") and tab.value("Slack on each cable") == "{slack}"
+  expect saved_plan(tab) == before
+}
+
+test "a slack that would take a cable past its limit is refused, and the reason names the mast" {
+  (station, place) =
+    each((Station.end(:office), "office"), (Station.relay, "relay"), (Station.end(:bar), "bar"))
+  var plan = relayed_hill()
+  plan.rig_at(station).set_cable(:bootlace)
+  plan.rig_at(station).set_ground_run(30)
+  tab = open_plan(plan)
+  enter_slack(tab, 5)
+  expect tab.texts(css(".fields .alert")) == [
+    "That's too much slack at the {place}. With the climb, that takes 41 m of cable, and Bootlace light is limited to 40 m. Mudlark armoured can go that far.",
+  ]
+  expect tab.value("Slack on each cable") == "2"
+    and saved_plan(tab) == plan
+    and tab.is_disabled("Undo")
+  enter_slack(tab, 4)
+  expect tab.count(css(".fields .alert")) == 0 and saved_plan(tab).slack() == 4
+
+  // The reason goes once the plan that it's about has changed.
+  enter_slack(tab, 5)
+  tab.click("Undo")
+  expect tab.count(css(".fields .alert")) == 0
+}
+
 test "a slack that's too much for several cables is blamed on the mast nearest the office" {
   tab = open_empty_field()
   tab.click(role(:tab, "Relay"))
@@ -193,9 +245,8 @@ test "a slack that's too much for several cables is blamed on the mast nearest t
   enter(tab, "Socket to mast", "80")
   tab.click(role(:tab, "Bar"))
   enter(tab, "Socket to mast", "84")
-  tab.click(role(:tab, "Site"))
-  for (slack, mast) in [("5", "relay"), ("3", "bar")] {
-    enter(tab, "Slack on each cable", slack)
+  for (slack, mast) in [(5, "relay"), (3, "bar")] {
+    enter_slack(tab, slack)
     expect tab.texts(css(".fields .alert")) == [
       "That's too much slack at the {mast}. With the climb, that takes 91 m of cable, and Mudlark armoured is limited to 90 m. Glowworm fibre can go that far.",
     ]

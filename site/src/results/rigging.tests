@@ -1,6 +1,6 @@
-import test_tabs { css }
-import ../pages { open_plan }
-import ../rules/samples { lopsided_plan, relayed_hill }
+import test_tabs { BrowserTab, css }
+import ../pages { enter_slack, open_plan }
+import ../rules/samples { lopsided_plan, modest_plan, relayed_hill }
 
 test "each card has its own end's figures" with test_tabs {
   tab = open_plan(lopsided_plan())
@@ -32,4 +32,23 @@ test "the ends aim at the relay, and its card has each antenna's aim, in print t
   expect tab.texts(css("[data-facing] p")) == ["Wren 5, Tea Tray panel", "Rook 2, Cymbal dish"]
   expect tab.is_visible("100 m from the office, and 300 m from the bar")
   expect tab.is_visible(css("#relay")) and tab.is_visible(css("#kit th", text: "Relay"))
+}
+
+test "each card says how much of a cable is slack, on screen and in print" with test_tabs {
+  plan = each(modest_plan(), relayed_hill())
+  tab = open_plan(plan)
+  enter_slack(tab, 5)
+  tab.set_printing(each(false, true))
+  for side in ["office", "bar"] {
+    expect card(tab, side)[6..10] == ["Cable to cut", "21 m", "Of which slack", "5 m"]
+  }
+
+  if plan.relay is not none {
+    expect card(tab, "relay")[2..6] == ["Cables to cut", "2 × 21 m", "Of which slack", "5 m each"]
+  }
+}
+
+// Each label on a rigging card, and then its figure.
+fn card(tab: BrowserTab, station: Str) -> List<Text> {
+  tab.texts(css("[data-rigging={station}] dl > *"))
 }

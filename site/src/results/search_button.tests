@@ -1,8 +1,12 @@
-import test_tabs { BrowserTab, css, open_tab, role }
-import ../pages { enter, find_kit, open_empty_field, open_plan, pick, saved_plan, total_price }
+import test_tabs { BrowserTab, css, open_tab }
+import ../pages {
+  enter, enter_slack, find_kit, open_empty_field, open_plan, pick, saved_plan, total_price,
+}
 import ../rules/examples { Example }
 import ../rules/plan { Station }
-import ../rules/samples { flat_plan, hill, hill_with, relayed_hill, rig_of, staged_plan, thing }
+import ../rules/samples {
+  flat_plan, hill, hill_with, modest_plan, relayed_hill, rig_of, staged_plan, thing,
+}
 
 with test_tabs
 
@@ -92,6 +96,19 @@ test "the search refits all three masts around a crowd that both of the relay's 
     == "Nothing cheaper was found with 0.5 m to spare, so your kit stays as it is."
 }
 
+test "the search prices its kit with the slack, and keeps it" {
+  (plan, slack, price) = each(
+    (modest_plan(), 5, "£234"),
+    (modest_plan(), 2, "£228"),
+    (relayed_hill(), 5, "£462"),
+    (relayed_hill(), 2, "£450"),
+  )
+  tab = open_plan(plan)
+  enter_slack(tab, slack)
+  tab.click("Find the cheapest kit")
+  expect total_price(tab) == price and tab.value("Slack on each cable") == "{slack}"
+}
+
 test "the page says when no kit can work" {
   var plan = flat_plan()
   plan.field.add(thing(:wheel, 90, 2500, 2))
@@ -125,8 +142,7 @@ fn open_far_socket() -> BrowserTab {
   tab = open_empty_field()
   pick(tab, "Cable", "Glowworm fibre cable")
   enter(tab, "Socket to mast", "232")
-  tab.click(role(:tab, "Site"))
-  enter(tab, "Slack on each cable", "14")
+  enter_slack(tab, 14)
   tab.click("Add Stage")
   enter(tab, "From office", "10")
   tab
@@ -138,8 +154,7 @@ test "the search blames the cable where less slack would do" {
   expect find_kit(tab)
     == "No kit in the catalog works here. The cable is too short. With 14 m of slack, even the longest can't climb to 18 m at the office (socket 232 m away). Try less slack or a nearer socket."
   expect saved_plan(tab) == before
-  tab.click(role(:tab, "Site"))
-  enter(tab, "Slack on each cable", "2")
+  enter_slack(tab, 2)
   expect find_kit(tab).starts_with("Both ends are refitted, for £1,174 in all.")
 }
 

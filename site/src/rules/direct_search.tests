@@ -170,7 +170,7 @@ test "the search leaves the headroom over something that's there for any one day
   expect_cheapest(plan)
 }
 
-test "it does so with more slack or less, and keeps that slack" {
+test "the search finds the least price with more slack or less, and keeps that slack" {
   set_time_limit(2m)
   (seed, slack) = (u8(each(0..5)), each(1, 7, 15))
   plan = awkward_site(seed, slack: slack)

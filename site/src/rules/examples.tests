@@ -29,3 +29,7 @@ test "the hill's example can't be mended by any kit, but can just by adding a re
   plan.add_relay()
   expect verdict.assess(plan).is_approved() and not verdict.assess(plan).is_tight()
 }
+
+test "every example has 2 m of slack" {
+  expect Example.all.all(example => example.plan().slack() == 2)
+}

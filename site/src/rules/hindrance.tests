@@ -29,7 +29,7 @@ test "a mast counts only as high as a cable can climb it" {
   expect search.cheapest(plan) is none and hindrance(plan) == :cable_too_short
 }
 
-test "the slack takes its share of that cable" {
+test "the slack takes its share of the cable that climbs a mast" {
   (slack, expected) = each((1, Hindrance.too_slow), (2, Hindrance.cable_too_short))
   var plan = Plan { ..flat_plan(), need: 901 }
   plan.field.add(thing(:truck, 0, 650, 0))

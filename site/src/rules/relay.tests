@@ -14,7 +14,7 @@ test "a new relay gets a Maypole, and copies of what each side faces" {
   expect Plan { ..plan, relay: none } == lopsided_plan()
 }
 
-test "it starts on the highest ground that's 20 m from each end" {
+test "a new relay starts on the highest ground that's 20 m from each end" {
   expect start_of(hill()) == 200
   var plan = flat_plan()
   plan.field.sketch((0, 0), (40, 2000))
@@ -33,14 +33,14 @@ test "a tie goes to the metre nearest the middle, and then to the one nearer the
   expect best_position(flat_plan().field.stretched(201), plan.calendar) == 100
 }
 
-test "it keeps off what's there on any one day, and not off what comes after the last" {
+test "a new relay keeps off what's there on any one day, and not off what comes after the last" {
   day = each(0..6)
   var plan = hill()
   plan.field.add(thing(:truck, 180, 300, day).leaving(day))
   expect start_of(plan) == if day < 5 { 201 } else { 200 }
 }
 
-test "with no metre free, it starts in the middle, rounded down" {
+test "with no metre free, a new relay starts in the middle, rounded down" {
   var plan = hill()
   plan.field.set_length(333)
   plan.field.sketch((5, 2000), (5, 2000))
@@ -48,12 +48,12 @@ test "with no metre free, it starts in the middle, rounded down" {
   expect start_of(plan) == 166
 }
 
-test "a new length carries it to the nearest metre, and keeps it 20 m from each end" {
+test "a new length carries the relay to the nearest metre, and keeps it 20 m from each end" {
   expect [800, 200, 333, 350, 50].map(length => carried(30, 400, length)) == [60, 20, 25, 26, 20]
   expect carried(380, 400, 200) == 180 and carried(380, 400, 1000) == 950
 }
 
-test "a plan without a relay is written as it was before there were any" {
+test "a plan's JSON names a relay only if it has one, which is read back" {
   expect not json.encode(hill()).contains("relay")
   expect json.try_decode<Plan>(json.encode(relayed_hill())) == relayed_hill()
 }

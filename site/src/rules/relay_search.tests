@@ -147,7 +147,7 @@ test "the search finds the price that trying everything would, or nothing when t
   expect_cheapest(awkward_relay(u8(each(0..24)), 2))
 }
 
-test "it does so with more slack or less" {
+test "the search finds the least price with more slack or less" {
   set_time_limit(5m)
   expect_cheapest(awkward_relay(u8(each(0..4)), each(1, 7, 15)))
 }
@@ -163,7 +163,7 @@ fn awkward_relay(seed: u8, slack: Slack) -> Plan {
   plan
 }
 
-test "it leaves the headroom over something that's on either hop for a day, if a kit can" {
+test "the search leaves the headroom over something that's on either hop for a day, if a kit can" {
   set_time_limit(5m)
   (start, day) = each((20, 0), (80, 4))
   var plan = Plan { ..relayed_hill(), field: Field(Ground.flat(120, 0)), relay: none }

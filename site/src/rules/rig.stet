@@ -9,7 +9,7 @@ pub const most_slack = 15
 // The metres that a run has over, for a drip loop at the top and a coil at the socket.
 pub type Slack = Int where least_slack <= it <= most_slack
 
-// The examples have this much, and so does a plan that was saved before it could be chosen.
+// The examples have this much, and so does a saved plan that gives none.
 pub const usual_slack = 2
 
 pub const lowest_height = 200

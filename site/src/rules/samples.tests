@@ -36,6 +36,9 @@ pub fn flat_plan() -> Plan {
   }
 }
 
+// The flat plan, needing 25 Mbit/s as the examples do.
+pub fn modest_plan() -> Plan { Plan { ..flat_plan(), need: 25 } }
+
 // It's 20 m wide, and stays to the end.
 pub fn thing(kind: Kind, start: Int, height: Int, arrives: Day) -> Obstacle {
   Obstacle { kind, name: "", start, width: 20, height, arrives }
