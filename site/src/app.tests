@@ -1,7 +1,7 @@
 import test_tabs { BrowserTab, css, open_tab, role }
 import ./pages { enter, open_empty_field, open_plan, saved_plan }
 import ./rules/kit
-import ./rules/obstacle { Kind, Obstacle }
+import ./rules/obstacle { Kind }
 import ./rules/plan { Plan, Station }
 import ./rules/samples { awkward_site, flat_plan, relayed_hill, rig_of, thing }
 import ./rules/search
@@ -165,10 +165,7 @@ test "the largest plan can be shown and refitted" {
   plan.field.set_length(1000)
   plan.calendar.day_count = 14
   for index in 0..40 {
-    plan.field.add(Obstacle {
-      ..thing(Kind.all[index % 6], index, 300 + index * 10, index % 14),
-      width: 900,
-    })
+    plan.field.add(thing(Kind.all[index % 6], index, 300 + index * 10, index % 14, width: 900))
   }
 
   // The obstacles reach to 939 m, so that a relay has to stand beyond them.

@@ -25,7 +25,7 @@ pub fn pick(tab: BrowserTab, picker: Str, part: Str) {
   tab.click(role(:option, part))
 }
 
-pub fn working_days(tab: BrowserTab) -> List<Text> {
+pub fn working_day_names(tab: BrowserTab) -> List<Text> {
   tab.texts(css(".day:not(.failing) .day-name")).map(text => text.replace(" works", ""))
 }
 

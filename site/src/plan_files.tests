@@ -1,10 +1,24 @@
 import test_tabs { BrowserTab, css, open_blank_tab, open_tab, role }
-import ./pages { enter, open_empty_field, open_plan, saved_plan, start_from, toast_texts }
+import ./pages {
+  enter, enter_slack, open_empty_field, open_plan, saved_plan, start_from, toast_texts,
+}
 import ./rules/examples { Example }
 import ./rules/plan { Station }
 import ./rules/samples { flat_plan, lopsided_plan, relayed_hill }
 
 with test_tabs
+
+fn open_file(tab: BrowserTab, text: [u8]) {
+  tab.add_file("plan.json", "application/json", text)
+  tab.type(css("input[type=file]"), "plan.json")
+}
+
+// The page says that it can't use the file, and keeps the plan that it had.
+fn expect_turned_away(tab: BrowserTab, text: Str) {
+  before = saved_plan(tab)
+  open_file(tab, text.bytes)
+  expect tab.has_text(css(".toast"), "nothing has changed") and saved_plan(tab) == before
+}
 
 test "a saved file opens as the same plan in another browser" {
   tab = open_plan(lopsided_plan())
@@ -12,8 +26,7 @@ test "a saved file opens as the same plan in another browser" {
   file = tab.downloads()[0]
   expect file.name == "Office to Test bar.json"
   other = open_tab("/", browser: "laptop")
-  other.add_file("plan.json", "application/json", file.body)
-  other.type(css("input[type=file]"), "plan.json")
+  open_file(other, file.body)
   expect saved_plan(other) == lopsided_plan()
 }
 
@@ -45,16 +58,25 @@ test "a file that's damaged, or whose cable is too long, is turned away" {
     good.replace(`"day_count":5`, `"day_count":0`),
   )
   tab = open_plan(lopsided_plan())
-  tab.add_file("plan.json", "application/json", text.bytes)
-  tab.type(css("input[type=file]"), "plan.json")
-  expect tab.has_text(css(".toast"), "nothing has changed") and saved_plan(tab) == lopsided_plan()
+  expect_turned_away(tab, text)
 }
 
 // A plan's text with one figure changed by hand: first right to a limit, and then just past it.
+// `change` has the text before the figure, the figure, and those two new ones.
+fn at_and_past(plan: Plan, change: (Str, Int, Int, Int)) -> (Text, Text) {
+  (before, figure, at_limit, past_limit) = change
+  (good, original) = (json.encode(plan), "{before}{figure}")
+  (good.replace(original, "{before}{at_limit}"), good.replace(original, "{before}{past_limit}"))
+}
+
 fn at_and_past_a_limit() -> (Text, Text) {
+  if each(false, true) { at_and_past_a_relays_limit() } else { at_and_past_a_direct_limit() }
+}
+
+fn at_and_past_a_direct_limit() -> (Text, Text) {
   var plan = lopsided_plan()
   plan.field.put(0, plan.field.obstacles[0].leaving(4))
-  (before, figure, at_limit, past_limit) = each(
+  change = each(
     // An antenna above its mast, at each end, or lower than any can go.
     (`"pole","height":`, 610, 800, 801),
     (`"tripod","height":`, 400, 400, 401),
@@ -75,19 +97,30 @@ fn at_and_past_a_limit() -> (Text, Text) {
     (`"day_count":`, 5, 14, 15),
   )
 
-  (good, original) = (json.encode(plan), "{before}{figure}")
-  (good.replace(original, "{before}{at_limit}"), good.replace(original, "{before}{past_limit}"))
+  at_and_past(plan, change)
+}
+
+fn at_and_past_a_relays_limit() -> (Text, Text) {
+  var plan = relayed_hill()
+  plan.office = lopsided_plan().bar
+  plan.bar = lopsided_plan().bar
+  change = each(
+    (`"position":`, 200, 380, 381),
+    (`"position":`, 200, 20, 19),
+    (`"length":`, 400, 220, 219),
+    (`"pole","height":`, 600, 800, 801),
+    (`"mudlark","ground_run":`, 10, 82, 83),
+  )
+
+  at_and_past(plan, change)
 }
 
 test "a file that's just past a limit is turned away, and one that's right at it opens" {
   set_time_limit(2m)
   (allowed, broken) = at_and_past_a_limit()
   tab = open_plan(flat_plan())
-  tab.add_file("broken.json", "application/json", broken.bytes)
-  tab.type(css("input[type=file]"), "broken.json")
-  expect tab.has_text(css(".toast"), "nothing has changed") and saved_plan(tab) == flat_plan()
-  tab.add_file("allowed.json", "application/json", allowed.bytes)
-  tab.type(css("input[type=file]"), "allowed.json")
+  expect_turned_away(tab, broken)
+  open_file(tab, allowed.bytes)
   expect json.encode(saved_plan(tab)) == allowed
 }
 
@@ -103,34 +136,6 @@ test "the plan that's kept in the browser is held to the same limits" {
   expect tab.count(css(".notice")) == 0 and tab.is_visible("Office to Test bar")
 }
 
-test "a relay that's just past a limit is turned away, from a file and from the browser's store" {
-  set_time_limit(2m)
-  var plan = relayed_hill()
-  plan.office = lopsided_plan().bar
-  plan.bar = lopsided_plan().bar
-  (before, figure, at_limit, past_limit) = each(
-    (`"position":`, 200, 380, 381),
-    (`"position":`, 200, 20, 19),
-    (`"length":`, 400, 220, 219),
-    (`"pole","height":`, 600, 800, 801),
-    (`"mudlark","ground_run":`, 10, 82, 83),
-  )
-
-  (good, original) = (json.encode(plan), "{before}{figure}")
-  allowed = good.replace(original, "{before}{at_limit}")
-  broken = good.replace(original, "{before}{past_limit}")
-  tab = open_plan(flat_plan())
-  tab.add_file("broken.json", "application/json", broken.bytes)
-  tab.type(css("input[type=file]"), "broken.json")
-  expect tab.has_text(css(".toast"), "nothing has changed") and saved_plan(tab) == flat_plan()
-  tab.add_file("allowed.json", "application/json", allowed.bytes)
-  tab.type(css("input[type=file]"), "allowed.json")
-  expect json.encode(saved_plan(tab)) == allowed
-  tab.store(:local, "plan", broken)
-  tab.reload()
-  expect tab.has_text(css(".notice"), "couldn't be read")
-}
-
 test "a file that says nothing of a relay or of slack opens with no relay" {
   rig = `{"radio":"wren","antenna":"tea_tray","mast":"pole","height":600,"cable":"mudlark","ground_run":10}`
   file = concat([
@@ -141,28 +146,20 @@ test "a file that says nothing of a relay or of slack opens with no relay" {
   ])
 
   tab = open_plan(relayed_hill())
-  tab.add_file("old.json", "application/json", file)
-  tab.type(css("input[type=file]"), "old.json")
+  open_file(tab, file)
   expect saved_plan(tab) == flat_plan() and saved_plan(tab).relay is none
-}
-
-fn open_file(tab: BrowserTab, text: [u8]) {
-  tab.add_file("plan.json", "application/json", text)
-  tab.type(css("input[type=file]"), "plan.json")
 }
 
 test "the slack outlasts a reload and a file, an example has 2 m, and Undo brings it back" {
   tab = open_plan(each(flat_plan(), relayed_hill()))
-  tab.click(role(:tab, "Site"))
-  enter(tab, "Slack on each cable", "5")
+  enter_slack(tab, 5)
   tab.reload()
   tab.click("Save to a file")
   other = open_tab("/", browser: "laptop")
   open_file(other, tab.downloads()[0].body)
   other.click(role(:tab, "Site"))
   expect other.value("Slack on each cable") == "5" and saved_plan(other) == saved_plan(tab)
-  other.click("Start from")
-  other.click("An empty field")
+  start_from(other, "An empty field")
   expect other.value("Slack on each cable") == "2"
   other.click("Undo")
   expect other.value("Slack on each cable") == "5"
@@ -186,8 +183,7 @@ test "a file is turned away if its slack is out of range, or takes a cable past 
   (ground_run, at_limit, past_limit) = each((10, 1, 0), (10, 15, 16), (79, 5, 6), (83, 1, 2))
   good = json.encode(flat_plan()).replace(`"ground_run":10`, "\"ground_run\":{ground_run}")
   tab = open_plan(lopsided_plan())
-  open_file(tab, good.replace(`"slack":2`, "\"slack\":{past_limit}").bytes)
-  expect tab.has_text(css(".toast"), "nothing has changed") and saved_plan(tab) == lopsided_plan()
+  expect_turned_away(tab, good.replace(`"slack":2`, "\"slack\":{past_limit}"))
   open_file(tab, good.replace(`"slack":2`, "\"slack\":{at_limit}").bytes)
   expect saved_plan(tab).slack() == at_limit
 }
@@ -197,14 +193,12 @@ test "a file in which one mast has a slack of its own is turned away" {
   var plan = relayed_hill()
   plan.rig_at(station).set_ground_run(11)
   tab = open_plan(flat_plan())
-  open_file(tab, json.encode(plan).replace(`11,"slack":2`, `11,"slack":3`).bytes)
-  expect tab.has_text(css(".toast"), "nothing has changed") and saved_plan(tab) == flat_plan()
+  expect_turned_away(tab, json.encode(plan).replace(`11,"slack":2`, `11,"slack":3`))
 }
 
 test "an example opens on the day that fails, and Undo brings the old plan back" {
   tab = open_plan(flat_plan())
-  tab.click("Start from")
-  tab.click("One truck, for one day")
+  start_from(tab, "One truck, for one day")
   expect tab.texts(css(".today")) == ["Saturday"] and tab.is_visible("Office to Hilltop Arms")
   tab.click(css("[data-day='4']"))
   expect tab.texts(css(".caption.absent text")) == ["Ice delivery", "gone"]

@@ -1,5 +1,5 @@
 import test_tabs { css, role }
-import ../pages { enter, open_empty_field, open_plan, saved_plan, working_days }
+import ../pages { enter, open_empty_field, open_plan, saved_plan, working_day_names }
 import ../rules/samples { flat_plan, thing }
 
 with test_tabs
@@ -10,10 +10,10 @@ test "a tall truck spoils just the days that it's there" {
   tab.click("Add Truck")
   expect tab.texts(css(".heading")) == ["Truck From Thu 0.83 m to spare"]
   enter(tab, "Height", "5.5")
-  expect working_days(tab) == ["Wednesday"]
+  expect working_day_names(tab) == ["Wednesday"]
   tab.type("Last day", "Friday")
   expect tab.texts(css(".heading")) == ["Truck Thu to Fri 0.47 m too high"]
-  expect working_days(tab) == ["Wednesday", "Saturday", "Sunday"]
+  expect working_day_names(tab) == ["Wednesday", "Saturday", "Sunday"]
   tab.type("Arrives", "Sunday")
   enter(tab, "Name", "Ice van")
   expect tab.texts(css(".heading")) == ["Ice van Sun only 0.47 m too high"]
@@ -58,7 +58,7 @@ test "each row measures and edits its own obstacle" {
     "Stage Thu to Sat 0.47 m too high",
     "Trees Every day 3.03 m to spare",
   ]
-  expect working_days(tab) == ["Wednesday", "Sunday"]
+  expect working_day_names(tab) == ["Wednesday", "Sunday"]
 }
 
 test "Delete removes the selected obstacle, once, and never while typing" {

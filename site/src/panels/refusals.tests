@@ -1,6 +1,5 @@
 import test_tabs { BrowserTab, css, role, wait }
 import ../pages { enter, open_empty_field, open_plan, pick, saved_plan, toast_texts }
-import ../rules/obstacle { Obstacle }
 import ../rules/plan { Plan }
 import ../rules/samples { flat_plan, thing }
 
@@ -62,7 +61,7 @@ fn full_plan() -> Plan {
   plan.add_relay()
   plan.bar.set_ground_run(80)
   plan.field.add(thing(:truck, 40, 400, 0))
-  plan.field.add(Obstacle { ..thing(:stage, 140, 300, 0), width: 56 })
+  plan.field.add(thing(:stage, 140, 300, 0, width: 56))
   plan
 }
 

@@ -1,10 +1,11 @@
 import random
 import test_tabs { css, role }
 import ../pages {
-  enter, enter_slack, kit_row, open_empty_field, open_plan, saved_plan, total_price, working_days,
+  enter, enter_slack, kit_row, open_empty_field, open_plan, saved_plan, total_price,
+  working_day_names,
 }
 import ../rules/examples { Example }
-import ../rules/obstacle { Kind, Obstacle }
+import ../rules/obstacle { Kind }
 import ../rules/plan { Plan, Station }
 import ../rules/samples { flat_plan, modest_plan, relayed_hill, thing }
 
@@ -21,7 +22,7 @@ test "a longer field is slower, and fails when it's slower than what's needed" {
     "It fails on 5 of 5 days, first on Friday. Office → bar gets 30 of the 50 Mbit/s needed, because the signal is too weak.",
   ]
   enter(tab, "Speed needed each way", "30")
-  expect working_days(tab) == ["Friday", "Saturday", "Sunday", "Monday", "Tuesday"]
+  expect working_day_names(tab) == ["Friday", "Saturday", "Sunday", "Monday", "Tuesday"]
   enter(tab, "Speed needed each way", "201")
   expect tab.has_text(css(".banner"), "because the office's radio is too slow.")
 }
@@ -35,7 +36,7 @@ test "a new setup day moves the arrivals and not the verdict, as the line beside
   expect tab.has_text(css(".banner"), "It fails on Saturday. Ice delivery")
   tab.type(role(:field, "Setup day"), "Monday")
   expect tab.has_text(css(".banner"), "It fails on Thursday. Ice delivery")
-  expect working_days(tab) == ["Monday", "Tuesday", "Wednesday", "Friday"]
+  expect working_day_names(tab) == ["Monday", "Tuesday", "Wednesday", "Friday"]
 }
 
 test "a typed hump blocks the link until the ground is levelled" {
@@ -118,11 +119,11 @@ test "a new length moves the relay with the sketch, and the old one puts it back
 
 // It fails by 0.14 m, on a stage from 100 to 300 m.
 fn wide_stage_plan() -> Plan {
-  var plan = Plan { ..flat_plan(), need: 25 }
+  var plan = modest_plan()
   plan.field.set_length(400)
   plan.office.set_height(800)
   plan.bar.set_height(500)
-  plan.field.add(Obstacle { ..thing(:stage, 100, 470, 1), width: 200 })
+  plan.field.add(thing(:stage, 100, 470, 1, width: 200))
   plan
 }
 
@@ -156,7 +157,7 @@ test "a short length is blamed on the first of the widest obstacles, whatever it
   )
   var plan = flat_plan()
   for (kind, width, arrives) in [(Kind.stage, 70, 0), (:trees, 90, 9), (:crowd, 90, 0)] {
-    plan.field.add(Obstacle { ..thing(kind, 10, 200, arrives), width })
+    plan.field.add(thing(kind, 10, 200, arrives, width: width))
   }
 
   tab = open_plan(plan)
@@ -178,7 +179,7 @@ test "a stage that has since gone doesn't keep the field from being shortened" {
 
 test "the longest name fits beside the field on a phone" {
   var plan = flat_plan()
-  plan.field.add(Obstacle { ..thing(:stage, 10, 200, 0), name: "W".repeat(24), width: 90 })
+  plan.field.add(thing(:stage, 10, 200, 0, width: 90, name: "W".repeat(24)))
   tab = open_plan(plan)
   tab.resize(360, 740)
   tab.click(role(:tab, "Site"))

@@ -2,7 +2,7 @@ import random
 import test_tabs { BoundingBox, BrowserTab, css }
 import ../pages { open_plan }
 import ../rules/examples { Example }
-import ../rules/obstacle { Kind, Obstacle }
+import ../rules/obstacle { Kind }
 import ../rules/plan { Plan }
 import ../rules/samples { flat_plan, hill_with, lopsided_plan, thing }
 
@@ -108,8 +108,9 @@ test "a caption keeps off the mark, whatever its name and wherever its obstacle 
   names = ["A", "Main stage", "WWW MEGA WOMB", "Second-hand record stall", "メインステージ"]
   near = [15, 85, 150][rng.below(3)]
   for _ in 0..4 {
-    obstacle = thing(:truck, near + rng.below(15), 100 + rng.below(450), rng.below(6))
-    plan.field.add(Obstacle { ..obstacle, name: names[rng.below(5)], width: 4 + rng.below(20) })
+    (start, height, arrives) = (near + rng.below(15), 100 + rng.below(450), rng.below(6))
+    (name, width) = (names[rng.below(5)], 4 + rng.below(20))
+    plan.field.add(thing(:truck, start, height, arrives, width: width, name: name))
   }
 
   tab = open_plan(plan)
@@ -147,7 +148,7 @@ fn crowded_relay(length: Int, position: Int, height: Int) -> Plan {
   plan.add_relay()
   plan.move_relay(position)
   start = if position * 2 < length { position + 1 } else { position - 21 }
-  plan.field.add(Obstacle { ..thing(:stage, start, height, 1), name: "Second stage" })
+  plan.field.add(thing(:stage, start, height, 1, name: "Second stage"))
   plan
 }
 

@@ -1,6 +1,5 @@
 import test_tabs { css, role }
 import ../pages { enter, open_empty_field, open_plan }
-import ../rules/obstacle { Obstacle }
 import ../rules/plan { Plan }
 import ../rules/samples { flat_plan, hill_with, thing }
 
@@ -35,7 +34,7 @@ test "one bad day withholds approval, whichever day is showing" {
 test "the drawing stays where it is as the tight warning comes and goes" {
   set_time_limit(2m)
   var plan = flat_plan()
-  plan.field.add(Obstacle { ..thing(:stage, 90, 450, 0), name: "WORLD MUSIC MAIN MARQUEE" })
+  plan.field.add(thing(:stage, 90, 450, 0, name: "WORLD MUSIC MAIN MARQUEE"))
   plan.field.add(thing(:truck, 20, 400, each(0, 5)))
   tab = open_plan(plan)
   tab.resize(each(360, 1100, 1248), 1400)
@@ -49,7 +48,7 @@ test "the drawing stays where it is as the tight warning comes and goes" {
 
 test "the drawing stays where it is for a relay's longest reason" {
   var plan = Plan { ..hill_with(:crowd, 380, 400, 200, (0, none)), need: 60 }
-  plan.field.add(Obstacle { ..thing(:trees, 201, 50, 4), name: "WORLD MUSIC MAIN MARQUEE" })
+  plan.field.add(thing(:trees, 201, 50, 4, name: "WORLD MUSIC MAIN MARQUEE"))
   plan.calendar.day_count = 14
   tab = open_plan(plan)
   tab.resize(1248, 1400)

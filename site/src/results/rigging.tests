@@ -16,11 +16,8 @@ test "each card has its own end's figures" with test_tabs {
 test "the ends aim at the relay, and its card has each antenna's aim, in print too" with test_tabs {
   var plan = relayed_hill()
   plan.move_relay(100)
-  if edit plan.relay is some(relay) {
-    relay.rig.set_height(710)
-    relay.fit(:bar, :rook, :cymbal)
-  }
-
+  plan.rig_at(:relay).set_height(710)
+  if edit plan.relay is some(relay) { relay.fit(:bar, :rook, :cymbal) }
   tab = open_plan(plan)
   tab.set_printing(true)
 

@@ -2,7 +2,7 @@ import random
 import test_tabs { css, role }
 import ../pages { enter, find_kit, open_empty_field, open_plan }
 import ../rules/examples { Example }
-import ../rules/obstacle { Kind, Obstacle }
+import ../rules/obstacle { Kind }
 import ../rules/samples { flat_plan, staged_plan, thing }
 
 with test_tabs
@@ -61,9 +61,7 @@ test "an approval names the truck that arrives on the very next day" {
 
 test "past three, the banner counts the rest of what was left out, whatever the verdict" {
   var plan = staged_plan(700)
-  for name in ["A", "B", "C", "D"] {
-    plan.field.add(Obstacle { ..thing(:truck, 20, 400, 3), name })
-  }
+  for name in ["A", "B", "C", "D"] { plan.field.add(thing(:truck, 20, 400, 3, name: name)) }
 
   tab = open_plan(plan)
   tab.click(role(:tab, "Site"))
@@ -110,9 +108,7 @@ test "a truck on an end's mast gets a warning, on screen and in print, and is st
 
 test "a crowd on a mast gets no warning, and nor does a truck that comes after the last day" {
   var plan = Example.blank.plan()
-  plan.field.add(
-    each(Obstacle { ..thing(:crowd, 160, 250, 1), width: 40 }, thing(:truck, 0, 420, 5))
-  )
+  plan.field.add(each(thing(:crowd, 160, 250, 1, width: 40), thing(:truck, 0, 420, 5)))
   expect open_plan(plan).count(css(".on-mast")) == 0
 }
 
@@ -136,12 +132,9 @@ test "each end that anything solid ever covers is named, with the first day and 
   for number in 0..6 {
     (start, width) = [(0, 1), (1, 198), (180, 20), (0, 200), (179, 20), (1, 5)][rng.below(6)]
     arrives = rng.below(7)
-    plan.field.add(Obstacle {
-      ..thing(Kind.all[rng.below(6)], start, [50, 900][rng.below(2)], arrives),
-      name: "Thing {number}",
-      width,
-      last_day: if rng.below(2) == 0 { arrives } else { none },
-    })
+    (kind, height) = (Kind.all[rng.below(6)], [50, 900][rng.below(2)])
+    obstacle = thing(kind, start, height, arrives, width: width, name: "Thing {number}")
+    plan.field.add(if rng.below(2) == 0 { obstacle.leaving(arrives) } else { obstacle })
   }
 
   expect open_plan(plan).texts(css(".on-mast")) == [("office", 0), ("bar", 200)].filter_map(

@@ -1,9 +1,9 @@
+import ./samples { thing }
+
 // Halfway along 200 m at 5.8 GHz, the oval's radius is 0.6 × √(0.052 × 50) = 0.967 m.
 const level_oval = Oval { start: 0, length: 200, office: 600, bar: 600, band: :middle }
 
-fn truck(height: Int) -> Obstacle {
-  Obstacle { kind: :truck, name: "", start: 100, width: 20, height, arrives: 1 }
-}
+fn truck(height: Int) -> Obstacle { thing(:truck, 100, height, 1) }
 
 test "a truck can be under the line of sight and still be in the oval" {
   ground = Ground.flat(200, 0)

@@ -1,6 +1,6 @@
 import ./catalog { Antenna, Cable, Mast, Radio }
 import ./rig { GroundRun, MastHeight, Slack }
-import ./samples { awkward_site, flat_plan, least_room, rig_of, thing }
+import ./samples { awkward_site, flat_plan, least_room, modest_plan, rig_of, thing }
 import ./search { cheapest }
 
 type Start = Int where 0 <= it <= 180
@@ -165,7 +165,7 @@ test "the search finds the price that trying everything would, or nothing when t
 test "the search leaves the headroom over something that's there for any one day, if a kit can" {
   set_time_limit(2m)
   (day, height) = (each(0..5), each(470, 1720, 1750))
-  var plan = Plan { ..flat_plan(), need: 25 }
+  var plan = modest_plan()
   plan.field.add(thing(:truck, 90, height, day).leaving(day))
   expect_cheapest(plan)
 }

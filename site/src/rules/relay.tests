@@ -1,5 +1,4 @@
 import json
-import ./obstacle { Obstacle }
 import ./plan { Plan }
 import ./samples { flat_plan, hill, lopsided_plan, relayed_hill, rig_of, thing }
 
@@ -44,7 +43,7 @@ test "with no metre free, a new relay starts in the middle, rounded down" {
   var plan = hill()
   plan.field.set_length(333)
   plan.field.sketch((5, 2000), (5, 2000))
-  plan.field.add(Obstacle { ..thing(:crowd, 20, 200, 4), width: 293 })
+  plan.field.add(thing(:crowd, 20, 200, 4, width: 293))
   expect start_of(plan) == 166
 }
 

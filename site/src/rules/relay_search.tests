@@ -5,7 +5,6 @@ import ./ground { Ground }
 import ./rig { Slack }
 import ./samples { awkward_site, hill_with, relayed_hill, rig_of, thing }
 import ./search
-import ./verdict { assess }
 
 fn found_for(plan: Plan) -> Plan { search.cheapest(plan) else panic("there's a kit that works") }
 
@@ -137,7 +136,7 @@ fn expect_cheapest(plan: Plan) {
     == if roomy_price is none { least_price(plan, relay, 0) } else { roomy_price }
   if found is some(best) {
     expect assess(best).is_approved() and assess(best).is_tight() == (roomy_price is none)
-    expect best.layout() == plan.layout() and best.relay?.rig.ground_run == relay.rig.ground_run
+    expect best.layout() == plan.layout() and best.rig_at(:relay).ground_run == relay.rig.ground_run
     expect best.slack() == plan.slack()
   }
 }

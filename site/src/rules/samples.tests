@@ -39,16 +39,23 @@ pub fn flat_plan() -> Plan {
 // The flat plan, needing 25 Mbit/s as the examples do.
 pub fn modest_plan() -> Plan { Plan { ..flat_plan(), need: 25 } }
 
-// It's 20 m wide, and stays to the end.
-pub fn thing(kind: Kind, start: Int, height: Int, arrives: Day) -> Obstacle {
-  Obstacle { kind, name: "", start, width: 20, height, arrives }
+// It stays to the end.
+pub fn thing(
+  kind: Kind,
+  start: Int,
+  height: Int,
+  arrives: Day,
+  width: Int = 20,
+  name: Str = "",
+) -> Obstacle {
+  Obstacle { kind, name, start, width, height, arrives }
 }
 
-// The flat plan, needing 25 Mbit/s, with a stage across its middle from Friday. The oval's
+// The modest plan, with a stage across its middle from Friday. The oval's
 // underside is 5.03 m up there.
 pub fn staged_plan(height: ObstacleHeight) -> Plan {
-  var plan = Plan { ..flat_plan(), need: 25 }
-  plan.field.add(Obstacle { ..thing(:stage, 90, height, 2), name: "Main stage" })
+  var plan = modest_plan()
+  plan.field.add(thing(:stage, 90, height, 2, name: "Main stage"))
   plan
 }
 
@@ -81,7 +88,7 @@ pub fn relayed_hill() -> Plan {
 // The hill with its relay, and one more thing from `from` to `to`.
 pub fn hill_with(kind: Kind, from: Int, to: Int, height: Int, days: (Day, Day?)) -> Plan {
   var plan = relayed_hill()
-  plan.field.add(Obstacle { ..thing(kind, from, height, days.0), width: to - from }.leaving(days.1))
+  plan.field.add(thing(kind, from, height, days.0, width: to - from).leaving(days.1))
   plan
 }
 
@@ -107,3 +114,6 @@ pub fn awkward_site(seed: u8, slack: Slack = 2) -> Plan {
 pub fn least_room(plan: Plan) -> Int {
   assess(plan).days.map(report => report.clearance.room).min() else panic("there are no days")
 }
+
+// Whether the link works, on each day in turn.
+pub fn working_days(plan: Plan) -> List<Bool> { assess(plan).days.map(it => it.works) }

@@ -1,8 +1,6 @@
-import ./samples { flat_plan, hill, relayed_hill, staged_plan, thing }
+import ./samples { flat_plan, hill, relayed_hill, staged_plan, thing, working_days }
 
 fn speeds(plan: Plan) -> List<(Int, Int)> { assess(plan).days.map(it => (it.to_bar, it.to_office)) }
-
-fn working_days(plan: Plan) -> List<Bool> { assess(plan).days.map(it => it.works) }
 
 test "an empty field is approved at just the speed that's needed, and no more" {
   expect speeds(flat_plan()) == List.filled(5, (100, 100))
