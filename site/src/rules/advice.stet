@@ -15,15 +15,27 @@ const step = 10
 // masts stay as they are. An end has its own hop's oval, and the relay has both. It's none if no
 // mast is tall enough.
 pub fn lowest_clear(plan: Plan, station: Station) -> MastHeight? {
+  require plan.has_mast_at(station)
+
+  claim never panics
+
   lowest_leaving(plan, station, 0)
 }
 
 // The same, for its ovals to have their headroom on every day.
 pub fn lowest_with_headroom(plan: Plan, station: Station) -> MastHeight? {
+  require plan.has_mast_at(station)
+
+  claim never panics
+
   lowest_leaving(plan, station, headroom)
 }
 
 fn lowest_leaving(plan: Plan, station: Station, room: Int) -> MastHeight? {
+  require plan.has_mast_at(station)
+
+  claim never panics
+
   match station {
     :end(side) => lowest_for(plan, plan.oval(side), side, step, room)
     :relay => lowest_for_both_ovals(plan, room)
@@ -31,7 +43,7 @@ fn lowest_leaving(plan: Plan, station: Station, room: Int) -> MastHeight? {
 }
 
 fn lowest_for_both_ovals(plan: Plan, room: Int) -> MastHeight? {
-  require plan.relay is not none
+  claim never panics
 
   (near, far) = (plan.oval(:office), plan.oval(:bar))
   choices = heights(step)

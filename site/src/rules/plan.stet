@@ -70,6 +70,8 @@ pub fn Plan.rig(self, side: Side) -> edit Rig {
   if side == :office { @office } else { @bar }
 }
 
+pub fn Plan.has_mast_at(self, station: Station) -> Bool { station != :relay or @relay is not none }
+
 // The relay's two sides share this rig's mast, height, kind of cable and socket.
 pub fn Plan.rig_at(self, station: Station) -> edit Rig {
   match station {
