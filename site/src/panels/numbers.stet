@@ -1,4 +1,4 @@
-// Reads what's typed in a number field. The browser isn't left to, so that a blank or a fraction is
+// Reads what's typed in a number field. The page does this itself, so that a blank or a fraction is
 // refused like any other entry.
 
 type Metres = Decimal(2)
